@@ -1,0 +1,38 @@
+// What an image holds, whatever its arrangement.
+
+// A position in `Catalog.parts`.
+pub type PartId = Size
+
+pub const pointer_size = 8
+
+// From a single byte, which suits small tests, to the largest page of common processors.
+pub type PageSize = Int where 1 <= it <= 1 << 30
+
+// Something that can be given a place of its own: an object, or a movable field of one.
+pub data Part {
+  owner: PartId,  // An object is its own owner.
+  offset: Size,   // Where it begins in its owner.
+  size: Size,
+  align: PageSize,
+  field_count: Size = 0,  // An object's movable fields come right after it, in order of offset.
+}
+
+// A field that holds a little-endian address in the image, or 0.
+pub data Pointer {
+  owner: PartId,
+  offset: Size,
+  is_end: Bool,  // It points just past a byte of its target, as the end of an array does.
+}
+
+pub data Catalog {
+  base: Size,  // The address of the image's first byte, as its pointers have it.
+  page_size: PageSize,
+  names: Map<Text, PartId> = Map(),  // In the same order as `parts`.
+  parts: List<Part> = [],
+  pointers: List<Pointer> = [],  // In order of owner, and then of offset.
+}
+
+// Where each part begins in an image. A field that's inside its object has a start too.
+pub data Layout { starts: List<Size> = [], size: Size }
+
+pub fn Part.end(self) -> Size { @offset + @size }

@@ -1,0 +1,133 @@
+// Reads an image's map. README.md gives the format.
+import ./catalog { Catalog, Layout, PageSize, Part, PartId, Pointer, pointer_size }
+import ./words { Mistake, Words }
+
+pub fn parse(text: [u8], image_size: Size) -> (Catalog, Layout) {
+  var found: Catalog? = none, layout = Layout { size: image_size }
+  words.for_each_line(text, (keyword, edit line) => {
+    if edit found is some(contents) {
+      match keyword {
+        "object" => read_object(edit line, edit contents, edit layout)
+        "pointer" => read_pointer(edit line, edit contents)
+        "movable" => read_movable(edit line, edit contents, edit layout)
+        else => fail Mistake {
+          message: "expected object, pointer or movable, but found \"{keyword}\"",
+        }
+      }
+    } else if keyword == "image" {
+      found = read_header(edit line)
+    } else {
+      fail no_header()
+    }
+  })
+
+  (found else fail no_header(), layout)
+}
+
+fn no_header() -> Mistake {
+  Mistake { message: "a map begins with \"image base ADDRESS page SIZE\"" }
+}
+
+fn read_header(edit line: Words) -> Catalog {
+  base = line.labeled("base")
+  page = line.labeled("page")
+  if not page.is_power_of_two() or page > 1 << 30 {
+    fail Mistake { message: "the page size has to be a power of two, up to 2^30" }
+  }
+
+  // At address 0, a pointer to the first object would look like null.
+  if base == 0 or base % page != 0 {
+    fail Mistake { message: "the base has to be a multiple of the page size, and can't be 0" }
+  }
+
+  Catalog { base, page_size: page }
+}
+
+fn read_object(edit line: Words, edit contents: Catalog, edit layout: Layout) {
+  name = line.name()
+  start = line.labeled("at")
+  size = read_size(edit line)
+
+  // A worker may map the image at any page, so no larger alignment could be relied on.
+  align = read_align(edit line, contents.page_size, "the page size")
+  check_place(start, size, align, layout)
+
+  id = contents.parts.size
+  if contents.names.get_or_insert(name, id) != id {
+    fail Mistake { message: "there's already an object called {name}" }
+  }
+
+  contents.parts.push(Part { owner: id, offset: 0, size, align })
+  layout.starts.push(start)
+}
+
+fn read_pointer(edit line: Words, edit contents: Catalog) {
+  owner = latest_object(contents)
+  offset = line.number("an offset")
+  if offset + pointer_size > contents.parts[owner].size {
+    fail Mistake { message: "the pointer doesn't fit in its object" }
+  }
+
+  if contents.pointers.last() is some(last)
+      and last.owner == owner
+      and offset < last.offset + pointer_size {
+    fail Mistake { message: "an object's pointers have to be in order, and can't overlap" }
+  }
+
+  contents.pointers.push(Pointer { owner, offset, is_end: line.accept("end") })
+}
+
+fn read_movable(edit line: Words, edit contents: Catalog, edit layout: Layout) {
+  owner = latest_object(contents)
+  object = contents.parts[owner]
+  offset = line.number("an offset")
+  size = read_size(edit line)
+  align = read_align(edit line, object.align, "its object's")
+  if offset + size > object.size {
+    fail Mistake { message: "the field doesn't fit in its object" }
+  }
+
+  if offset % align != 0 {
+    fail Mistake { message: "the field isn't aligned in its object" }
+  }
+
+  if object.field_count > 0 and offset < contents.parts[owner + object.field_count].end() {
+    fail Mistake { message: "an object's movable fields have to be in order, and can't overlap" }
+  }
+
+  start = if line.accept("at") { line.number("a number") } else { layout.starts[owner] + offset }
+  check_place(start, size, align, layout)
+  contents.parts[owner].field_count += 1
+  contents.parts.push(Part { owner, offset, size, align })
+  layout.starts.push(start)
+}
+
+fn latest_object(contents: Catalog) -> PartId {
+  latest = contents.parts.last() else fail Mistake { message: "a field has to follow its object" }
+  latest.owner
+}
+
+fn read_size(edit line: Words) -> Size {
+  size = line.labeled("size")
+  if size == 0 { fail Mistake { message: "the size can't be 0" } }
+  size
+}
+
+fn read_align(edit line: Words, limit: PageSize, limit_name: Str) -> PageSize {
+  align = line.labeled("align")
+  if not align.is_power_of_two() or align > limit {
+    fail Mistake { message: "the alignment has to be a power of two, up to {limit_name}" }
+  }
+
+  align
+}
+
+fn check_place(start: Size, size: Size, align: PageSize, layout: Layout) {
+  if start + size > layout.size {
+    fail Mistake { message: "it ends past the image's {layout.size} bytes" }
+  }
+
+  if start % align != 0 {
+    fail Mistake { message: "{start} isn't a multiple of {align}" }
+  }
+}

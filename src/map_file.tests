@@ -1,0 +1,101 @@
+const header = "image base 0x1000 page 64\n"
+
+test "reads objects, pointers and movable fields" {
+  (contents, layout) = parse(
+    """
+      # A comment, and then a blank line.
+
+      image base 0x1000 page 64
+      object list at 16 size 24 align 8  # Objects can be in any order.
+        pointer 8
+        movable 0 size 4 align 4 at 40
+        movable 4 size 2 align 2
+        pointer 16 end
+      object text at 0 size 5 align 1\r
+      """,
+    44,
+  )
+
+  expect contents == Catalog {
+    base: 4096,
+    page_size: 64,
+    names: Map.of_pairs([("list", 0), ("text", 3)]),
+    parts: [
+      Part { owner: 0, offset: 0, size: 24, align: 8, field_count: 2 },
+      Part { owner: 0, offset: 0, size: 4, align: 4 },
+      Part { owner: 0, offset: 4, size: 2, align: 2 },
+      Part { owner: 3, offset: 0, size: 5, align: 1 },
+    ],
+    pointers: [
+      Pointer { owner: 0, offset: 8, is_end: false },
+      Pointer { owner: 0, offset: 16, is_end: true },
+    ],
+  }
+
+  expect layout == Layout { starts: [16, 40, 20, 0], size: 44 }
+}
+
+fn complaint(text: [u8]) -> Text {
+  _ = parse(text, 64) catch e { return e.message }
+  "accepted"
+}
+
+test "refuses a bad header" {
+  expect complaint("") == "a map begins with \"image base ADDRESS page SIZE\""
+  expect complaint("object a").starts_with("line 1: a map begins with")
+  expect complaint("image base 96 page {each(0, 48, 1 << 31)}")
+    == "line 1: the page size has to be a power of two, up to 2^30"
+  expect complaint("image base {each(0, 32)} page 64")
+    == "line 1: the base has to be a multiple of the page size, and can't be 0"
+  expect complaint([0xff]) == "line 1: the line isn't UTF-8"
+}
+
+test "refuses a bad object" {
+  for (line, message) in [
+    ("thing", "expected object, pointer or movable, but found \"thing\""),
+    ("object", "expected a name"),
+    ("object a size 8", "expected \"at\""),
+    ("object a at", "expected a number"),
+    ("object a at -1", "expected a number from 0 to 2^56, but found \"-1\""),
+    (
+      "object a at 0x100000000000001",
+      "expected a number from 0 to 2^56, but found \"0x100000000000001\"",
+    ),
+    ("object a at 0 size 8 align 8 more", "didn't expect \"more\""),
+    ("object a at 0 size 0 align 8", "the size can't be 0"),
+    ("object a at 0 size 8 align 3", "the alignment has to be a power of two, up to the page size"),
+    (
+      "object a at 0 size 8 align 128",
+      "the alignment has to be a power of two, up to the page size",
+    ),
+    ("object a at 4 size 8 align 8", "4 isn't a multiple of 8"),
+    ("object a at 56 size 9 align 8", "it ends past the image's 64 bytes"),
+    (
+      "object a at 0x100000000000000 size 0x100000000000000 align 8",
+      "it ends past the image's 64 bytes",
+    ),
+    ("pointer 0", "a field has to follow its object"),
+  ] {
+    expect complaint("{header}{line}") == "line 2: {message}"
+  }
+}
+
+test "refuses a bad line after an object" {
+  object = "object a at 0 size 32 align 8\npointer 8\nmovable 0 size 4 align 4\n"
+  for (line, message) in [
+    ("object a at 32 size 8 align 8", "there's already an object called a"),
+    ("pointer 25", "the pointer doesn't fit in its object"),
+    ("pointer 15", "an object's pointers have to be in order, and can't overlap"),
+    ("movable 28 size 5 align 4", "the field doesn't fit in its object"),
+    ("movable 6 size 4 align 4", "the field isn't aligned in its object"),
+    ("movable 16 size 4 align 16", "the alignment has to be a power of two, up to its object's"),
+    (
+      "movable 3 size 1 align 1",
+      "an object's movable fields have to be in order, and can't overlap",
+    ),
+    ("movable 4 size 4 align 4 at 34", "34 isn't a multiple of 4"),
+    ("movable 4 size 4 align 4 at 64", "it ends past the image's 64 bytes"),
+  ] {
+    expect complaint("{header}{object}{line}") == "line 5: {message}"
+  }
+}
