@@ -36,3 +36,28 @@ pub data Catalog {
 pub data Layout { starts: List<Size> = [], size: Size }
 
 pub fn Part.end(self) -> Size { @offset + @size }
+
+pub fn Catalog.is_object(self, id: PartId) -> Bool { @parts[id].owner == id }
+
+// Returns the movable field that has this byte of the object, or else the object.
+pub fn Catalog.part_at(self, object: PartId, offset: Size) -> PartId {
+  fields = @parts[object + 1..object + 1 + @parts[object].field_count]
+  index = fields.partition_point(field => field.end() <= offset)
+  if index < fields.size and fields[index].offset <= offset { object + 1 + index } else { object }
+}
+
+// This searches all the names, so it only suits messages.
+pub fn Catalog.describe(self, id: PartId) -> Text {
+  part = @parts[id]
+  for name, object in @names {
+    if object == id { return name }
+    if object == part.owner { return "{name}+{part.offset}" }
+  }
+
+  panic("every object has a name")
+}
+
+// Whether this is a field that has left its object.
+pub fn Layout.is_separated(self, id: PartId, part: Part) -> Bool {
+  @starts[id] != @starts[part.owner] + part.offset
+}
