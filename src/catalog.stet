@@ -39,9 +39,13 @@ pub fn Part.end(self) -> Size { @offset + @size }
 
 pub fn Catalog.is_object(self, id: PartId) -> Bool { @parts[id].owner == id }
 
+pub fn Catalog.fields(self, object: PartId) -> [Part] {
+  @parts[object + 1..object + 1 + @parts[object].field_count]
+}
+
 // Returns the movable field that has this byte of the object, or else the object.
 pub fn Catalog.part_at(self, object: PartId, offset: Size) -> PartId {
-  fields = @parts[object + 1..object + 1 + @parts[object].field_count]
+  fields = @fields(object)
   index = fields.partition_point(field => field.end() <= offset)
   if index < fields.size and fields[index].offset <= offset { object + 1 + index } else { object }
 }

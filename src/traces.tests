@@ -1,0 +1,94 @@
+import ./map_file
+
+fn sample() -> Catalog {
+  map_file.parse(
+    """
+      image base 64 page 64
+      object a at 0 size 12 align 1
+        movable 0 size 2 align 1
+        movable 4 size 3 align 1
+        movable 7 size 2 align 1
+      object b at 12 size 4 align 1
+      """,
+    16,
+  ).0
+}
+
+fn read_all(files: [Str]) -> List<Trace> {
+  var fleet = List<Trace>()
+  for file in files { parse(file, sample(), edit fleet) }
+  fleet
+}
+
+fn complaint(files: [Str]) -> Text {
+  _ = read_all(files) catch e { return e.message }
+  "accepted"
+}
+
+test "reads several kinds of worker from several files" {
+  expect read_all([
+    "worker web 200\nwrite b 1 3\nworker idle 0",
+    "worker cron 2 no-fixes\nwrite a 5 1",
+  ])
+    == [
+      Trace {
+        name: "web",
+        workers: 200,
+        fixes_pointers: true,
+        writes: [Write { part: 4, offset: 1, size: 3 }],
+      },
+      Trace { name: "idle", workers: 0, fixes_pointers: true },
+      Trace {
+        name: "cron",
+        workers: 2,
+        fixes_pointers: false,
+        writes: [Write { part: 2, offset: 1, size: 1 }],
+      },
+    ]
+}
+
+test "every write gives each of its bytes to the part that has it" {
+  // For each byte of a, its part and its offset there.
+  homes = [
+    (1, 0),
+    (1, 1),
+    (0, 2),
+    (0, 3),
+    (2, 0),
+    (2, 1),
+    (2, 2),
+    (3, 0),
+    (3, 1),
+    (0, 9),
+    (0, 10),
+    (0, 11),
+  ]
+  for start in 0..=12 {
+    for end in start..=12 {
+      var written = List<(Int, Int)>()
+      for write in read_all(["worker w 1\nwrite a {start} {end - start}"])[0].writes {
+        for byte in 0..write.size { written.push((write.part, write.offset + byte)) }
+      }
+
+      expect written == homes[start..end]
+    }
+  }
+}
+
+test "refuses a bad trace" {
+  expect complaint([""]) == "a trace begins with \"worker KIND COUNT\""
+  expect complaint(["worker w 1", "write a 0 1"])
+    == "line 1: a trace begins with \"worker KIND COUNT\""
+  expect complaint(["worker w 1", "worker w 2"]) == "line 1: there's already a trace for w"
+  for (line, message) in [
+    ("read a 0 1", "expected worker or write, but found \"read\""),
+    ("worker w 2", "there's already a trace for w"),
+    ("worker x 4294967296", "the count has to be below 2^32"),
+    ("worker x 1 fixes", "didn't expect \"fixes\""),
+    ("write c 0 1", "there's no object called c"),
+    ("write a 0", "expected a size"),
+    ("write b 1 4", "the write ends past the 4 bytes of b"),
+  ] {
+    expect complaint(["worker w 1\n{line}"]) == "line 2: {message}"
+  }
+}
