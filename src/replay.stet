@@ -1,0 +1,118 @@
+// Counts the pages that a fleet of workers needs with a given layout.
+import ./catalog { Layout, PageSize, pointer_size }
+import ./image { Link }
+import ./traces { Trace, Write }
+
+// Everything that's written to the image after it's mapped.
+pub data Workload { fixes: List<Write>, traces: List<Trace> }
+
+pub fn Workload.new(links: [Link], take fleet: List<Trace>) -> Workload {
+  fixes = links.map(link => Write { part: link.holder, offset: link.offset, size: pointer_size })
+  Workload { fixes, traces: fleet }
+}
+
+// All in pages.
+pub data Usage {
+  shared: Size,            // The one copy of the whole image.
+  fixed: Size,             // What the pointer fixes alone change.
+  per_worker: List<Size>,  // What one worker changes, for each trace.
+  private: i128,           // What all the workers change.
+}
+
+pub fn Usage.total(self) -> i128 { @shared + @private }
+
+pub fn measure(workload: Workload, layout: Layout, page_size: PageSize) -> Usage {
+  claim (result.shared - 1) * page_size < layout.size <= result.shared * page_size
+  claim result.fixed == pages_changed(workload.fixes, [], layout, page_size, result.shared)
+  claim result.per_worker.size == workload.traces.size
+  claim every i, trace in workload.traces {
+    result.per_worker[i] == pages_changed(
+      if trace.fixes_pointers { workload.fixes } else { [] },
+      trace.writes,
+      layout,
+      page_size,
+      result.shared,
+    )
+  }
+
+  claim result.private == range_list(0, workload.traces.size)
+    .sum(i => workload.traces[i].workers * result.per_worker[i])
+
+  page_count = layout.size.ceil_div(page_size)
+  untouched = PageSet { run_ends: List.filled(page_count, 0) }
+  var fixed = copy untouched
+  fixed.add(workload.fixes, layout, page_size)
+
+  var per_worker = List<Size>(), private = i128(0)
+  for trace in workload.traces {
+    var changed = copy if trace.fixes_pointers { fixed } else { untouched }
+    changed.add(trace.writes, layout, page_size)
+    count = changed.count()
+    per_worker.push(count)
+    private += i128(trace.workers) * count
+  }
+
+  Usage { shared: page_count, fixed: fixed.count(), per_worker, private }
+}
+
+// How many of the image's pages have a byte that's fixed or written.
+spec fn pages_changed(
+  fixes: [Write],
+  writes: [Write],
+  layout: Layout,
+  page_size: PageSize,
+  page_count: Int,
+) -> Int {
+  range_list(0, page_count).count(
+    page => is_changed(fixes, layout, page_size, page)
+      or is_changed(writes, layout, page_size, page)
+  )
+}
+
+spec fn is_changed(writes: [Write], layout: Layout, page_size: PageSize, page: Int) -> Bool {
+  any write in writes { lands_on(write, layout, page_size, page) }
+}
+
+// Whether the page is between those of the write's first and last bytes.
+spec fn lands_on(write: Write, layout: Layout, page_size: PageSize, page: Int) -> Bool {
+  first_byte = (layout.starts.get(write.part) else 0) + write.offset
+  first_byte / page_size <= page <= (first_byte + write.size - 1) / page_size
+}
+
+// For each page, the end of the longest run of changed pages that a write has begun there. So a
+// write takes one step, however many pages it covers.
+type PageSet { run_ends: List<Size> }
+
+spec fn PageSet.has(self, page: Int) -> Bool {
+  any first in 0..@run_ends.size { first <= page < @run_ends[first] }
+}
+
+fn PageSet.add(edit self, writes: [Write], layout: Layout, page_size: PageSize) {
+  claim @run_ends.size == old @run_ends.size
+  claim every page: Int {
+    @has(page) == ((old self).has(page) or is_changed(writes, layout, page_size, page))
+  }
+
+  for write in writes {
+    first_byte = layout.starts[write.part] + write.offset
+    edit end = @run_ends[first_byte / page_size]
+    end = max(end, (first_byte + write.size - 1) / page_size + 1)
+  }
+}
+
+fn PageSet.count(self) -> Size {
+  claim result == range_list(0, @run_ends.size).count(page => @has(page))
+
+  var count = 0, farthest = 0
+  for page, end in @run_ends {
+    invariant every first in 0..page { @run_ends[first] <= farthest }
+    invariant farthest == 0 or any first in 0..page { @run_ends[first] == farthest }
+    invariant count == range_list(0, page).count(earlier => @has(earlier))
+
+    farthest = max(farthest, end)
+    prove @has(page) == (page < farthest)
+    count += Int(page < farthest)
+  }
+
+  count
+}
