@@ -1,0 +1,51 @@
+// The text that's printed for the user.
+import printf
+import unicode
+import ./catalog { PageSize }
+import ./replay { Usage }
+import ./traces { Trace }
+
+// A table with a titled column for each layout.
+pub fn usage_table(fleet: [Trace], page_size: PageSize, columns: [(Str, Usage)]) -> Text {
+  var rows = [row("", "workers", columns.map(((title, _)) => copy title))].list()
+  usages = columns.map(((_, usage)) => usage)
+  rows.push(row("pages with pointer fixes", "", usages.map(usage => "{usage.fixed}")))
+  for i, trace in fleet {
+    rows.push(
+      row(
+        "private pages of each {trace.name}",
+        "{trace.workers}",
+        usages.map(usage => "{usage.per_worker[i]}"),
+      )
+    )
+  }
+
+  workers = fleet.sum(trace => Int(trace.workers))
+  rows.extend([
+    row("private pages in all", "{workers}", usages.map(usage => "{usage.private}")),
+    row("shared pages", "", usages.map(usage => "{usage.shared}")),
+    row("total pages", "", usages.map(usage => "{usage.total()}")),
+    row("private memory", "", usages.map(usage => memory(usage.private, page_size))),
+    row("total memory", "", usages.map(usage => memory(usage.total(), page_size))),
+  ])
+
+  unicode.format_table(rows, List.filled_by(2 + columns.size, i => if i == 0 {
+    :left
+  } else {
+    :right
+  }))
+}
+
+fn row(label: Str, workers: Str, cells: [Text]) -> List<Text> {
+  var all: List<Text> = [label, workers]
+  all.extend(cells)
+  all
+}
+
+fn memory(pages: i128, page_size: PageSize) -> Text {
+  bytes = pages * page_size
+  if Int.of(bytes) is some(n) { printf.format_size(n, :binary) } else { "{bytes} B" }
+}
+
+expect memory(3, 4096) == "12.0 KiB"
+expect memory(i128(1) << 40, 1 << 30) == "1180591620717411303424 B"
