@@ -1,4 +1,4 @@
-// Reads an image's map. README.md gives the format.
+// Reads and writes an image's map. README.md gives the format.
 import ./catalog { Catalog, Layout, PageSize, Part, PartId, Pointer, pointer_size }
 import ./words { Mistake, Words }
 
@@ -130,4 +130,27 @@ fn check_place(start: Size, size: Size, align: PageSize, layout: Layout) {
   if start % align != 0 {
     fail Mistake { message: "{start} isn't a multiple of {align}" }
   }
+}
+
+// Returns the map of an image with this layout.
+pub fn format(contents: Catalog, layout: Layout) -> Text {
+  var text = "image base 0x{contents.base.hex(1)} page {contents.page_size}\n", next_pointer = 0
+  for name, id in contents.names {
+    object = contents.parts[id]
+    text.add("object {name} at {layout.starts[id]} size {object.size} align {object.align}\n")
+    while contents.pointers.get(next_pointer) is some(pointer) and pointer.owner == id {
+      text.add("  pointer {pointer.offset}")
+      text.add(if pointer.is_end { " end\n" } else { "\n" })
+      next_pointer += 1
+    }
+
+    for index, field in contents.fields(id) {
+      field_id = id + 1 + index
+      text.add("  movable {field.offset} size {field.size} align {field.align}")
+      if layout.is_separated(field_id, field) { text.add(" at {layout.starts[field_id]}") }
+      text.add("\n")
+    }
+  }
+
+  text
 }

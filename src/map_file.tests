@@ -99,3 +99,20 @@ test "refuses a bad line after an object" {
     expect complaint("{header}{object}{line}") == "line 5: {message}"
   }
 }
+
+test "writes a map as it reads one" {
+  text = """
+    image base 0x1000 page 64
+    object list at 16 size 24 align 8
+      pointer 8
+      pointer 16 end
+      movable 0 size 4 align 4 at 40
+      movable 4 size 2 align 2
+    object café at 0 size 5 align 1
+    object last at 48 size 8 align 16
+      pointer 0
+
+    """
+  (contents, layout) = parse(text, 64)
+  expect format(contents, layout) == text
+}
