@@ -1,0 +1,36 @@
+// Decides between the original arrangement and a new one.
+import ./catalog { Catalog }
+import ./image { Image }
+import ./planner
+import ./replay { Usage, Workload, measure }
+import ./rewrite { keeps_objects }
+
+pub data Outcome {
+  original: Usage,
+  proposed: Usage,
+  replacement: Image?,  // It's none if the original is kept.
+}
+
+pub fn arrange(contents: Catalog, original: Image, workload: Workload) -> Outcome {
+  claim result.original == measure(workload, original.layout, contents.page_size)
+
+  // The original is kept unless the proposal uses less total memory.
+  claim (result.replacement is not none) == (result.proposed.total() < result.original.total())
+
+  // The proposal's counts are those of the image that's handed over, which has the same objects.
+  claim if result.replacement is some(moved) {
+    result.proposed == measure(workload, moved.layout, contents.page_size)
+      and keeps_objects(contents, original, moved)
+  }
+
+  layout = planner.plan(contents, workload)
+  before = measure(workload, original.layout, contents.page_size)
+  after = measure(workload, layout, contents.page_size)
+  replacement = if after.total() < before.total() {
+    rewrite.rearranged(contents, original, layout)
+  } else {
+    none
+  }
+
+  Outcome { original: before, proposed: after, replacement }
+}

@@ -1,0 +1,62 @@
+import ./map_file
+import ./traces { Trace }
+
+// Arranges an image of 64-byte pages, whose bytes are 0 apart from these pointers to positions.
+fn arranged(objects: Str, size: Size, trace_text: Str, pointers: [(Int, Int)] = []) -> Outcome {
+  var bytes = List.filled(size, u8(0)), fleet = List<Trace>()
+  for (at, target) in pointers { bytes.store_le64(at, u64(0x1000 + target)) }
+  (contents, layout) = map_file.parse("image base 0x1000 page 64\n{objects}", size)
+  original = Image(contents, layout, bytes)
+  traces.parse(trace_text, contents, edit fleet)
+  arrange(contents, original, Workload(original.links, fleet))
+}
+
+// Objects o0, o1 and so on, one after another, each followed by the lines in `fields`.
+fn row_of(count: Int, size: Int, fields: Str = "") -> Text {
+  List.filled_by(count, i => "object o{i} at {i * size} size {size} align 8\n{fields}\n").join("")
+}
+
+fn worker(header: Str, objects: [Int], span: Str = "0 1") -> Text {
+  "worker {header}\n" + objects.map(i => "write o{i} {span}\n").join("")
+}
+
+test "each kind of worker ends up with just the pages that its objects fill" {
+  fleet = worker("web 100", [0, 4, 8, 12]) + worker("mail 10", [1, 5, 9, 13])
+  outcome = arranged(row_of(16, 16), 256, fleet)
+  expect outcome.original.per_worker == [4, 4]
+  expect outcome.proposed == Usage { shared: 4, fixed: 0, per_worker: [1, 1], private: 110 }
+  expect outcome.replacement is not none
+}
+
+test "what two kinds both write goes between what each writes alone" {
+  fleet = worker("web 100", [0, 4, 8, 12]) + worker("mail 10", [0, 4, 9, 13, 1, 5])
+  expect arranged(row_of(16, 16), 256, fleet).proposed.per_worker == [1, 2]
+}
+
+test "pointers that need fixing are gathered, and null ones aren't" {
+  outcome = arranged(row_of(16, 16, "pointer 8"), 256, "worker web 9", [
+    (8, 240),
+    (72, 0),
+    (136, 3),
+    (200, 192),
+  ])
+  expect outcome.original.fixed == 4 and outcome.proposed.fixed == 1
+}
+
+test "a tie keeps the original" {
+  outcome = arranged(row_of(8, 16), 128, worker("web 100", [4, 7]))
+  expect outcome.proposed == outcome.original and outcome.replacement is none
+}
+
+test "a better original is kept" {
+  // The original has both writes on one page. The planner takes small objects to be wholly written.
+  objects = "object second at 56 size 56 align 8\nobject first at 0 size 56 align 8"
+  outcome = arranged(objects, 112, "worker web 5\nwrite first 55 1\nwrite second 0 1")
+  expect outcome.original.total() == 7 and outcome.proposed.total() == 12
+  expect outcome.replacement is none
+}
+
+test "an image with no objects, or no writes, is kept" {
+  expect arranged("", 0, "worker web 5").replacement is none
+  expect arranged(row_of(8, 16), 128, "worker web 5").replacement is none
+}

@@ -1,0 +1,63 @@
+// Proposes a layout. Nothing here is trusted: the proposal is replayed and checked before it's
+// used.
+import ./blocks
+import ./catalog { Catalog, Layout }
+import ./pool { Piece, Placed, Pool }
+import ./replay { Workload }
+import ./writers { Teams, Writers }
+
+pub fn plan(contents: Catalog, workload: Workload) -> Layout {
+  teams = Teams(workload)
+  var (written, clean) =
+    blocks.gather(contents, teams.writers_of_parts(workload, contents.parts.size))
+  written.sort_by(block => gray_rank(block.writers))
+
+  var placed = List<Placed>(), end = 0
+  for block in written {
+    start = end.round_up(block.align)
+    for member in block.members {
+      placed.push(Placed { id: member.id, start: start + member.start, end: start + member.end })
+    }
+
+    end = start + block.size
+  }
+
+  fill_around(edit placed, clean)
+  layout_of(contents, placed)
+}
+
+// A set's position in the reflected Gray code, where each set differs from the next by one team.
+// The largest team's blocks are then all in one stretch, and so are the second's.
+fn gray_rank(writers: Writers) -> u64 {
+  var rank = writers
+  for shift in [1, 2, 4, 8, 16, 32] { rank ^= rank >> shift }
+  rank
+}
+
+// Clean pieces cost nothing on a written page, so they go in the gaps first, and then at the end.
+fn fill_around(edit placed: List<Placed>, take clean: List<Piece>) {
+  var unplaced = Pool(clean), fillers = List<Placed>(), end = 0
+  for piece in placed {
+    if piece.start > end { unplaced.fill(end, piece.start, edit fillers) }
+    end = piece.end
+  }
+
+  unplaced.drain(end, edit fillers)
+  placed.append(fillers)
+}
+
+// A field that has no place of its own stays in its object.
+fn layout_of(contents: Catalog, placed: [Placed]) -> Layout {
+  var own_starts = List<Size?>.filled(contents.parts.size, none), layout = Layout { size: 0 }
+  for piece in placed {
+    own_starts[piece.id] = piece.start
+    layout.size = max(layout.size, piece.end)
+  }
+
+  for id, part in contents.parts {
+    start = own_starts[id] else (layout.starts[part.owner] + part.offset)
+    layout.starts.push(start)
+  }
+
+  layout
+}
