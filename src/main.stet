@@ -1,7 +1,10 @@
 // The command line and the files. No other module uses a port.
 import cli
+import file_details
+import file_trees
 import io
 import system
+import ./arrange
 import ./catalog { Catalog }
 import ./image { Image }
 import ./map_file
@@ -16,36 +19,43 @@ const map_name = "image.map"
 // Arranges a preloaded image so that its workers can share most of its pages. IMAGE is a folder
 // that holds image.bin and image.map.
 type Command =
+  // write an image that needs less memory
+  | arrange(image: cli.File, traces: TraceFiles, Destination)
   | replay(image: cli.File, traces: TraceFiles)  // count the pages that the workers need
 
 type TraceFiles = List<cli.File> where it.size > 0
 
+data Destination {
+  out: cli.File,  // the folder to create
+}
+
 Command is cli.Cli
+Destination is cli.Cli { out as "-o --out FOLDER" }
 
 // The ways that a run can fail. Each one holds the message for the user.
 type Failure = bad_input(Text) | read_failed(Text) | write_failed(Text)
 
-data Input { contents: Catalog, image: Image, workload: Workload }
+data Input { map_text: List<u8>, contents: Catalog, image: Image, workload: Workload }
 
-fn read_file(path: Path) -> List<u8> {
+fn read_whole(path: Path) -> List<u8> {
   io.read(path) catch e { fail Failure.read_failed("{e}") }
 }
 
 fn read_input(folder: Path, trace_files: [cli.File]) -> Input {
   map_path: Path = "{folder}/{map_name}"
-  map_text = read_file(map_path)
-  bytes = read_file("{folder}/{bytes_name}")
+  map_text = read_whole(map_path)
+  bytes = read_whole("{folder}/{bytes_name}")
   (contents, layout) = map_file.parse(map_text, bytes.size) catch e { fail mistake_in(map_path, e) }
   original = Image(contents, layout, bytes) catch e { fail mistake_in(folder, e) }
 
   var fleet = List<Trace>()
   for file in trace_files {
-    text = read_file(file.path())
+    text = read_whole(file.path())
     traces.parse(text, contents, edit fleet) catch e { fail mistake_in(file.path(), e) }
   }
 
   workload = Workload(original.links, fleet)
-  Input { contents, image: original, workload }
+  Input { map_text, contents, image: original, workload }
 }
 
 fn mistake_in(path: Path, mistake: Mistake) -> Failure { :bad_input("{path}: {mistake.message}") }
@@ -61,8 +71,40 @@ fn run_replay(input: Input) {
   print(report.usage_table(input.workload.traces, input.contents.page_size, [("image", usage)]))
 }
 
+fn run_arrange(folder: Path, trace_files: [cli.File], out: Path) {
+  input = read_input(folder, trace_files)
+  mode = file_mode(folder) catch e { fail Failure.read_failed("{e}") }
+  outcome = arrange.arrange(input.contents, input.image, input.workload)
+  if outcome.replacement is some(moved) {
+    save_image(out, mode, map_file.format(input.contents, moved.layout), moved.bytes)
+  } else {
+    save_image(out, mode, input.map_text, input.image.bytes)
+  }
+
+  print(report.comparison(input.contents, input.workload.traces, outcome))
+}
+
+// An image may hold secrets, so the new files are no more open than the original's bytes.
+fn file_mode(folder: Path) -> Int {
+  path: Path = "{folder}/{bytes_name}"
+  metadata = file_details.metadata(path, follow: true) else fail io.error(path, :missing)
+  0o600 | (metadata.mode & 0o066)
+}
+
+// The folder appears with both files or not at all, and never replaces anything.
+fn save_image(out: Path, mode: Int, map_text: [u8], bytes: [u8]) {
+  options = system.TreeOptions { max_total_bytes: map_text.size + bytes.size, mode }
+  file_trees.save_tree_with(out, options, (edit tree) => {
+    tree.add_file(bytes_name, fill: add => add(bytes))
+    tree.add_file(map_name, fill: add => add(map_text))
+  }) catch e {
+    fail Failure.write_failed("can't create {out}: {e}")
+  }
+}
+
 fn run(command: Command) {
   match command {
+    :arrange(folder, trace_files, to) => run_arrange(folder.path(), trace_files, to.out.path())
     :replay(folder, trace_files) => run_replay(read_input(folder.path(), trace_files))
   }
 }

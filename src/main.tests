@@ -1,5 +1,5 @@
 // These tests run the real main on a simulated machine.
-import server/scenarios { CommandResult, run_command, write_file }
+import server/scenarios { CommandResult, read_file, read_file_bytes, run_command, write_file }
 
 // Four pages of 64 bytes. Each has something that's written, and something that isn't.
 const sample_map = """
@@ -91,5 +91,69 @@ test "a missing file or argument exits with 2" with scenarios {
   with_tool(() => {
     expect run_command("replay app x") == failure(2, "\"x\": no such file or folder")
     expect run_command("replay app").exit_code == 2
+  })
+}
+
+test "arrange compares the layouts, and writes an image that replays as it said" with scenarios {
+  with_tool(() => {
+    expect run_command("arrange app all.trace --out new") == CommandResult {
+      stdout: """
+                                    workers  original  proposed
+        pages with pointer fixes                    2         2
+        private pages of each web       100         4         3
+        private pages of each mail       10         2         1
+        private pages in all            110       420       310
+        shared pages                                4         4
+        total pages                               424       314
+        private memory                       26.3 KiB  19.4 KiB
+        total memory                         26.5 KiB  19.6 KiB
+
+        Rearranged the image, which saves 6.9 KiB (25.9%).
+
+        """,
+    }
+
+    expect run_command("replay new all.trace").stdout.lines()[6].words().list()
+      == ["total", "pages", "314"]
+  })
+}
+
+test "an original that's kept is copied byte for byte" with scenarios {
+  with_tool(() => {
+    write_file("idle.trace", "worker idle 50 no-fixes")
+    result = run_command("arrange app idle.trace --out new")
+    expect result.exit_code == 0
+    expect result.stdout.ends_with(
+      "\nKept the original, as the proposal doesn't use less total memory.\n"
+    )
+    expect read_file("new/image.map") == sample_map
+    expect read_file_bytes("new/image.bin") == sample_bytes()
+  })
+}
+
+test "nothing that exists is replaced" with scenarios {
+  with_tool(() => {
+    out = each("app", "app/image.bin", "all.trace")
+    expect run_command("arrange app all.trace --out {out}")
+      == failure(3, "can't create {out}: it already exists")
+    expect read_file("app/image.map") == sample_map and read_file("all.trace") == sample_traces
+    expect read_file_bytes("app/image.bin") == sample_bytes()
+  })
+}
+
+test "whatever fails, the new image is whole or missing" with scenarios {
+  with_tool(() => scenarios.check_all_or_nothing("arrange app all.trace --out new", reads: [
+    "replay new all.trace",
+  ]))
+}
+
+test "two runs with one destination don't mix their files" with scenarios {
+  with_tool(() => {
+    write_file("other.trace", "worker cron 9 no-fixes\nwrite greeting 0 1\nwrite table 0 1")
+    scenarios.check_concurrent(
+      "arrange app all.trace --out new",
+      "arrange app other.trace --out new",
+      busy: ["in progress"],
+    )
   })
 }

@@ -1,9 +1,25 @@
 // The text that's printed for the user.
 import printf
 import unicode
-import ./catalog { PageSize }
+import ./arrange { Outcome }
+import ./catalog { Catalog, PageSize }
 import ./replay { Usage }
 import ./traces { Trace }
+
+pub fn comparison(contents: Catalog, fleet: [Trace], outcome: Outcome) -> Text {
+  columns = [("original", outcome.original), ("proposed", outcome.proposed)]
+  "{usage_table(fleet, contents.page_size, columns)}\n{verdict(contents, outcome)}\n"
+}
+
+fn verdict(contents: Catalog, outcome: Outcome) -> Text {
+  if outcome.replacement is none {
+    return "Kept the original, as the proposal doesn't use less total memory."
+  }
+
+  saved = outcome.original.total() - outcome.proposed.total()
+  tenths = saved * 1000 / outcome.original.total()
+  "Rearranged the image, which saves {memory(saved, contents.page_size)} ({tenths / 10}.{tenths % 10}%)."
+}
 
 // A table with a titled column for each layout.
 pub fn usage_table(fleet: [Trace], page_size: PageSize, columns: [(Str, Usage)]) -> Text {
