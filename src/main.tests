@@ -1,5 +1,6 @@
 // These tests run the real main on a simulated machine.
 import server/scenarios { CommandResult, read_file, read_file_bytes, run_command, write_file }
+import ./model
 
 // Four pages of 64 bytes. Each has something that's written, and something that isn't.
 const sample_map = """
@@ -155,5 +156,59 @@ test "two runs with one destination don't mix their files" with scenarios {
       "arrange app other.trace --out new",
       busy: ["in progress"],
     )
+  })
+}
+
+// One column of a report: each kind's private pages, and the fleet's total. 1 is the last column.
+fn reported(stdout: Str, from_right: Int) -> (List<Int>, Int) {
+  var private = List<Int>(), total = -1
+  for line in stdout.lines() {
+    cell = line.words().list().reversed().get(from_right - 1)?.to_int() else continue
+    if line.starts_with("private pages of each") { private.push(cell) }
+    if line.starts_with("total pages") { total = cell }
+  }
+
+  (private, total)
+}
+
+// Arranges the image in one folder into another, and holds the result to the model.
+fn expect_sound_run(world: model.World, from: Str, to: Str) {
+  result = run_command("arrange {from} world.trace --out {to}")
+  expect result.exit_code == 0
+
+  (old_map, old_bytes) = image_in(from)
+  (new_map, new_bytes) = image_in(to)
+  world.expect_same_objects(world.places(new_map), new_bytes)
+  before = world.pages(world.places(old_map), old_bytes.size)
+  after = world.pages(world.places(new_map), new_bytes.size)
+  expect reported(result.stdout, 2) == before
+  if result.stdout.contains("Kept the original") {
+    expect new_map == old_map and new_bytes == old_bytes
+    expect reported(result.stdout, 1).1 >= before.1
+  } else {
+    expect reported(result.stdout, 1) == after and after.1 < before.1
+  }
+}
+
+fn image_in(folder: Str) -> (Text, List<u8>) {
+  (
+    read_file("{folder}/image.map") else panic("no map"),
+    read_file_bytes("{folder}/image.bin") else panic("no bytes"),
+  )
+}
+
+test "a generated image, and then its arrangement, agree with the model" (seed: u32)
+    with scenarios {
+  world = model.generate(seed)
+  (map, bytes) = world.files()
+  trace_text = world.trace_text()
+  files: [(Str, [u8])] = [
+    ("first/image.map", map),
+    ("first/image.bin", bytes),
+    ("world.trace", trace_text),
+  ]
+  scenarios.run(main, autostart: false, files: files, () => {
+    expect_sound_run(world, "first", "second")
+    expect_sound_run(world, "second", "third")
   })
 }

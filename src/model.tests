@@ -1,0 +1,191 @@
+// A slow model of the spec, which knows only the files' formats and calls none of the program.
+import random
+
+const base = 0x40_0000
+
+data Field { offset: Int, size: Int, align: Int }
+data Link { offset: Int, target: Int?, byte: Int, is_end: Bool }
+data Thing { align: Int, value: List<u8>, fields: List<Field>, links: List<Link> }
+data Kind { workers: Int, fixes: Bool, written: List<(Int, Int, Int)> }
+
+// Objects and traces, with no addresses.
+pub data World { page: Int, things: List<Thing>, kinds: List<Kind> }
+
+// Where each byte of each object is, and where each object's body is.
+pub data Places { bodies: List<Int> = [], bytes: List<List<Int>> = [] }
+
+pub fn generate(seed: u32) -> World {
+  var rng = random.new(seed)
+  page = 16 << rng.below(4)
+  var things = List.filled_by(1 + rng.below(25), _ => random_thing(edit rng, page))
+  sizes = things.map(thing => thing.value.size)
+  for edit thing in things {
+    for edit link in thing.links {
+      target = rng.below(sizes.size)
+      if rng.below(4) > 0 { link.target = target }
+      if rng.below(3) == 0 { link.byte = rng.below(sizes[target]) }
+    }
+  }
+
+  // Now and then there are more kinds than the planner has teams.
+  kind_count = if rng.below(10) == 0 { 70 } else { 1 + rng.below(4) }
+  kinds = List.filled_by(kind_count, _ => {
+    written = List.filled_by(rng.below(12), _ => {
+      thing = rng.below(sizes.size)
+      offset = if rng.below(2) == 0 { 0 } else { rng.below(sizes[thing]) }
+      longest = if rng.below(3) == 0 {
+        sizes[thing] - offset
+      } else {
+        min(4, sizes[thing] - offset)
+      }
+
+      (thing, offset, Int(rng.below(longest + 1)))
+    })
+
+    Kind { workers: [0, 1, 3, 200][rng.below(4)], fixes: rng.below(2) == 0, written }
+  })
+
+  World { page, things, kinds }
+}
+
+fn random_thing(edit rng: random.Rng, page: Int) -> Thing {
+  var thing = Thing { align: min(1 << rng.below(6), page), value: [], fields: [], links: [] }
+  for _ in 0..=rng.below(4) {
+    offset = thing.value.size
+    is_pointer = rng.below(4) == 0
+    size = if is_pointer {
+      8
+    } else if rng.below(8) == 0 {
+      1 + rng.below(3 * page)
+    } else {
+      1 + rng.below(12)
+    }
+
+    if is_pointer {
+      thing.links.push(Link { offset, target: none, byte: 0, is_end: rng.below(4) == 0 })
+    }
+
+    if rng.below(3) == 0 {
+      thing.fields.push(Field { offset, size, align: offset.gcd(thing.align) })
+    }
+
+    for _ in 0..size { thing.value.push(u8(1 + rng.below(255))) }
+  }
+
+  thing
+}
+
+// Returns the map and bytes of an image that has the objects in order, with some gaps.
+pub fn World.files(self) -> (Text, List<u8>) {
+  var map = "image base {base} page {@page}\n", end = 0
+  for i, thing in @things {
+    start = (end + i % 3).round_up(thing.align)
+    map.add("object t{i} at {start} size {thing.value.size} align {thing.align}\n")
+    for field in thing.fields {
+      map.add("movable {field.offset} size {field.size} align {field.align}\n")
+    }
+
+    for link in thing.links {
+      map.add("pointer {link.offset}" + if link.is_end { " end\n" } else { "\n" })
+    }
+
+    end = start + thing.value.size
+  }
+
+  places = @places(map)
+  var bytes = List.filled(end, u8(0xee))
+  for i, at in places.bytes {
+    for offset, byte in @value_of(i, places) { bytes[at[offset]] = byte }
+  }
+
+  (map, bytes)
+}
+
+pub fn World.trace_text(self) -> Text {
+  var text = ""
+  for i, kind in @kinds {
+    text.add("worker k{i} {kind.workers}" + if kind.fixes { "\n" } else { " no-fixes\n" })
+    for (thing, offset, size) in kind.written { text.add("write t{thing} {offset} {size}\n") }
+  }
+
+  text
+}
+
+// Reads a map, and expects that it moves only movable fields, and keeps every alignment.
+pub fn World.places(self, map: Str) -> Places {
+  var places = Places {}
+  for line in map.lines() {
+    match line.words().list() {
+      ["object", name, "at", at, ..] => {
+        expect name == "t{places.bodies.size}"
+        thing = @things[places.bodies.size]
+        expect (base + number(at)) % thing.align == 0
+        places.bodies.push(number(at))
+        places.bytes.push(List.filled_by(thing.value.size, offset => number(at) + offset))
+      }
+      ["movable", offset, _, _, _, _, "at", at] => {
+        i = places.bodies.size - 1
+        field = @things[i].fields.first_where(field => field.offset == number(offset))
+          else panic("it isn't movable")
+        expect (base + number(at)) % field.align == 0
+        for byte in 0..field.size { places.bytes[i][field.offset + byte] = number(at) + byte }
+      }
+      else => {}
+    }
+  }
+
+  expect places.bodies.size == @things.size
+  places
+}
+
+fn number(word: Str) -> Int { word.to_int() else panic("expected a number") }
+
+// The object's bytes, with the addresses that its pointers have in these places.
+fn World.value_of(self, i: Int, places: Places) -> List<u8> {
+  var value = copy @things[i].value
+  for link in @things[i].links {
+    var address = 0
+    if link.target is some(target) {
+      address = base + places.bodies[target] + link.byte + Int(link.is_end)
+
+      // An inner pointer has to find the very byte that it did before.
+      if link.byte > 0 or link.is_end {
+        expect places.bytes[target][link.byte] == places.bodies[target] + link.byte
+      }
+    }
+
+    value.store_le64(link.offset, u64(address))
+  }
+
+  value
+}
+
+pub fn World.expect_same_objects(self, places: Places, bytes: [u8]) {
+  var used = Set<Int>()
+  for i, positions in places.bytes {
+    expect positions.map(at => bytes[at]) == @value_of(i, places)
+    for at in positions { expect used.add(at) }
+  }
+}
+
+// Returns the private pages of one worker of each kind, and the fleet's total.
+pub fn World.pages(self, places: Places, image_size: Int) -> (List<Int>, Int) {
+  var total = (image_size + @page - 1) / @page
+  private = @kinds.map(kind => {
+    var written = copy kind.written, pages = Set<Int>()
+    for i, thing in @things {
+      for link in thing.links {
+        if kind.fixes and link.target is not none { written.push((i, link.offset, 8)) }
+      }
+    }
+
+    for (thing, offset, size) in written {
+      for at in places.bytes[thing][offset..offset + size] { _ = pages.add(at / @page) }
+    }
+
+    total += kind.workers * pages.size
+    Int(pages.size)
+  })
+
+  (private, total)
+}
