@@ -23,7 +23,7 @@ pub fn arrange(contents: Catalog, original: Image, workload: Workload) -> Outcom
       and keeps_objects(contents, original, moved)
   }
 
-  layout = planner.plan(contents, workload)
+  layout = planner.plan(contents, original.links, workload)
   before = measure(workload, original.layout, contents.page_size)
   after = measure(workload, layout, contents.page_size)
   replacement = if after.total() < before.total() {

@@ -60,3 +60,23 @@ test "an image with no objects, or no writes, is kept" {
   expect arranged("", 0, "worker web 5").replacement is none
   expect arranged(row_of(8, 16), 128, "worker web 5").replacement is none
 }
+
+fn numbers(count: Int) -> List<Int> { List.filled_by(count, i => i) }
+
+test "counters leave objects that are otherwise only read" {
+  outcome =
+    arranged(row_of(16, 64, "movable 0 size 4 align 4"), 1024, worker("web 100", numbers(16)))
+  expect outcome.proposed == Usage { shared: 17, fixed: 0, per_worker: [1], private: 100 }
+}
+
+test "counters stay if they aren't movable" {
+  outcome =
+    arranged(row_of(16, 64, "movable 4 size 4 align 4"), 1024, worker("web 100", numbers(16)))
+  expect outcome.proposed.per_worker == [16] and outcome.replacement is none
+}
+
+test "movable pointers are gathered for their fixes" {
+  objects = row_of(8, 64, "pointer 8\nmovable 8 size 8 align 8")
+  outcome = arranged(objects, 512, "worker web 9", numbers(8).map(i => (i * 64 + 8, i * 64)))
+  expect outcome.original.fixed == 8 and outcome.proposed.fixed == 1
+}

@@ -1,19 +1,29 @@
 // Gathers the pieces that have the same writers into blocks.
 import ./catalog { Catalog, PageSize }
 import ./pool { Piece, Placed, Pool }
+import ./splitting
 import ./writers { Writers }
 
 // Pieces that are placed as one. Its members' positions count from its start.
 pub data Block { writers: Writers, size: Size, align: PageSize, members: List<Placed> }
 
 // Returns the blocks, and the pieces that nobody writes.
-pub fn gather(contents: Catalog, writers_of_parts: [Writers]) -> (List<Block>, List<Piece>) {
+pub fn gather(
+  contents: Catalog,
+  writers_of_parts: [Writers],
+  separated: [Bool],
+) -> (List<Block>, List<Piece>) {
   var groups = Map<Writers, List<Piece>>(), clean = List<Piece>()
-  for _, object in contents.names {
-    part = contents.parts[object]
-    var writers = u64(0)
-    for set in writers_of_parts[object..object + 1 + part.field_count] { writers |= set }
-    piece = Piece { id: object, size: part.size, align: part.align }
+  for id, part in contents.parts {
+    if part.owner != id and not separated[id] { continue }
+
+    writers = if separated[id] {
+      writers_of_parts[id]
+    } else {
+      splitting.writers_of_body(contents, id, writers_of_parts, separated)
+    }
+
+    piece = Piece { id, size: part.size, align: part.align }
     if writers == 0 { clean.push(piece) } else { groups.get_or_insert(writers, []).push(piece) }
   }
 

@@ -100,22 +100,22 @@ test "arrange compares the layouts, and writes an image that replays as it said"
     expect run_command("arrange app all.trace --out new") == CommandResult {
       stdout: """
                                     workers  original  proposed
-        pages with pointer fixes                    2         2
-        private pages of each web       100         4         3
+        pages with pointer fixes                    2         1
+        private pages of each web       100         4         1
         private pages of each mail       10         2         1
-        private pages in all            110       420       310
+        private pages in all            110       420       110
         shared pages                                4         4
-        total pages                               424       314
-        private memory                       26.3 KiB  19.4 KiB
-        total memory                         26.5 KiB  19.6 KiB
+        total pages                               424       114
+        private memory                       26.3 KiB   6.9 KiB
+        total memory                         26.5 KiB   7.1 KiB
 
-        Rearranged the image, which saves 6.9 KiB (25.9%).
+        Rearranged the image, with 2 fields separated. It saves 19.4 KiB (73.1%).
 
         """,
     }
 
     expect run_command("replay new all.trace").stdout.lines()[6].words().list()
-      == ["total", "pages", "314"]
+      == ["total", "pages", "114"]
   })
 }
 

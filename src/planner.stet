@@ -1,15 +1,32 @@
 // Proposes a layout. Nothing here is trusted: the proposal is replayed and checked before it's
 // used.
+import parallel
 import ./blocks
 import ./catalog { Catalog, Layout }
+import ./image { Link }
 import ./pool { Piece, Placed, Pool }
 import ./replay { Workload }
+import ./splitting
 import ./writers { Teams, Writers }
 
-pub fn plan(contents: Catalog, workload: Workload) -> Layout {
+// The choice of fields rests on estimates, so this also tries leaving them all in their objects.
+pub fn plan(contents: Catalog, links: [Link], workload: Workload) -> Layout {
   teams = Teams(workload)
-  var (written, clean) =
-    blocks.gather(contents, teams.writers_of_parts(workload, contents.parts.size))
+  writers_of_parts = teams.writers_of_parts(workload, contents.parts.size)
+  var choices: List<List<Bool>> = [List.filled(contents.parts.size, false)]
+  choices.push_unique(splitting.choose(contents, links, teams, writers_of_parts))
+
+  var trials = parallel.map(choices, separated => {
+    layout = cluster(contents, writers_of_parts, separated)
+    (replay.measure(workload, layout, contents.page_size).total(), layout)
+  })
+
+  trials.sort_by(((total, _)) => total)
+  trials.remove(0).1
+}
+
+fn cluster(contents: Catalog, writers_of_parts: [Writers], separated: [Bool]) -> Layout {
+  var (written, clean) = blocks.gather(contents, writers_of_parts, separated)
   written.sort_by(block => gray_rank(block.writers))
 
   var placed = List<Placed>(), end = 0

@@ -12,13 +12,15 @@ pub fn comparison(contents: Catalog, fleet: [Trace], outcome: Outcome) -> Text {
 }
 
 fn verdict(contents: Catalog, outcome: Outcome) -> Text {
-  if outcome.replacement is none {
-    return "Kept the original, as the proposal doesn't use less total memory."
-  }
+  moved = outcome.replacement
+    else return "Kept the original, as the proposal doesn't use less total memory."
 
+  var separated = 0
+  for id, part in contents.parts { separated += Int(moved.layout.is_separated(id, part)) }
   saved = outcome.original.total() - outcome.proposed.total()
   tenths = saved * 1000 / outcome.original.total()
-  "Rearranged the image, which saves {memory(saved, contents.page_size)} ({tenths / 10}.{tenths % 10}%)."
+  saving = "{memory(saved, contents.page_size)} ({tenths / 10}.{tenths % 10}%)"
+  "Rearranged the image, with {separated.with_noun("field", "fields")} separated. It saves {saving}."
 }
 
 // A table with a titled column for each layout.

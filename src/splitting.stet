@@ -1,0 +1,79 @@
+// Chooses which movable fields leave their objects.
+import ./catalog { Catalog, PartId }
+import ./image { Link }
+import ./writers { Teams, Writers }
+
+// Returns, for each part, whether it's a field to separate.
+pub fn choose(
+  contents: Catalog,
+  links: [Link],
+  teams: Teams,
+  writers_of_parts: [Writers],
+) -> List<Bool> {
+  var separated = List.filled_by(contents.parts.size, id => not contents.is_object(id))
+  for link in links {
+    if link.pinned_field(contents) is some(field) { separated[field] = false }
+  }
+
+  for _, object in contents.names {
+    if contents.parts[object].field_count > 0 {
+      rejoin_fields(contents, object, teams, writers_of_parts, edit separated)
+    }
+  }
+
+  separated
+}
+
+// Who writes the object, counting the fields that stay in it.
+pub fn writers_of_body(
+  contents: Catalog,
+  object: PartId,
+  writers_of_parts: [Writers],
+  separated: [Bool],
+) -> Writers {
+  var writers = u64(0)
+  for id in object..=object + contents.parts[object].field_count {
+    if not separated[id] { writers |= writers_of_parts[id] }
+  }
+
+  writers
+}
+
+// Puts back each of an object's fields that isn't worth separating. Costs are in bytes over the
+// whole fleet, and suppose that each piece will be packed among others with the same writers.
+fn rejoin_fields(
+  contents: Catalog,
+  object: PartId,
+  teams: Teams,
+  writers_of_parts: [Writers],
+  edit separated: [Bool],
+) {
+  size = contents.parts[object].size
+  fields_end = object + 1 + contents.parts[object].field_count
+  var body = writers_of_body(contents, object, writers_of_parts, separated)
+
+  // In an object of several pages, a field's own page may be clean although another one isn't.
+  is_large = size > contents.page_size
+  var everyone = body, cost_apart = i128(0)
+  for id in object + 1..fields_end {
+    if not separated[id] { continue }
+    writers = writers_of_parts[id]
+    everyone |= writers
+
+    // A separated field leaves a hole, so the shared image grows too.
+    apart = i128(contents.parts[id].size) * (teams.workers(writers) + 1)
+    added = if is_large { writers } else { writers & ~body }
+    together = i128(min(size, contents.page_size)) * teams.workers(added)
+    if together <= apart {
+      separated[id] = false
+      body |= writers
+    } else {
+      cost_apart += apart
+    }
+  }
+
+  // Fields that each look worth separating may not be, if there's little left without them.
+  if not is_large and i128(size) * teams.workers(everyone & ~body) <= cost_apart {
+    separated[object + 1..fields_end].fill(false)
+  }
+}
