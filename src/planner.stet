@@ -3,6 +3,7 @@
 import parallel
 import ./blocks
 import ./catalog { Catalog, Layout }
+import ./chain
 import ./image { Link }
 import ./pool { Piece, Placed, Pool }
 import ./replay { Workload }
@@ -17,7 +18,7 @@ pub fn plan(contents: Catalog, links: [Link], workload: Workload) -> Layout {
   choices.push_unique(splitting.choose(contents, links, teams, writers_of_parts))
 
   var trials = parallel.map(choices, separated => {
-    layout = cluster(contents, writers_of_parts, separated)
+    layout = cluster(contents, teams, writers_of_parts, separated)
     (replay.measure(workload, layout, contents.page_size).total(), layout)
   })
 
@@ -25,18 +26,20 @@ pub fn plan(contents: Catalog, links: [Link], workload: Workload) -> Layout {
   trials.remove(0).1
 }
 
-fn cluster(contents: Catalog, writers_of_parts: [Writers], separated: [Bool]) -> Layout {
+fn cluster(
+  contents: Catalog,
+  teams: Teams,
+  writers_of_parts: [Writers],
+  separated: [Bool],
+) -> Layout {
   var (written, clean) = blocks.gather(contents, writers_of_parts, separated)
   written.sort_by(block => gray_rank(block.writers))
 
-  var placed = List<Placed>(), end = 0
-  for block in written {
-    start = end.round_up(block.align)
-    for member in block.members {
+  var placed = List<Placed>()
+  for index, start in chain.starts(written, teams, contents.page_size) {
+    for member in written[index].members {
       placed.push(Placed { id: member.id, start: start + member.start, end: start + member.end })
     }
-
-    end = start + block.size
   }
 
   fill_around(edit placed, clean)

@@ -1,0 +1,90 @@
+// Puts blocks one after another, and chooses which of them skip ahead to a new page.
+import ./blocks { Block }
+import ./catalog { PageSize }
+import ./writers { Teams, Writers }
+
+// Whether a skip pays depends on the blocks that follow, so this many attempts are kept going.
+const beam_width = 8
+
+// A block that doesn't come right after the one before it.
+data Skip { block: Size, start: Size, previous: Size? }
+
+// One way to place the blocks so far.
+data Attempt {
+  private_pages: i128 = 0,
+  end: Size = 0,
+  open: Writers = 0,  // Who writes the page that `end` is on.
+  last_skip: Size? = none,
+}
+
+// Returns where each block starts.
+pub fn starts(sequence: [Block], teams: Teams, page_size: PageSize) -> List<Size> {
+  var attempts: List<Attempt> = [Attempt {}], skips = List<Skip>()
+  for index, block in sequence {
+    best = attempts[0]
+    for edit attempt in attempts {
+      attempt = attempt.followed_by(block, attempt.end.round_up(block.align), teams, page_size)
+    }
+
+    start = best.end.round_up(page_size)
+    skips.push(Skip { block: index, start, previous: best.last_skip })
+    attempts.push(Attempt {
+      ..best.followed_by(block, start, teams, page_size),
+      last_skip: skips.size - 1,
+    })
+
+    keep_best(edit attempts, page_size)
+  }
+
+  starts_with_skips(sequence, skips, attempts[0].last_skip)
+}
+
+fn Attempt.followed_by(
+  self,
+  block: Block,
+  start: Size,
+  teams: Teams,
+  page_size: PageSize,
+) -> Attempt {
+  end = start + block.size
+  (open_page, first, last) = (@end / page_size, start / page_size, (end - 1) / page_size)
+  var next = Attempt { ..self, end, open: if end / page_size == open_page { @open } else { 0 } }
+  next.private_pages += i128(teams.workers(block.writers)) * (last - first + 1)
+  if first == open_page { next.private_pages -= teams.workers(block.writers & @open) }
+  if last == end / page_size { next.open |= block.writers }
+  next
+}
+
+// Leaves the best attempt first. Of two that end alike on a page, the worse can never catch up.
+fn keep_best(edit attempts: List<Attempt>, page_size: PageSize) {
+  attempts.sort_by(attempt => (attempt.private_pages, attempt.end))
+  var kept = 0
+  for index in 0..attempts.size {
+    attempt = attempts[index]
+    if not attempts[..kept].any(
+      better => better.open == attempt.open and (better.end - attempt.end) & (page_size - 1) == 0
+    ) {
+      attempts[kept] = attempt
+      kept += 1
+    }
+  }
+
+  attempts.truncate(min(kept, beam_width))
+}
+
+fn starts_with_skips(sequence: [Block], skips: [Skip], last_skip: Size?) -> List<Size> {
+  var skipped_to = List<Size?>.filled(sequence.size, none), next = last_skip
+  while next is some(index) {
+    skipped_to[skips[index].block] = skips[index].start
+    next = skips[index].previous
+  }
+
+  var all = List<Size>(), end = 0
+  for index, block in sequence {
+    start = skipped_to[index] else end.round_up(block.align)
+    all.push(start)
+    end = start + block.size
+  }
+
+  all
+}
