@@ -80,3 +80,13 @@ test "movable pointers are gathered for their fixes" {
   outcome = arranged(objects, 512, "worker web 9", numbers(8).map(i => (i * 64 + 8, i * 64)))
   expect outcome.original.fixed == 8 and outcome.proposed.fixed == 1
 }
+
+test "a large object slides so that its written bytes share a page" {
+  outcome = arranged(row_of(4, 256), 1024, worker("web 100", numbers(4), "40 60"))
+  expect outcome.original.per_worker == [8] and outcome.proposed.per_worker == [4]
+}
+
+test "large objects that are wholly written stay close together" {
+  outcome = arranged(row_of(16, 72), 1152, worker("web 100", numbers(8).map(i => 2 * i), "0 72"))
+  expect outcome.proposed.per_worker == [9] and outcome.proposed.shared == 18
+}

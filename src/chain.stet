@@ -1,4 +1,5 @@
-// Puts blocks one after another, and chooses which of them skip ahead to a new page.
+// Puts blocks one after another, and chooses which of them skip ahead to their best place in a
+// page.
 import ./blocks { Block }
 import ./catalog { PageSize }
 import ./writers { Teams, Writers }
@@ -26,7 +27,7 @@ pub fn starts(sequence: [Block], teams: Teams, page_size: PageSize) -> List<Size
       attempt = attempt.followed_by(block, attempt.end.round_up(block.align), teams, page_size)
     }
 
-    start = best.end.round_up(page_size)
+    start = best.end + (block.phase - best.end).floor_mod(page_size)
     skips.push(Skip { block: index, start, previous: best.last_skip })
     attempts.push(Attempt {
       ..best.followed_by(block, start, teams, page_size),
@@ -47,11 +48,15 @@ fn Attempt.followed_by(
   page_size: PageSize,
 ) -> Attempt {
   end = start + block.size
-  (open_page, first, last) = (@end / page_size, start / page_size, (end - 1) / page_size)
-  var next = Attempt { ..self, end, open: if end / page_size == open_page { @open } else { 0 } }
-  next.private_pages += i128(teams.workers(block.writers)) * (last - first + 1)
-  if first == open_page { next.private_pages -= teams.workers(block.writers & @open) }
-  if last == end / page_size { next.open |= block.writers }
+  (open_page, end_page) = (@end / page_size, end / page_size)
+  var next = Attempt { ..self, end, open: if end_page == open_page { @open } else { 0 } }
+  for span in block.spans {
+    (first, last) = ((start + span.start) / page_size, (start + span.end - 1) / page_size)
+    next.private_pages += i128(teams.workers(span.writers)) * (last - first + 1)
+    if first == open_page { next.private_pages -= teams.workers(span.writers & @open) }
+    if last == end_page { next.open |= span.writers }
+  }
+
   next
 }
 

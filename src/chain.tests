@@ -1,4 +1,5 @@
 import ./replay { Workload }
+import ./spans { Span }
 import ./traces { Trace }
 
 const web = u64(1) << 63
@@ -8,7 +9,14 @@ const cron = u64(1) << 61
 fn starts_of(shapes: [(Writers, Int)]) -> List<Size> {
   fleet =
     [100, 10, 1].map(workers => Trace { name: "", workers: u32(workers), fixes_pointers: false })
-  sequence = shapes.map(((writers, size)) => Block { writers, size, align: 4, members: [] })
+  sequence = shapes.map(((writers, size)) => Block {
+    writers,
+    size,
+    align: 4,
+    members: [],
+    spans: [Span { writers, start: 0, end: size }],
+  })
+
   starts(sequence, Teams(Workload([], fleet)), 64)
 }
 

@@ -18,7 +18,7 @@ pub fn plan(contents: Catalog, links: [Link], workload: Workload) -> Layout {
   choices.push_unique(splitting.choose(contents, links, teams, writers_of_parts))
 
   var trials = parallel.map(choices, separated => {
-    layout = cluster(contents, teams, writers_of_parts, separated)
+    layout = cluster(contents, workload, teams, writers_of_parts, separated)
     (replay.measure(workload, layout, contents.page_size).total(), layout)
   })
 
@@ -28,11 +28,12 @@ pub fn plan(contents: Catalog, links: [Link], workload: Workload) -> Layout {
 
 fn cluster(
   contents: Catalog,
+  workload: Workload,
   teams: Teams,
   writers_of_parts: [Writers],
   separated: [Bool],
 ) -> Layout {
-  var (written, clean) = blocks.gather(contents, writers_of_parts, separated)
+  var (written, clean) = blocks.gather(contents, workload, teams, writers_of_parts, separated)
   written.sort_by(block => gray_rank(block.writers))
 
   var placed = List<Placed>()

@@ -1,0 +1,99 @@
+// Follows the writes inside pieces that are larger than a page, where it matters which bytes
+// change.
+import ./catalog { Catalog, PageSize, PartId }
+import ./replay { Workload }
+import ./traces { Write }
+import ./writers { Teams, Writers }
+
+// Bytes of a block whose pages are all changed by these writers, wherever the block goes.
+pub data Span { writers: Writers, start: Size, end: Size }
+
+// Returns the spans of each large piece that's written. No team has two that can share a page.
+pub fn of_large_pieces(
+  contents: Catalog,
+  workload: Workload,
+  teams: Teams,
+  separated: [Bool],
+) -> Map<PartId, List<Span>> {
+  is_in_large = List.filled_by(contents.parts.size, id => {
+    contents.parts[if separated[id] { id } else { contents.parts[id].owner }].size
+      > contents.page_size
+  })
+
+  fixes =
+    merged(in_large_pieces(workload.fixes, contents, separated, is_in_large), contents.page_size)
+  var by_team = Map<Writers, List<Write>>()
+  for i, trace in workload.traces {
+    if teams.of_trace[i] == 0 { continue }
+    edit writes = by_team.get_or_insert(teams.of_trace[i], [])
+    writes.append(in_large_pieces(trace.writes, contents, separated, is_in_large))
+    if trace.fixes_pointers { writes.extend(fixes) }
+  }
+
+  var by_piece = Map<PartId, List<Span>>()
+  for (team, writes) in take by_team.into_list() {
+    for write in merged(writes, contents.page_size) {
+      span = Span { writers: team, start: write.offset, end: write.offset + write.size }
+      by_piece.get_or_insert(write.part, []).push(span)
+    }
+  }
+
+  by_piece
+}
+
+// A write to a field that stays in its object becomes a write to the object.
+fn in_large_pieces(
+  writes: [Write],
+  contents: Catalog,
+  separated: [Bool],
+  is_in_large: [Bool],
+) -> List<Write> {
+  writes.filter_map(write => {
+    if not is_in_large[write.part] { return none }
+    if separated[write.part] { return write }
+    part = contents.parts[write.part]
+    Write { part: part.owner, offset: part.offset + write.offset, size: write.size }
+  })
+}
+
+// Joins writes that are less than a page apart, since no clean page can fit between them.
+fn merged(take writes: List<Write>, page_size: PageSize) -> List<Write> {
+  writes.sort_by_int(write => write.offset)
+  writes.sort_by_int(write => write.part)
+  var joined = List<Write>()
+  for write in writes {
+    if edit joined.last() is some(last)
+        and last.part == write.part
+        and write.offset < last.offset + last.size + page_size {
+      last.size = max(last.size, write.offset + write.size - last.offset)
+    } else {
+      joined.push(write)
+    }
+  }
+
+  joined
+}
+
+// Returns the aligned offset in a page at which a piece with these spans costs least by itself.
+pub fn best_phase(spans: [Span], align: PageSize, teams: Teams, page_size: PageSize) -> Size {
+  // As the piece slides through a page, a span gains a page when its last byte crosses a boundary,
+  // and loses one when its first byte does.
+  var changes = List<(Int, Int)>()
+  for span in spans {
+    workers = teams.workers(span.writers)
+    for (byte, change) in [(span.end - 1, workers), (Int(span.start), -workers)] {
+      phase = (page_size - byte % page_size).round_up(align)
+      if phase < page_size { changes.push((phase, change)) }
+    }
+  }
+
+  // At each phase the gains come first, so that no partial sum is below the phase's real cost.
+  changes.sort_by(((phase, change)) => (phase, -change))
+  var best = 0, best_cost = i128(0), cost = i128(0)
+  for (phase, change) in changes {
+    cost += change
+    if change < 0 and cost < best_cost { (best, best_cost) = (phase, cost) }
+  }
+
+  best
+}
