@@ -18,10 +18,16 @@ data Attempt {
   last_skip: Size? = none,
 }
 
-// Returns where each block starts.
-pub fn starts(sequence: [Block], teams: Teams, page_size: PageSize) -> List<Size> {
+pub data Chain {
+  starts: List<(Size, Size)>,  // Each block's index and start, in order of position.
+  private_pages: i128,         // An estimate, which takes small pieces to be wholly written.
+}
+
+// `order` has the indexes of the blocks.
+pub fn place(all: [Block], order: [Size], teams: Teams, page_size: PageSize) -> Chain {
   var attempts: List<Attempt> = [Attempt {}], skips = List<Skip>()
-  for index, block in sequence {
+  for index in order {
+    block = all[index]
     best = attempts[0]
     for edit attempt in attempts {
       attempt = attempt.followed_by(block, attempt.end.round_up(block.align), teams, page_size)
@@ -37,7 +43,11 @@ pub fn starts(sequence: [Block], teams: Teams, page_size: PageSize) -> List<Size
     keep_best(edit attempts, page_size)
   }
 
-  starts_with_skips(sequence, skips, attempts[0].last_skip)
+  winner = attempts[0]
+  Chain {
+    starts: starts_with_skips(all, order, skips, winner.last_skip),
+    private_pages: winner.private_pages,
+  }
 }
 
 fn Attempt.followed_by(
@@ -77,19 +87,24 @@ fn keep_best(edit attempts: List<Attempt>, page_size: PageSize) {
   attempts.truncate(min(kept, beam_width))
 }
 
-fn starts_with_skips(sequence: [Block], skips: [Skip], last_skip: Size?) -> List<Size> {
-  var skipped_to = List<Size?>.filled(sequence.size, none), next = last_skip
+fn starts_with_skips(
+  all: [Block],
+  order: [Size],
+  skips: [Skip],
+  last_skip: Size?,
+) -> List<(Size, Size)> {
+  var skipped_to = List<Size?>.filled(all.size, none), next = last_skip
   while next is some(index) {
     skipped_to[skips[index].block] = skips[index].start
     next = skips[index].previous
   }
 
-  var all = List<Size>(), end = 0
-  for index, block in sequence {
-    start = skipped_to[index] else end.round_up(block.align)
-    all.push(start)
-    end = start + block.size
+  var starts = List<(Size, Size)>(), end = 0
+  for index in order {
+    start = skipped_to[index] else end.round_up(all[index].align)
+    starts.push((index, start))
+    end = start + all[index].size
   }
 
-  all
+  starts
 }

@@ -17,7 +17,8 @@ fn starts_of(shapes: [(Writers, Int)]) -> List<Size> {
     spans: [Span { writers, start: 0, end: size }],
   })
 
-  starts(sequence, Teams(Workload([], fleet)), 64)
+  order = List.filled_by(shapes.size, index => Size(index))
+  place(sequence, order, Teams(Workload([], fleet)), 64).starts.map(((_, start)) => start)
 }
 
 test "a block skips ahead if it would cross a page for nothing" {

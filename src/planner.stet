@@ -5,6 +5,7 @@ import ./blocks
 import ./catalog { Catalog, Layout }
 import ./chain
 import ./image { Link }
+import ./ordering
 import ./pool { Piece, Placed, Pool }
 import ./replay { Workload }
 import ./splitting
@@ -34,10 +35,18 @@ fn cluster(
   separated: [Bool],
 ) -> Layout {
   var (written, clean) = blocks.gather(contents, workload, teams, writers_of_parts, separated)
-  written.sort_by(block => gray_rank(block.writers))
+  ordering.sort_by_gray_code(edit written)
+  gray_order = List.filled_by(written.size, index => Size(index))
+  nearest_order = ordering.nearest_first(written, teams, contents.page_size)
+  gray = chain.place(written, gray_order, teams, contents.page_size)
+  nearest = chain.place(written, nearest_order, teams, contents.page_size)
 
   var placed = List<Placed>()
-  for index, start in chain.starts(written, teams, contents.page_size) {
+  for (index, start) in if nearest.private_pages < gray.private_pages {
+    nearest.starts
+  } else {
+    gray.starts
+  } {
     for member in written[index].members {
       placed.push(Placed { id: member.id, start: start + member.start, end: start + member.end })
     }
@@ -45,14 +54,6 @@ fn cluster(
 
   fill_around(edit placed, clean)
   layout_of(contents, placed)
-}
-
-// A set's position in the reflected Gray code, where each set differs from the next by one team.
-// The largest team's blocks are then all in one stretch, and so are the second's.
-fn gray_rank(writers: Writers) -> u64 {
-  var rank = writers
-  for shift in [1, 2, 4, 8, 16, 32] { rank ^= rank >> shift }
-  rank
 }
 
 // Clean pieces cost nothing on a written page, so they go in the gaps first, and then at the end.
