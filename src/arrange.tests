@@ -1,13 +1,13 @@
 import ./map_file
-import ./traces { Trace }
+import ./traces
 
 // Arranges an image of 64-byte pages, whose bytes are 0 apart from these pointers to positions.
 fn arranged(objects: Str, size: Size, trace_text: Str, pointers: [(Int, Int)] = []) -> Outcome {
-  var bytes = List.filled(size, u8(0)), fleet = List<Trace>()
+  var bytes = List.filled(size, u8(0))
   for (at, target) in pointers { bytes.store_le64(at, u64(0x1000 + target)) }
   (contents, layout) = map_file.parse("image base 0x1000 page 64\n{objects}", size)
   original = Image(contents, layout, bytes)
-  traces.parse(trace_text, contents, edit fleet)
+  fleet = traces.parse(trace_text, contents)
   arrange(contents, original, Workload(original.links, fleet))
 }
 

@@ -3,6 +3,7 @@ import cli
 import file_details
 import file_trees
 import io
+import parallel
 import system
 import ./arrange
 import ./catalog { Catalog }
@@ -45,20 +46,31 @@ fn read_input(folder: Path, trace_files: [cli.File]) -> Input {
   map_path: Path = "{folder}/{map_name}"
   map_text = read_whole(map_path)
   bytes = read_whole("{folder}/{bytes_name}")
-  (contents, layout) = map_file.parse(map_text, bytes.size) catch e { fail mistake_in(map_path, e) }
-  original = Image(contents, layout, bytes) catch e { fail mistake_in(folder, e) }
-
-  var fleet = List<Trace>()
-  for file in trace_files {
-    text = read_whole(file.path())
-    traces.parse(text, contents, edit fleet) catch e { fail mistake_in(file.path(), e) }
+  (contents, layout) = map_file.parse(map_text, bytes.size) catch e {
+    fail mistake_in("{map_path}", e)
   }
 
+  original = Image(contents, layout, bytes) catch e { fail mistake_in("{folder}", e) }
+
+  fleet = read_traces(trace_files, contents)
   workload = Workload(original.links, fleet)
   Input { map_text, contents, image: original, workload }
 }
 
-fn mistake_in(path: Path, mistake: Mistake) -> Failure { :bad_input("{path}: {mistake.message}") }
+// Looking up names is the slowest part of a run, so the files are parsed on all cores.
+fn read_traces(files: [cli.File], contents: Catalog) -> List<Trace> {
+  texts = files.map(file => ("{file.path()}", read_whole(file.path())))
+  by_file = parallel.map(texts, ((name, text)) => {
+    traces.parse(text, contents) catch e { fail mistake_in(name, e) }
+  })
+
+  var fleet = List<Trace>()
+  for found in take by_file { fleet.append(found) }
+  traces.check_names(fleet) catch e { fail Failure.bad_input(e.message) }
+  fleet
+}
+
+fn mistake_in(path: Str, mistake: Mistake) -> Failure { :bad_input("{path}: {mistake.message}") }
 
 fn print(text: Str) {
   io.with_stdout(add => add(text)) catch e {

@@ -78,6 +78,9 @@ test "a mistake says which file it's in" with scenarios {
     expect run_command("replay app all.trace bad.trace")
       == failure(1, "bad.trace: line 2: there's no object called nothing")
 
+    expect run_command("replay app all.trace all.trace")
+      == failure(1, "there are two traces for web")
+
     write_file("app/image.bin", List.filled(248, u8(1)))
     expect run_command("replay app all.trace")
       == failure(1, "app: the pointer at root+0 holds 0x101010101010101, which is in no object")

@@ -16,8 +16,7 @@ test "a team's writes and fixes are joined unless a page could fit between them"
     464,
   )
 
-  var fleet = List<Trace>()
-  traces.parse(
+  fleet = traces.parse(
     """
       worker web 100
       write small 0 64
@@ -30,7 +29,6 @@ test "a team's writes and fixes are joined unless a page could fit between them"
       write large 201 2
       """,
     contents,
-    edit fleet,
   )
 
   workload = Workload { fixes: [Write { part: 1, offset: 392, size: 8 }], traces: fleet }

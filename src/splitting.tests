@@ -1,6 +1,6 @@
 import ./map_file
 import ./replay { Workload }
-import ./traces { Trace }
+import ./traces
 
 // Whether each field of an object of this size is separated. It has fields at 0 and 8.
 fn choice(size: Int, trace_text: Str, links: [Link] = []) -> List<Bool> {
@@ -14,8 +14,7 @@ fn choice(size: Int, trace_text: Str, links: [Link] = []) -> List<Bool> {
     size,
   )
 
-  var fleet = List<Trace>()
-  traces.parse(trace_text, contents, edit fleet)
+  fleet = traces.parse(trace_text, contents)
   workload = Workload([], fleet)
   teams = Teams(workload)
   copy choose(contents, links, teams, teams.writers_of_parts(workload, 3))[1..]

@@ -8,29 +8,32 @@ pub data Write { part: PartId, offset: Size, size: Size } where size > 0
 // What one kind of worker writes.
 pub data Trace { name: Text, workers: u32, fixes_pointers: Bool, writes: List<Write> = [] }
 
-// Adds the traces in one file to the fleet's.
-pub fn parse(text: [u8], contents: Catalog, edit fleet: List<Trace>) {
-  earlier_count = fleet.size
-  var names = Set.of(fleet.map(trace => copy trace.name))
+// Returns the traces in one file.
+pub fn parse(text: [u8], contents: Catalog) -> List<Trace> {
+  var found = List<Trace>()
   words.for_each_line(text, (keyword, edit line) => {
     match keyword {
-      "worker" => {
-        trace = read_worker(edit line)
-        if not names.add(trace.name) {
-          fail Mistake { message: "there's already a trace for {trace.name}" }
-        }
-
-        fleet.push(trace)
-      }
+      "worker" => found.push(read_worker(edit line))
       "write" => {
-        if fleet.size == earlier_count { fail no_worker() }
-        read_write(edit line, contents, edit fleet[fleet.size - 1].writes)
+        edit trace = found.last() else fail no_worker()
+        read_write(edit line, contents, edit trace.writes)
       }
       else => fail Mistake { message: "expected worker or write, but found \"{keyword}\"" }
     }
   })
 
-  if fleet.size == earlier_count { fail no_worker() }
+  if found.is_empty() { fail no_worker() }
+  found
+}
+
+// A file that's named twice would double its workers, so no two traces may have the same name.
+pub fn check_names(fleet: [Trace]) {
+  var names = Set<Text>()
+  for trace in fleet {
+    if not names.add(trace.name) {
+      fail Mistake { message: "there are two traces for {trace.name}" }
+    }
+  }
 }
 
 fn no_worker() -> Mistake {

@@ -15,8 +15,8 @@ fn sample() -> Catalog {
 }
 
 fn read_all(files: [Str]) -> List<Trace> {
-  var fleet = List<Trace>()
-  for file in files { parse(file, sample(), edit fleet) }
+  fleet = files.flat_map(file => parse(file, sample()))
+  check_names(fleet)
   fleet
 }
 
@@ -79,10 +79,10 @@ test "refuses a bad trace" {
   expect complaint([""]) == "a trace begins with \"worker KIND COUNT\""
   expect complaint(["worker w 1", "write a 0 1"])
     == "line 1: a trace begins with \"worker KIND COUNT\""
-  expect complaint(["worker w 1", "worker w 2"]) == "line 1: there's already a trace for w"
+  expect complaint(["worker w 1", "worker w 2"]) == "there are two traces for w"
+  expect complaint(["worker w 1\nworker w 2"]) == "there are two traces for w"
   for (line, message) in [
     ("read a 0 1", "expected worker or write, but found \"read\""),
-    ("worker w 2", "there's already a trace for w"),
     ("worker x 4294967296", "the count has to be below 2^32"),
     ("worker x 1 fixes", "didn't expect \"fixes\""),
     ("write c 0 1", "there's no object called c"),
