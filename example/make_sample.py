@@ -39,11 +39,12 @@ def make_heap(rng, count, folder):
         objects.append((f"{kind}{number}", start, size, align, pointers, movable))
         end = start + size
 
-    image = bytearray(rng.randbytes(end))
+    image = bytearray(end)
     with open(f"{folder}/image.map", "w") as out:
         out.write(f"image base {BASE:#x} page 4096\n")
         for name, start, size, align, pointers, movable in objects:
             out.write(f"object {name} at {start} size {size} align {align}\n")
+            image[start : start + size] = rng.randbytes(size)
             for offset in pointers:
                 address = BASE + rng.choice(objects)[1] if rng.random() < 0.9 else 0
                 struct.pack_into("<Q", image, start + offset, address)

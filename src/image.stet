@@ -36,6 +36,17 @@ pub fn Image.new(contents: Catalog, take layout: Layout, take bytes: List<u8>) -
   Image { layout, bytes, links }
 }
 
+// Counts the bytes that aren't 0 and are in no object or field. A new arrangement leaves them out.
+pub fn Image.stray_bytes(self, contents: Catalog) -> Int {
+  var count = 0, end = 0
+  for extent in sorted_extents(contents, @layout) {
+    count += @bytes[end..extent.start].count(byte => byte != 0)
+    end = extent.end
+  }
+
+  count + @bytes[end..].count(byte => byte != 0)
+}
+
 // Returns none for a null pointer.
 fn follow(
   pointer: Pointer,
@@ -89,6 +100,18 @@ pub fn Link.pinned_field(self, contents: Catalog) -> PartId? {
 // The bytes that an object or a separated field takes up.
 data Extent { start: Size, end: Size, id: PartId }
 
+fn sorted_extents(contents: Catalog, layout: Layout) -> List<Extent> {
+  var extents = List<Extent>()
+  for id, part in contents.parts {
+    if part.owner == id or layout.is_separated(id, part) {
+      extents.push(Extent { start: layout.starts[id], end: layout.starts[id] + part.size, id })
+    }
+  }
+
+  extents.sort_by_int(extent => extent.start)
+  extents
+}
+
 // Finds what's at a position in the image.
 type Directory {
   extents: List<Extent>,       // In order of position.
@@ -100,14 +123,7 @@ const block_size = 256
 
 // Fails if two parts overlap.
 fn Directory.new(contents: Catalog, layout: Layout) -> Directory {
-  var extents = List<Extent>()
-  for id, part in contents.parts {
-    if part.owner == id or layout.is_separated(id, part) {
-      extents.push(Extent { start: layout.starts[id], end: layout.starts[id] + part.size, id })
-    }
-  }
-
-  extents.sort_by_int(extent => extent.start)
+  extents = sorted_extents(contents, layout)
   var first_in_block = List<Size>()
   for index, extent in extents {
     if index > 0 and extents[index - 1].end > extent.start {

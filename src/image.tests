@@ -64,3 +64,10 @@ test "refuses a pointer that a movable field would tear" {
   expect complaint("object a at 0 size 24 align 8\npointer 8\nmovable {field} align 1")
     == "the pointer at a+8 is only partly in a movable field"
 }
+
+test "counts the nonzero bytes before, between and after the parts" {
+  text = "image base 64 page 64\nobject a at 2 size 2 align 1\nmovable 0 size 1 align 1 at 5"
+  (contents, layout) = map_file.parse(text, 8)
+  expect Image(contents, layout, [1, 0, 1, 1, 1, 1, 0, 1]).stray_bytes(contents) == 3
+  expect Image(contents, layout, [0, 0, 1, 1, 0, 1, 0, 0]).stray_bytes(contents) == 0
+}

@@ -89,11 +89,20 @@ fn run_arrange(folder: Path, trace_files: [cli.File], out: Path) {
   outcome = arrange.arrange(input.contents, input.image, input.workload)
   if outcome.replacement is some(moved) {
     save_image(out, mode, map_file.format(input.contents, moved.layout), moved.bytes)
+    warn_of_strays(input.image.stray_bytes(input.contents))
   } else {
     save_image(out, mode, input.map_text, input.image.bytes)
   }
 
   print(report.comparison(input.contents, input.workload.traces, outcome))
+}
+
+// They're usually just dirty padding, but the map may have missed an object.
+fn warn_of_strays(count: Int) {
+  if count > 0 {
+    amount = count.with_noun("nonzero byte", "nonzero bytes")
+    io.print_error("cleanpages: warning: left out {amount} that no object has")
+  }
 }
 
 // An image may hold secrets, so the new files are no more open than the original's bytes.

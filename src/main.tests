@@ -115,6 +115,7 @@ test "arrange compares the layouts, and writes an image that replays as it said"
         Rearranged the image, with 2 fields separated. It saves 19.4 KiB (73.1%).
 
         """,
+      stderr: "cleanpages: warning: left out 8 nonzero bytes that no object has\n",
     }
 
     expect run_command("replay new all.trace").stdout.lines()[6].words().list()
