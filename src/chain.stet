@@ -1,5 +1,4 @@
-// Puts blocks one after another, and chooses which of them skip ahead to their best place in a
-// page.
+// Puts blocks one after another, and chooses which skip ahead to their best place in a page.
 import ./blocks { Block }
 import ./catalog { PageSize }
 import ./writers { Teams, Writers }
@@ -70,15 +69,17 @@ fn Attempt.followed_by(
   next
 }
 
+fn Attempt.ends_like(self, other: Attempt, page_size: PageSize) -> Bool {
+  @open == other.open and @end % page_size == other.end % page_size
+}
+
 // Leaves the best attempt first. Of two that end alike on a page, the worse can never catch up.
 fn keep_best(edit attempts: List<Attempt>, page_size: PageSize) {
   attempts.sort_by(attempt => (attempt.private_pages, attempt.end))
   var kept = 0
   for index in 0..attempts.size {
     attempt = attempts[index]
-    if not attempts[..kept].any(
-      better => better.open == attempt.open and (better.end - attempt.end) & (page_size - 1) == 0
-    ) {
+    if not attempts[..kept].any(better => better.ends_like(attempt, page_size)) {
       attempts[kept] = attempt
       kept += 1
     }

@@ -1,9 +1,8 @@
-// Proposes a layout. Nothing here is trusted: the proposal is replayed and checked before it's
-// used.
+// Proposes a layout. Nothing here is trusted, since the proposal is replayed and checked.
 import parallel
-import ./blocks
-import ./catalog { Catalog, Layout }
-import ./chain
+import ./blocks { Block }
+import ./catalog { Catalog, Layout, PageSize }
+import ./chain { Chain }
 import ./image { Link }
 import ./ordering
 import ./pool { Piece, Placed, Pool }
@@ -36,17 +35,8 @@ fn cluster(
 ) -> Layout {
   var (written, clean) = blocks.gather(contents, workload, teams, writers_of_parts, separated)
   ordering.sort_by_gray_code(edit written)
-  gray_order = List.filled_by(written.size, index => Size(index))
-  nearest_order = ordering.nearest_first(written, teams, contents.page_size)
-  gray = chain.place(written, gray_order, teams, contents.page_size)
-  nearest = chain.place(written, nearest_order, teams, contents.page_size)
-
   var placed = List<Placed>()
-  for (index, start) in if nearest.private_pages < gray.private_pages {
-    nearest.starts
-  } else {
-    gray.starts
-  } {
+  for (index, start) in best_chain(written, teams, contents.page_size).starts {
     for member in written[index].members {
       placed.push(Placed { id: member.id, start: start + member.start, end: start + member.end })
     }
@@ -54,6 +44,12 @@ fn cluster(
 
   fill_around(edit placed, clean)
   layout_of(contents, placed)
+}
+
+fn best_chain(sorted: [Block], teams: Teams, page_size: PageSize) -> Chain {
+  gray = chain.place(sorted, List.filled_by(sorted.size, index => Size(index)), teams, page_size)
+  nearest = chain.place(sorted, ordering.nearest_first(sorted, teams, page_size), teams, page_size)
+  if nearest.private_pages < gray.private_pages { nearest } else { gray }
 }
 
 // Clean pieces cost nothing on a written page, so they go in the gaps first, and then at the end.

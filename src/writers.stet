@@ -4,8 +4,8 @@ import ./replay { Workload }
 // A set of teams, with a bit for each. Teams with more workers tend to have higher bits.
 pub type Writers = u64
 
-// A team is the workers of one trace. If there are more traces than bits, the largest half of the
-// bits still get one each, and the other traces share the rest with their neighbors.
+// A team is the workers of one trace. If there are more traces than bits, half of the bits still go
+// to the largest traces, and the other traces share the rest with their neighbors.
 const team_count = 64
 
 pub type Teams {
