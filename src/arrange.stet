@@ -17,6 +17,12 @@ pub fn arrange(contents: Catalog, original: Image, workload: Workload) -> Outcom
   // The original is kept unless the proposal uses less total memory.
   claim (result.replacement is not none) == (result.proposed.total() < result.original.total())
 
+  // A new image never costs the host more in shared pages than it saves in private ones.
+  claim if result.replacement is not none {
+    result.proposed.shared + result.proposed.private
+      < result.original.shared + result.original.private
+  }
+
   // The proposal's counts are those of the image that's handed over, which has the same objects.
   claim if result.replacement is some(moved) {
     result.proposed == measure(workload, moved.layout, contents.page_size)

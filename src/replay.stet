@@ -26,13 +26,7 @@ pub fn measure(workload: Workload, layout: Layout, page_size: PageSize) -> Usage
   claim result.fixed == pages_changed(workload.fixes, [], layout, page_size, result.shared)
   claim result.per_worker.size == workload.traces.size
   claim every i, trace in workload.traces {
-    result.per_worker[i] == pages_changed(
-      if trace.fixes_pointers { workload.fixes } else { [] },
-      trace.writes,
-      layout,
-      page_size,
-      result.shared,
-    )
+    result.per_worker[i] == private_pages(workload, trace, layout, page_size, result.shared)
   }
 
   claim result.private == range_list(0, workload.traces.size)
@@ -44,15 +38,38 @@ pub fn measure(workload: Workload, layout: Layout, page_size: PageSize) -> Usage
   fixed.add(workload.fixes, layout, page_size)
 
   var per_worker = List<Size>(), private = i128(0)
-  for trace in workload.traces {
+  for at, trace in workload.traces {
+    invariant per_worker.size == at
+    invariant every i in 0..at {
+      per_worker[i] == private_pages(workload, workload.traces[i], layout, page_size, page_count)
+    }
+
     var changed = copy if trace.fixes_pointers { fixed } else { untouched }
     changed.add(trace.writes, layout, page_size)
     count = changed.count()
+    prove count == private_pages(workload, trace, layout, page_size, page_count) by {
+      cases trace.fixes_pointers
+    }
+
     per_worker.push(count)
     private += i128(trace.workers) * count
   }
 
   Usage { shared: page_count, fixed: fixed.count(), per_worker, private }
+}
+
+spec fn private_pages(
+  workload: Workload,
+  trace: Trace,
+  layout: Layout,
+  page_size: PageSize,
+  page_count: Int,
+) -> Int {
+  if trace.fixes_pointers {
+    pages_changed(workload.fixes, trace.writes, layout, page_size, page_count)
+  } else {
+    pages_changed([], trace.writes, layout, page_size, page_count)
+  }
 }
 
 // How many of the image's pages have a byte that's fixed or written.

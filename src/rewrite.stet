@@ -4,6 +4,7 @@ import ./image { Image }
 
 // A layout comes from the planner, so a bad one is a bug. This panics and doesn't return it.
 pub fn rearranged(contents: Catalog, original: Image, take layout: Layout) -> Image {
+  claim result.layout == old layout
   claim keeps_objects(contents, original, result)
 
   bytes = moved_bytes(contents, original, layout)
