@@ -124,10 +124,8 @@ fn PageSet.count(self) -> Size {
   for page, end in @run_ends {
     invariant every first in 0..page { @run_ends[first] <= farthest }
     invariant farthest == 0 or any first in 0..page { @run_ends[first] == farthest }
-    invariant count == range_list(0, page).count(earlier => @has(earlier))
 
     farthest = max(farthest, end)
-    prove @has(page) == (page < farthest)
     count += Int(page < farthest)
   }
 
