@@ -63,3 +63,11 @@ test "no aligned phase is cheaper than the one that's chosen" (
   phase = best_phase(spans, align, teams, 64)
   expect phase % align == 0 and costs[phase / align] == costs.min()
 }
+
+test "a large field that's separated has its own spans" {
+  text = "image base 64 page 64\nobject a at 0 size 200 align 8\nmovable 8 size 100 align 8"
+  (contents, _) = map_file.parse(text, 200)
+  workload = Workload([], traces.parse("worker web 1\nwrite a 10 2", contents))
+  found = of_large_pieces(contents, workload, Teams(workload), [false, true])
+  expect found.keys() == [1] and found[1] == [Span { writers: web, start: 2, end: 4 }]
+}
