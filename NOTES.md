@@ -14,3 +14,16 @@
 5. The page counts are just what replaying my traces gives, even where a write crosses a page boundary.
 6. I get my original image back, byte for byte, unless the new one uses less total memory.
 7. A run never damages my files, and never leaves half of an image.
+
+## Other rules
+- A movable field stays in its object if a pointer leads into it. A plain pointer to an object's first byte stands for the object, and pins nothing.
+- A write that covers both a movable field and its neighbors doesn't pin the field. Each byte is replayed wherever it ends up.
+- A pointer to anything but an object is refused, including one that leads outside the image or to a separated field. To count the fix of an outside pointer, leave it out of the map and put it in the traces as a write.
+- Any object may move, even the first. Workers find their roots by name in the new map.
+- Bytes that are in no object are left out of a new arrangement, with a warning if any of them isn't 0.
+- A field that was separated earlier may be put back in its object.
+- A write of no bytes changes no page. A kind with no workers is reported, but costs nothing.
+- A kind has fewer than 2^32 workers, and no two traces have the same name.
+- With more than 64 traces, the smaller ones are clustered in groups. They're still counted one by one.
+- The output folder mustn't exist, and its parent has to. Others may read or write its files only as they may the original `image.bin`.
+- `image.bin` and `image.map` can't be links that lead out of their folder.
