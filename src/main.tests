@@ -201,9 +201,8 @@ fn image_in(folder: Str) -> (Text, List<u8>) {
   )
 }
 
-test "a generated image, and then its arrangement, agree with the model" (seed: u32)
-    with scenarios {
-  world = model.generate(seed)
+// Arranges the world's image, and then that arrangement. Returns where the first run put things.
+fn expect_sound_runs(world: model.World) -> model.Places {
   (map, bytes) = world.files()
   trace_text = world.trace_text()
   files: [(Str, [u8])] = [
@@ -211,8 +210,38 @@ test "a generated image, and then its arrangement, agree with the model" (seed: 
     ("first/image.bin", bytes),
     ("world.trace", trace_text),
   ]
+  var places = model.Places {}
   scenarios.run(main, autostart: false, files: files, () => {
     expect_sound_run(world, "first", "second")
     expect_sound_run(world, "second", "third")
+    places = world.places(image_in("second").0)
   })
+
+  places
+}
+
+test "a generated image, and then its arrangement, agree with the model" (seed: u32)
+    with scenarios {
+  _ = expect_sound_runs(model.generate(seed, 16 << (seed % 4)))
+}
+
+test "so do images whose pages are no larger than a pointer" (seed: u32) with scenarios {
+  _ = expect_sound_runs(model.generate(seed, 1 << (seed % 4)))
+}
+
+test "so do images with the pages of real processors" with scenarios {
+  set_time_limit(120s)
+  _ = expect_sound_runs(model.generate(u32(each(0..8)), each(4096, 16384, 65536)))
+}
+
+test "some generated fields leave with two pointers, and some with one among other bytes"
+    with scenarios {
+  var fields = List<(Int, Int)>()
+  for seed in 0..30 {
+    world = model.generate(u32(seed), 64)
+    fields.append(world.separated_fields(expect_sound_runs(world)))
+  }
+
+  expect fields.count(((pointers, _)) => pointers >= 2) >= 3
+  expect fields.count(((pointers, size)) => pointers == 1 and size > 8) >= 3
 }

@@ -14,9 +14,8 @@ pub data World { page: Int, things: List<Thing>, kinds: List<Kind> }
 // Where each byte of each object is, and where each object's body is.
 pub data Places { bodies: List<Int> = [], bytes: List<List<Int>> = [] }
 
-pub fn generate(seed: u32) -> World {
+pub fn generate(seed: u32, page: Int) -> World {
   var rng = random.new(seed)
-  page = 16 << rng.below(4)
   var things = List.filled_by(1 + rng.below(25), _ => random_thing(edit rng, page))
   sizes = things.map(thing => thing.value.size)
   for edit thing in things {
@@ -50,7 +49,7 @@ pub fn generate(seed: u32) -> World {
 
 fn random_thing(edit rng: random.Rng, page: Int) -> Thing {
   var thing = Thing { align: min(1 << rng.below(6), page), value: [], fields: [], links: [] }
-  for _ in 0..=rng.below(4) {
+  for _ in 0..=rng.below(7) {
     offset = thing.value.size
     is_pointer = rng.below(4) == 0
     size = if is_pointer {
@@ -65,7 +64,12 @@ fn random_thing(edit rng: random.Rng, page: Int) -> Thing {
       thing.links.push(Link { offset, target: none, byte: 0, is_end: rng.below(4) == 0 })
     }
 
-    if rng.below(3) == 0 {
+    // A field may go on to take in its neighbors, so that it holds pointers among other bytes.
+    if edit thing.fields.last() is some(field)
+        and field.offset + field.size == offset
+        and rng.below(2) == 0 {
+      field.size += size
+    } else if rng.below(3) == 0 {
       thing.fields.push(Field { offset, size, align: offset.gcd(thing.align) })
     }
 
@@ -166,6 +170,24 @@ pub fn World.expect_same_objects(self, places: Places, bytes: [u8]) {
     expect positions.map(at => bytes[at]) == @value_of(i, places)
     for at in positions { expect used.add(at) }
   }
+}
+
+// For each field that has left its object, how many pointers that aren't null it holds, and its
+// size.
+pub fn World.separated_fields(self, places: Places) -> List<(Int, Int)> {
+  var found = List<(Int, Int)>()
+  for i, thing in @things {
+    for field in thing.fields {
+      if places.bytes[i][field.offset] == places.bodies[i] + field.offset { continue }
+      pointers = thing.links.count(link => {
+        link.target is not none and field.offset <= link.offset < field.offset + field.size
+      })
+
+      found.push((pointers, field.size))
+    }
+  }
+
+  found
 }
 
 // Returns the private pages of one worker of each kind, and the fleet's total.
