@@ -35,3 +35,17 @@ test "a block doesn't skip if that saves nothing" {
 test "a block that fits still skips, to share a page with the next" {
   expect starts_of([(cron, 40), (web, 24), (web | mail, 24)]) == [0, 64, 88]
 }
+
+test "an attempt is only dropped for a better one that ends alike, and the shorter wins a tie" {
+  shorter = Attempt { private_pages: 5, end: 8, open: web }
+  longer = Attempt { private_pages: 5, end: 16, open: web }
+  other_writers = Attempt { private_pages: 6, end: 8, open: mail }
+  var attempts: List<Attempt> = [
+    other_writers,
+    longer,
+    Attempt { private_pages: 7, end: 72, open: web },
+    shorter,
+  ]
+  keep_best(edit attempts, 64)
+  expect attempts == [shorter, longer, other_writers]
+}

@@ -33,6 +33,11 @@ test "a field leaves for many workers, though a few change the rest" {
   expect choice(48, "worker web 100\nwrite a 8 8\nworker cron 1\nwrite a 0 48") == [false, true]
 }
 
+test "a field leaves as soon as that saves more than its hole costs" {
+  expect choice(16, "worker web 1\nwrite a 0 8") == [false, false]
+  expect choice(17, "worker web 1\nwrite a 0 8") == [true, false]
+}
+
 test "fields stay if they're the whole object" {
   expect choice(16, "worker web 100\nwrite a 0 16") == [false, false]
 }
