@@ -6,7 +6,7 @@ pub type PartId = Size
 pub const pointer_size = 8
 
 // From a single byte, which suits small tests, to the largest page of common processors.
-pub type PageSize = Int where 1 <= it <= 1 << 30
+pub type PageSize = Int where 1 <= it <= 1 << 30 and it.is_power_of_two()
 
 // Something that can be given a place of its own: an object, or a movable field of one.
 pub data Part {
@@ -45,6 +45,8 @@ pub fn Catalog.fields(self, object: PartId) -> [Part] {
 
 // Returns the movable field that has this byte of the object, or else the object.
 pub fn Catalog.part_at(self, object: PartId, offset: Size) -> PartId {
+  claim if @is_sound() and @has_object(object) { result == @home(object, offset) }
+
   fields = @fields(object)
   index = fields.partition_point(field => field.end() <= offset)
   if index < fields.size and fields[index].offset <= offset { object + 1 + index } else { object }
@@ -64,4 +66,102 @@ pub fn Catalog.describe(self, id: PartId) -> Text {
 // Whether this is a field that has left its object.
 pub fn Layout.is_separated(self, id: PartId, part: Part) -> Bool {
   @starts[id] != @starts[part.owner] + part.offset
+}
+
+// The rest of this file defines the terms that claims use.
+
+pub spec fn Catalog.part(self, id: Int) -> Part {
+  @parts.get(id) else Part { owner: 0, offset: 0, size: 0, align: 1 }
+}
+
+pub spec fn Catalog.has_object(self, id: Int) -> Bool {
+  0 <= id < @parts.size and @parts[id].owner == id
+}
+
+// Whether `id` is a movable field that has this byte of the object.
+pub spec fn Catalog.is_field_at(self, id: Int, object: Int, offset: Int) -> Bool {
+  0 <= id < @parts.size
+    and id != object
+    and @parts[id].owner == object
+    and @parts[id].offset <= offset < @parts[id].offset + @parts[id].size
+}
+
+// The part that holds this byte of the object: a movable field that has it, or else the object.
+pub spec fn Catalog.home(self, object: Int, offset: Int) -> Int {
+  opaque
+
+  claim result == object or @is_field_at(result, object, offset)
+  claim every id in 0..@parts.size {
+    if @is_field_at(id, object, offset) { result != object }
+  }
+
+  range_list(0, @parts.size).find_where(id => @is_field_at(id, object, offset)) else object
+}
+
+// What every map that's accepted has in common.
+pub spec fn Catalog.is_sound(self) -> Bool {
+  @base > 0
+    and (every _, id in @names { @has_object(id) })
+    and are_nested(@parts, @page_size)
+    and are_grouped(@parts)
+    and are_in_objects(@pointers, @parts)
+    and are_in_order(@pointers)
+}
+
+// Each part is inside an object, and is aligned wherever that object is.
+pub spec fn are_nested(parts: [Part], page_size: Int) -> Bool {
+  every id, part in parts {
+    part.owner <= id
+      and parts[part.owner].owner == part.owner
+      and part.size > 0
+      and part.offset + part.size <= parts[part.owner].size
+      and part.align <= parts[part.owner].align <= page_size
+      and is_aligned(part.offset, part.align)
+  }
+}
+
+// Each object is followed by its fields, which are in order and share no byte.
+pub spec fn are_grouped(parts: [Part]) -> Bool {
+  every first, earlier in parts {
+    (earlier.owner != first or first + earlier.field_count < parts.size)
+      and every id in first + 1..parts.size {
+        if earlier.owner == first {
+          (parts[id].owner == first) == (id <= first + earlier.field_count)
+        } else {
+          parts[id].owner != earlier.owner or earlier.offset + earlier.size <= parts[id].offset
+        }
+      }
+  }
+}
+
+pub spec fn are_in_objects(pointers: [Pointer], parts: [Part]) -> Bool {
+  every pointer in pointers {
+    pointer.owner < parts.size
+      and parts[pointer.owner].owner == pointer.owner
+      and pointer.offset + pointer_size <= parts[pointer.owner].size
+  }
+}
+
+// So no two share a byte.
+pub spec fn are_in_order(pointers: [Pointer]) -> Bool {
+  every j, later in pointers {
+    every i in 0..j {
+      pointers[i].owner < later.owner
+        or (pointers[i].owner == later.owner and pointers[i].offset + pointer_size <= later.offset)
+    }
+  }
+}
+
+pub spec fn is_aligned(position: Int, align: PageSize) -> Bool {
+  opaque
+  position % align == 0
+}
+
+pub spec fn Layout.start(self, id: Int) -> Int { @starts.get(id) else 0 }
+
+// Every part is aligned, and is inside the image.
+pub spec fn Layout.fits(self, parts: [Part]) -> Bool {
+  @starts.size == parts.size and every id, part in parts {
+    is_aligned(@starts[id], part.align) and @starts[id] + part.size <= @size
+  }
 }

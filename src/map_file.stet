@@ -3,8 +3,18 @@ import ./catalog { Catalog, Layout, PageSize, Part, PartId, Pointer, pointer_siz
 import ./words { Mistake, Words }
 
 pub fn parse(text: [u8], image_size: Size) -> (Catalog, Layout) {
+  claim if succeeds {
+    result.0.is_sound() and result.1.fits(result.0.parts) and result.1.size == image_size
+  }
+
   var found: Catalog? = none, layout = Layout { size: image_size }
   words.for_each_line(text, (keyword, edit line) => {
+    invariant layout.size == image_size
+    invariant match found {
+      some(contents) => contents.is_sound() and layout.fits(contents.parts)
+      none => layout.starts.is_empty()
+    }
+
     if edit found is some(contents) {
       match keyword {
         "object" => read_object(edit line, edit contents, edit layout)
@@ -44,6 +54,10 @@ fn read_header(edit line: Words) -> Catalog {
 }
 
 fn read_object(edit line: Words, edit contents: Catalog, edit layout: Layout) {
+  proved require contents.is_sound() and layout.fits(contents.parts)
+  claim if succeeds { contents.is_sound() and layout.fits(contents.parts) }
+  claim layout.size == old layout.size
+
   name = line.name()
   start = line.labeled("at")
   size = read_size(edit line)
@@ -62,6 +76,9 @@ fn read_object(edit line: Words, edit contents: Catalog, edit layout: Layout) {
 }
 
 fn read_pointer(edit line: Words, edit contents: Catalog) {
+  proved require contents.is_sound()
+  claim contents.is_sound() and contents.parts == old contents.parts
+
   owner = latest_object(contents)
   offset = line.number("an offset")
   if offset + pointer_size > contents.parts[owner].size {
@@ -78,6 +95,10 @@ fn read_pointer(edit line: Words, edit contents: Catalog) {
 }
 
 fn read_movable(edit line: Words, edit contents: Catalog, edit layout: Layout) {
+  proved require contents.is_sound() and layout.fits(contents.parts)
+  claim if succeeds { contents.is_sound() and layout.fits(contents.parts) }
+  claim layout.size == old layout.size
+
   owner = latest_object(contents)
   object = contents.parts[owner]
   offset = line.number("an offset")
