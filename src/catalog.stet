@@ -159,6 +159,12 @@ pub spec fn is_aligned(position: Int, align: PageSize) -> Bool {
 
 pub spec fn Layout.start(self, id: Int) -> Int { @starts.get(id) else 0 }
 
+// Where this byte of the object is in the image.
+pub spec fn Layout.position(self, contents: Catalog, object: Int, offset: Int) -> Int {
+  home = contents.home(object, offset)
+  @start(home) + offset - contents.part(home).offset
+}
+
 // Every part is aligned, and is inside the image.
 pub spec fn Layout.fits(self, parts: [Part]) -> Bool {
   @starts.size == parts.size and every id, part in parts {

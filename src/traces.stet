@@ -5,18 +5,54 @@ import ./words { Mistake, Words }
 // Bytes that a worker changes, which stay together in any arrangement.
 pub data Write { part: PartId, offset: Size, size: Size } where size > 0
 
+// The bytes of an object that a `write` line names.
+pub data Line { object: PartId, offset: Size, size: Size }
+
 // What one kind of worker writes.
-pub data Trace { name: Text, workers: u32, fixes_pointers: Bool, writes: List<Write> = [] }
+pub data Trace {
+  name: Text,
+  workers: u32,
+  fixes_pointers: Bool,
+  writes: List<Write> = [],
+  lines: ProofOnly<List<Line>> = proof_only([]),  // What `writes` was cut from.
+}
+
+// The writes have every byte that the lines name, each in the part that holds it, and no other.
+pub spec fn Trace.keeps_lines(self, contents: Catalog) -> Bool {
+  every part: Size, byte: Size {
+    has_byte(@writes, part, byte) == any line in @lines { line.names(contents, part, byte) }
+  }
+}
+
+pub spec fn has_byte(writes: [Write], part: Int, byte: Int) -> Bool {
+  any write in writes {
+    write.part == part and write.offset <= byte < write.offset + write.size
+  }
+}
+
+// Whether the line names a byte that's held at this offset in this part.
+pub spec fn Line.names(self, contents: Catalog, part: Int, byte: Int) -> Bool {
+  offset = contents.part(part).offset + byte
+  @offset <= offset < @offset + @size and contents.home(@object, offset) == part
+}
 
 // Returns the traces in one file.
 pub fn parse(text: [u8], contents: Catalog) -> List<Trace> {
+  claim if succeeds and contents.is_sound() {
+    every trace in result { trace.keeps_lines(contents) }
+  }
+
   var found = List<Trace>()
   words.for_each_line(text, (keyword, edit line) => {
+    invariant if contents.is_sound() {
+      every trace in found { trace.keeps_lines(contents) }
+    }
+
     match keyword {
       "worker" => found.push(read_worker(edit line))
       "write" => {
         edit trace = found.last() else fail no_worker()
-        read_write(edit line, contents, edit trace.writes)
+        trace.add(read_write(edit line, contents), contents)
       }
       else => fail Mistake { message: "expected worker or write, but found \"{keyword}\"" }
     }
@@ -47,7 +83,9 @@ fn read_worker(edit line: Words) -> Trace {
   Trace { name, workers, fixes_pointers: not line.accept("no-fixes") }
 }
 
-fn read_write(edit line: Words, contents: Catalog, edit writes: List<Write>) {
+fn read_write(edit line: Words, contents: Catalog) -> Line {
+  claim if succeeds and contents.is_sound() { contents.has_object(result.object) }
+
   name = line.name()
   object = contents.names.get(name) else fail Mistake { message: "there's no object called {name}" }
   offset = line.number("an offset")
@@ -58,20 +96,45 @@ fn read_write(edit line: Words, contents: Catalog, edit writes: List<Write>) {
     }
   }
 
-  cut_at_fields(contents, object, offset, offset + size, edit writes)
+  Line { object, offset, size }
 }
 
-// Adds a write for each movable field between `start` and `end`, and each stretch around them.
-fn cut_at_fields(
-  contents: Catalog,
-  object: PartId,
-  start: Size,
-  end: Size,
-  edit writes: List<Write>,
-) {
+fn Trace.add(edit self, line: Line, contents: Catalog) {
+  claim @lines == old @lines + [line]
+  claim if contents.is_sound()
+      and contents.has_object(line.object)
+      and (old self).keeps_lines(contents) {
+    @keeps_lines(contents)
+  }
+
+  cut_at_fields(contents, line, edit @writes)
+  @lines = proof_only(@lines + [line])
+}
+
+// Adds a write for each movable field that the line reaches, and each stretch around them.
+fn cut_at_fields(contents: Catalog, line: Line, edit writes: List<Write>) {
+  claim if contents.is_sound() and contents.has_object(line.object) {
+    every part: Size, byte: Size {
+      has_byte(writes, part, byte)
+        == (has_byte(old writes, part, byte) or line.names(contents, part, byte))
+    }
+  }
+
+  (object, start, end) = (line.object, line.offset, line.offset + line.size)
   fields = contents.fields(object)
   var at = start
   for index in fields.partition_point(field => field.end() <= start)..fields.size {
+    invariant start <= at <= end
+    invariant if contents.is_sound() and contents.has_object(object) {
+      (every i in 0..index { fields[i].offset + fields[i].size <= at or at == end })
+        and (every i in index..fields.size { at < fields[i].offset + fields[i].size })
+        and every part: Size, byte: Size {
+          has_byte(writes, part, byte)
+            == (has_byte(old writes, part, byte)
+              or (line.names(contents, part, byte) and contents.part(part).offset + byte < at))
+        }
+    }
+
     field = fields[index]
     if at >= end or field.offset >= end { break }
     if at < field.offset {

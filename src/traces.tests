@@ -26,25 +26,14 @@ fn complaint(files: [Str]) -> Text {
 }
 
 test "reads several kinds of worker from several files" {
-  expect read_all([
-    "worker web 200\nwrite b 1 3\nworker idle 0",
-    "worker cron 2 no-fixes\nwrite a 5 1",
-  ])
-    == [
-      Trace {
-        name: "web",
-        workers: 200,
-        fixes_pointers: true,
-        writes: [Write { part: 4, offset: 1, size: 3 }],
-      },
-      Trace { name: "idle", workers: 0, fixes_pointers: true },
-      Trace {
-        name: "cron",
-        workers: 2,
-        fixes_pointers: false,
-        writes: [Write { part: 2, offset: 1, size: 1 }],
-      },
-    ]
+  fleet =
+    read_all(["worker web 200\nwrite b 1 3\nworker idle 0", "worker cron 2 no-fixes\nwrite a 5 1"])
+
+  expect fleet.map(trace => "{trace.name} {trace.workers} {trace.fixes_pointers}")
+    == ["web 200 true", "idle 0 true", "cron 2 false"]
+  expect fleet[0].writes == [Write { part: 4, offset: 1, size: 3 }]
+  expect fleet[1].writes == []
+  expect fleet[2].writes == [Write { part: 2, offset: 1, size: 1 }]
 }
 
 test "every write gives each of its bytes to the part that has it" {
