@@ -165,9 +165,27 @@ pub spec fn Layout.position(self, contents: Catalog, object: Int, offset: Int) -
   @start(home) + offset - contents.part(home).offset
 }
 
-// Every part is aligned, and is inside the image.
+// Every part is inside the image.
 pub spec fn Layout.fits(self, parts: [Part]) -> Bool {
-  @starts.size == parts.size and every id, part in parts {
-    is_aligned(@starts[id], part.align) and @starts[id] + part.size <= @size
+  @starts.size == parts.size and every id, part in parts { @starts[id] + part.size <= @size }
+}
+
+pub spec fn Layout.aligns(self, parts: [Part]) -> Bool {
+  every id, part in parts { is_aligned(@start(id), part.align) }
+}
+
+// Whether this is an object, or a field that has left its object.
+pub spec fn Layout.stands_alone(self, id: Int, part: Part) -> Bool {
+  part.owner == id or @start(id) != @start(part.owner) + part.offset
+}
+
+// No two objects or separated fields share a byte.
+pub spec fn Layout.keeps_apart(self, parts: [Part]) -> Bool {
+  every a, first in parts {
+    every b, second in parts {
+      if a != b and @stands_alone(a, first) and @stands_alone(b, second) {
+        @start(a) + first.size <= @start(b) or @start(b) + second.size <= @start(a)
+      }
+    }
   }
 }

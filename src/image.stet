@@ -1,5 +1,5 @@
 // An image's bytes, and where its pointers lead.
-import ./catalog { Catalog, Layout, PartId, Pointer, pointer_size }
+import ./catalog { Catalog, Layout, Part, PartId, Pointer, pointer_size }
 import ./words { Mistake }
 
 // A pointer that isn't null, in terms that no arrangement changes.
@@ -20,10 +20,22 @@ pub type Image {
 
 pub fn Image.new(contents: Catalog, take layout: Layout, take bytes: List<u8>) -> Image {
   require layout.size == bytes.size
+  proved require contents.is_sound() and layout.fits(contents.parts)
+  claim if succeeds {
+    result.is_of(contents) and result.layout == old layout and result.bytes == old bytes
+  }
+
+  // No sound image is refused, and its links can only be one thing.
+  claim every expected: List<Link> {
+    if is_image(contents, old layout, old bytes, expected) { succeeds and result.links == expected }
+  }
 
   directory = Directory(contents, layout)
   var links = List<Link>()
-  for pointer in contents.pointers {
+  for at, pointer in contents.pointers {
+    invariant every i in 0..at { is_whole(contents.pointers[i], contents) }
+    invariant are_links_of(links, contents.pointers[..at], contents, layout, bytes)
+
     link = follow(pointer, contents, layout, bytes, directory) catch e {
       fail Mistake {
         message: "the pointer at {contents.describe(pointer.owner)}+{pointer.offset} {e.message}",
@@ -55,8 +67,23 @@ fn follow(
   bytes: [u8],
   directory: Directory,
 ) -> Link? {
+  proved require contents.is_sound() and contents.pointers.has(pointer)
+  proved require layout.fits(contents.parts) and layout.size == bytes.size
+  proved require layout.keeps_apart(contents.parts) and directory.lists(contents.parts, layout)
+  spec is_null = address_in(pointer, contents, layout, bytes) == 0
+  claim if succeeds { is_whole(pointer, contents) and (result is none) == is_null }
+  claim if succeeds and result is some(link) { link.describes(pointer, contents, layout, bytes) }
+  claim if is_whole(pointer, contents) and is_null { succeeds }
+  claim every link: Link {
+    if is_whole(pointer, contents) and link.describes(pointer, contents, layout, bytes) { succeeds }
+  }
+
   holder = contents.part_at(pointer.owner, pointer.offset)
   for byte in 1..pointer_size {
+    invariant every offset in pointer.offset..pointer.offset + byte {
+      contents.home(pointer.owner, offset) == holder
+    }
+
     if contents.part_at(pointer.owner, pointer.offset + byte) != holder {
       fail Mistake { message: "is only partly in a movable field" }
     }
@@ -92,6 +119,17 @@ fn follow(
 // Code that has a pointer into a movable field reads it in place, so that field has to stay. But a
 // pointer to an object's first byte stands for the object, whatever field is there.
 pub fn Link.pinned_field(self, contents: Catalog) -> PartId? {
+  claim if contents.is_sound() and contents.has_object(@target) {
+    every layout: Layout {
+      @finds_its_byte(contents, layout)
+        == not (result is some(field) and layout.stands_alone(field, contents.part(field)))
+    }
+  }
+
+  claim if contents.is_sound() and contents.has_object(@target) and result is some(field) {
+    contents.is_field_at(field, @target, @target_offset)
+  }
+
   if @target_offset == 0 and not @is_end { return none }
   part = contents.part_at(@target, @target_offset)
   if part == @target { none } else { part }
@@ -100,9 +138,35 @@ pub fn Link.pinned_field(self, contents: Catalog) -> PartId? {
 // The bytes that an object or a separated field takes up.
 data Extent { start: Size, end: Size, id: PartId }
 
+// There's one extent for each of the first `count` parts that stands alone, and no other.
+spec fn are_extents(extents: [Extent], parts: [Part], count: Int, layout: Layout) -> Bool {
+  (every extent in extents {
+    extent.id < count
+      and extent.id < parts.size
+      and layout.stands_alone(extent.id, parts[extent.id])
+      and extent.start == layout.start(extent.id)
+      and extent.end == extent.start + parts[extent.id].size
+  })
+    and every id, part in parts {
+      if id < count and layout.stands_alone(id, part) {
+        any extent in extents { extent.id == id }
+      }
+    }
+}
+
 fn sorted_extents(contents: Catalog, layout: Layout) -> List<Extent> {
+  claim are_extents(result, contents.parts, contents.parts.size, layout)
+  claim every j, later in result {
+    every i in 0..j { result[i].id != later.id and result[i].start <= later.start }
+  }
+
   var extents = List<Extent>()
   for id, part in contents.parts {
+    invariant are_extents(extents, contents.parts, id, layout)
+    invariant every j, later in extents {
+      every i in 0..j { extents[i].id != later.id }
+    }
+
     if part.owner == id or layout.is_separated(id, part) {
       extents.push(Extent { start: layout.starts[id], end: layout.starts[id] + part.size, id })
     }
@@ -121,11 +185,33 @@ type Directory {
 // Blocks this small leave a search only a cache line or two of extents.
 const block_size = 256
 
+spec fn Directory.lists(self, parts: [Part], layout: Layout) -> Bool {
+  are_extents(@extents, parts, parts.size, layout) and is_index(@first_in_block, @extents)
+}
+
+// The extents don't overlap, and a search that begins at a block's first extent misses none.
+spec fn is_index(first_in_block: [Size], extents: [Extent]) -> Bool {
+  (every j, later in extents {
+    every i in 0..j { extents[i].end <= later.start }
+  })
+    and (every extent in extents { extent.end <= first_in_block.size * block_size })
+    and every block, first in first_in_block {
+      every i, extent in extents { i >= first or extent.end <= block * block_size }
+    }
+}
+
 // Fails if two parts overlap.
 fn Directory.new(contents: Catalog, layout: Layout) -> Directory {
+  proved require contents.is_sound()
+  claim succeeds == layout.keeps_apart(contents.parts)
+  claim if succeeds { result.lists(contents.parts, layout) }
+
   extents = sorted_extents(contents, layout)
   var first_in_block = List<Size>()
   for index, extent in extents {
+    invariant is_index(first_in_block, extents[..index])
+    invariant every first in first_in_block { first <= index }
+
     if index > 0 and extents[index - 1].end > extent.start {
       fail Mistake {
         message: "{contents.describe(extents[index - 1].id)} overlaps {contents.describe(extent.id)}",
@@ -139,7 +225,100 @@ fn Directory.new(contents: Catalog, layout: Layout) -> Directory {
 }
 
 fn Directory.find(self, position: Size) -> Extent? {
+  proved require is_index(@first_in_block, @extents)
+  claim if result is some(found) { @extents.has(found) and found.start <= position < found.end }
+  claim every extent in @extents {
+    if extent.start <= position < extent.end { result == extent }
+  }
+
   var index = try @first_in_block.get(position / block_size)
-  while (try @extents.get(index)).end <= position { index += 1 }
+  while (try @extents.get(index)).end <= position {
+    invariant every i, extent in @extents { i >= index or extent.end <= position }
+
+    index += 1
+  }
+
   if @extents[index].start <= position { @extents[index] } else { none }
+}
+
+// The rest of this file defines the terms that other modules' claims use.
+
+// Whether the link says where this pointer is, and which byte of which object is at its address.
+pub spec fn Link.describes(
+  self,
+  pointer: Pointer,
+  contents: Catalog,
+  layout: Layout,
+  bytes: [u8],
+) -> Bool {
+  @holder == contents.home(pointer.owner, pointer.offset)
+    and @offset == pointer.offset - contents.part(@holder).offset
+    and @is_end == pointer.is_end
+    and contents.has_object(@target)
+    and @target_offset < contents.part(@target).size
+    and address_in(pointer, contents, layout, bytes) == @address(contents, layout)
+    and @finds_its_byte(contents, layout)
+}
+
+pub spec fn Link.address(self, contents: Catalog, layout: Layout) -> Int {
+  contents.base + layout.start(@target) + @target_offset + Int(@is_end)
+}
+
+// The byte that it points at hasn't left its object, unless it just stands for the whole object.
+pub spec fn Link.finds_its_byte(self, contents: Catalog, layout: Layout) -> Bool {
+  (@target_offset == 0 and not @is_end)
+    or layout.position(contents, @target, @target_offset) == layout.start(@target) + @target_offset
+}
+
+// The address that the pointer holds.
+pub spec fn address_in(pointer: Pointer, contents: Catalog, layout: Layout, bytes: [u8]) -> Int {
+  word_at(bytes, layout.position(contents, pointer.owner, pointer.offset))
+}
+
+pub spec fn word_at(bytes: [u8], at: Int) -> Int {
+  opaque
+  if 0 <= at <= bytes.size - pointer_size { Int(bytes.load_le64(at)) } else { 0 }
+}
+
+// All of the pointer's bytes are in one part, so they stay together.
+pub spec fn is_whole(pointer: Pointer, contents: Catalog) -> Bool {
+  every offset in pointer.offset..pointer.offset + pointer_size {
+    contents.home(pointer.owner, offset) == contents.home(pointer.owner, pointer.offset)
+  }
+}
+
+pub spec fn not_null(
+  pointers: [Pointer],
+  contents: Catalog,
+  layout: Layout,
+  bytes: [u8],
+) -> [Pointer] {
+  pointers.filter(pointer => address_in(pointer, contents, layout, bytes) != 0)
+}
+
+// There's a link for each pointer that isn't null, in the same order.
+pub spec fn are_links_of(
+  links: [Link],
+  pointers: [Pointer],
+  contents: Catalog,
+  layout: Layout,
+  bytes: [u8],
+) -> Bool {
+  live = not_null(pointers, contents, layout, bytes)
+  links.size == live.size
+    and every i, link in links { link.describes(live[i], contents, layout, bytes) }
+}
+
+// Whether these make an image of the catalog, in which nothing overlaps, is torn or dangles.
+pub spec fn is_image(contents: Catalog, layout: Layout, bytes: [u8], links: [Link]) -> Bool {
+  contents.is_sound()
+    and layout.fits(contents.parts)
+    and layout.size == bytes.size
+    and layout.keeps_apart(contents.parts)
+    and (every pointer in contents.pointers { is_whole(pointer, contents) })
+    and are_links_of(links, contents.pointers, contents, layout, bytes)
+}
+
+pub spec fn Image.is_of(self, contents: Catalog) -> Bool {
+  is_image(contents, @layout, @bytes, @links)
 }

@@ -4,14 +4,18 @@ import ./words { Mistake, Words }
 
 pub fn parse(text: [u8], image_size: Size) -> (Catalog, Layout) {
   claim if succeeds {
-    result.0.is_sound() and result.1.fits(result.0.parts) and result.1.size == image_size
+    result.0.is_sound()
+      and result.1.fits(result.0.parts)
+      and result.1.aligns(result.0.parts)
+      and result.1.size == image_size
   }
 
   var found: Catalog? = none, layout = Layout { size: image_size }
   words.for_each_line(text, (keyword, edit line) => {
     invariant layout.size == image_size
     invariant match found {
-      some(contents) => contents.is_sound() and layout.fits(contents.parts)
+      some(contents) =>
+        contents.is_sound() and layout.fits(contents.parts) and layout.aligns(contents.parts)
       none => layout.starts.is_empty()
     }
 
@@ -54,8 +58,13 @@ fn read_header(edit line: Words) -> Catalog {
 }
 
 fn read_object(edit line: Words, edit contents: Catalog, edit layout: Layout) {
-  proved require contents.is_sound() and layout.fits(contents.parts)
-  claim if succeeds { contents.is_sound() and layout.fits(contents.parts) }
+  proved require contents.is_sound()
+    and layout.fits(contents.parts)
+    and layout.aligns(contents.parts)
+  claim if succeeds {
+    contents.is_sound() and layout.fits(contents.parts) and layout.aligns(contents.parts)
+  }
+
   claim layout.size == old layout.size
 
   name = line.name()
@@ -95,8 +104,13 @@ fn read_pointer(edit line: Words, edit contents: Catalog) {
 }
 
 fn read_movable(edit line: Words, edit contents: Catalog, edit layout: Layout) {
-  proved require contents.is_sound() and layout.fits(contents.parts)
-  claim if succeeds { contents.is_sound() and layout.fits(contents.parts) }
+  proved require contents.is_sound()
+    and layout.fits(contents.parts)
+    and layout.aligns(contents.parts)
+  claim if succeeds {
+    contents.is_sound() and layout.fits(contents.parts) and layout.aligns(contents.parts)
+  }
+
   claim layout.size == old layout.size
 
   owner = latest_object(contents)
