@@ -3,7 +3,8 @@ import ./catalog { Catalog }
 import ./image { Image }
 import ./planner
 import ./replay { Usage, Workload, measure }
-import ./rewrite { keeps_objects }
+import ./rewrite
+import ./rules
 
 pub data Outcome {
   original: Usage,
@@ -12,6 +13,7 @@ pub data Outcome {
 }
 
 pub fn arrange(contents: Catalog, original: Image, workload: Workload) -> Outcome {
+  proved require original.is_of(contents)
   claim result.original == measure(workload, original.layout, contents.page_size)
 
   // The original is kept unless the proposal uses less total memory.
@@ -26,7 +28,8 @@ pub fn arrange(contents: Catalog, original: Image, workload: Workload) -> Outcom
   // The proposal's counts are those of the image that's handed over, which has the same objects.
   claim if result.replacement is some(moved) {
     result.proposed == measure(workload, moved.layout, contents.page_size)
-      and keeps_objects(contents, original, moved)
+      and moved.is_of(contents)
+      and rules.keeps_all(contents, original, moved.layout, moved.bytes)
   }
 
   layout = planner.plan(contents, original.links, workload)

@@ -1,15 +1,21 @@
 // Builds the image that a layout describes, and checks that it means the same as the original.
-import ./catalog { Catalog, Layout, PartId, pointer_size }
-import ./image { Image }
+part proofs/rewrite
+
+import ./catalog { Catalog, Layout, PartId, Pointer, pointer_size }
+import ./image { Image, Link, address_in, is_whole, not_null }
+import ./rules { is_byte, is_in_pointer }
 
 // A layout comes from the planner, so a bad one is a bug. This panics and doesn't return it.
 pub fn rearranged(contents: Catalog, original: Image, take layout: Layout) -> Image {
+  proved require original.is_of(contents) and layout.fits(contents.parts)
   claim result.layout == old layout
-  claim keeps_objects(contents, original, result)
+  claim result.is_of(contents) and rules.keeps_all(contents, original, result.layout, result.bytes)
 
   bytes = moved_bytes(contents, original, layout)
   moved = Image(contents, layout, bytes) catch e { panic("the new image is unsound: {e.message}") }
   if not keeps_objects(contents, original, moved) { panic("the new image changes an object") }
+  proof same_links_keep_pointers(contents, original, moved)
+  proof no_byte_is_shared(contents, moved.layout)
   moved
 }
 
@@ -36,16 +42,55 @@ fn moved_bytes(contents: Catalog, original: Image, layout: Layout) -> List<u8> {
 // Whether every object has the same links and values in both images, and is aligned in the second.
 // Each image's links were found from its own bytes.
 pub fn keeps_objects(contents: Catalog, before: Image, after: Image) -> Bool {
+  proved require before.is_of(contents) and after.is_of(contents)
+  claim result
+    == (before.links == after.links
+      and after.layout.aligns(contents.parts)
+      and rules.keeps_values(contents, before, after.layout, after.bytes))
+
   if before.links != after.links { return false }
 
   var old_value = List<u8>(), new_value = List<u8>(), next_pointer = 0
   for id, part in contents.parts {
+    invariant every i in 0..id {
+      catalog.is_aligned(after.layout.start(i), contents.parts[i].align)
+    }
+
+    invariant next_pointer >= 0
+    invariant every i, pointer in contents.pointers { (i < next_pointer) == (pointer.owner < id) }
+    invariant every object: Size, offset: Size {
+      if object < id
+          and is_byte(contents, object, offset)
+          and not is_in_pointer(contents, object, offset) {
+        byte_of(contents, after, object, offset) == byte_of(contents, before, object, offset)
+      }
+    }
+
     if after.layout.starts[id] % part.align != 0 { return false }
     if part.owner != id { continue }
 
     gather(contents, before, id, edit old_value)
     gather(contents, after, id, edit new_value)
     while contents.pointers.get(next_pointer) is some(pointer) and pointer.owner == id {
+      invariant next_pointer >= 0
+      invariant every i, other in contents.pointers {
+        if i < next_pointer { other.owner <= id } else { other.owner >= id }
+      }
+
+      invariant old_value.size == part.size and new_value.size == part.size
+      invariant every offset in 0..part.size {
+        if any i, other in contents.pointers {
+          i < next_pointer
+            and other.owner == id
+            and other.offset <= offset < other.offset + pointer_size
+        } {
+          old_value[offset] == 0 and new_value[offset] == 0
+        } else {
+          byte_of(contents, before, id, offset) == old_value[offset]
+            and byte_of(contents, after, id, offset) == new_value[offset]
+        }
+      }
+
       old_value[pointer.offset..][..pointer_size].fill(0)
       new_value[pointer.offset..][..pointer_size].fill(0)
       next_pointer += 1
@@ -59,9 +104,20 @@ pub fn keeps_objects(contents: Catalog, before: Image, after: Image) -> Bool {
 
 // Sets `value` to the object's bytes, with each movable field read from wherever it is.
 fn gather(contents: Catalog, from: Image, object: PartId, edit value: List<u8>) {
+  proved require contents.is_sound() and contents.has_object(object)
+  claim value.size == contents.part(object).size
+  claim every offset, byte in value { byte_of(contents, from, object, offset) == byte }
+
   value.clear()
   value.extend(from.bytes[from.layout.starts[object]..][..contents.parts[object].size])
   for index, field in contents.fields(object) {
+    invariant value.size == contents.part(object).size
+    invariant every offset, byte in value {
+      if contents.home(object, offset) <= object + index {
+        byte_of(contents, from, object, offset) == byte
+      }
+    }
+
     start = from.layout.starts[object + 1 + index]
     value[field.offset..field.end()].copy_from(from.bytes[start..start + field.size])
   }

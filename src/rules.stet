@@ -1,0 +1,86 @@
+// Rules 1 to 4 of NOTES.md, for claims. They compare an original image with a new layout and bytes,
+// a byte or a pointer at a time, and use none of the code that builds or checks an image.
+import ./catalog { Catalog, Layout, Pointer, pointer_size }
+import ./image { Image, address_in, is_whole }
+
+pub spec fn keeps_all(contents: Catalog, original: Image, layout: Layout, bytes: [u8]) -> Bool {
+  layout.size == bytes.size
+    and layout.fits(contents.parts)
+    and keeps_values(contents, original, layout, bytes)
+    and (every pointer in contents.pointers {
+      keeps_pointer(pointer, contents, original, layout, bytes)
+    })
+    and layout.aligns(contents.parts)
+    and shares_no_byte(contents, layout)
+    and moves_only_fields(contents, layout)
+}
+
+// Rule 1. Each byte of each object is as it was, unless it's part of a pointer.
+pub spec fn keeps_values(contents: Catalog, original: Image, layout: Layout, bytes: [u8]) -> Bool {
+  every object: Size, offset: Size {
+    if is_byte(contents, object, offset) and not is_in_pointer(contents, object, offset) {
+      bytes.get(layout.position(contents, object, offset))
+        == original.bytes.get(original.layout.position(contents, object, offset))
+    }
+  }
+}
+
+// Rule 2. A null pointer stays null, and any other leads to the same byte of the same object.
+pub spec fn keeps_pointer(
+  pointer: Pointer,
+  contents: Catalog,
+  original: Image,
+  layout: Layout,
+  bytes: [u8],
+) -> Bool {
+  was = address_in(pointer, contents, original.layout, original.bytes)
+  now = address_in(pointer, contents, layout, bytes)
+  if not is_whole(pointer, contents) { return false }
+  if was == 0 { return now == 0 }
+  any object: Size, offset: Size {
+    is_byte(contents, object, offset)
+      and was == address_of(contents, original.layout, object, offset, pointer.is_end)
+      and now == address_of(contents, layout, object, offset, pointer.is_end)
+  }
+}
+
+// What a pointer to this byte holds. A plain one to the first byte stands for the whole object.
+pub spec fn address_of(
+  contents: Catalog,
+  layout: Layout,
+  object: Int,
+  offset: Int,
+  is_end: Bool,
+) -> Int {
+  if offset == 0 and not is_end { return contents.base + layout.start(object) }
+  contents.base + layout.position(contents, object, offset) + Int(is_end)
+}
+
+// Rule 3, along with `Layout.aligns`.
+pub spec fn shares_no_byte(contents: Catalog, layout: Layout) -> Bool {
+  every a: Size, in_a: Size, b: Size, in_b: Size {
+    if is_byte(contents, a, in_a) and is_byte(contents, b, in_b) and (a != b or in_a != in_b) {
+      layout.position(contents, a, in_a) != layout.position(contents, b, in_b)
+    }
+  }
+}
+
+// Rule 4. A byte that's in no movable field is at its own offset in its object.
+pub spec fn moves_only_fields(contents: Catalog, layout: Layout) -> Bool {
+  every object: Size, offset: Size {
+    if is_byte(contents, object, offset)
+        and not any id in 0..contents.parts.size { contents.is_field_at(id, object, offset) } {
+      layout.position(contents, object, offset) == layout.start(object) + offset
+    }
+  }
+}
+
+pub spec fn is_byte(contents: Catalog, object: Int, offset: Int) -> Bool {
+  contents.has_object(object) and 0 <= offset < contents.part(object).size
+}
+
+pub spec fn is_in_pointer(contents: Catalog, object: Int, offset: Int) -> Bool {
+  any pointer in contents.pointers {
+    pointer.owner == object and pointer.offset <= offset < pointer.offset + pointer_size
+  }
+}
