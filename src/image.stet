@@ -309,6 +309,15 @@ pub spec fn are_links_of(
     and every i, link in links { link.describes(live[i], contents, layout, bytes) }
 }
 
+// Whether the image's objects can be laid out like this: aligned and apart, with every field that a
+// pointer leads into still in its object.
+pub spec fn can_hold(layout: Layout, contents: Catalog, links: [Link]) -> Bool {
+  layout.fits(contents.parts)
+    and layout.aligns(contents.parts)
+    and layout.keeps_apart(contents.parts)
+    and every link in links { link.finds_its_byte(contents, layout) }
+}
+
 // Whether these make an image of the catalog, in which nothing overlaps, is torn or dangles.
 pub spec fn is_image(contents: Catalog, layout: Layout, bytes: [u8], links: [Link]) -> Bool {
   contents.is_sound()

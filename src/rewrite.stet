@@ -2,26 +2,88 @@
 part proofs/rewrite
 
 import ./catalog { Catalog, Layout, PartId, Pointer, pointer_size }
-import ./image { Image, Link, address_in, is_whole, not_null }
+import ./image { Image, Link, address_in, can_hold, is_image, is_whole, word_at, not_null }
 import ./rules { is_byte, is_in_pointer }
+import ./words { Mistake }
 
-// A layout comes from the planner, so a bad one is a bug. This panics and doesn't return it.
+// A layout comes from the planner, so a bad one is a bug. The check's claim rules out this panic.
 pub fn rearranged(contents: Catalog, original: Image, take layout: Layout) -> Image {
-  proved require original.is_of(contents) and layout.fits(contents.parts)
+  proved require original.is_of(contents) and can_hold(layout, contents, original.links)
   claim result.layout == old layout
   claim result.is_of(contents) and rules.keeps_all(contents, original, result.layout, result.bytes)
 
+  checked_image(contents, original, layout) catch e {
+    panic("the new image is unsound: {e.message}")
+  }
+}
+
+fn checked_image(contents: Catalog, original: Image, take layout: Layout) -> Image {
+  proved require original.is_of(contents) and can_hold(layout, contents, original.links)
+  claim never fails
+  claim if succeeds {
+    result.layout == old layout
+      and result.is_of(contents)
+      and rules.keeps_all(contents, original, result.layout, result.bytes)
+  }
+
   bytes = moved_bytes(contents, original, layout)
-  moved = Image(contents, layout, bytes) catch e { panic("the new image is unsound: {e.message}") }
-  if not keeps_objects(contents, original, moved) { panic("the new image changes an object") }
+  moved = Image(contents, layout, bytes)
+  if not keeps_objects(contents, original, moved) {
+    fail Mistake { message: "an object has changed" }
+  }
+
   proof same_links_keep_pointers(contents, original, moved)
   proof no_byte_is_shared(contents, moved.layout)
   moved
 }
 
 fn moved_bytes(contents: Catalog, original: Image, layout: Layout) -> List<u8> {
+  proved require original.is_of(contents) and can_hold(layout, contents, original.links)
+  claim is_image(contents, layout, result, original.links)
+  claim rules.keeps_values(contents, original, layout, result)
+
+  var bytes = copied_parts(contents, original, layout)
+  spec copied = bytes
+  spec live = not_null(contents.pointers, contents, original.layout, original.bytes)
+  for at, link in original.links {
+    invariant bytes.size == layout.size
+    invariant every i in 0..at {
+      address_in(live[i], contents, layout, bytes) == original.links[i].address(contents, layout)
+    }
+
+    invariant every position in 0..bytes.size {
+      bytes[position] == copied[position]
+        or any pointer in live { covers(pointer, contents, layout, position) }
+    }
+
+    spec earlier = bytes
+    address = contents.base + layout.starts[link.target] + link.target_offset + Int(link.is_end)
+    bytes.store_le64(layout.starts[link.holder] + link.offset, u64(address))
+    prove layout.position(contents, live[at].owner, live[at].offset)
+      == layout.starts[link.holder] + link.offset
+    prove every i in 0..at {
+      address_in(live[i], contents, layout, bytes) == address_in(live[i], contents, layout, earlier)
+    } by {
+      live_are_in_order(contents.pointers, contents, original)
+      pointers_are_apart(live[i], live[at], contents, layout)
+    }
+  }
+
+  proof fixing_changes_only_pointers(contents, original, layout, copied, bytes)
+  bytes
+}
+
+// Its pointers still have their old addresses.
+fn copied_parts(contents: Catalog, original: Image, layout: Layout) -> List<u8> {
+  proved require contents.is_sound() and layout.keeps_apart(contents.parts)
+  claim result.size == layout.size
+  claim has_parts(contents, original, layout, result, contents.parts.size)
+
   var bytes = List.filled(layout.size, u8(0))
   for id, part in contents.parts {
+    invariant bytes.size == layout.size
+    invariant has_parts(contents, original, layout, bytes, id)
+
     if layout.is_separated(id, part) {
       bytes[layout.starts[part.owner] + part.offset..][..part.size].fill(0)
     }
@@ -29,11 +91,18 @@ fn moved_bytes(contents: Catalog, original: Image, layout: Layout) -> List<u8> {
     // A field comes after its object, so it replaces whatever the object brought along.
     from = original.bytes[original.layout.starts[id]..][..part.size]
     bytes[layout.starts[id]..][..part.size].copy_from(from)
-  }
-
-  for link in original.links {
-    address = contents.base + layout.starts[link.target] + link.target_offset + Int(link.is_end)
-    bytes.store_le64(layout.starts[link.holder] + link.offset, u64(address))
+    prove every object: Size, offset: Size {
+      if is_byte(contents, object, offset) and contents.home(object, offset) < id {
+        is_outside(layout.position(contents, object, offset), layout.start(id), part.size)
+          and is_outside(
+            layout.position(contents, object, offset),
+            layout.start(part.owner) + part.offset,
+            part.size,
+          )
+      }
+    } by {
+      earlier_bytes_are_outside(contents, layout, object, offset, id)
+    }
   }
 
   bytes

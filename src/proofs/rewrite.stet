@@ -49,3 +49,184 @@ proof fn no_byte_is_shared(contents: Catalog, layout: Layout) {
   require contents.is_sound() and layout.keeps_apart(contents.parts)
   claim rules.shares_no_byte(contents, layout)
 }
+
+// Each byte that one of the first `count` parts holds has been copied to its new place.
+spec fn has_parts(
+  contents: Catalog,
+  original: Image,
+  layout: Layout,
+  bytes: [u8],
+  count: Int,
+) -> Bool {
+  every object: Size, offset: Size {
+    if is_byte(contents, object, offset) and contents.home(object, offset) < count {
+      bytes.get(layout.position(contents, object, offset))
+        == byte_of(contents, original, object, offset)
+    }
+  }
+}
+
+spec fn is_outside(position: Int, start: Int, size: Int) -> Bool {
+  position < start or position >= start + size
+}
+
+// Neither a part's place nor the hole that it leaves has a byte of an earlier part.
+proof fn earlier_bytes_are_outside(
+  contents: Catalog,
+  layout: Layout,
+  object: Int,
+  offset: Int,
+  id: Int,
+) {
+  require contents.is_sound() and layout.keeps_apart(contents.parts)
+  require is_byte(contents, object, offset)
+    and contents.home(object, offset) < id < contents.parts.size
+
+  spec part = contents.part(id)
+  spec position = layout.position(contents, object, offset)
+  claim is_outside(position, layout.start(id), part.size)
+  claim is_outside(position, layout.start(part.owner) + part.offset, part.size)
+}
+
+spec fn covers(pointer: Pointer, contents: Catalog, layout: Layout, position: Int) -> Bool {
+  not is_outside(position, layout.position(contents, pointer.owner, pointer.offset), pointer_size)
+}
+
+proof fn live_are_in_order(pointers: [Pointer], contents: Catalog, original: Image) {
+  require catalog.are_in_order(pointers)
+  claim catalog.are_in_order(not_null(pointers, contents, original.layout, original.bytes))
+}
+
+// A byte of an object is only among a pointer's bytes if it's part of that pointer.
+proof fn covers_only_its_own(
+  pointer: Pointer,
+  contents: Catalog,
+  layout: Layout,
+  object: Size,
+  offset: Size,
+) {
+  require contents.is_sound() and layout.keeps_apart(contents.parts)
+  require contents.pointers.has(pointer)
+    and is_whole(pointer, contents)
+    and is_byte(contents, object, offset)
+  claim if covers(pointer, contents, layout, layout.position(contents, object, offset)) {
+    object == pointer.owner and pointer.offset <= offset < pointer.offset + pointer_size
+  }
+
+  step = layout.position(contents, object, offset)
+    - layout.position(contents, pointer.owner, pointer.offset)
+  if 0 <= step < pointer_size {
+    no_byte_is_shared(contents, layout)
+    prove is_byte(contents, pointer.owner, pointer.offset + step)
+    prove layout.position(contents, pointer.owner, pointer.offset + step)
+      == layout.position(contents, object, offset)
+  }
+}
+
+proof fn pointers_are_apart(a: Pointer, b: Pointer, contents: Catalog, layout: Layout) {
+  require contents.is_sound() and layout.keeps_apart(contents.parts)
+  require contents.pointers.has(a)
+    and contents.pointers.has(b)
+    and is_whole(a, contents)
+    and is_whole(b, contents)
+  require a != b
+  claim (
+    layout.position(contents, a.owner, a.offset) - layout.position(contents, b.owner, b.offset)
+  ).abs() >= pointer_size
+
+  covers_only_its_own(a, contents, layout, b.owner, b.offset)
+  covers_only_its_own(b, contents, layout, a.owner, a.offset)
+}
+
+// Once each link's address is stored in the copy, it has the original's values and links.
+proof fn fixing_changes_only_pointers(
+  contents: Catalog,
+  original: Image,
+  layout: Layout,
+  copied: [u8],
+  bytes: [u8],
+) {
+  require original.is_of(contents) and can_hold(layout, contents, original.links)
+  require copied.size == layout.size and bytes.size == layout.size
+  require has_parts(contents, original, layout, copied, contents.parts.size)
+
+  spec live = not_null(contents.pointers, contents, original.layout, original.bytes)
+
+  require every i, link in original.links {
+    address_in(live[i], contents, layout, bytes) == link.address(contents, layout)
+  }
+
+  require every position in 0..bytes.size {
+    bytes[position] == copied[position]
+      or any pointer in live { covers(pointer, contents, layout, position) }
+  }
+
+  claim is_image(contents, layout, bytes, original.links)
+  claim rules.keeps_values(contents, original, layout, bytes)
+
+  prove every object: Size, offset: Size {
+    if is_byte(contents, object, offset) and not any pointer in live {
+      pointer.owner == object and pointer.offset <= offset < pointer.offset + pointer_size
+    } {
+      bytes.get(layout.position(contents, object, offset))
+        == byte_of(contents, original, object, offset)
+    }
+  } by {
+    prove every pointer in live {
+      not covers(pointer, contents, layout, layout.position(contents, object, offset))
+    } by {
+      covers_only_its_own(pointer, contents, layout, object, offset)
+    }
+  }
+
+  prove every pointer in contents.pointers {
+    (address_in(pointer, contents, layout, bytes) != 0)
+      == (address_in(pointer, contents, original.layout, original.bytes) != 0)
+  } by {
+    if live.find(pointer) is some(i) {
+      prove address_in(pointer, contents, layout, bytes)
+        == original.links[i].address(contents, layout)
+    } else {
+      prove every offset in pointer.offset..pointer.offset + pointer_size {
+        bytes.get(layout.position(contents, pointer.owner, offset))
+          == byte_of(contents, original, pointer.owner, offset)
+      }
+
+      same_bytes_same_address(pointer, contents, original, layout, bytes)
+    }
+  }
+
+  prove not_null(contents.pointers, contents, layout, bytes) == live
+}
+
+proof fn same_bytes_same_address(
+  pointer: Pointer,
+  contents: Catalog,
+  original: Image,
+  layout: Layout,
+  bytes: [u8],
+) {
+  require is_whole(pointer, contents)
+  require every offset in pointer.offset..pointer.offset + pointer_size {
+    bytes.get(layout.position(contents, pointer.owner, offset))
+      == byte_of(contents, original, pointer.owner, offset)
+  }
+
+  claim address_in(pointer, contents, layout, bytes)
+    == address_in(pointer, contents, original.layout, original.bytes)
+
+  now = layout.position(contents, pointer.owner, pointer.offset)
+  was = original.layout.position(contents, pointer.owner, pointer.offset)
+  prove every step in 0..pointer_size {
+    bytes.get(now + step) == original.bytes.get(was + step)
+  } by {
+    prove layout.position(contents, pointer.owner, pointer.offset + step) == now + step
+  }
+
+  same_word(bytes, now, original.bytes, was)
+}
+
+proof fn same_word(a: [u8], in_a: Int, b: [u8], in_b: Int) {
+  require every step in 0..pointer_size { a.get(in_a + step) == b.get(in_b + step) }
+  claim word_at(a, in_a) == word_at(b, in_b)
+}
