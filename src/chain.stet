@@ -1,13 +1,13 @@
 // Puts blocks one after another, and chooses which skip ahead to their best place in a page.
 import ./blocks { Block }
-import ./catalog { PageSize }
+import ./catalog { PageSize, is_aligned }
 import ./writers { Teams, Writers }
 
 // Whether a skip pays depends on the blocks that follow, so this many attempts are kept going.
 const beam_width = 8
 
 // A block that doesn't come right after the one before it.
-data Skip { block: Size, start: Size, previous: Size? }
+data Skip { block: Size, previous: Size? }
 
 // One way to place the blocks so far.
 data Attempt {
@@ -22,8 +22,26 @@ pub data Chain {
   private_pages: i128,         // An estimate, which takes small pieces to be wholly written.
 }
 
+// Each block is aligned, and ends before any later one starts.
+pub spec fn are_chained(starts: [(Size, Size)], all: [Block]) -> Bool {
+  every i, entry in starts {
+    entry.0 < all.size
+      and is_aligned(entry.1, all[entry.0].align)
+      and every later in i + 1..starts.size { entry.1 + all[entry.0].size <= starts[later].1 }
+  }
+}
+
+pub spec fn can_skip(all: [Block], page_size: PageSize) -> Bool {
+  every block in all {
+    block.align <= page_size and is_aligned(block.phase, block.align)
+  }
+}
+
 // `order` has the indexes of the blocks.
 pub fn place(all: [Block], order: [Size], teams: Teams, page_size: PageSize) -> Chain {
+  claim result.starts.size == order.size and every i, index in order { result.starts[i].0 == index }
+  claim if can_skip(all, page_size) { are_chained(result.starts, all) }
+
   var attempts: List<Attempt> = [Attempt {}], skips = List<Skip>()
   for index in order {
     block = all[index]
@@ -32,8 +50,8 @@ pub fn place(all: [Block], order: [Size], teams: Teams, page_size: PageSize) -> 
       attempt = attempt.followed_by(block, attempt.end.round_up(block.align), teams, page_size)
     }
 
-    start = best.end + (block.phase - best.end).floor_mod(page_size)
-    skips.push(Skip { block: index, start, previous: best.last_skip })
+    start = skipped_start(block, best.end, page_size)
+    skips.push(Skip { block: index, previous: best.last_skip })
     attempts.push(Attempt {
       ..best.followed_by(block, start, teams, page_size),
       last_skip: skips.size - 1,
@@ -44,9 +62,19 @@ pub fn place(all: [Block], order: [Size], teams: Teams, page_size: PageSize) -> 
 
   winner = attempts[0]
   Chain {
-    starts: starts_with_skips(all, order, skips, winner.last_skip),
+    starts: starts_with_skips(all, order, skips, winner.last_skip, page_size),
     private_pages: winner.private_pages,
   }
+}
+
+// The first position from `end` on that's at the block's best place in a page.
+fn skipped_start(block: Block, end: Size, page_size: PageSize) -> Size {
+  claim result >= end
+  claim if block.align <= page_size and is_aligned(block.phase, block.align) {
+    is_aligned(result, block.align)
+  }
+
+  end + (block.phase - end).floor_mod(page_size)
 }
 
 fn Attempt.followed_by(
@@ -93,16 +121,29 @@ fn starts_with_skips(
   order: [Size],
   skips: [Skip],
   last_skip: Size?,
+  page_size: PageSize,
 ) -> List<(Size, Size)> {
-  var skipped_to = List<Size?>.filled(all.size, none), next = last_skip
+  claim result.size == order.size and every i, index in order { result[i].0 == index }
+  claim if can_skip(all, page_size) { are_chained(result, all) }
+
+  var has_skipped = List.filled(all.size, false), next = last_skip
   while next is some(index) {
-    skipped_to[skips[index].block] = skips[index].start
+    has_skipped[skips[index].block] = true
     next = skips[index].previous
   }
 
-  var starts = List<(Size, Size)>(), end = 0
-  for index in order {
-    start = skipped_to[index] else end.round_up(all[index].align)
+  var starts = List<(Size, Size)>(), end: Size = 0
+  for at, index in order {
+    invariant starts.size == at and every i in 0..at { starts[i].0 == order[i] }
+    invariant every entry in starts { entry.0 < all.size and entry.1 + all[entry.0].size <= end }
+    invariant if can_skip(all, page_size) { are_chained(starts, all) }
+
+    start = if has_skipped[index] {
+      skipped_start(all[index], end, page_size)
+    } else {
+      end.round_up(all[index].align)
+    }
+
     starts.push((index, start))
     end = start + all[index].size
   }

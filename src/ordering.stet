@@ -19,10 +19,22 @@ pub fn sort_by_gray_code(edit sequence: [Block]) {
 // Returns the blocks' indexes in an order that fills each page with those whose writers are most
 // like the page's so far. That helps where there are many teams, so that most blocks are small.
 pub fn nearest_first(sorted: [Block], teams: Teams, page_size: PageSize) -> List<Size> {
+  claim every index in 0..sorted.size { result.has(index) }
+
   var window = List<(Writers, Size)>(), order = List<Size>()
   var page_writers = sorted.first()?.writers else 0, page_used = 0
   while order.size < sorted.size {
+    invariant order.size + window.size <= sorted.size
+    invariant every index in 0..order.size + window.size {
+      order.has(index) or any entry in window { entry.1 == index }
+    }
+
     for next in order.size + window.size..min(order.size + window_size, sorted.size) {
+      invariant order.size + window.size == next
+      invariant every index in 0..next {
+        order.has(index) or any entry in window { entry.1 == index }
+      }
+
       window.push((sorted[next].writers, next))
     }
 

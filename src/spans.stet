@@ -1,6 +1,6 @@
 // Follows the writes inside pieces that are larger than a page, where it matters which bytes
 // change.
-import ./catalog { Catalog, PageSize, PartId }
+import ./catalog { Catalog, PageSize, PartId, is_aligned }
 import ./replay { Workload }
 import ./traces { Write }
 import ./writers { Teams, Writers }
@@ -76,6 +76,8 @@ fn merged(take writes: List<Write>, page_size: PageSize) -> List<Write> {
 
 // Returns the aligned offset in a page at which a piece with these spans costs least by itself.
 pub fn best_phase(spans: [Span], align: PageSize, teams: Teams, page_size: PageSize) -> Size {
+  claim is_aligned(result, align)
+
   // As the piece slides through a page, a span gains a page when its last byte crosses a boundary,
   // and loses one when its first byte does.
   var changes = List<(Int, Int)>()

@@ -10,18 +10,37 @@ pub fn choose(
   teams: Teams,
   writers_of_parts: [Writers],
 ) -> List<Bool> {
+  claim result.size == contents.parts.size
+  claim if contents.is_sound() { keeps_pinned(result, contents, links) }
+
   var separated = List.filled_by(contents.parts.size, id => not contents.is_object(id))
-  for link in links {
+  for at, link in links {
+    invariant separated.size == contents.parts.size
+    invariant if contents.is_sound() { keeps_pinned(separated, contents, links[..at]) }
+
     if link.pinned_field(contents) is some(field) { separated[field] = false }
   }
 
   for _, object in contents.names {
+    invariant separated.size == contents.parts.size
+    invariant if contents.is_sound() { keeps_pinned(separated, contents, links) }
+
     if contents.parts[object].field_count > 0 {
       rejoin_fields(contents, object, teams, writers_of_parts, edit separated)
     }
   }
 
   separated
+}
+
+// No field that a pointer leads into is separated. One to an object's first byte pins nothing.
+pub spec fn keeps_pinned(separated: [Bool], contents: Catalog, links: [Link]) -> Bool {
+  every link in links {
+    if contents.has_object(link.target) and (link.target_offset > 0 or link.is_end) {
+      home = contents.home(link.target, link.target_offset)
+      home == link.target or separated.get(home) == false
+    }
+  }
 }
 
 // Who writes the object, counting the fields that stay in it.
@@ -48,6 +67,8 @@ fn rejoin_fields(
   writers_of_parts: [Writers],
   edit separated: [Bool],
 ) {
+  claim every id, is_separated in separated { not is_separated or (old separated)[id] }
+
   size = contents.parts[object].size
   fields_end = object + 1 + contents.parts[object].field_count
   var body = writers_of_body(contents, object, writers_of_parts, separated)
