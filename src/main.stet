@@ -43,6 +43,8 @@ fn read_whole(path: Path) -> List<u8> {
 }
 
 fn read_input(folder: Path, trace_files: [cli.File]) -> Input {
+  claim if succeeds { result.image.is_of(result.contents) }
+
   map_path: Path = "{folder}/{map_name}"
   map_text = read_whole(map_path)
   bytes = read_whole("{folder}/{bytes_name}")

@@ -9,6 +9,8 @@ const window_size = 256
 // Sorts by the reflected Gray code, where each set of writers differs from the next by one team.
 // The largest team's blocks are then all in one stretch, and so are the second's.
 pub fn sort_by_gray_code(edit sequence: [Block]) {
+  claim is_permutation(sequence, old sequence)
+
   sequence.sort_by(block => {
     var rank = block.writers
     for shift in [1, 2, 4, 8, 16, 32] { rank ^= rank >> shift }

@@ -1,27 +1,32 @@
-// Proposes a layout. Nothing here is trusted, since the proposal is replayed and checked.
+// Proposes a layout. It's proved to be a sound one, and the replay then says whether it's better.
 import parallel
-import ./blocks { Block }
-import ./catalog { Catalog, Layout, PageSize }
+import ./blocks { Block, are_in_order, are_pieces, are_places, has_piece, is_in_block, needs_place }
+import ./catalog { Catalog, Layout, PageSize, Part, is_aligned }
 import ./chain { Chain }
-import ./image { Link }
+import ./image { Link, can_hold }
 import ./ordering
-import ./pool { Piece, Placed, Pool }
+import ./pool { Piece, Placed, Pool, has_place }
 import ./replay { Workload }
-import ./splitting
+import ./splitting { keeps_pinned }
 import ./writers { Teams, Writers }
 
 // The choice of fields rests on estimates, so this also tries leaving them all in their objects.
 pub fn plan(contents: Catalog, links: [Link], workload: Workload) -> Layout {
+  proved require contents.is_sound() and every link in links { contents.has_object(link.target) }
+  claim can_hold(result, contents, links)
+
   teams = Teams(workload)
   writers_of_parts = teams.writers_of_parts(workload, contents.parts.size)
   var choices: List<List<Bool>> = [List.filled(contents.parts.size, false)]
   choices.push_unique(splitting.choose(contents, links, teams, writers_of_parts))
 
+  prove every separated in choices { keeps_pinned(separated, contents, links) }
   var trials = parallel.map(choices, separated => {
     layout = cluster(contents, workload, teams, writers_of_parts, separated)
     (replay.measure(workload, layout, contents.page_size).total(), layout)
   })
 
+  prove every trial in trials { can_hold(trial.1, contents, links) }
   trials.sort_by(((total, _)) => total)
   trials.remove(0).1
 }
@@ -33,20 +38,91 @@ fn cluster(
   writers_of_parts: [Writers],
   separated: [Bool],
 ) -> Layout {
+  proved require contents.is_sound()
+  claim is_layout_for(result, contents.parts, separated)
+
   var (written, clean) = blocks.gather(contents, workload, teams, writers_of_parts, separated)
+  spec gathered = written
   ordering.sort_by_gray_code(edit written)
+  prove every block in gathered { written.has(block) }
+  prove every block in written { gathered.has(block) }
+  prove every id, part in contents.parts {
+    part.owner != id or is_in_block(written, id) or has_piece(clean, id)
+  }
+
   var placed = List<Placed>()
-  for (index, start) in best_chain(written, teams, contents.page_size).starts {
-    for member in written[index].members {
-      placed.push(Placed { id: member.id, start: start + member.start, end: start + member.end })
+  starts = best_chain(written, teams, contents.page_size).starts
+  for at, (index, start) in starts {
+    invariant are_places(placed, contents.parts, separated) and are_in_order(placed)
+    invariant every place in placed {
+      every i in at..starts.size { place.end <= starts[i].1 }
     }
+
+    invariant every i in 0..at {
+      every member in written[starts[i].0].members { has_place(placed, member.id) }
+    }
+
+    add_members(written[index], start, edit placed)
+  }
+
+  prove every index, block in written {
+    every member in block.members { has_place(placed, member.id) }
+  } by {
+    prove any entry in starts { entry.0 == index }
+  }
+
+  prove every id, part in contents.parts {
+    part.owner != id or has_place(placed, id) or has_piece(clean, id)
   }
 
   fill_around(edit placed, clean)
   layout_of(contents, placed)
 }
 
+fn add_members(block: Block, start: Size, edit placed: List<Placed>) {
+  claim (old placed).is_prefix_of(placed)
+  claim every member in block.members { has_place(placed, member.id) }
+  claim every contents: Catalog, separated: List<Bool> {
+    if block.is_sound(contents, separated)
+        and is_aligned(start, block.align)
+        and are_places(old placed, contents.parts, separated)
+        and are_in_order(old placed)
+        and every place in old placed { place.end <= start } {
+      are_places(placed, contents.parts, separated)
+        and are_in_order(placed)
+        and every place in placed { place.end <= start + block.size }
+    }
+  }
+
+  for at, member in block.members {
+    invariant (old placed).is_prefix_of(placed) and placed.size == old placed.size + at
+    invariant every i in 0..at {
+      place = placed[old placed.size + i]
+      place.id == block.members[i].id
+        and place.start == start + block.members[i].start
+        and place.end == start + block.members[i].end
+    }
+
+    placed.push(Placed { id: member.id, start: start + member.start, end: start + member.end })
+  }
+
+  prove every member in block.members {
+    every align: PageSize {
+      if align <= block.align
+          and is_aligned(start, block.align)
+          and is_aligned(member.start, align) {
+        is_aligned(start + member.start, align)
+      }
+    }
+  }
+}
+
 fn best_chain(sorted: [Block], teams: Teams, page_size: PageSize) -> Chain {
+  claim if chain.can_skip(sorted, page_size) { chain.are_chained(result.starts, sorted) }
+  claim every index in 0..sorted.size {
+    any entry in result.starts { entry.0 == index }
+  }
+
   gray = chain.place(sorted, List.filled_by(sorted.size, index => Size(index)), teams, page_size)
   nearest = chain.place(sorted, ordering.nearest_first(sorted, teams, page_size), teams, page_size)
   if nearest.private_pages < gray.private_pages { nearest } else { gray }
@@ -54,8 +130,24 @@ fn best_chain(sorted: [Block], teams: Teams, page_size: PageSize) -> Chain {
 
 // Clean pieces cost nothing on a written page, so they go in the gaps first, and then at the end.
 fn fill_around(edit placed: List<Placed>, take clean: List<Piece>) {
+  proved require are_in_order(placed) and every place in placed { place.start <= place.end }
+  claim (old placed).is_prefix_of(placed) and are_apart(placed)
+  claim every i in old placed.size..placed.size {
+    any piece in old clean { placed[i].suits(piece) }
+  }
+
+  claim every piece in old clean { has_place(placed, piece.id) }
+
   var unplaced = Pool(clean), fillers = List<Placed>(), end = 0
-  for piece in placed {
+  spec full = unplaced
+  for at, piece in placed {
+    invariant unplaced.pieces == full.pieces and unplaced.loses_none_of(full, fillers)
+    invariant end == if at == 0 { 0 } else { placed[at - 1].end }
+    invariant pool.are_packed(fillers, 0, full.pieces, 0, end)
+    invariant every filler in fillers {
+      every place in placed { filler.end <= place.start or place.end <= filler.start }
+    }
+
     if piece.start > end { unplaced.fill(end, piece.start, edit fillers) }
     end = piece.end
   }
@@ -66,16 +158,69 @@ fn fill_around(edit placed: List<Placed>, take clean: List<Piece>) {
 
 // A field that has no place of its own stays in its object.
 fn layout_of(contents: Catalog, placed: [Placed]) -> Layout {
+  proved require contents.is_sound() and are_apart(placed)
+  proved require every id, part in contents.parts { part.owner != id or has_place(placed, id) }
+  claim every separated: List<Bool> {
+    if are_places(placed, contents.parts, separated) {
+      is_layout_for(result, contents.parts, separated)
+    }
+  }
+
   var own_starts = List<Size?>.filled(contents.parts.size, none), layout = Layout { size: 0 }
-  for piece in placed {
+  for at, piece in placed {
+    invariant own_starts.size == contents.parts.size and layout.starts.is_empty()
+    invariant every i in 0..at {
+      placed[i].end <= layout.size and own_starts.get(placed[i].id) is some(some(_))
+    }
+
+    invariant every id, own in own_starts {
+      own is none or any place in placed { place.id == id and own == place.start }
+    }
+
     own_starts[piece.id] = piece.start
     layout.size = max(layout.size, piece.end)
   }
 
   for id, part in contents.parts {
+    invariant layout.starts.size == id and every place in placed { place.end <= layout.size }
+    invariant every i, start in layout.starts {
+      start
+        == (own_starts[i] else (layout.start(contents.parts[i].owner) + contents.parts[i].offset))
+    }
+
     start = own_starts[id] else (layout.starts[part.owner] + part.offset)
     layout.starts.push(start)
   }
 
+  prove every id, part in contents.parts {
+    if own_starts[id] is none
+        and is_aligned(layout.starts[part.owner], contents.parts[part.owner].align) {
+      is_aligned(layout.starts[id], part.align)
+    }
+  } by {
+    catalog.aligned_sum(
+      layout.starts[part.owner],
+      contents.parts[part.owner].align,
+      part.offset,
+      part.align,
+    )
+  }
+
   layout
+}
+
+// Everything is aligned and apart, and only the fields that were chosen have left their objects.
+spec fn is_layout_for(layout: Layout, parts: [Part], separated: [Bool]) -> Bool {
+  layout.fits(parts)
+    and layout.aligns(parts)
+    and layout.keeps_apart(parts)
+    and every id, part in parts {
+      needs_place(id, parts, separated) or not layout.stands_alone(id, part)
+    }
+}
+
+spec fn are_apart(placed: [Placed]) -> Bool {
+  every j, later in placed {
+    every i in 0..j { placed[i].end <= later.start or later.end <= placed[i].start }
+  }
 }
