@@ -13,8 +13,9 @@ pub data Outcome {
 }
 
 pub fn arrange(contents: Catalog, original: Image, workload: Workload) -> Outcome {
-  proved require original.is_of(contents)
+  proved require original.is_of(contents) and workload.is_for(contents, original)
   claim result.original == measure(workload, original.layout, contents.page_size)
+  claim rules.is_exact(result.original, contents, original, workload.traces, original.layout)
 
   // The original is kept unless the proposal uses less total memory.
   claim (result.replacement is not none) == (result.proposed.total() < result.original.total())
@@ -28,6 +29,7 @@ pub fn arrange(contents: Catalog, original: Image, workload: Workload) -> Outcom
   // The proposal's counts are those of the image that's handed over, which has the same objects.
   claim if result.replacement is some(moved) {
     result.proposed == measure(workload, moved.layout, contents.page_size)
+      and rules.is_exact(result.proposed, contents, original, workload.traces, moved.layout)
       and moved.is_of(contents)
       and rules.keeps_all(contents, original, moved.layout, moved.bytes)
   }

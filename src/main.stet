@@ -11,6 +11,7 @@ import ./image { Image }
 import ./map_file
 import ./replay { Workload }
 import ./report
+import ./rules
 import ./traces { Trace }
 import ./words { Mistake }
 
@@ -38,12 +39,16 @@ type Failure = bad_input(Text) | read_failed(Text) | write_failed(Text)
 
 data Input { map_text: List<u8>, contents: Catalog, image: Image, workload: Workload }
 
+spec fn Input.is_sound(self) -> Bool {
+  @image.is_of(@contents) and @workload.is_for(@contents, @image)
+}
+
 fn read_whole(path: Path) -> List<u8> {
   io.read(path) catch e { fail Failure.read_failed("{e}") }
 }
 
 fn read_input(folder: Path, trace_files: [cli.File]) -> Input {
-  claim if succeeds { result.image.is_of(result.contents) }
+  claim if succeeds { result.is_sound() }
 
   map_path: Path = "{folder}/{map_name}"
   map_text = read_whole(map_path)
@@ -61,15 +66,35 @@ fn read_input(folder: Path, trace_files: [cli.File]) -> Input {
 
 // Looking up names is the slowest part of a run, so the files are parsed on all cores.
 fn read_traces(files: [cli.File], contents: Catalog) -> List<Trace> {
-  texts = files.map(file => ("{file.path()}", read_whole(file.path())))
-  by_file = parallel.map(texts, ((name, text)) => {
-    traces.parse(text, contents) catch e { fail mistake_in(name, e) }
-  })
+  proved require contents.is_sound()
+  claim if succeeds {
+    every trace in result { trace.keeps_lines(contents) }
+  }
 
+  texts = files.map(file => ("{file.path()}", read_whole(file.path())))
+  by_file = parallel.map(texts, ((name, text)) => parse_traces(name, text, contents))
   var fleet = List<Trace>()
-  for found in take by_file { fleet.append(found) }
+  spec parsed = by_file
+  prove every i in 0..parsed.size {
+    every trace in parsed[i] { trace.keeps_lines(contents) }
+  }
+
+  for found in take by_file {
+    invariant every trace in fleet { trace.keeps_lines(contents) }
+
+    fleet.append(found)
+  }
+
   traces.check_names(fleet) catch e { fail Failure.bad_input(e.message) }
   fleet
+}
+
+fn parse_traces(name: Str, text: [u8], contents: Catalog) -> List<Trace> {
+  claim if succeeds and contents.is_sound() {
+    every trace in result { trace.keeps_lines(contents) }
+  }
+
+  traces.parse(text, contents) catch e { fail mistake_in(name, e) }
 }
 
 fn mistake_in(path: Str, mistake: Mistake) -> Failure { :bad_input("{path}: {mistake.message}") }
@@ -81,6 +106,15 @@ fn print(text: Str) {
 }
 
 fn run_replay(input: Input) {
+  proved require input.is_sound()
+  claim before report.usage_table(_, _, columns) {
+    every column in columns {
+      rules.is_exact(
+        column.1, input.contents, input.image, input.workload.traces, input.image.layout,
+      )
+    }
+  }
+
   usage = replay.measure(input.workload, input.image.layout, input.contents.page_size)
   print(report.usage_table(input.workload.traces, input.contents.page_size, [("image", usage)]))
 }

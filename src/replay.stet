@@ -1,14 +1,31 @@
 // Counts the pages that a fleet of workers needs with a given layout.
-import ./catalog { Layout, PageSize, pointer_size }
-import ./image { Link }
-import ./traces { Trace, Write }
+part proofs/replay
+
+import ./catalog { Catalog, Layout, PageSize, pointer_size }
+import ./image { Image, Link, not_null }
+import ./rules
+import ./traces { Trace, Write, has_byte }
 
 // Everything that's written to the image after it's mapped.
 pub data Workload { fixes: List<Write>, traces: List<Trace> }
 
 pub fn Workload.new(links: [Link], take fleet: List<Trace>) -> Workload {
+  claim are_fixes_of(result.fixes, links) and identical(result.traces, old fleet)
+
   fixes = links.map(link => Write { part: link.holder, offset: link.offset, size: pointer_size })
   Workload { fixes, traces: fleet }
+}
+
+// Whether it has what the traces' lines name, and a fix for each of the image's links.
+pub spec fn Workload.is_for(self, contents: Catalog, original: Image) -> Bool {
+  are_fixes_of(@fixes, original.links) and every trace in @traces { trace.keeps_lines(contents) }
+}
+
+// Each fix writes all 8 bytes of its link's pointer.
+pub spec fn are_fixes_of(fixes: [Write], links: [Link]) -> Bool {
+  fixes.size == links.size and every i, link in links {
+    fixes[i].part == link.holder and fixes[i].offset == link.offset and fixes[i].size == 8
+  }
 }
 
 // All in pages.
@@ -31,6 +48,18 @@ pub fn measure(workload: Workload, layout: Layout, page_size: PageSize) -> Usage
 
   claim result.private == range_list(0, workload.traces.size)
     .sum(i => workload.traces[i].workers * result.per_worker[i])
+
+  // So the counts are those of the bytes that the traces name, and of the pointers that aren't
+  // null.
+  claim every contents: Catalog, original: Image {
+    if contents.page_size == page_size
+        and original.is_of(contents)
+        and workload.is_for(contents, original) {
+      rules.is_exact(result, contents, original, workload.traces, layout)
+    }
+  } by {
+    counts_named_bytes(workload, contents, original, layout, result.shared)
+  }
 
   page_count = layout.size.ceil_div(page_size)
   untouched = PageSet { run_ends: List.filled(page_count, 0) }

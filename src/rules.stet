@@ -1,7 +1,9 @@
-// Rules 1 to 4 of NOTES.md, for claims. They compare an original image with a new layout and bytes,
-// a byte or a pointer at a time, and use none of the code that builds or checks an image.
+// Rules 1 to 5 of NOTES.md, for claims. They go a byte or a pointer at a time, and use none of the
+// code that builds an image, checks one or counts its pages.
 import ./catalog { Catalog, Layout, Pointer, pointer_size }
 import ./image { Image, address_in, is_whole }
+import ./replay { Usage }
+import ./traces { Trace }
 
 pub spec fn keeps_all(contents: Catalog, original: Image, layout: Layout, bytes: [u8]) -> Bool {
   layout.size == bytes.size
@@ -71,6 +73,53 @@ pub spec fn moves_only_fields(contents: Catalog, layout: Layout) -> Bool {
     if is_byte(contents, object, offset)
         and not any id in 0..contents.parts.size { contents.is_field_at(id, object, offset) } {
       layout.position(contents, object, offset) == layout.start(object) + offset
+    }
+  }
+}
+
+// Rule 5. The counts are those of replaying the traces' lines, and the fixes of the original's
+// pointers, on an image with this layout.
+pub spec fn is_exact(
+  usage: Usage,
+  contents: Catalog,
+  original: Image,
+  fleet: [Trace],
+  layout: Layout,
+) -> Bool {
+  pages = range_list(0, usage.shared)
+  (usage.shared - 1) * contents.page_size < layout.size <= usage.shared * contents.page_size
+    and usage.fixed == pages.count(page => is_fixed(page, contents, original, layout))
+    and usage.per_worker.size == fleet.size
+    and (every i, trace in fleet {
+      usage.per_worker[i] == pages.count(page => is_copied(page, trace, contents, original, layout))
+    })
+    and usage.private == range_list(0, fleet.size).sum(i => fleet[i].workers * usage.per_worker[i])
+}
+
+pub spec fn is_copied(
+  page: Int,
+  trace: Trace,
+  contents: Catalog,
+  original: Image,
+  layout: Layout,
+) -> Bool {
+  (trace.fixes_pointers and is_fixed(page, contents, original, layout))
+    or is_written(page, trace, contents, layout)
+}
+
+pub spec fn is_fixed(page: Int, contents: Catalog, original: Image, layout: Layout) -> Bool {
+  any pointer in contents.pointers {
+    address_in(pointer, contents, original.layout, original.bytes) != 0
+      and any offset in pointer.offset..pointer.offset + pointer_size {
+        layout.position(contents, pointer.owner, offset) / contents.page_size == page
+      }
+  }
+}
+
+pub spec fn is_written(page: Int, trace: Trace, contents: Catalog, layout: Layout) -> Bool {
+  any line in trace.lines {
+    any offset in line.offset..line.offset + line.size {
+      layout.position(contents, line.object, offset) / contents.page_size == page
     }
   }
 }

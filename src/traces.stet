@@ -19,7 +19,7 @@ pub data Trace {
 
 // The writes have every byte that the lines name, each in the part that holds it, and no other.
 pub spec fn Trace.keeps_lines(self, contents: Catalog) -> Bool {
-  every part: Size, byte: Size {
+  every part: Int, byte: Int {
     has_byte(@writes, part, byte) == any line in @lines { line.names(contents, part, byte) }
   }
 }
@@ -114,7 +114,7 @@ fn Trace.add(edit self, line: Line, contents: Catalog) {
 // Adds a write for each movable field that the line reaches, and each stretch around them.
 fn cut_at_fields(contents: Catalog, line: Line, edit writes: List<Write>) {
   claim if contents.is_sound() and contents.has_object(line.object) {
-    every part: Size, byte: Size {
+    every part: Int, byte: Int {
       has_byte(writes, part, byte)
         == (has_byte(old writes, part, byte) or line.names(contents, part, byte))
     }
@@ -128,7 +128,7 @@ fn cut_at_fields(contents: Catalog, line: Line, edit writes: List<Write>) {
     invariant if contents.is_sound() and contents.has_object(object) {
       (every i in 0..index { fields[i].offset + fields[i].size <= at or at == end })
         and (every i in index..fields.size { at < fields[i].offset + fields[i].size })
-        and every part: Size, byte: Size {
+        and every part: Int, byte: Int {
           has_byte(writes, part, byte)
             == (has_byte(old writes, part, byte)
               or (line.names(contents, part, byte) and contents.part(part).offset + byte < at))

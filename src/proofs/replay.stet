@@ -1,0 +1,136 @@
+// Why counting the pages of the cut writes is the same as replaying the lines a byte at a time.
+part of replay
+
+proof fn counts_named_bytes(
+  workload: Workload,
+  contents: Catalog,
+  original: Image,
+  layout: Layout,
+  page_count: Size,
+) {
+  require original.is_of(contents) and workload.is_for(contents, original)
+
+  spec pages = range_list(0, page_count)
+  claim pages_changed(workload.fixes, [], layout, contents.page_size, page_count)
+    == pages.count(page => rules.is_fixed(page, contents, original, layout))
+  claim every trace in workload.traces {
+    private_pages(workload, trace, layout, contents.page_size, page_count)
+      == pages.count(page => rules.is_copied(page, trace, contents, original, layout))
+  }
+
+  prove every page in 0..page_count {
+    is_changed(workload.fixes, layout, contents.page_size, page)
+      == rules.is_fixed(page, contents, original, layout)
+  } by {
+    fixes_land_on_pointers(workload.fixes, contents, original, layout, page)
+  }
+
+  prove every trace in workload.traces {
+    every page in 0..page_count {
+      is_changed(trace.writes, layout, contents.page_size, page)
+        == rules.is_written(page, trace, contents, layout)
+    }
+  } by {
+    writes_land_on_lines(trace, contents, layout, page)
+  }
+}
+
+// The write's first byte on the page, if it has any there.
+spec fn byte_on(write: Write, layout: Layout, page_size: PageSize, page: Int) -> Int {
+  opaque
+
+  claim if lands_on(write, layout, page_size, page) {
+    write.offset <= result < write.offset + write.size
+      and (layout.start(write.part) + result) / page_size == page
+  }
+
+  max(write.offset, page * page_size - layout.start(write.part))
+}
+
+proof fn lands_on_its_bytes(write: Write, layout: Layout, page_size: PageSize, byte: Int) {
+  require write.offset <= byte < write.offset + write.size
+  claim lands_on(write, layout, page_size, (layout.start(write.part) + byte) / page_size)
+}
+
+proof fn fixes_land_on_pointers(
+  fixes: [Write],
+  contents: Catalog,
+  original: Image,
+  layout: Layout,
+  page: Int,
+) {
+  require original.is_of(contents) and are_fixes_of(fixes, original.links)
+  claim is_changed(fixes, layout, contents.page_size, page)
+    == rules.is_fixed(page, contents, original, layout)
+
+  live = not_null(contents.pointers, contents, original.layout, original.bytes)
+  prove every i, fix in fixes {
+    if lands_on(fix, layout, contents.page_size, page) {
+      rules.is_fixed(page, contents, original, layout)
+    }
+  } by {
+    byte = byte_on(fix, layout, contents.page_size, page)
+    prove contents.pointers.has(live[i])
+    prove layout.position(contents, live[i].owner, live[i].offset + byte - fix.offset)
+      == layout.start(fix.part) + byte
+  }
+
+  prove every i, pointer in live {
+    every offset in pointer.offset..pointer.offset + pointer_size {
+      lands_on(
+        fixes[i],
+        layout,
+        contents.page_size,
+        layout.position(contents, pointer.owner, offset) / contents.page_size,
+      )
+    }
+  } by {
+    prove contents.pointers.has(pointer)
+    lands_on_its_bytes(
+      fixes[i],
+      layout,
+      contents.page_size,
+      fixes[i].offset + offset - pointer.offset,
+    )
+  }
+}
+
+proof fn writes_land_on_lines(trace: Trace, contents: Catalog, layout: Layout, page: Int) {
+  require trace.keeps_lines(contents)
+  claim is_changed(trace.writes, layout, contents.page_size, page)
+    == rules.is_written(page, trace, contents, layout)
+
+  prove every write in trace.writes {
+    if lands_on(write, layout, contents.page_size, page) {
+      rules.is_written(page, trace, contents, layout)
+    }
+  } by {
+    byte = byte_on(write, layout, contents.page_size, page)
+    prove has_byte(trace.writes, write.part, byte)
+    if trace.lines.first_where(line => line.names(contents, write.part, byte)) is some(line) {
+      prove layout.position(contents, line.object, contents.part(write.part).offset + byte)
+        == layout.start(write.part) + byte
+    }
+  }
+
+  prove every line in trace.lines {
+    every offset in line.offset..line.offset + line.size {
+      is_changed(
+        trace.writes,
+        layout,
+        contents.page_size,
+        layout.position(contents, line.object, offset) / contents.page_size,
+      )
+    }
+  } by {
+    home = contents.home(line.object, offset)
+    byte = offset - contents.part(home).offset
+    prove line.names(contents, home, byte)
+    prove has_byte(trace.writes, home, byte)
+    if trace.writes.first_where(
+      write => write.part == home and write.offset <= byte < write.offset + write.size
+    ) is some(write) {
+      lands_on_its_bytes(write, layout, contents.page_size, byte)
+    }
+  }
+}
