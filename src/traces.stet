@@ -77,6 +77,16 @@ fn no_worker() -> Mistake {
 }
 
 fn read_worker(edit line: Words) -> Trace {
+  spec said = (old line).remaining()
+  claim if succeeds {
+    said.size >= 2
+      and result.name == said[0]
+      and words.number_in(said[1]) == Int(result.workers)
+      and result.fixes_pointers == (said.size == 2 or said[2] != "no-fixes")
+      and result.writes.is_empty()
+      and result.lines.is_empty()
+  }
+
   name = line.name()
   workers = u32.of(line.number("a count"))
     else fail Mistake { message: "the count has to be below 2^32" }
@@ -84,6 +94,14 @@ fn read_worker(edit line: Words) -> Trace {
 }
 
 fn read_write(edit line: Words, contents: Catalog) -> Line {
+  spec said = (old line).remaining()
+  claim if succeeds {
+    said.size >= 3
+      and (any name, id in contents.names { name == said[0] and id == result.object })
+      and words.number_in(said[1]) == result.offset
+      and words.number_in(said[2]) == result.size
+  }
+
   claim if succeeds and contents.is_sound() { contents.has_object(result.object) }
 
   name = line.name()
