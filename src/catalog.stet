@@ -1,4 +1,5 @@
 // What an image holds, whatever its arrangement.
+import ./words { is_word }
 
 // A position in `Catalog.parts`.
 pub type PartId = Size
@@ -101,11 +102,26 @@ pub spec fn Catalog.home(self, object: Int, offset: Int) -> Int {
 // What every map that's accepted has in common.
 pub spec fn Catalog.is_sound(self) -> Bool {
   @base > 0
+    and @base % @page_size == 0
     and (every _, id in @names { @has_object(id) })
+    and are_names_of(@names.entry_list(), @parts)
     and are_nested(@parts, @page_size)
     and are_grouped(@parts)
     and are_in_objects(@pointers, @parts)
     and are_in_order(@pointers)
+}
+
+// Each object has a name of one word, and they're in the objects' order.
+pub spec fn are_names_of(entries: [MapEntry<Text, PartId>], parts: [Part]) -> Bool {
+  opaque
+  (every j, entry in entries {
+    is_word(entry.key)
+      and entry.value < parts.size
+      and every i in 0..j { entries[i].value < entry.value }
+  })
+    and every id, part in parts {
+      part.owner != id or any entry in entries { entry.value == id }
+    }
 }
 
 // Each part is inside an object, and is aligned wherever that object is.
@@ -113,6 +129,7 @@ pub spec fn are_nested(parts: [Part], page_size: Int) -> Bool {
   every id, part in parts {
     part.owner <= id
       and parts[part.owner].owner == part.owner
+      and (part.owner == id or part.field_count == 0)
       and part.size > 0
       and part.offset + part.size <= parts[part.owner].size
       and part.align <= parts[part.owner].align <= page_size

@@ -4,38 +4,47 @@ import ./words { Mistake, Words }
 
 pub fn parse(text: [u8], image_size: Size) -> (Catalog, Layout) {
   claim if succeeds {
-    result.0.is_sound()
-      and result.1.fits(result.0.parts)
-      and result.1.aligns(result.0.parts)
-      and result.1.size == image_size
+    is_mapped(result.0, result.1) and result.1.size == image_size
   }
 
   var found: Catalog? = none, layout = Layout { size: image_size }
-  words.for_each_line(text, (keyword, edit line) => {
+  for index, bytes in text.split('\n') {
     invariant layout.size == image_size
     invariant match found {
-      some(contents) =>
-        contents.is_sound() and layout.fits(contents.parts) and layout.aligns(contents.parts)
+      some(contents) => is_mapped(contents, layout)
       none => layout.starts.is_empty()
     }
 
-    if edit found is some(contents) {
-      match keyword {
-        "object" => read_object(edit line, edit contents, edit layout)
-        "pointer" => read_pointer(edit line, edit contents)
-        "movable" => read_movable(edit line, edit contents, edit layout)
-        else => fail Mistake {
-          message: "expected object, pointer or movable, but found \"{keyword}\"",
-        }
+    words.read_line(index, bytes, (keyword, edit line) => {
+      if edit found is some(contents) {
+        read_entry(keyword, edit line, edit contents, edit layout)
+      } else if keyword == "image" {
+        found = read_header(edit line)
+      } else {
+        fail no_header()
       }
-    } else if keyword == "image" {
-      found = read_header(edit line)
-    } else {
-      fail no_header()
-    }
-  })
+    })
+  }
 
   (found else fail no_header(), layout)
+}
+
+// What's true of every map that's accepted.
+pub spec fn is_mapped(contents: Catalog, layout: Layout) -> Bool {
+  contents.is_sound() and layout.fits(contents.parts) and layout.aligns(contents.parts)
+}
+
+fn read_entry(keyword: Str, edit line: Words, edit contents: Catalog, edit layout: Layout) {
+  proved require is_mapped(contents, layout)
+  claim if succeeds { is_mapped(contents, layout) }
+  claim layout.size == old layout.size
+
+  match keyword {
+    "object" => read_object(edit line, edit contents, edit layout)
+    "pointer" => read_pointer(edit line, edit contents)
+    "movable" => read_movable(edit line, edit contents, edit layout)
+    else => fail Mistake { message: "expected object, pointer or movable, but found \"{keyword}\"" }
+  }
 }
 
 fn no_header() -> Mistake {
@@ -58,13 +67,8 @@ fn read_header(edit line: Words) -> Catalog {
 }
 
 fn read_object(edit line: Words, edit contents: Catalog, edit layout: Layout) {
-  proved require contents.is_sound()
-    and layout.fits(contents.parts)
-    and layout.aligns(contents.parts)
-  claim if succeeds {
-    contents.is_sound() and layout.fits(contents.parts) and layout.aligns(contents.parts)
-  }
-
+  proved require is_mapped(contents, layout)
+  claim if succeeds { is_mapped(contents, layout) }
   claim layout.size == old layout.size
 
   name = line.name()
@@ -104,13 +108,8 @@ fn read_pointer(edit line: Words, edit contents: Catalog) {
 }
 
 fn read_movable(edit line: Words, edit contents: Catalog, edit layout: Layout) {
-  proved require contents.is_sound()
-    and layout.fits(contents.parts)
-    and layout.aligns(contents.parts)
-  claim if succeeds {
-    contents.is_sound() and layout.fits(contents.parts) and layout.aligns(contents.parts)
-  }
-
+  proved require is_mapped(contents, layout)
+  claim if succeeds { is_mapped(contents, layout) }
   claim layout.size == old layout.size
 
   owner = latest_object(contents)

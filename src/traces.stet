@@ -43,20 +43,20 @@ pub fn parse(text: [u8], contents: Catalog) -> List<Trace> {
   }
 
   var found = List<Trace>()
-  words.for_each_line(text, (keyword, edit line) => {
+  for index, bytes in text.split('\n') {
     invariant if contents.is_sound() {
       every trace in found { trace.keeps_lines(contents) }
     }
 
-    match keyword {
+    words.read_line(index, bytes, (keyword, edit line) => match keyword {
       "worker" => found.push(read_worker(edit line))
       "write" => {
         edit trace = found.last() else fail no_worker()
         trace.add(read_write(edit line, contents), contents)
       }
       else => fail Mistake { message: "expected worker or write, but found \"{keyword}\"" }
-    }
-  })
+    })
+  }
 
   if found.is_empty() { fail no_worker() }
   found

@@ -85,21 +85,17 @@ pub fn Words.finish(edit self) {
   if @next() is some(word) { fail Mistake { message: "didn't expect \"{word}\"" } }
 }
 
-// Calls `read` with the first word and the rest of each line that isn't blank, and adds the line's
-// number to any mistake. `read` has to use every word.
-pub fn for_each_line(text: [u8], read_line: fn(Str, edit Words) fails Mistake) {
-  var line_number = 0
-  for line in text.split('\n') {
-    line_number += 1
-    {
-      var words = Words(line)
-      if words.next() is some(first) {
-        read_line(first, edit words)
-        words.finish()
-      }
-    } catch e {
-      fail Mistake { message: "line {line_number}: {e.message}" }
+// Calls `read_rest` with the line's first word and the others, unless it's blank, and adds the
+// line's number to any mistake. `read_rest` has to use every word.
+pub inline fn read_line(index: Size, line: [u8], read_rest: fn(Str, edit Words) fails Mistake) {
+  {
+    var words = Words(line)
+    if words.next() is some(first) {
+      read_rest(first, edit words)
+      words.finish()
     }
+  } catch e {
+    fail Mistake { message: "line {index + 1}: {e.message}" }
   }
 }
 
