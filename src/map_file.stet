@@ -1,4 +1,6 @@
 // Reads and writes an image's map. README.md gives the format.
+part proofs/map_file
+
 import ./catalog { Catalog, Layout, PageSize, Part, PartId, Pointer, pointer_size }
 import ./words { Mistake, Words }
 
@@ -168,23 +170,84 @@ fn check_place(start: Size, size: Size, align: PageSize, layout: Layout) {
 
 // Returns the map of an image with this layout.
 pub fn format(contents: Catalog, layout: Layout) -> Text {
-  var text = "image base 0x{contents.base.hex(1)} page {contents.page_size}\n", next_pointer = 0
+  proved require is_mapped(contents, layout)
+  claim result == map_of(contents, layout)
+
+  var text = header_line(contents), next_pointer: Size = 0
+  spec var at = Progress { names: 0, parts: 0, pointers: 0 }
   for name, id in contents.names {
-    object = contents.parts[id]
-    text.add("object {name} at {layout.starts[id]} size {object.size} align {object.align}\n")
+    invariant is_written(text, contents, layout, at) and at.pointers == next_pointer
+    invariant _rest.entry_list() == contents.names.entry_list()[at.names..]
+    invariant next_line(contents, at) is :object | :end
+
+    proof next_object_is_named(contents, at)
+    add_object(edit text, name, layout.starts[id], contents.parts[id])
+    proof wrote_line(contents, layout, at)
+    spec at = after_line(contents, at)
+    spec named = at.names
     while contents.pointers.get(next_pointer) is some(pointer) and pointer.owner == id {
-      text.add("  pointer {pointer.offset}")
-      text.add(if pointer.is_end { " end\n" } else { "\n" })
+      invariant is_written(text, contents, layout, at)
+      invariant at == Progress { names: named, parts: id + 1, pointers: next_pointer }
+
+      add_pointer(edit text, pointer)
       next_pointer += 1
+      proof wrote_line(contents, layout, at)
+      spec at = after_line(contents, at)
     }
 
     for index, field in contents.fields(id) {
-      field_id = id + 1 + index
-      text.add("  movable {field.offset} size {field.size} align {field.align}")
-      if layout.is_separated(field_id, field) { text.add(" at {layout.starts[field_id]}") }
-      text.add("\n")
+      invariant is_written(text, contents, layout, at)
+      invariant at == Progress { names: named, parts: id + 1 + index, pointers: next_pointer }
+
+      add_movable(edit text, layout, id + 1 + index, field)
+      proof wrote_line(contents, layout, at)
+      spec at = after_line(contents, at)
     }
   }
 
+  proof next_object_is_named(contents, at)
+  text
+}
+
+fn header_line(contents: Catalog) -> Text {
+  claim result == header_words(contents).join(" ") + "\n"
+
+  "image base 0x{hex(contents.base)} page {contents.page_size}\n"
+}
+
+fn add_object(edit text: Text, name: Str, start: Size, object: Part) {
+  claim text == old text + object_words(name, start, object).join(" ") + "\n"
+
+  text.add("object {name} at {start} size {object.size} align {object.align}\n")
+}
+
+fn add_pointer(edit text: Text, pointer: Pointer) {
+  claim text == old text + "  " + pointer_words(pointer).join(" ") + "\n"
+
+  text.add("  pointer {pointer.offset}")
+  text.add(if pointer.is_end { " end\n" } else { "\n" })
+}
+
+fn add_movable(edit text: Text, layout: Layout, id: PartId, field: Part) {
+  proved require field.owner != id
+  claim text == old text + "  " + movable_words(layout, id, field).join(" ") + "\n"
+
+  text.add("  movable {field.offset} size {field.size} align {field.align}")
+  prove text == old text + "  " + field_words(field).join(" ")
+  prove if layout.stands_alone(id, field) {
+    movable_words(layout, id, field).join(" ")
+      == field_words(field).join(" ") + " at " + signed_decimal(layout.start(id))
+  }
+
+  if layout.is_separated(id, field) { text.add(" at {layout.starts[id]}") }
+  text.add("\n")
+}
+
+// Int.hex doesn't tell a proof which digits it writes.
+fn hex(n: Size) -> Text {
+  claim result == hex_digits(n)
+
+  var text = if n < 16 { "" } else { hex(n / 16) }
+  text.push(Ascii(if n % 16 < 10 { 48 + n % 16 } else { 87 + n % 16 }))
   text
 }
