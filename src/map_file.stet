@@ -2,33 +2,74 @@
 part proofs/map_file
 
 import ./catalog { Catalog, Layout, PageSize, Part, PartId, Pointer, pointer_size }
-import ./words { Mistake, Words }
+import ./words { Mistake, Words, is_plain, is_word, number_in, words_of }
 
 pub fn parse(text: [u8], image_size: Size) -> (Catalog, Layout) {
   claim if succeeds {
     is_mapped(result.0, result.1) and result.1.size == image_size
   }
 
+  // A map that `format` wrote is accepted, and gives back just what it was written from.
+  claim every whole: Catalog, places: Layout {
+    if is_map(text, whole, places) and places.size == image_size {
+      succeeds and result.0 == whole and result.1 == places
+    }
+  }
+
   var found: Catalog? = none, layout = Layout { size: image_size }
-  for index, bytes in text.split('\n') {
-    invariant layout.size == image_size
-    invariant match found {
-      some(contents) => is_mapped(contents, layout)
-      none => layout.starts.is_empty()
+  for index, line in text.split('\n') {
+    invariant layout.size == image_size and is_sound_so_far(found, layout)
+    invariant every whole: Catalog, places: Layout {
+      if is_map(text, whole, places) and places.size == image_size {
+        is_reading(_rest.remaining(), found, layout, whole, places)
+      }
     }
 
-    words.read_line(index, bytes, (keyword, edit line) => {
-      if edit found is some(contents) {
-        read_entry(keyword, edit line, edit contents, edit layout)
-      } else if keyword == "image" {
-        found = read_header(edit line)
-      } else {
-        fail no_header()
-      }
-    })
+    read_line(index, line, edit found, edit layout)
+  }
+
+  prove every whole: Catalog, places: Layout {
+    if is_reading([], found, layout, whole, places) {
+      found is some(contents) and contents == whole and layout == places
+    }
+  } by {
+    has_read_all(found, layout, whole, places)
   }
 
   (found else fail no_header(), layout)
+}
+
+// Whether this is the text that lists the catalog, with this layout.
+pub spec fn is_map(text: [u8], contents: Catalog, layout: Layout) -> Bool {
+  is_mapped(contents, layout) and text == map_of(contents, layout)
+}
+
+fn read_line(index: Size, text: [u8], edit found: Catalog?, edit layout: Layout) {
+  proved require is_sound_so_far(found, layout) and not text.has('\n')
+  claim if succeeds { is_sound_so_far(found, layout) }
+  claim layout.size == old layout.size
+  claim every lines: Lines, whole: Catalog, places: Layout {
+    if is_reading(lines.left, old found, old layout, whole, places)
+        and lines.left.size > 0
+        and lines.left[0] == text {
+      succeeds and is_reading(lines.left[1..], found, layout, whole, places)
+    }
+  } by {
+    reads_header(whole, places)
+    if old found is some(contents) and has_read(contents, old layout, whole, places) {
+      reads_line(whole, places, progress_of(contents))
+    }
+  }
+
+  words.read_line(index, text, (keyword, edit line) => {
+    if edit found is some(contents) {
+      read_entry(keyword, edit line, edit contents, edit layout)
+    } else if keyword == "image" {
+      found = read_header(edit line)
+    } else {
+      fail no_header()
+    }
+  })
 }
 
 // What's true of every map that's accepted.
@@ -40,6 +81,20 @@ fn read_entry(keyword: Str, edit line: Words, edit contents: Catalog, edit layou
   proved require is_mapped(contents, layout)
   claim if succeeds { is_mapped(contents, layout) }
   claim layout.size == old layout.size
+  claim every whole: Catalog, places: Layout {
+    said = next_words(whole, places, progress_of(old contents))
+    if has_read(old contents, old layout, whole, places)
+        and said.size > 0
+        and keyword == said[0]
+        and (old line).remaining() == said[1..] {
+      succeeds and has_advanced(line, old contents, contents, layout, whole, places)
+    }
+  } by {
+    if has_read(old contents, old layout, whole, places)
+        and next_line(whole, progress_of(old contents)) is not :end {
+      next_words_are_words(whole, places, progress_of(old contents))
+    }
+  }
 
   match keyword {
     "object" => read_object(edit line, edit contents, edit layout)
@@ -54,6 +109,21 @@ fn no_header() -> Mistake {
 }
 
 fn read_header(edit line: Words) -> Catalog {
+  claim if succeeds {
+    result.is_sound() and progress_of(result) == Progress { names: 0, parts: 0, pointers: 0 }
+  }
+
+  claim every whole: Catalog {
+    if whole.is_sound() and (old line).remaining() == header_words(whole)[1..] {
+      succeeds
+        and result.base == whole.base
+        and result.page_size == whole.page_size
+        and line.remaining().is_empty()
+    }
+  } by {
+    hex_reads_back(whole.base)
+  }
+
   base = line.labeled("base")
   page = line.labeled("page")
   if not page.is_power_of_two() or page > 1 << 30 {
@@ -72,6 +142,16 @@ fn read_object(edit line: Words, edit contents: Catalog, edit layout: Layout) {
   proved require is_mapped(contents, layout)
   claim if succeeds { is_mapped(contents, layout) }
   claim layout.size == old layout.size
+  claim every whole: Catalog, places: Layout {
+    if is_due(:object, old line, old contents, old layout, whole, places) {
+      succeeds and has_advanced(line, old contents, contents, layout, whole, places)
+    }
+  } by {
+    if can_reach(whole, progress_of(old contents)) and whole.is_sound() {
+      next_object_is_named(whole, progress_of(old contents))
+      stays_in_reach(whole, progress_of(old contents))
+    }
+  }
 
   name = line.name()
   start = line.labeled("at")
@@ -93,6 +173,16 @@ fn read_object(edit line: Words, edit contents: Catalog, edit layout: Layout) {
 fn read_pointer(edit line: Words, edit contents: Catalog) {
   proved require contents.is_sound()
   claim contents.is_sound() and contents.parts == old contents.parts
+  claim every whole: Catalog, places: Layout, layout: Layout {
+    if is_due(:pointer, old line, old contents, layout, whole, places) {
+      succeeds and has_advanced(line, old contents, contents, layout, whole, places)
+    }
+  } by {
+    if can_reach(whole, progress_of(old contents)) and whole.is_sound() {
+      next_object_is_named(whole, progress_of(old contents))
+      stays_in_reach(whole, progress_of(old contents))
+    }
+  }
 
   owner = latest_object(contents)
   offset = line.number("an offset")
@@ -113,6 +203,16 @@ fn read_movable(edit line: Words, edit contents: Catalog, edit layout: Layout) {
   proved require is_mapped(contents, layout)
   claim if succeeds { is_mapped(contents, layout) }
   claim layout.size == old layout.size
+  claim every whole: Catalog, places: Layout {
+    if is_due(:movable, old line, old contents, old layout, whole, places) {
+      succeeds and has_advanced(line, old contents, contents, layout, whole, places)
+    }
+  } by {
+    if can_reach(whole, progress_of(old contents)) and whole.is_sound() {
+      next_object_is_named(whole, progress_of(old contents))
+      stays_in_reach(whole, progress_of(old contents))
+    }
+  }
 
   owner = latest_object(contents)
   object = contents.parts[owner]
@@ -171,7 +271,7 @@ fn check_place(start: Size, size: Size, align: PageSize, layout: Layout) {
 // Returns the map of an image with this layout.
 pub fn format(contents: Catalog, layout: Layout) -> Text {
   proved require is_mapped(contents, layout)
-  claim result == map_of(contents, layout)
+  claim is_map(result, contents, layout)
 
   var text = header_line(contents), next_pointer: Size = 0
   spec var at = Progress { names: 0, parts: 0, pointers: 0 }

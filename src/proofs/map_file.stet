@@ -40,37 +40,28 @@ spec fn can_reach(whole: Catalog, at: Progress) -> Bool {
 }
 
 spec fn header_words(whole: Catalog) -> List<List<u8>> {
-  ["image", "base", "0x" + hex_digits(whole.base), "page", decimal(whole.page_size)]
+  ["image", "base", "0x" + hex_digits(whole.base), "page", digits(whole.page_size)]
 }
 
 spec fn object_words(name: [u8], start: Int, part: Part) -> List<List<u8>> {
-  [
-    "object",
-    name,
-    "at",
-    signed_decimal(start),
-    "size",
-    decimal(part.size),
-    "align",
-    decimal(part.align),
-  ]
+  ["object", name, "at", digits(start), "size", digits(part.size), "align", digits(part.align)]
 }
 
 spec fn pointer_words(pointer: Pointer) -> List<List<u8>> {
   if pointer.is_end {
-    ["pointer", decimal(pointer.offset), "end"]
+    ["pointer", digits(pointer.offset), "end"]
   } else {
-    ["pointer", decimal(pointer.offset)]
+    ["pointer", digits(pointer.offset)]
   }
 }
 
 spec fn field_words(part: Part) -> List<List<u8>> {
-  ["movable", decimal(part.offset), "size", decimal(part.size), "align", decimal(part.align)]
+  ["movable", digits(part.offset), "size", digits(part.size), "align", digits(part.align)]
 }
 
 spec fn movable_words(places: Layout, id: Int, part: Part) -> List<List<u8>> {
   if not places.stands_alone(id, part) { return field_words(part) }
-  field_words(part) + ["at", signed_decimal(places.start(id))]
+  field_words(part) + ["at", digits(places.start(id))]
 }
 
 spec fn next_words(whole: Catalog, places: Layout, at: Progress) -> List<List<u8>> {
@@ -105,6 +96,15 @@ spec fn map_of(whole: Catalog, places: Layout) -> [u8] {
   header_words(whole).join(" ")
     + "\n"
     + text_from(whole, places, Progress { names: 0, parts: 0, pointers: 0 })
+}
+
+spec fn digits(n: Int) -> [u8] {
+  claim if 0 <= n <= 1 << 56 { is_word(result) and number_in(result) == n } by {
+    number_reads_back(n, 0)
+    utf8_ascii(decimal(n))
+  }
+
+  signed_decimal(n)
 }
 
 spec fn hex_digits(n: Int) -> [u8] {
@@ -149,4 +149,175 @@ proof fn wrote_line(whole: Catalog, places: Layout, at: Progress) {
     == next_text(whole, places, at) + "\n" + text_from(whole, places, after_line(whole, at))
 
   stays_in_reach(whole, at)
+}
+
+spec fn progress_of(contents: Catalog) -> Progress {
+  Progress {
+    names: contents.names.size,
+    parts: contents.parts.size,
+    pointers: contents.pointers.size,
+  }
+}
+
+// Whether the reader has just what the lines so far have listed of the whole catalog.
+spec fn has_read(contents: Catalog, layout: Layout, whole: Catalog, places: Layout) -> Bool {
+  is_mapped(whole, places)
+    and can_reach(whole, progress_of(contents))
+    and contents.base == whole.base
+    and contents.page_size == whole.page_size
+    and contents.names.entry_list().is_prefix_of(whole.names.entry_list())
+    and contents.pointers.is_prefix_of(whole.pointers)
+    and layout.size == places.size
+    and layout.starts.is_prefix_of(places.starts)
+    and every id, part in contents.parts {
+      wanted = whole.parts[id]
+      part.owner == wanted.owner
+        and part.offset == wanted.offset
+        and part.size == wanted.size
+        and part.align == wanted.align
+        and part.field_count == min(wanted.field_count, contents.parts.size - 1 - id)
+    }
+}
+
+// Whether the reader is up to a line of this kind, and has been given all but its first word.
+spec fn is_due(
+  kind: Next,
+  line: Words,
+  contents: Catalog,
+  layout: Layout,
+  whole: Catalog,
+  places: Layout,
+) -> Bool {
+  has_read(contents, layout, whole, places)
+    and next_line(whole, progress_of(contents)) == kind
+    and next_words(whole, places, progress_of(contents)).size > 0
+    and line.remaining() == next_words(whole, places, progress_of(contents))[1..]
+}
+
+spec fn has_advanced(
+  line: Words,
+  earlier: Catalog,
+  contents: Catalog,
+  layout: Layout,
+  whole: Catalog,
+  places: Layout,
+) -> Bool {
+  line.remaining().is_empty()
+    and has_read(contents, layout, whole, places)
+    and progress_of(contents) == after_line(whole, progress_of(earlier))
+}
+
+proof fn hex_reads_back(n: Size) {
+  claim is_word("0x" + hex_digits(n)) and number_in("0x" + hex_digits(n)) == n
+
+  utf8_ascii("0x" + hex_digits(n))
+}
+
+// The words of the next line are words, and it has some unless the map has ended.
+proof fn next_words_are_words(whole: Catalog, places: Layout, at: Progress) {
+  require is_mapped(whole, places) and can_reach(whole, at) and next_line(whole, at) is not :end
+
+  spec said = next_words(whole, places, at)
+  claim said.size > 0 and every word in said { is_word(word) }
+  claim said[0] == match next_line(whole, at) {
+    :object => "object"
+    :pointer => "pointer"
+    else => "movable"
+  }
+
+  next_object_is_named(whole, at)
+  keywords_are_words()
+}
+
+proof fn keywords_are_words() {
+  claim is_word("image")
+    and is_word("base")
+    and is_word("page")
+    and is_word("object")
+    and is_word("pointer")
+  claim is_word("movable")
+    and is_word("at")
+    and is_word("size")
+    and is_word("align")
+    and is_word("end")
+}
+
+// The lines that are left, when the reader has got this far.
+spec fn lines_from(whole: Catalog, places: Layout, at: Progress) -> List<List<u8>> {
+  text_from(whole, places, at).parts('\n')
+}
+
+proof fn reads_line(whole: Catalog, places: Layout, at: Progress) {
+  require is_mapped(whole, places) and can_reach(whole, at)
+
+  spec text = next_text(whole, places, at)
+  claim if next_line(whole, at) is :end {
+    lines_from(whole, places, at) == [""]
+  } else {
+    lines_from(whole, places, at) == [text] + lines_from(whole, places, after_line(whole, at))
+      and is_plain(text)
+      and words_of(text) == next_words(whole, places, at)
+      and words_of(text).size > 0
+  }
+
+  if next_line(whole, at) is not :end {
+    next_words_are_words(whole, places, at)
+    words.joined_words_read_back(next_words(whole, places, at))
+    words.indent_is_skipped(next_words(whole, places, at).join(" "))
+    parts_join(text, '\n', text_from(whole, places, after_line(whole, at)))
+  }
+}
+
+proof fn reads_header(whole: Catalog, places: Layout) {
+  spec text = header_words(whole).join(" ")
+  claim map_of(whole, places).parts('\n')
+    == [text] + lines_from(whole, places, Progress { names: 0, parts: 0, pointers: 0 })
+  claim is_plain(text) and words_of(text) == header_words(whole)
+
+  keywords_are_words()
+  hex_reads_back(whole.base)
+  words.joined_words_read_back(header_words(whole))
+  parts_join(text, '\n', text_from(whole, places, Progress { names: 0, parts: 0, pointers: 0 }))
+}
+
+spec data Lines { left: List<List<u8>> }
+
+spec fn is_sound_so_far(found: Catalog?, layout: Layout) -> Bool {
+  match found {
+    some(contents) => is_mapped(contents, layout)
+    none => layout.starts.is_empty()
+  }
+}
+
+// Whether the reader is partway through the whole catalog's map, with these lines left.
+spec fn is_reading(
+  left: [List<u8>],
+  found: Catalog?,
+  layout: Layout,
+  whole: Catalog,
+  places: Layout,
+) -> Bool {
+  opaque
+  match found {
+    some(contents) => has_read(contents, layout, whole, places)
+      and if left.is_empty() {
+        next_line(whole, progress_of(contents)) is :end
+      } else {
+        left == lines_from(whole, places, progress_of(contents))
+      }
+    none => is_mapped(whole, places)
+      and layout.size == places.size
+      and left == map_of(whole, places).parts('\n')
+  }
+}
+
+proof fn has_read_all(found: Catalog?, layout: Layout, whole: Catalog, places: Layout) {
+  require is_reading([], found, layout, whole, places) and is_sound_so_far(found, layout)
+  claim found is some(contents) and contents == whole and layout == places
+
+  if found is some(contents) {
+    next_object_is_named(whole, progress_of(contents))
+    prove contents.parts == whole.parts
+    prove contents.names.entry_list() == whole.names.entry_list()
+  }
 }
