@@ -6,10 +6,10 @@ import io
 import parallel
 import system
 import ./arrange
-import ./catalog { Catalog }
+import ./catalog { Catalog, Layout }
 import ./image { Image }
 import ./map_file
-import ./replay { Workload }
+import ./replay { Usage, Workload }
 import ./report
 import ./rules
 import ./traces { Trace }
@@ -17,6 +17,14 @@ import ./words { Mistake }
 
 const bytes_name = "image.bin"
 const map_name = "image.map"
+
+// What's saved is the original, byte for byte, or an image that keeps the rules and is smaller.
+claim before save_image(_, _, map_text, bytes) {
+  last read_input returned input
+    and (input.is_original(map_text, bytes) or input.is_improved_by(map_text, bytes))
+}
+
+claim never uses files except [files.read, save_image]
 
 // Arranges a preloaded image so that its workers can share most of its pages. IMAGE is a folder
 // that holds image.bin and image.map.
@@ -43,6 +51,25 @@ spec fn Input.is_sound(self) -> Bool {
   @image.is_of(@contents) and @workload.is_for(@contents, @image)
 }
 
+spec fn Input.is_original(self, map_text: [u8], bytes: [u8]) -> Bool {
+  map_text == @map_text and bytes == @image.bytes
+}
+
+// The map lists the same objects, and with the bytes it keeps rules 1 to 4 in less total memory.
+spec fn Input.is_improved_by(self, map_text: [u8], bytes: [u8]) -> Bool {
+  any layout: Layout, before: Usage, after: Usage {
+    map_file.is_map(map_text, @contents, layout)
+      and rules.keeps_all(@contents, @image, layout, bytes)
+      and rules.is_exact(before, @contents, @image, @workload.traces, @image.layout)
+      and rules.is_exact(after, @contents, @image, @workload.traces, layout)
+      and after.shared + after.private < before.shared + before.private
+  }
+}
+
+fn map_path(folder: Path) -> Path { "{folder}/{map_name}" }
+
+fn bytes_path(folder: Path) -> Path { "{folder}/{bytes_name}" }
+
 fn read_whole(path: Path) -> List<u8> {
   io.read(path) catch e { fail Failure.read_failed("{e}") }
 }
@@ -50,11 +77,20 @@ fn read_whole(path: Path) -> List<u8> {
 fn read_input(folder: Path, trace_files: [cli.File]) -> Input {
   claim if succeeds { result.is_sound() }
 
-  map_path: Path = "{folder}/{map_name}"
-  map_text = read_whole(map_path)
-  bytes = read_whole("{folder}/{bytes_name}")
+  // The original is what the folder's two files held, and what its map says.
+  claim if succeeds {
+    (any io.read(path, _) returned text { path == map_path(folder) and text == result.map_text })
+      and (any io.read(path, _) returned bytes {
+        path == bytes_path(folder) and bytes == result.image.bytes
+      })
+      and map_file.parse(result.map_text, result.image.bytes.size)
+        == (result.contents, result.image.layout)
+  }
+
+  map_text = read_whole(map_path(folder))
+  bytes = read_whole(bytes_path(folder))
   (contents, layout) = map_file.parse(map_text, bytes.size) catch e {
-    fail mistake_in("{map_path}", e)
+    fail mistake_in("{map_path(folder)}", e)
   }
 
   original = Image(contents, layout, bytes) catch e { fail mistake_in("{folder}", e) }
@@ -143,7 +179,7 @@ fn warn_of_strays(count: Int) {
 
 // An image may hold secrets, so the new files are no more open than the original's bytes.
 fn file_mode(folder: Path) -> Int {
-  path: Path = "{folder}/{bytes_name}"
+  path = bytes_path(folder)
   metadata = file_details.metadata(path, follow: true) else fail io.error(path, :missing)
   0o600 | (metadata.mode & 0o066)
 }
