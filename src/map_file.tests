@@ -116,3 +116,5 @@ test "writes a map as it reads one" {
   (contents, layout) = parse(text, 64)
   expect format(contents, layout) == text
 }
+
+test "a base is written as Int.hex writes it" (base: Size) { expect hex(base) == base.hex(1) }
