@@ -37,7 +37,6 @@ pub fn gather(
   var blocks = List<Block>(), groups = Map<Writers, List<Piece>>(), clean = List<Piece>()
   for id, part in contents.parts {
     invariant every block in blocks { block.is_sound(contents, separated) }
-    invariant are_pieces(clean, contents.parts, separated)
     invariant every _, pieces in groups { are_pieces(pieces, contents.parts, separated) }
     invariant every done in 0..id {
       contents.parts[done].owner != done
@@ -74,7 +73,6 @@ pub fn gather(
   by_writers = groups.into_list()
   spec all = by_writers
   for at, (writers, pieces) in take by_writers {
-    invariant every block in blocks { block.is_sound(contents, separated) }
     invariant every id, part in contents.parts {
       part.owner != id
         or is_in_block(blocks, id)

@@ -175,17 +175,10 @@ pub spec fn is_aligned(position: Int, align: PageSize) -> Bool {
 }
 
 // Since alignments are powers of two, a stricter one meets any looser one too.
-pub proof fn aligned_to_less(position: Int, strict: PageSize, loose: PageSize) {
-  require position >= 0 and is_aligned(position, strict) and loose <= strict
-  claim is_aligned(position, loose)
-}
-
 pub proof fn aligned_sum(start: Int, strict: PageSize, offset: Int, loose: PageSize) {
   require start >= 0 and offset >= 0 and loose <= strict
   require is_aligned(start, strict) and is_aligned(offset, loose)
   claim is_aligned(start + offset, loose)
-
-  aligned_to_less(start, strict, loose)
 }
 
 pub spec fn Layout.start(self, id: Int) -> Int { @starts.get(id) else 0 }

@@ -33,7 +33,6 @@ pub fn Image.new(contents: Catalog, take layout: Layout, take bytes: List<u8>) -
   directory = Directory(contents, layout)
   var links = List<Link>()
   for at, pointer in contents.pointers {
-    invariant every i in 0..at { is_whole(contents.pointers[i], contents) }
     invariant are_links_of(links, contents.pointers[..at], contents, layout, bytes)
 
     link = follow(pointer, contents, layout, bytes, directory) catch e {
@@ -80,10 +79,6 @@ fn follow(
 
   holder = contents.part_at(pointer.owner, pointer.offset)
   for byte in 1..pointer_size {
-    invariant every offset in pointer.offset..pointer.offset + byte {
-      contents.home(pointer.owner, offset) == holder
-    }
-
     if contents.part_at(pointer.owner, pointer.offset + byte) != holder {
       fail Mistake { message: "is only partly in a movable field" }
     }
@@ -232,11 +227,7 @@ fn Directory.find(self, position: Size) -> Extent? {
   }
 
   var index = try @first_in_block.get(position / block_size)
-  while (try @extents.get(index)).end <= position {
-    invariant every i, extent in @extents { i >= index or extent.end <= position }
-
-    index += 1
-  }
+  while (try @extents.get(index)).end <= position { index += 1 }
 
   if @extents[index].start <= position { @extents[index] } else { none }
 }

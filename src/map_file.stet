@@ -18,7 +18,6 @@ pub fn parse(text: [u8], image_size: Size) -> (Catalog, Layout) {
 
   var found: Catalog? = none, layout = Layout { size: image_size }
   for index, line in text.split('\n') {
-    invariant layout.size == image_size and is_sound_so_far(found, layout)
     invariant every whole: Catalog, places: Layout {
       if is_map(text, whole, places) and places.size == image_size {
         is_reading(_rest.remaining(), found, layout, whole, places)
@@ -89,11 +88,6 @@ fn read_entry(keyword: Str, edit line: Words, edit contents: Catalog, edit layou
         and (old line).remaining() == said[1..] {
       succeeds and has_advanced(line, old contents, contents, layout, whole, places)
     }
-  } by {
-    if has_read(old contents, old layout, whole, places)
-        and next_line(whole, progress_of(old contents)) is not :end {
-      next_words_are_words(whole, places, progress_of(old contents))
-    }
   }
 
   match keyword {
@@ -120,8 +114,6 @@ fn read_header(edit line: Words) -> Catalog {
         and result.page_size == whole.page_size
         and line.remaining().is_empty()
     }
-  } by {
-    hex_reads_back(whole.base)
   }
 
   base = line.labeled("base")
@@ -147,8 +139,8 @@ fn read_object(edit line: Words, edit contents: Catalog, edit layout: Layout) {
       succeeds and has_advanced(line, old contents, contents, layout, whole, places)
     }
   } by {
-    if can_reach(whole, progress_of(old contents)) and whole.is_sound() {
-      next_object_is_named(whole, progress_of(old contents))
+    if is_due(:object, old line, old contents, old layout, whole, places) {
+      object_is_accepted(old line, old contents, old layout, whole, places)
       stays_in_reach(whole, progress_of(old contents))
     }
   }
@@ -208,8 +200,8 @@ fn read_movable(edit line: Words, edit contents: Catalog, edit layout: Layout) {
       succeeds and has_advanced(line, old contents, contents, layout, whole, places)
     }
   } by {
-    if can_reach(whole, progress_of(old contents)) and whole.is_sound() {
-      next_object_is_named(whole, progress_of(old contents))
+    if is_due(:movable, old line, old contents, old layout, whole, places) {
+      movable_is_accepted(old line, old contents, old layout, whole, places)
       stays_in_reach(whole, progress_of(old contents))
     }
   }

@@ -27,12 +27,13 @@ pub fn nearest_first(sorted: [Block], teams: Teams, page_size: PageSize) -> List
   var page_writers = sorted.first()?.writers else 0, page_used = 0
   while order.size < sorted.size {
     invariant order.size + window.size <= sorted.size
+
+    // Each block that has been reached is either ordered or still in the window.
     invariant every index in 0..order.size + window.size {
       order.has(index) or any entry in window { entry.1 == index }
     }
 
     for next in order.size + window.size..min(order.size + window_size, sorted.size) {
-      invariant order.size + window.size == next
       invariant every index in 0..next {
         order.has(index) or any entry in window { entry.1 == index }
       }

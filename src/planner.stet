@@ -20,7 +20,6 @@ pub fn plan(contents: Catalog, links: [Link], workload: Workload) -> Layout {
   var choices: List<List<Bool>> = [List.filled(contents.parts.size, false)]
   choices.push_unique(splitting.choose(contents, links, teams, writers_of_parts))
 
-  prove every separated in choices { keeps_pinned(separated, contents, links) }
   var trials = parallel.map(choices, separated => {
     layout = cluster(contents, workload, teams, writers_of_parts, separated)
     (replay.measure(workload, layout, contents.page_size).total(), layout)
@@ -144,6 +143,8 @@ fn fill_around(edit placed: List<Placed>, take clean: List<Piece>) {
     invariant unplaced.pieces == full.pieces and unplaced.loses_none_of(full, fillers)
     invariant end == if at == 0 { 0 } else { placed[at - 1].end }
     invariant pool.are_packed(fillers, 0, full.pieces, 0, end)
+
+    // Each filler went in a gap, so it's clear of every written piece.
     invariant every filler in fillers {
       every place in placed { filler.end <= place.start or place.end <= filler.start }
     }
@@ -168,7 +169,6 @@ fn layout_of(contents: Catalog, placed: [Placed]) -> Layout {
 
   var own_starts = List<Size?>.filled(contents.parts.size, none), layout = Layout { size: 0 }
   for at, piece in placed {
-    invariant own_starts.size == contents.parts.size and layout.starts.is_empty()
     invariant every i in 0..at {
       placed[i].end <= layout.size and own_starts.get(placed[i].id) is some(some(_))
     }

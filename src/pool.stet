@@ -64,7 +64,6 @@ pub fn Pool.new(take pieces: List<Piece>) -> Pool {
   for i, piece in pieces {
     invariant are_shelves_of(shelves, pieces)
     invariant shelves.is_empty() or shelves[shelves.size - 1].end == i
-    invariant every earlier in 0..i { is_shelved(shelves, earlier) }
 
     if edit shelves.last() is some(shelf)
         and shelf.align == piece.align
@@ -96,7 +95,6 @@ pub fn Pool.drain(edit self, from: Size, edit placed: List<Placed>) {
   while not @shelves.is_empty() {
     invariant @pieces == old @pieces and (old placed).is_prefix_of(placed)
     invariant from <= at and are_packed(placed, old placed.size, @pieces, from, at)
-    invariant @loses_none_of(old self, placed)
 
     at = @place_from(@shelves.size - 1, at, edit placed)
   }
@@ -110,9 +108,7 @@ pub fn Pool.fill(edit self, from: Size, to: Size, edit placed: List<Placed>) {
 
   var at = from
   while @find_fitting(at, to) is some(index) {
-    invariant @pieces == old @pieces and (old placed).is_prefix_of(placed)
     invariant from <= at and are_packed(placed, old placed.size, @pieces, from, min(at, to))
-    invariant @loses_none_of(old self, placed)
 
     at = @place_from(index, at, edit placed)
   }

@@ -33,7 +33,6 @@ fn checked_image(contents: Catalog, original: Image, take layout: Layout) -> Ima
   }
 
   proof same_links_keep_pointers(contents, original, moved)
-  proof no_byte_is_shared(contents, moved.layout)
   moved
 }
 
@@ -46,11 +45,11 @@ fn moved_bytes(contents: Catalog, original: Image, layout: Layout) -> List<u8> {
   spec copied = bytes
   spec live = not_null(contents.pointers, contents, original.layout, original.bytes)
   for at, link in original.links {
-    invariant bytes.size == layout.size
     invariant every i in 0..at {
       address_in(live[i], contents, layout, bytes) == original.links[i].address(contents, layout)
     }
 
+    // Only the bytes of pointers that aren't null are ever changed.
     invariant every position in 0..bytes.size {
       bytes[position] == copied[position]
         or any pointer in live { covers(pointer, contents, layout, position) }
@@ -81,7 +80,6 @@ fn copied_parts(contents: Catalog, original: Image, layout: Layout) -> List<u8> 
 
   var bytes = List.filled(layout.size, u8(0))
   for id, part in contents.parts {
-    invariant bytes.size == layout.size
     invariant has_parts(contents, original, layout, bytes, id)
 
     if layout.is_separated(id, part) {
@@ -100,8 +98,6 @@ fn copied_parts(contents: Catalog, original: Image, layout: Layout) -> List<u8> 
             part.size,
           )
       }
-    } by {
-      earlier_bytes_are_outside(contents, layout, object, offset, id)
     }
   }
 
@@ -125,7 +121,7 @@ pub fn keeps_objects(contents: Catalog, before: Image, after: Image) -> Bool {
       catalog.is_aligned(after.layout.start(i), contents.parts[i].align)
     }
 
-    invariant next_pointer >= 0
+    // The pointers are in their owners' order, so one pass over them meets each object's.
     invariant every i, pointer in contents.pointers { (i < next_pointer) == (pointer.owner < id) }
     invariant every object: Size, offset: Size {
       if object < id
@@ -146,7 +142,6 @@ pub fn keeps_objects(contents: Catalog, before: Image, after: Image) -> Bool {
         if i < next_pointer { other.owner <= id } else { other.owner >= id }
       }
 
-      invariant old_value.size == part.size and new_value.size == part.size
       invariant every offset in 0..part.size {
         if any i, other in contents.pointers {
           i < next_pointer
@@ -180,7 +175,6 @@ fn gather(contents: Catalog, from: Image, object: PartId, edit value: List<u8>) 
   value.clear()
   value.extend(from.bytes[from.layout.starts[object]..][..contents.parts[object].size])
   for index, field in contents.fields(object) {
-    invariant value.size == contents.part(object).size
     invariant every offset, byte in value {
       if contents.home(object, offset) <= object + index {
         byte_of(contents, from, object, offset) == byte

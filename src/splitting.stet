@@ -15,16 +15,12 @@ pub fn choose(
 
   var separated = List.filled_by(contents.parts.size, id => not contents.is_object(id))
   for at, link in links {
-    invariant separated.size == contents.parts.size
     invariant if contents.is_sound() { keeps_pinned(separated, contents, links[..at]) }
 
     if link.pinned_field(contents) is some(field) { separated[field] = false }
   }
 
   for _, object in contents.names {
-    invariant separated.size == contents.parts.size
-    invariant if contents.is_sound() { keeps_pinned(separated, contents, links) }
-
     if contents.parts[object].field_count > 0 {
       rejoin_fields(contents, object, teams, writers_of_parts, edit separated)
     }

@@ -44,10 +44,6 @@ pub fn parse(text: [u8], contents: Catalog) -> List<Trace> {
 
   var found = List<Trace>()
   for index, bytes in text.split('\n') {
-    invariant if contents.is_sound() {
-      every trace in found { trace.keeps_lines(contents) }
-    }
-
     words.read_line(index, bytes, (keyword, edit line) => match keyword {
       "worker" => found.push(read_worker(edit line))
       "write" => {

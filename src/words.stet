@@ -134,15 +134,12 @@ pub proof fn joined_words_read_back(list: [List<u8>]) {
   decreases list.size
   claim is_plain(list.join(" ")) and words_of(list.join(" ")) == list
 
-  if list.size == 1 {
-    first_word_is_cut(list[0], "")
-  } else {
+  if list.size > 1 {
     rest = list[1..].join(" ")
     joined_words_read_back(list[1..])
     join_from_front(list)
     first_word_is_cut(list[0], " " + rest)
     space_is_skipped(rest)
-    utf8_join(" ", rest)
     utf8_join(list[0], " " + rest)
   }
 }
@@ -150,10 +147,6 @@ pub proof fn joined_words_read_back(list: [List<u8>]) {
 pub proof fn indent_is_skipped(text: [u8]) {
   require is_plain(text)
   claim is_plain("  " + text) and words_of("  " + text) == words_of(text)
-
-  space_is_skipped(text)
-  space_is_skipped(" " + text)
-  utf8_join("  ", text)
 }
 
 proof fn join_from_front(list: [List<u8>]) {
@@ -164,16 +157,9 @@ proof fn join_from_front(list: [List<u8>]) {
   if list.size > 2 { join_from_front(list[..list.size - 1]) }
 }
 
-proof fn space_is_skipped(text: [u8]) {
-  claim words_of(" " + text) == words_of(text)
-
-  prove (" " + text).trim_start_chars(spaces) == text.trim_start_chars(spaces)
-}
+proof fn space_is_skipped(text: [u8]) { claim words_of(" " + text) == words_of(text) }
 
 proof fn first_word_is_cut(word: [u8], rest: [u8]) {
   require is_word(word) and (rest.is_empty() or rest[0] == ' ')
   claim words_of(word + rest) == [word] + words_of(rest)
-
-  prove (word + rest).trim_start_chars(spaces) == word + rest
-  prove (word + rest).find_in_or_end(spaces) == word.size
 }

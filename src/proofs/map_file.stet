@@ -169,14 +169,19 @@ spec fn has_read(contents: Catalog, layout: Layout, whole: Catalog, places: Layo
     and contents.pointers.is_prefix_of(whole.pointers)
     and layout.size == places.size
     and layout.starts.is_prefix_of(places.starts)
-    and every id, part in contents.parts {
-      wanted = whole.parts[id]
-      part.owner == wanted.owner
-        and part.offset == wanted.offset
-        and part.size == wanted.size
-        and part.align == wanted.align
-        and part.field_count == min(wanted.field_count, contents.parts.size - 1 - id)
-    }
+    and are_first_parts(contents.parts, whole.parts)
+}
+
+// The last object's later fields may be still to come.
+spec fn are_first_parts(parts: [Part], all: [Part]) -> Bool {
+  parts.size <= all.size and every id, part in parts {
+    wanted = all[id]
+    part.owner == wanted.owner
+      and part.offset == wanted.offset
+      and part.size == wanted.size
+      and part.align == wanted.align
+      and part.field_count == min(wanted.field_count, parts.size - 1 - id)
+  }
 }
 
 // Whether the reader is up to a line of this kind, and has been given all but its first word.
@@ -207,39 +212,82 @@ spec fn has_advanced(
     and progress_of(contents) == after_line(whole, progress_of(earlier))
 }
 
-proof fn hex_reads_back(n: Size) {
-  claim is_word("0x" + hex_digits(n)) and number_in("0x" + hex_digits(n)) == n
-
-  utf8_ascii("0x" + hex_digits(n))
+// Whether the words from `at` on are this keyword and this number.
+spec fn says(said: [List<u8>], at: Int, keyword: [u8], number: Int) -> Bool {
+  0 <= at and at + 1 < said.size and said[at] == keyword and number_in(said[at + 1]) == number
 }
 
-// The words of the next line are words, and it has some unless the map has ended.
-proof fn next_words_are_words(whole: Catalog, places: Layout, at: Progress) {
-  require is_mapped(whole, places) and can_reach(whole, at) and next_line(whole, at) is not :end
+// An object's line passes each of the reader's tests, and adds the next part.
+proof fn object_is_accepted(
+  line: Words,
+  contents: Catalog,
+  layout: Layout,
+  whole: Catalog,
+  places: Layout,
+) {
+  require is_mapped(contents, layout) and is_due(:object, line, contents, layout, whole, places)
 
-  spec said = next_words(whole, places, at)
-  claim said.size > 0 and every word in said { is_word(word) }
-  claim said[0] == match next_line(whole, at) {
-    :object => "object"
-    :pointer => "pointer"
-    else => "movable"
+  spec said = line.remaining()
+  spec id = contents.parts.size
+  spec part = whole.part(id)
+  claim said.size == 7
+    and says(said, 1, "at", places.start(id))
+    and says(said, 3, "size", part.size)
+    and says(said, 5, "align", part.align)
+  claim part.owner == id and part.offset == 0 and part.size > 0 and part.align <= contents.page_size
+  claim places.start(id) + part.size <= layout.size and places.start(id) % part.align == 0
+  claim whole.names.entry_list().get(contents.names.size) is some(entry)
+    and entry.key == said[0]
+    and entry.value == id
+    and not contents.names.has(entry.key)
+  claim are_first_parts(contents.parts + [Part { ..part, field_count: 0 }], whole.parts)
+
+  next_object_is_named(whole, progress_of(contents))
+}
+
+// So does a movable field's.
+proof fn movable_is_accepted(
+  line: Words,
+  contents: Catalog,
+  layout: Layout,
+  whole: Catalog,
+  places: Layout,
+) {
+  require is_mapped(contents, layout) and is_due(:movable, line, contents, layout, whole, places)
+
+  spec said = line.remaining()
+  spec id = contents.parts.size
+  spec field = whole.part(id)
+  spec object = contents.part(field.owner)
+  claim says(said, 1, "size", field.size)
+    and says(said, 3, "align", field.align)
+    and number_in(said[0]) == field.offset
+  claim if places.stands_alone(id, field) {
+    said.size == 7 and says(said, 5, "at", places.start(id))
+  } else {
+    said.size == 5 and places.start(id) == layout.start(field.owner) + field.offset
   }
 
-  next_object_is_named(whole, at)
-  keywords_are_words()
-}
-
-proof fn keywords_are_words() {
-  claim is_word("image")
-    and is_word("base")
-    and is_word("page")
-    and is_word("object")
-    and is_word("pointer")
-  claim is_word("movable")
-    and is_word("at")
-    and is_word("size")
-    and is_word("align")
-    and is_word("end")
+  claim id > 0
+    and contents.part(id - 1).owner == field.owner
+    and field.owner + object.field_count == id - 1
+  claim field.size > 0
+    and field.field_count == 0
+    and field.align <= object.align
+    and field.offset % field.align == 0
+  claim field.offset + field.size <= object.size
+  claim object.field_count == 0
+    or contents.part(id - 1).offset + contents.part(id - 1).size <= field.offset
+  claim places.start(id) + field.size <= layout.size and places.start(id) % field.align == 0
+  claim every grown: Part {
+    if grown.owner == object.owner
+        and grown.offset == object.offset
+        and grown.size == object.size
+        and grown.align == object.align
+        and grown.field_count == object.field_count + 1 {
+      are_first_parts(contents.parts.with_item_at(field.owner, grown) + [field], whole.parts)
+    }
+  }
 }
 
 // The lines that are left, when the reader has got this far.
@@ -261,10 +309,8 @@ proof fn reads_line(whole: Catalog, places: Layout, at: Progress) {
   }
 
   if next_line(whole, at) is not :end {
-    next_words_are_words(whole, places, at)
     words.joined_words_read_back(next_words(whole, places, at))
     words.indent_is_skipped(next_words(whole, places, at).join(" "))
-    parts_join(text, '\n', text_from(whole, places, after_line(whole, at)))
   }
 }
 
@@ -274,10 +320,7 @@ proof fn reads_header(whole: Catalog, places: Layout) {
     == [text] + lines_from(whole, places, Progress { names: 0, parts: 0, pointers: 0 })
   claim is_plain(text) and words_of(text) == header_words(whole)
 
-  keywords_are_words()
-  hex_reads_back(whole.base)
   words.joined_words_read_back(header_words(whole))
-  parts_join(text, '\n', text_from(whole, places, Progress { names: 0, parts: 0, pointers: 0 }))
 }
 
 spec data Lines { left: List<List<u8>> }
@@ -315,9 +358,5 @@ proof fn has_read_all(found: Catalog?, layout: Layout, whole: Catalog, places: L
   require is_reading([], found, layout, whole, places) and is_sound_so_far(found, layout)
   claim found is some(contents) and contents == whole and layout == places
 
-  if found is some(contents) {
-    next_object_is_named(whole, progress_of(contents))
-    prove contents.parts == whole.parts
-    prove contents.names.entry_list() == whole.names.entry_list()
-  }
+  if found is some(contents) { next_object_is_named(whole, progress_of(contents)) }
 }

@@ -47,11 +47,6 @@ spec fn byte_on(write: Write, layout: Layout, page_size: PageSize, page: Int) ->
   max(write.offset, page * page_size - layout.start(write.part))
 }
 
-proof fn lands_on_its_bytes(write: Write, layout: Layout, page_size: PageSize, byte: Int) {
-  require write.offset <= byte < write.offset + write.size
-  claim lands_on(write, layout, page_size, (layout.start(write.part) + byte) / page_size)
-}
-
 proof fn fixes_land_on_pointers(
   fixes: [Write],
   contents: Catalog,
@@ -84,14 +79,6 @@ proof fn fixes_land_on_pointers(
         layout.position(contents, pointer.owner, offset) / contents.page_size,
       )
     }
-  } by {
-    prove contents.pointers.has(pointer)
-    lands_on_its_bytes(
-      fixes[i],
-      layout,
-      contents.page_size,
-      fixes[i].offset + offset - pointer.offset,
-    )
   }
 }
 
@@ -107,30 +94,5 @@ proof fn writes_land_on_lines(trace: Trace, contents: Catalog, layout: Layout, p
   } by {
     byte = byte_on(write, layout, contents.page_size, page)
     prove has_byte(trace.writes, write.part, byte)
-    if trace.lines.first_where(line => line.names(contents, write.part, byte)) is some(line) {
-      prove layout.position(contents, line.object, contents.part(write.part).offset + byte)
-        == layout.start(write.part) + byte
-    }
-  }
-
-  prove every line in trace.lines {
-    every offset in line.offset..line.offset + line.size {
-      is_changed(
-        trace.writes,
-        layout,
-        contents.page_size,
-        layout.position(contents, line.object, offset) / contents.page_size,
-      )
-    }
-  } by {
-    home = contents.home(line.object, offset)
-    byte = offset - contents.part(home).offset
-    prove line.names(contents, home, byte)
-    prove has_byte(trace.writes, home, byte)
-    if trace.writes.first_where(
-      write => write.part == home and write.offset <= byte < write.offset + write.size
-    ) is some(write) {
-      lands_on_its_bytes(write, layout, contents.page_size, byte)
-    }
   }
 }

@@ -14,12 +14,9 @@ proof fn same_links_keep_pointers(contents: Catalog, before: Image, after: Image
   was = not_null(contents.pointers, contents, before.layout, before.bytes)
   now = not_null(contents.pointers, contents, after.layout, after.bytes)
   prove every i, pointer in was { now[i] == pointer }
-  prove was == now
   prove every pointer in contents.pointers {
     rules.keeps_pointer(pointer, contents, before, after.layout, after.bytes)
   } by {
-    prove was.has(pointer) == (address_in(pointer, contents, before.layout, before.bytes) != 0)
-    prove now.has(pointer) == (address_in(pointer, contents, after.layout, after.bytes) != 0)
     if was.find(pointer) is some(i) {
       link_is_kept(before.links[i], pointer, contents, before, after)
     }
@@ -37,17 +34,6 @@ proof fn link_is_kept(
   require link.describes(pointer, contents, before.layout, before.bytes)
   require link.describes(pointer, contents, after.layout, after.bytes)
   claim rules.keeps_pointer(pointer, contents, before, after.layout, after.bytes)
-
-  prove is_byte(contents, link.target, link.target_offset)
-  prove link.address(contents, before.layout)
-    == rules.address_of(contents, before.layout, link.target, link.target_offset, link.is_end)
-  prove link.address(contents, after.layout)
-    == rules.address_of(contents, after.layout, link.target, link.target_offset, link.is_end)
-}
-
-proof fn no_byte_is_shared(contents: Catalog, layout: Layout) {
-  require contents.is_sound() and layout.keeps_apart(contents.parts)
-  claim rules.shares_no_byte(contents, layout)
 }
 
 // Each byte that one of the first `count` parts holds has been copied to its new place.
@@ -68,24 +54,6 @@ spec fn has_parts(
 
 spec fn is_outside(position: Int, start: Int, size: Int) -> Bool {
   position < start or position >= start + size
-}
-
-// Neither a part's place nor the hole that it leaves has a byte of an earlier part.
-proof fn earlier_bytes_are_outside(
-  contents: Catalog,
-  layout: Layout,
-  object: Int,
-  offset: Int,
-  id: Int,
-) {
-  require contents.is_sound() and layout.keeps_apart(contents.parts)
-  require is_byte(contents, object, offset)
-    and contents.home(object, offset) < id < contents.parts.size
-
-  spec part = contents.part(id)
-  spec position = layout.position(contents, object, offset)
-  claim is_outside(position, layout.start(id), part.size)
-  claim is_outside(position, layout.start(part.owner) + part.offset, part.size)
 }
 
 spec fn covers(pointer: Pointer, contents: Catalog, layout: Layout, position: Int) -> Bool {
@@ -116,7 +84,6 @@ proof fn covers_only_its_own(
   step = layout.position(contents, object, offset)
     - layout.position(contents, pointer.owner, pointer.offset)
   if 0 <= step < pointer_size {
-    no_byte_is_shared(contents, layout)
     prove is_byte(contents, pointer.owner, pointer.offset + step)
     prove layout.position(contents, pointer.owner, pointer.offset + step)
       == layout.position(contents, object, offset)
@@ -183,15 +150,7 @@ proof fn fixing_changes_only_pointers(
     (address_in(pointer, contents, layout, bytes) != 0)
       == (address_in(pointer, contents, original.layout, original.bytes) != 0)
   } by {
-    if live.find(pointer) is some(i) {
-      prove address_in(pointer, contents, layout, bytes)
-        == original.links[i].address(contents, layout)
-    } else {
-      prove every offset in pointer.offset..pointer.offset + pointer_size {
-        bytes.get(layout.position(contents, pointer.owner, offset))
-          == byte_of(contents, original, pointer.owner, offset)
-      }
-
+    if not live.has(pointer) {
       same_bytes_same_address(pointer, contents, original, layout, bytes)
     }
   }
@@ -222,11 +181,4 @@ proof fn same_bytes_same_address(
   } by {
     prove layout.position(contents, pointer.owner, pointer.offset + step) == now + step
   }
-
-  same_word(bytes, now, original.bytes, was)
-}
-
-proof fn same_word(a: [u8], in_a: Int, b: [u8], in_b: Int) {
-  require every step in 0..pointer_size { a.get(in_a + step) == b.get(in_b + step) }
-  claim word_at(a, in_a) == word_at(b, in_b)
 }
