@@ -1,13 +1,13 @@
 // Proposes a layout. It's proved to be a sound one, and the replay then says whether it's better.
 import parallel
-import ./blocks { Block, are_in_order, are_pieces, are_places, has_piece, is_in_block, needs_place }
+import ./blocks { Block, are_in_order, are_places, has_piece, is_in_block, needs_place }
 import ./catalog { Catalog, Layout, PageSize, Part, is_aligned }
 import ./chain { Chain }
 import ./image { Link, can_hold }
 import ./ordering
 import ./pool { Piece, Placed, Pool, has_place }
 import ./replay { Workload }
-import ./splitting { keeps_pinned }
+import ./splitting
 import ./writers { Teams, Writers }
 
 // The choice of fields rests on estimates, so this also tries leaving them all in their objects.

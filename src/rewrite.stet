@@ -2,7 +2,7 @@
 part proofs/rewrite
 
 import ./catalog { Catalog, Layout, PartId, Pointer, pointer_size }
-import ./image { Image, Link, address_in, can_hold, is_image, is_whole, word_at, not_null }
+import ./image { Image, Link, address_in, can_hold, is_image, is_whole, not_null }
 import ./rules { is_byte, is_in_pointer }
 import ./words { Mistake }
 
