@@ -63,14 +63,27 @@ It finds who writes each object and field (src/writers.stet), and separates the 
 
 ## What's checked
 
-**Proved**
-- Given the writes and the layout, each worker's count is exactly the number of pages that have a byte it fixes or writes, including where a write crosses pages. The fleet's count is their sum, and the shared count is the fewest pages that hold the image. Turning the files into those writes, and printing the counts, are only tested.
-- The original is chosen unless the proposal has fewer shared and private pages in all. The counts that are compared are those of the original's layout and of the new image's. Saving the chosen image is only tested.
+**Proved,** for every image and trace that's accepted. src/rules.stet says what these mean a byte at a time, and the claim at the top of src/main.stet applies them to what's saved.
+- What's handed over to be saved is either the original's two files, byte for byte, or a map and an image in which:
+  - every object has the same values;
+  - every pointer leads to the same byte of the same object, and a null one stays null;
+  - every object and field is aligned, and no two share a byte;
+  - only movable fields have left their objects, and none that a pointer leads into (a plain pointer to an object's first byte stands for the object);
+  - the fleet needs fewer shared and private pages in all.
+- `cleanpages` accepts the map that it writes, and reads it back as the same names, fields, pointers and positions.
+- The planner's layout, and the bytes that are built for it, always pass the check that's made before saving. That check still runs, and is proved to accept just the images with the same values and links and the right alignments.
+- Each worker's count is exactly the number of pages that have a byte which its `write` lines name or, unless it's `no-fixes`, one of the 8 bytes of a pointer that isn't null. That includes bytes in separated fields, and writes that cross pages. The fleet's count is their sum, and the shared count is the fewest pages that hold the image.
+- A proposal with fewer pages in all is always chosen, and no other is.
+- Only one function changes any file. That's the one that saves the output folder.
 
-**Checked on every run,** before anything is saved: in the new image's bytes, every object has the same values, every pointer leads to the same byte of the same object, every alignment holds, and nothing overlaps. The check itself is only tested.
+**Where the proofs stop**
+- They start from the original map as it was parsed. One that's written as `cleanpages` writes them is proved to be read rightly. Comments, other spacing, other spellings of numbers, other orders of lines and the error messages are only tested.
+- A `worker` or `write` line is proved to be read as the name and numbers that it has. That every line of every trace file is taken, and goes to the right worker, is only tested.
+- They end where the bytes are passed to be saved, and the counts to be printed. The saving and the printing are only tested.
+- They're about runs that finish. Indexes and sums are checked as the program runs, so a slip in one would stop it with a panic, and not save a wrong image.
 
 **Only tested**
-- Whole runs on generated images agree with a byte-by-byte model, in values, links, alignment, which fields may move, page counts, and the exact copy of a kept original.
+- Whole runs on generated images agree with a byte-by-byte model, in values, links, alignment, which fields may move, page counts, and the exact copy of a kept original. Their pages are from 1 byte to 64 KiB, and their movable fields may hold several pointers among other bytes.
 - Linux copies exactly the reported number of pages when the sample's traces are played on a private mapping (test/kernel.py).
-- The output appears whole or not at all, despite a kill, a power cut, a failing disk or a second run, and replaces nothing.
-- The arrangements are good ones.
+- The output appears whole or not at all, despite a kill, a power cut, a failing disk or a second run, and replaces nothing. Its files are no more open than `image.bin` (test/access.sh).
+- The arrangements are good ones. src/planner.tests records the total pages for seven made-up heaps, of up to 38,000 objects and 100 traces, and fails if one changes. A change that only hurts other kinds of heap could still pass.
