@@ -56,9 +56,11 @@ spec fn Input.is_original(self, map_text: [u8], bytes: [u8]) -> Bool {
 }
 
 // The map lists the same objects, and with the bytes it keeps rules 1 to 4 in less total memory.
+// It's a sound image too, so no field that a pointer leads into has left its object.
 spec fn Input.is_improved_by(self, map_text: [u8], bytes: [u8]) -> Bool {
   any layout: Layout, before: Usage, after: Usage {
     map_file.is_map(map_text, @contents, layout)
+      and image.is_image(@contents, layout, bytes, @image.links)
       and rules.keeps_all(@contents, @image, layout, bytes)
       and rules.is_exact(before, @contents, @image, @workload.traces, @image.layout)
       and rules.is_exact(after, @contents, @image, @workload.traces, layout)
@@ -156,6 +158,12 @@ fn run_replay(input: Input) {
 }
 
 fn run_arrange(folder: Path, trace_files: [cli.File], out: Path) {
+  // An improvement is never thrown away.
+  claim before save_image(_, _, _, bytes) {
+    last arrange.arrange returned chosen
+      and if chosen.replacement is some(better) { bytes == better.bytes }
+  }
+
   input = read_input(folder, trace_files)
   mode = file_mode(folder) catch e { fail Failure.read_failed("{e}") }
   outcome = arrange.arrange(input.contents, input.image, input.workload)
