@@ -31,6 +31,7 @@ pub fn arrange(contents: Catalog, original: Image, workload: Workload) -> Outcom
     result.proposed == measure(workload, moved.layout, contents.page_size)
       and rules.is_exact(result.proposed, contents, original, workload.traces, moved.layout)
       and moved.is_of(contents)
+      and moved.links == original.links
       and rules.keeps_all(contents, original, moved.layout, moved.bytes)
   }
 

@@ -58,6 +58,7 @@ spec fn Input.is_original(self, map_text: [u8], bytes: [u8]) -> Bool {
 // The map lists the same objects, and with the bytes it keeps rules 1 to 4 in less total memory.
 // It's a sound image too, so no field that a pointer leads into has left its object.
 spec fn Input.is_improved_by(self, map_text: [u8], bytes: [u8]) -> Bool {
+  opaque
   any layout: Layout, before: Usage, after: Usage {
     map_file.is_map(map_text, @contents, layout)
       and image.is_image(@contents, layout, bytes, @image.links)
@@ -66,6 +67,18 @@ spec fn Input.is_improved_by(self, map_text: [u8], bytes: [u8]) -> Bool {
       and rules.is_exact(after, @contents, @image, @workload.traces, layout)
       and after.shared + after.private < before.shared + before.private
   }
+}
+
+proof fn is_improvement(input: Input, map_text: [u8], moved: Image, before: Usage, after: Usage) {
+  require map_file.is_map(map_text, input.contents, moved.layout)
+  require moved.is_of(input.contents) and moved.links == input.image.links
+  require rules.keeps_all(input.contents, input.image, moved.layout, moved.bytes)
+  require rules.is_exact(
+    before, input.contents, input.image, input.workload.traces, input.image.layout,
+  )
+  require rules.is_exact(after, input.contents, input.image, input.workload.traces, moved.layout)
+  require after.shared + after.private < before.shared + before.private
+  claim input.is_improved_by(map_text, moved.bytes)
 }
 
 fn map_path(folder: Path) -> Path { "{folder}/{map_name}" }
@@ -168,7 +181,11 @@ fn run_arrange(folder: Path, trace_files: [cli.File], out: Path) {
   mode = file_mode(folder) catch e { fail Failure.read_failed("{e}") }
   outcome = arrange.arrange(input.contents, input.image, input.workload)
   if outcome.replacement is some(moved) {
-    save_image(out, mode, map_file.format(input.contents, moved.layout), moved.bytes)
+    map_text = map_file.format(input.contents, moved.layout)
+
+    // The new layout and the two replays are what show that it's an improvement.
+    proof is_improvement(input, map_text, moved, outcome.original, outcome.proposed)
+    save_image(out, mode, map_text, moved.bytes)
     warn_of_strays(input.image.stray_bytes(input.contents))
   } else {
     save_image(out, mode, input.map_text, input.image.bytes)

@@ -9,7 +9,7 @@ import ./words { Mistake }
 // A layout comes from the planner, so a bad one is a bug. The check's claim rules out this panic.
 pub fn rearranged(contents: Catalog, original: Image, take layout: Layout) -> Image {
   proved require original.is_of(contents) and can_hold(layout, contents, original.links)
-  claim result.layout == old layout
+  claim result.layout == old layout and result.links == original.links
   claim result.is_of(contents) and rules.keeps_all(contents, original, result.layout, result.bytes)
 
   checked_image(contents, original, layout) catch e {
@@ -22,6 +22,7 @@ fn checked_image(contents: Catalog, original: Image, take layout: Layout) -> Ima
   claim never fails
   claim if succeeds {
     result.layout == old layout
+      and result.links == original.links
       and result.is_of(contents)
       and rules.keeps_all(contents, original, result.layout, result.bytes)
   }
