@@ -1,4 +1,5 @@
 // These tests run the real main on a simulated machine.
+import file_details
 import server/scenarios { CommandResult, read_file, read_file_bytes, run_command, write_file }
 import ./model
 
@@ -160,6 +161,52 @@ test "two runs with one destination don't mix their files" with scenarios {
       "arrange app other.trace --out new",
       busy: ["in progress"],
     )
+  })
+}
+
+// The program runs in group 0.
+fn set_permissions(path: Path, mode: Int, group: Int = 0) {
+  scenarios.main_host().edit_disk((edit disk) => {
+    with Fs, Disk, FileInfo, FileControl = edit disk {
+      file_details.chown(path, none, group)
+      file_details.chmod(path, mode)
+    }
+  })
+}
+
+// Returns the mode and the group.
+fn permissions(path: Path) -> (Int, Int) {
+  scenarios.main_host().edit_disk((edit disk) => {
+    with Fs, Disk, FileInfo, FileControl = edit disk {
+      found = file_details.metadata(path, follow: false) else panic("it's missing")
+      (found.mode, found.group)
+    }
+  })
+}
+
+fn expect_private_output() {
+  expect run_command("arrange app all.trace --out new").exit_code == 0
+  expect permissions("new/image.bin").0 == 0o600 and permissions("new/image.map").0 == 0o600
+}
+
+test "an image that's for one group isn't opened to another" with scenarios {
+  with_tool(() => {
+    set_permissions("app/image.bin", 0o640, group: 33)
+    expect_private_output()
+  })
+}
+
+test "an image in a private folder stays private" with scenarios {
+  with_tool(() => {
+    set_permissions("app", 0o700)
+    expect_private_output()
+  })
+}
+
+test "an image with a private map stays private" with scenarios {
+  with_tool(() => {
+    set_permissions("app/image.map", 0o600)
+    expect_private_output()
   })
 }
 

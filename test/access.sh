@@ -29,3 +29,16 @@ done
 
 refused 3 heap missing/out
 test ! -e missing
+
+# With an access list, the mode's group bits are only a limit. Here they're for user 33 alone.
+chmod 600 heap/image.bin
+if python3 -c '
+import os, struct
+entries = [(1, 6, -1), (2, 4, 33), (4, 0, -1), (16, 4, -1), (32, 0, -1)]
+value = struct.pack("<I", 2) + b"".join(struct.pack("<HHi", *entry) for entry in entries)
+os.setxattr("heap/image.bin", "system.posix_acl_access", value)' 2> complaint; then
+  "$PROGRAM" arrange heap web.trace --out listed > report
+  test "$(mode listed/image.bin)" = 600
+else
+  echo "access lists weren't tried, as this disk has none"
+fi
