@@ -1,5 +1,6 @@
 // These tests run the real main on a simulated machine.
 import file_details
+import random
 import server/scenarios { CommandResult, read_file, read_file_bytes, run_command, write_file }
 import ./model
 
@@ -207,6 +208,48 @@ test "an image with a private map stays private" with scenarios {
   with_tool(() => {
     set_permissions("app/image.map", 0o600)
     expect_private_output()
+  })
+}
+
+// The read, write and enter bits that apply to someone in these groups, who isn't the owner.
+fn rights(groups: [Int], path: Path) -> Int {
+  (mode, group) = permissions(path)
+  (if groups.has(group) { mode >> 3 } else { mode }) & 7
+}
+
+// Whether they may read, and whether they may write, all of these files of the folder.
+fn file_rights(groups: [Int], folder: Path, names: [Str]) -> Int {
+  var bits = if rights(groups, folder) & 1 == 1 { 6 } else { 0 }
+  for name in names { bits &= rights(groups, "{folder}/{name}") }
+  bits
+}
+
+test "nobody gains a right to the image, and within one group nobody loses one" (seed: u32)
+    with scenarios {
+  var rng = random.new(seed)
+  is_one_group = rng.below(3) == 0
+  with_tool(() => {
+    scenarios.main_host().edit_disk((edit disk) => { disk.default_umask = 0 })
+    write_file("releases/other", "")
+    shared_group = [0, 33][rng.below(2)]
+    inherits_group = is_one_group or rng.below(2) == 0
+    set_permissions("releases", if inherits_group { 0o2777 } else { 0o777 }, shared_group)
+    originals: List<Path> = ["app", "app/image.bin", "app/image.map"]
+    for path in originals {
+      group = if is_one_group { shared_group } else { [0, 33, 44][rng.below(3)] }
+      set_permissions(path, 0o700 | rng.below(64) | rng.below(64), group)
+    }
+
+    expect run_command("arrange app all.trace --out releases/new").exit_code == 0
+    for members in 0..8 {
+      groups = [0, 1, 2].filter(i => (members >> i) & 1 == 1).map(i => [0, 33, 44][i])
+      had = file_rights(groups, "app", ["image.bin", "image.map"])
+      for name in ["image.bin", "image.map"] {
+        has = rights(groups, "releases/new/{name}")
+        expect has & ~had == 0
+        if is_one_group { expect has == had }
+      }
+    }
   })
 }
 
