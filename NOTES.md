@@ -25,5 +25,6 @@
 - A write of no bytes changes no page. A kind with no workers is reported, but costs nothing.
 - A kind has fewer than 2^32 workers, and no two traces have the same name.
 - With more than 64 traces, the smaller ones are clustered in groups. They're still counted one by one.
-- The output folder mustn't exist, and its parent has to. Others may read or write its files only as they may the original `image.bin`.
+- The output folder mustn't exist, and its parent has to.
+- Others may read or write the new files only as they may both of the original's, through its folder. The new files get the group that any new file would, so rights that only another group had are dropped. If the original has a POSIX access list, or its folder can't be listed, they're private. Other folders on the way to the original aren't looked at, and nor is a default access list where the output goes.
 - `image.bin` and `image.map` can't be links that lead out of their folder.

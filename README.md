@@ -85,5 +85,5 @@ It finds who writes each object and field (src/writers.stet), and separates the 
 **Only tested**
 - Whole runs on generated images agree with a byte-by-byte model, in values, links, alignment, which fields may move, page counts, and the exact copy of a kept original. Their pages are from 1 byte to 64 KiB, and their movable fields may hold several pointers among other bytes.
 - Linux copies exactly the reported number of pages when the sample's traces are played on a private mapping (test/kernel.py).
-- The output appears whole or not at all, despite a kill, a power cut, a failing disk or a second run, and replaces nothing. Its files are no more open than `image.bin` (test/access.sh).
+- The output appears whole or not at all, despite a kill, a power cut, a failing disk or a second run, and replaces nothing. Its files are no more open than the original's folder and files, for drawn modes and groups, and on a real disk (test/access.sh).
 - The arrangements are good ones. src/planner.tests records the total pages for seven made-up heaps, of up to 38,000 objects and 100 traces, and fails if one changes. A change that only hurts other kinds of heap could still pass.

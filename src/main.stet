@@ -5,6 +5,8 @@ import file_trees
 import io
 import parallel
 import system
+import unix { FileInfo, Process }
+import ./access { Permissions }
 import ./arrange
 import ./catalog { Catalog, Layout }
 import ./image { Image }
@@ -178,7 +180,8 @@ fn run_arrange(folder: Path, trace_files: [cli.File], out: Path) {
   }
 
   input = read_input(folder, trace_files)
-  mode = file_mode(folder) catch e { fail Failure.read_failed("{e}") }
+  group = group_of_new(out) catch e { fail cannot_create(out, "{e.reason}") }
+  mode = file_mode(folder, group) catch e { fail Failure.read_failed("{e}") }
   outcome = arrange.arrange(input.contents, input.image, input.workload)
   if outcome.replacement is some(moved) {
     map_text = map_file.format(input.contents, moved.layout)
@@ -202,11 +205,37 @@ fn warn_of_strays(count: Int) {
   }
 }
 
-// An image may hold secrets, so the new files are no more open than the original's bytes.
-fn file_mode(folder: Path) -> Int {
-  path = bytes_path(folder)
-  metadata = file_details.metadata(path, follow: true) else fail io.error(path, :missing)
-  0o600 | (metadata.mode & 0o066)
+// If the original can't be opened to see who may use it, the new files are private.
+fn file_mode(folder: Path, new_group: Int) -> Int {
+  {
+    paths = [bytes_path(folder), map_path(folder)]
+    files = paths.map(path => permissions_of(io.open(path)))
+    access.file_mode(permissions_of(io.Folder.open_to_read(folder)), files, new_group)
+  } catch io.Error { reason: :denied, .. } {
+    0o600
+  }
+}
+
+// An access list can shut out anyone that the mode lets in.
+fn permissions_of(file: any file_details.Opened) -> Permissions {
+  metadata = file_details.metadata_of(file)
+  has_list = file_details.attributes(file).any(name => name == "system.posix_acl_access")
+  Permissions { mode: if has_list { 0 } else { metadata.mode }, group: metadata.group }
+}
+
+// The group that the system will give to a new folder at this path, and to the files in it.
+fn group_of_new(path: Path) -> Int {
+  parent = match FileInfo.open_parent(path, :read) {
+    :ok(handle) => file_details.metadata_of(handle)
+    :failed(reason) => fail io.error(path, reason)
+  }
+
+  has_set_group_id = parent.mode & 0o2000 != 0
+  if has_set_group_id or Process.system() is :macos { parent.group } else { Process.group() }
+}
+
+fn cannot_create(out: Path, reason: Str) -> Failure {
+  :write_failed("can't create {out}: {reason}")
 }
 
 // The folder appears with both files or not at all, and never replaces anything.
@@ -216,7 +245,7 @@ fn save_image(out: Path, mode: Int, map_text: [u8], bytes: [u8]) {
     tree.add_file(bytes_name, fill: add => add(bytes))
     tree.add_file(map_name, fill: add => add(map_text))
   }) catch e {
-    fail Failure.write_failed("can't create {out}: {e}")
+    fail cannot_create(out, "{e}")
   }
 }
 

@@ -148,6 +148,13 @@ test "nothing that exists is replaced" with scenarios {
   })
 }
 
+test "the output's parent has to exist" with scenarios {
+  with_tool(() => {
+    expect run_command("arrange app all.trace --out missing/new")
+      == failure(3, "can't create missing/new: no such file or folder")
+  })
+}
+
 test "whatever fails, the new image is whole or missing" with scenarios {
   with_tool(() => scenarios.check_all_or_nothing("arrange app all.trace --out new", reads: [
     "replay new all.trace",
@@ -231,12 +238,12 @@ test "nobody gains a right to the image, and within one group nobody loses one" 
   with_tool(() => {
     scenarios.main_host().edit_disk((edit disk) => { disk.default_umask = 0 })
     write_file("releases/other", "")
-    shared_group = [0, 33][rng.below(2)]
-    inherits_group = is_one_group or rng.below(2) == 0
-    set_permissions("releases", if inherits_group { 0o2777 } else { 0o777 }, shared_group)
+
+    // The fake disk doesn't hand down a set-group-ID folder's group, so test/access.sh tries that.
+    set_permissions("releases", 0o777, [0, 33][rng.below(2)])
     originals: List<Path> = ["app", "app/image.bin", "app/image.map"]
     for path in originals {
-      group = if is_one_group { shared_group } else { [0, 33, 44][rng.below(3)] }
+      group = if is_one_group { 0 } else { [0, 33, 44][rng.below(3)] }
       set_permissions(path, 0o700 | rng.below(64) | rng.below(64), group)
     }
 

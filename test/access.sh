@@ -1,5 +1,5 @@
 #!/bin/sh
-# On a real disk, the new files are no more open than image.bin, and no link leads out of an image.
+# On a real disk, the new files are no more open than the old ones, and no link leads out of an image.
 set -eu
 umask 0
 
@@ -7,7 +7,7 @@ python3 "$(dirname "$0")/../example/make_sample.py" . 200
 mode() { python3 -c 'import os, sys; print("%o" % (os.stat(sys.argv[1]).st_mode & 0o777))' "$1"; }
 
 for pair in 600:600 640:640 604:604 444:644 777:666; do
-  chmod "${pair%:*}" heap/image.bin
+  chmod "${pair%:*}" heap/image.bin heap/image.map
   "$PROGRAM" arrange heap web.trace --out "new$pair" > report
   test "$(mode "new$pair/image.bin")" = "${pair#*:}"
   test "$(mode "new$pair/image.map")" = "${pair#*:}"
@@ -29,6 +29,24 @@ done
 
 refused 3 heap missing/out
 test ! -e missing
+
+# A folder may hand its own group down to the new files, and then that's the group that counts.
+other=$(python3 -c 'import os; print(max({*os.getgroups(), 33} - {os.getegid()}))')
+mkdir team
+chmod 640 heap/image.bin heap/image.map
+if chgrp "$other" team 2> complaint; then
+  chmod 2755 team
+  "$PROGRAM" arrange heap web.trace --out team/mine > report
+  test "$(mode team/mine/image.bin)" = 600
+
+  cp -R heap theirs
+  chgrp -R "$other" theirs
+  "$PROGRAM" arrange theirs web.trace --out team/theirs > report
+  test "$(mode team/theirs/image.bin)" = 640
+  test "$(ls -n team/theirs/image.bin | awk '{ print $4 }')" = "$other"
+else
+  echo "a second group wasn't tried, as this user has none"
+fi
 
 # With an access list, the mode's group bits are only a limit. Here they're for user 33 alone.
 chmod 600 heap/image.bin
