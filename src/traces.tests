@@ -81,3 +81,9 @@ test "refuses a bad trace" {
     expect complaint(["worker w 1\n{line}"]) == "line 2: {message}"
   }
 }
+
+test "repeating a write that covers several fields takes no more room" {
+  once = read_all(["worker w 1\nwrite a 0 12"])
+  often = read_all(["worker w 1" + "\nwrite a 0 12\nwrite b 0 0".repeat(1000)])
+  expect often[0].writes.size == once[0].writes.size
+}
