@@ -1,18 +1,16 @@
+import random
 import ./map_file
 
-fn sample() -> Catalog {
-  map_file.parse(
-    """
-      image base 64 page 64
-      object a at 0 size 12 align 1
-        movable 0 size 2 align 1
-        movable 4 size 3 align 1
-        movable 7 size 2 align 1
-      object b at 12 size 4 align 1
-      """,
-    16,
-  ).0
-}
+const sample_map = """
+  image base 64 page 64
+  object a at 0 size 12 align 1
+    movable 0 size 2 align 1
+    movable 4 size 3 align 1
+    movable 7 size 2 align 1
+  object b at 12 size 4 align 1
+  """
+
+fn sample() -> Catalog { map_file.parse(sample_map, 16).0 }
 
 fn read_all(files: [Str]) -> List<Trace> {
   fleet = files.flat_map(file => parse(file, sample()))
@@ -86,4 +84,26 @@ test "repeating a write that covers several fields takes no more room" {
   once = read_all(["worker w 1\nwrite a 0 12"])
   often = read_all(["worker w 1" + "\nwrite a 0 12\nwrite b 0 0".repeat(1000)])
   expect often[0].writes.size == once[0].writes.size
+}
+
+// So a trace's room is limited by its lines plus the fields, and not by their product.
+test "a worker's writes have each byte that its lines name just once" (seed: u32) {
+  var rng = random.new(seed), text = "worker w 1", named = Set<Int>()
+  (contents, layout) = map_file.parse(sample_map, 16)
+  for _ in 0..rng.below(10) {
+    (name, start, size) = [("a", 0, 12), ("b", 12, 4)][rng.below(2)]
+    offset = rng.below(size + 1)
+    end = offset + rng.below(size - offset + 1)
+    text.add("\nwrite {name} {offset} {end - offset}")
+    for byte in offset..end { _ = named.add(start + byte) }
+  }
+
+  var written = List<Int>()
+  for write in parse(text, contents)[0].writes {
+    for byte in 0..write.size {
+      written.push(layout.starts[write.part] + write.offset + byte)
+    }
+  }
+
+  expect written.sorted() == named.keys().sorted()
 }
