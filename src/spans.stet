@@ -22,12 +22,14 @@ pub fn of_large_pieces(
 
   fixes =
     merged(in_large_pieces(workload.fixes, contents, separated, is_in_large), contents.page_size)
-  var by_team = Map<Writers, List<Write>>()
+  var by_team = Map<Writers, List<Write>>(), fixers = Set<Writers>()
   for i, trace in workload.traces {
     if teams.of_trace[i] == 0 { continue }
     edit writes = by_team.get_or_insert(teams.of_trace[i], [])
     writes.append(in_large_pieces(trace.writes, contents, separated, is_in_large))
-    if trace.fixes_pointers { writes.extend(fixes) }
+
+    // Many traces may share a team, which needs the fixes only once.
+    if trace.fixes_pointers and fixers.add(teams.of_trace[i]) { writes.extend(fixes) }
   }
 
   var by_piece = Map<PartId, List<Span>>()

@@ -17,6 +17,9 @@ pub data Trace {
   lines: ProofOnly<List<Line>> = proof_only([]),  // What `writes` was cut from.
 }
 
+// A `worker` line, and the `write` lines below it.
+data Worker { name: Text, count: u32, fixes_pointers: Bool, lines: List<Line> = [] }
+
 // The writes have every byte that the lines name, each in the part that holds it, and no other.
 pub spec fn Trace.keeps_lines(self, contents: Catalog) -> Bool {
   every part: Int, byte: Int {
@@ -42,20 +45,24 @@ pub fn parse(text: [u8], contents: Catalog) -> List<Trace> {
     every trace in result { trace.keeps_lines(contents) }
   }
 
-  var found = List<Trace>()
+  var found = List<Worker>()
   for index, bytes in text.split('\n') {
+    invariant if contents.is_sound() {
+      every worker in found { are_in_objects(worker.lines, contents) }
+    }
+
     words.read_line(index, bytes, (keyword, edit line) => match keyword {
       "worker" => found.push(read_worker(edit line))
       "write" => {
-        edit trace = found.last() else fail no_worker()
-        trace.add(read_write(edit line, contents), contents)
+        edit worker = found.last() else fail no_worker()
+        worker.lines.push(read_write(edit line, contents))
       }
       else => fail Mistake { message: "expected worker or write, but found \"{keyword}\"" }
     })
   }
 
   if found.is_empty() { fail no_worker() }
-  found
+  found.map(worker => trace_of(worker, contents))
 }
 
 // A file that's named twice would double its workers, so no two traces may have the same name.
@@ -72,21 +79,20 @@ fn no_worker() -> Mistake {
   Mistake { message: "a trace begins with \"worker KIND COUNT\"" }
 }
 
-fn read_worker(edit line: Words) -> Trace {
+fn read_worker(edit line: Words) -> Worker {
   spec said = (old line).remaining()
   claim if succeeds {
     said.size >= 2
       and result.name == said[0]
-      and words.number_in(said[1]) == Int(result.workers)
+      and words.number_in(said[1]) == Int(result.count)
       and result.fixes_pointers == (said.size == 2 or said[2] != "no-fixes")
-      and result.writes.is_empty()
       and result.lines.is_empty()
   }
 
   name = line.name()
-  workers = u32.of(line.number("a count"))
+  count = u32.of(line.number("a count"))
     else fail Mistake { message: "the count has to be below 2^32" }
-  Trace { name, workers, fixes_pointers: not line.accept("no-fixes") }
+  Worker { name, count, fixes_pointers: not line.accept("no-fixes") }
 }
 
 fn read_write(edit line: Words, contents: Catalog) -> Line {
@@ -113,16 +119,102 @@ fn read_write(edit line: Words, contents: Catalog) -> Line {
   Line { object, offset, size }
 }
 
-fn Trace.add(edit self, line: Line, contents: Catalog) {
-  claim @lines == old @lines + [line]
-  claim if contents.is_sound()
-      and contents.has_object(line.object)
-      and (old self).keeps_lines(contents) {
-    @keeps_lines(contents)
+fn trace_of(worker: Worker, contents: Catalog) -> Trace {
+  claim result.name == worker.name
+    and result.workers == worker.count
+    and result.fixes_pointers == worker.fixes_pointers
+    and result.lines == worker.lines
+  claim if contents.is_sound() and are_in_objects(worker.lines, contents) {
+    result.keeps_lines(contents)
   }
 
-  cut_at_fields(contents, line, edit @writes)
-  @lines = proof_only(@lines + [line])
+  // One line may cover many fields, so cutting each of its repeats could fill the memory.
+  stretches = joined(worker.lines)
+  var writes = List<Write>()
+  for at, stretch in stretches {
+    invariant if contents.is_sound() and are_in_objects(stretches, contents) {
+      every part: Int, byte: Int {
+        has_byte(writes, part, byte)
+          == any line in stretches[..at] { line.names(contents, part, byte) }
+      }
+    }
+
+    cut_at_fields(contents, stretch, edit writes)
+  }
+
+  proof name_the_same(stretches, worker.lines, contents)
+  proof name_the_same(worker.lines, stretches, contents)
+  Trace {
+    name: worker.name,
+    workers: worker.count,
+    fixes_pointers: worker.fixes_pointers,
+    writes,
+    lines: proof_only(worker.lines),
+  }
+}
+
+// Returns lines that name the same bytes, each of them once.
+fn joined(lines: [Line]) -> List<Line> {
+  claim every object: Int, offset: Int {
+    covers(result, object, offset) == covers(lines, object, offset)
+  }
+
+  claim every stretch in result {
+    any line in lines { line.object == stretch.object }
+  }
+
+  var sorted = copy lines
+  sorted.sort_by_int(line => line.offset)
+  sorted.sort_by_int(line => line.object)
+  var stretches = List<Line>()
+  for at, line in sorted {
+    invariant every object: Int, offset: Int {
+      covers(stretches, object, offset) == covers(sorted[..at], object, offset)
+    }
+
+    invariant every stretch in stretches {
+      any other in lines { other.object == stretch.object }
+    }
+
+    if edit stretches.last() is some(last)
+        and last.object == line.object
+        and last.offset <= line.offset <= last.offset + last.size {
+      last.size = max(last.size, line.offset + line.size - last.offset)
+    } else {
+      stretches.push(line)
+    }
+  }
+
+  stretches
+}
+
+spec fn covers(lines: [Line], object: Int, offset: Int) -> Bool {
+  any line in lines {
+    line.object == object and line.offset <= offset < line.offset + line.size
+  }
+}
+
+proof fn name_the_same(these: [Line], those: [Line], contents: Catalog) {
+  require every object: Int, offset: Int {
+    covers(these, object, offset) == covers(those, object, offset)
+  }
+
+  claim every part: Int, byte: Int {
+    every line in these {
+      if line.names(contents, part, byte) {
+        any other in those { other.names(contents, part, byte) }
+      }
+    }
+  } by {
+    prove if line.names(contents, part, byte) {
+      covers(these, line.object, contents.part(part).offset + byte)
+        and covers(those, line.object, contents.part(part).offset + byte)
+    }
+  }
+}
+
+spec fn are_in_objects(lines: [Line], contents: Catalog) -> Bool {
+  every line in lines { contents.has_object(line.object) }
 }
 
 // Adds a write for each movable field that the line reaches, and each stretch around them.
