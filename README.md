@@ -73,7 +73,7 @@ It finds who writes each object and field (src/writers.stet), and separates the 
 - `cleanpages` accepts the map that it writes, and reads it back as the same names, fields, pointers and positions.
 - The planner's layout, and the bytes that are built for it, always pass the check that's made before saving. That check still runs, and is proved to accept just the images with the same values and links and the right alignments.
 - Each worker's count is exactly the number of pages that have a byte which its `write` lines name or, unless it's `no-fixes`, one of the 8 bytes of a pointer that isn't null. That includes bytes in separated fields, and writes that cross pages. The fleet's count is their sum, and the shared count is the fewest pages that hold the image.
-- A proposal with fewer pages in all is always chosen, and no other is.
+- The planner's proposal is counted in the same way, even if it loses. It's chosen just when it has fewer pages in all, and the report is given the counts that decided it.
 - Only one function changes any file. That's the one that saves the output folder.
 
 **Where the proofs stop**

@@ -17,14 +17,20 @@ pub fn arrange(contents: Catalog, original: Image, workload: Workload) -> Outcom
   claim result.original == measure(workload, original.layout, contents.page_size)
   claim rules.is_exact(result.original, contents, original, workload.traces, original.layout)
 
-  // The original is kept unless the proposal uses less total memory.
-  claim (result.replacement is not none) == (result.proposed.total() < result.original.total())
+  // The proposal is the planner's, and it's counted exactly even if it isn't chosen.
+  claim rules.is_exact(
+    result.proposed,
+    contents,
+    original,
+    workload.traces,
+    planner.plan(contents, original.links, workload),
+  )
 
-  // A new image never costs the host more in shared pages than it saves in private ones.
-  claim if result.replacement is not none {
-    result.proposed.shared + result.proposed.private
-      < result.original.shared + result.original.private
-  }
+  // The original is kept unless the proposal uses less memory, in shared and private pages
+  // together.
+  claim (result.replacement is not none)
+    == (result.proposed.shared + result.proposed.private
+      < result.original.shared + result.original.private)
 
   // The proposal's counts are those of the image that's handed over, which has the same objects.
   claim if result.replacement is some(moved) {

@@ -179,6 +179,19 @@ fn run_arrange(folder: Path, trace_files: [cli.File], out: Path) {
       and if chosen.replacement is some(better) { bytes == better.bytes }
   }
 
+  // The report is of that same choice, which was made for the whole input.
+  claim before arrange.arrange(contents, original, workload) {
+    last read_input returned input
+      and identical(contents, input.contents)
+      and identical(original, input.image)
+      and identical(workload, input.workload)
+  }
+
+  claim before report.comparison(_, fleet, shown) {
+    (last arrange.arrange returned chosen and identical(shown, chosen))
+      and (last read_input returned input and identical(fleet, input.workload.traces))
+  }
+
   input = read_input(folder, trace_files)
   group = group_of_new(out) catch e { fail cannot_create(out, "{e.reason}") }
   mode = file_mode(folder, group) catch e { fail Failure.read_failed("{e}") }
