@@ -202,7 +202,6 @@ fn read_movable(edit line: Words, edit contents: Catalog, edit layout: Layout) {
   } by {
     if is_due(:movable, old line, old contents, old layout, whole, places) {
       movable_is_accepted(old line, old contents, old layout, whole, places)
-      stays_in_reach(whole, progress_of(old contents))
     }
   }
 

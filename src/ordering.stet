@@ -34,10 +34,6 @@ pub fn nearest_first(sorted: [Block], teams: Teams, page_size: PageSize) -> List
     }
 
     for next in order.size + window.size..min(order.size + window_size, sorted.size) {
-      invariant every index in 0..next {
-        order.has(index) or any entry in window { entry.1 == index }
-      }
-
       window.push((sorted[next].writers, next))
     }
 

@@ -90,6 +90,8 @@ fn copied_parts(contents: Catalog, original: Image, layout: Layout) -> List<u8> 
     // A field comes after its object, so it replaces whatever the object brought along.
     from = original.bytes[original.layout.starts[id]..][..part.size]
     bytes[layout.starts[id]..][..part.size].copy_from(from)
+
+    // Neither the copy nor the clearing reaches a byte that an earlier part holds.
     prove every object: Size, offset: Size {
       if is_byte(contents, object, offset) and contents.home(object, offset) < id {
         is_outside(layout.position(contents, object, offset), layout.start(id), part.size)

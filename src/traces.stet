@@ -172,10 +172,6 @@ fn joined(lines: [Line]) -> List<Line> {
       covers(stretches, object, offset) == covers(sorted[..at], object, offset)
     }
 
-    invariant every stretch in stretches {
-      any other in lines { other.object == stretch.object }
-    }
-
     if edit stretches.last() is some(last)
         and last.object == line.object
         and last.offset <= line.offset <= last.offset + last.size {

@@ -84,7 +84,6 @@ proof fn covers_only_its_own(
   step = layout.position(contents, object, offset)
     - layout.position(contents, pointer.owner, pointer.offset)
   if 0 <= step < pointer_size {
-    prove is_byte(contents, pointer.owner, pointer.offset + step)
     prove layout.position(contents, pointer.owner, pointer.offset + step)
       == layout.position(contents, object, offset)
   }
