@@ -1,6 +1,7 @@
 # Notes
 
 ## Open questions about the spec
+- **Can a map mark the end of an empty array with `end`?** It's assumed not to. Such a pointer holds the array's first address, so it's taken to be the end of the object before, and follows that object with no warning. If maps are made from types and not from values, `end` would have to name the pointer that it's paired with.
 - **When does "the layout permit" separating a field?** Only the image's owner knows which fields the workers' code looks up, and which it reaches at a fixed offset. So a field is separated only if the input marks it as movable. The table that says where it went isn't counted as memory.
 - **What is "total memory"?** It's taken to be one shared copy of every page of the image, plus each worker's private pages. So a layout that grows the image has to pay for that.
 - **Does every worker fix pointers?** It's assumed to, unless its trace says otherwise, as that of a worker forked after the fixes would. A null pointer needs no fix.
@@ -27,4 +28,5 @@
 - With more than 64 traces, the smaller ones are clustered in groups. They're still counted one by one.
 - The output folder mustn't exist, and its parent has to.
 - Others may read or write the new files only as they may both of the original's, through its folder. The new files get the group that any new file would, so rights that only another group had are dropped. If the original has a POSIX access list, or its folder can't be listed, they're private. Other folders on the way to the original aren't looked at, and nor is a default access list where the output goes.
+- A run that's killed may leave a private folder, `.partial-tree-of-NAME`, beside the output. The next run with that output removes it.
 - `image.bin` and `image.map` can't be links that lead out of their folder.

@@ -5,7 +5,7 @@ Hundreds of workers can share one preloaded memory image, but each gets a privat
     cleanpages arrange IMAGE TRACES... --out FOLDER    writes the better image to a new folder
     cleanpages replay IMAGE TRACES...                  only counts the pages
 
-It exits with 1 for a mistake in the input, 2 for a wrong argument or an unreadable file, and 3 if it can't write.
+It exits with 1 for a mistake in the input, 2 for a wrong argument or an unreadable file, and 3 if it can't write. The report comes last, so the new folder is there even if that can't be printed.
 
 ## Try it
 
@@ -29,7 +29,7 @@ total memory                          1.5 GiB  101.1 MiB
 Rearranged the image, with 11,768 fields separated. It saves 1.4 GiB (93.4%).
 ```
 
-A million objects (179 MB) with 2.4 million writes take under 3 seconds and 900 MB on four cores.
+A million objects (179 MB) with 2.4 million writes take under 3 seconds and 900 MB on four cores. Each trace adds a pass over the image's pages, so 20,000 traces of a 1 GB image take half a minute.
 
 ## The files
 
@@ -44,7 +44,7 @@ An image is a folder. Its `image.bin` has the bytes that workers map, and its `i
 
 - `image` comes first. `base` is the address of the first byte, as the image's pointers have it. It's a nonzero multiple of the page size, which is a power of two up to 2^30.
 - `object` gives a name and a position in `image.bin`. Its alignment is a power of two, up to the page size.
-- `pointer OFFSET` marks 8 little-endian bytes of the object above. They hold 0, or the address of any byte of an object. With `end`, they hold the address just past that byte, so the end of an array isn't mistaken for the next object.
+- `pointer OFFSET` marks 8 little-endian bytes of the object above. They hold 0, or the address of any byte of an object. With `end`, they hold the address just past that byte, so the end of an array isn't mistaken for the next object. Leave `end` off the end of an empty array, or it will follow the object before the array, and no longer equal the array's start.
 - `movable OFFSET` marks a field that may leave its object, because the workers' code finds it through the map. It may contain whole pointers. If it has left, its line ends in `at POSITION`, and its old bytes are unused.
 - List an object's pointers in order of offset, and its movable fields too.
 
@@ -59,7 +59,7 @@ Each worker also fixes every pointer that isn't null, unless it's marked `no-fix
 
 ## How it arranges
 
-It finds who writes each object and field (src/writers.stet), and separates the fields that are worth it (splitting). Pieces with the same writers are packed into blocks (blocks, pool), and like blocks go side by side (ordering). A block skips to a new page where that saves one (chain), and a large object slides so that its written bytes cover the fewest pages (spans). Objects that nobody writes fill the gaps. This is a heuristic, so a better arrangement may exist.
+It finds who writes each object and field (src/writers.stet), and separates the fields that are worth it (splitting). Pieces with the same writers are packed into blocks (blocks, pool), and like blocks go side by side (ordering). A block skips to a new page where that saves one (chain), and a large object slides so that its written bytes cover the fewest pages (spans). Objects that nobody writes fill the gaps. This is a heuristic, so a better arrangement may exist. For example, it doesn't try to put one object's written tail next to another's written head.
 
 ## What's checked
 
