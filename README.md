@@ -29,7 +29,7 @@ total memory                          1.5 GiB  101.1 MiB
 Rearranged the image, with 11,768 fields separated. It saves 1.4 GiB (93.4%).
 ```
 
-A million objects (179 MB) with 2.4 million writes take under 3 seconds and 900 MB on four cores. Each trace adds a pass over the image's pages, so 20,000 traces of a 1 GB image take half a minute.
+A million objects (179 MB) with 2.4 million writes take about 3 seconds and 900 MB on four cores. Each trace adds a pass over the image's pages, so 20,000 traces of a 1 GB image take half a minute.
 
 ## The files
 

@@ -232,7 +232,8 @@ fn file_mode(folder: Path, new_group: Int) -> Int {
 // An access list can shut out anyone that the mode lets in.
 fn permissions_of(file: any file_details.Opened) -> Permissions {
   metadata = file_details.metadata_of(file)
-  has_list = file_details.attributes(file).any(name => name == "system.posix_acl_access")
+  attributes = file_details.attributes(file) catch io.Error { reason: :unsupported, .. } { [] }
+  has_list = attributes.any(name => name == "system.posix_acl_access")
   Permissions { mode: if has_list { 0 } else { metadata.mode }, group: metadata.group }
 }
 
