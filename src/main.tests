@@ -172,6 +172,84 @@ test "two runs with one destination don't mix their files" with scenarios {
   })
 }
 
+// Two growable arrays, each with a start, an end and a limit. `mark` follows the last two.
+fn arrays_map(mark: Str) -> Text {
+  """
+    image base 0x1000 page 64
+    object queue at 0 size 24 align 8
+      pointer 0
+      pointer 8 {mark}
+      pointer 16 {mark}
+    object slots at 24 size 40 align 8
+    object stack at 64 size 24 align 8
+      pointer 0
+      pointer 8 {mark}
+      pointer 16 {mark}
+    object frames at 88 size 32 align 8
+
+    """
+}
+
+// The stack is full, and the queue is empty unless it's given other addresses.
+fn arrays_bytes(queue: [u64] = [0x1018, 0x1018, 0x1040]) -> List<u8> {
+  var bytes = List<u8>()
+  for address in queue { bytes.put_le64(address) }
+  bytes.grow_by(40, 's')
+  for address in [0x1058, 0x1078, 0x1078] { bytes.put_le64(u64(address)) }
+  bytes.grow_by(32, 'f')
+  bytes
+}
+
+const arrays_report = """
+                             workers  original  proposed
+  pages with pointer fixes                   2         1
+  private pages of each web       10         2         1
+  private pages in all            10        20        10
+  shared pages                               2         2
+  total pages                               22        12
+  private memory                       1.3 KiB     640 B
+  total memory                         1.4 KiB     768 B
+
+  Rearranged the image, with 0 fields separated. It saves 640 B (45.4%).
+
+  """
+
+fn with_heap(map: Str, bytes: [u8], scene: fn()) {
+  scenarios.run(
+    main,
+    autostart: false,
+    files: [("heap/image.map", map), ("heap/image.bin", bytes), ("web.trace", "worker web 10\n")],
+    scene,
+  )
+}
+
+test "an empty array stays empty, and a full one full" with scenarios {
+  with_heap(arrays_map("end of 0"), arrays_bytes(), () => {
+    expect run_command("arrange heap web.trace --out new")
+      == CommandResult { stdout: arrays_report }
+
+    (map, bytes) = image_in("new")
+    expect map == arrays_map("end of 0")
+      .replace("slots at 24", "slots at 48")
+      .replace("stack at 64", "stack at 24")
+    expect [0, 8, 16].map(at => bytes.load_le64(at)) == [0x1030, 0x1030, 0x1058]
+    expect [24, 32, 40].map(at => bytes.load_le64(at)) == [0x1058, 0x1078, 0x1078]
+    expect run_command("replay new web.trace") == CommandResult {
+      stdout: """
+                                   workers  image
+        pages with pointer fixes                1
+        private pages of each web       10      1
+        private pages in all            10     10
+        shared pages                            2
+        total pages                            12
+        private memory                      640 B
+        total memory                        768 B
+
+        """,
+    }
+  })
+}
+
 // The program runs in group 0.
 fn set_permissions(path: Path, mode: Int, group: Int = 0) {
   scenarios.main_host().edit_disk((edit disk) => {
