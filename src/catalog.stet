@@ -19,11 +19,13 @@ pub data Part {
 }
 
 // A field that holds a little-endian address in the image, or 0.
-pub data Pointer {
-  owner: PartId,
-  offset: Size,
-  is_end: Bool,  // It points just past a byte of its target, as the end of an array does.
-}
+pub data Pointer { owner: PartId, offset: Size, role: Role }
+
+pub type Role =
+  | plain     // It points at a byte of its target.
+  | bare_end  // It points just past one.
+  // It ends the array that begins where its owner's pointer at `start` leads.
+  | end_of(start: Size)
 
 pub data Catalog {
   base: Size,  // The address of the image's first byte, as its pointers have it.

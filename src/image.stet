@@ -88,17 +88,12 @@ fn follow(
   address = bytes.load_le64(layout.starts[holder] + offset)
   if address == 0 { return none }
 
-  byte_at = i128(address) - contents.base - Int(pointer.is_end)
+  is_end = pointer.role is not :plain
+  byte_at = i128(address) - contents.base - Int(is_end)
   if Size.of(byte_at) is some(at)
       and directory.find(at) is some(found)
       and contents.is_object(found.id) {
-    link = Link {
-      holder,
-      offset,
-      target: found.id,
-      target_offset: at - found.start,
-      is_end: pointer.is_end,
-    }
+    link = Link { holder, offset, target: found.id, target_offset: at - found.start, is_end }
 
     if link.pinned_field(contents) is some(field)
         and layout.is_separated(field, contents.parts[field]) {
@@ -244,7 +239,7 @@ pub spec fn Link.describes(
 ) -> Bool {
   @holder == contents.home(pointer.owner, pointer.offset)
     and @offset == pointer.offset - contents.part(@holder).offset
-    and @is_end == pointer.is_end
+    and @is_end == (pointer.role is not :plain)
     and contents.has_object(@target)
     and @target_offset < contents.part(@target).size
     and address_in(pointer, contents, layout, bytes) == @address(contents, layout)

@@ -1,7 +1,7 @@
 // Reads and writes an image's map. README.md gives the format.
 part proofs/map_file
 
-import ./catalog { Catalog, Layout, PageSize, Part, PartId, Pointer, pointer_size }
+import ./catalog { Catalog, Layout, PageSize, Part, PartId, Pointer, Role, pointer_size }
 import ./words { Mistake, Words, is_plain, is_word, number_in, words_of }
 
 pub fn parse(text: [u8], image_size: Size) -> (Catalog, Layout) {
@@ -188,7 +188,16 @@ fn read_pointer(edit line: Words, edit contents: Catalog) {
     fail Mistake { message: "an object's pointers have to be in order, and can't overlap" }
   }
 
-  contents.pointers.push(Pointer { owner, offset, is_end: line.accept("end") })
+  role = read_role(edit line) catch e {
+    fail Mistake { message: "the pointer at {contents.describe(owner)}+{offset}: {e.message}" }
+  }
+
+  contents.pointers.push(Pointer { owner, offset, role })
+}
+
+fn read_role(edit line: Words) -> Role {
+  if not line.accept("end") { return :plain }
+  if line.accept("of") { :end_of(line.number("its start's offset")) } else { :bare_end }
 }
 
 fn read_movable(edit line: Words, edit contents: Catalog, edit layout: Layout) {
@@ -316,7 +325,11 @@ fn add_pointer(edit text: Text, pointer: Pointer) {
   claim text == old text + "  " + pointer_words(pointer).join(" ") + "\n"
 
   text.add("  pointer {pointer.offset}")
-  text.add(if pointer.is_end { " end\n" } else { "\n" })
+  match pointer.role {
+    :plain => text.add("\n")
+    :bare_end => text.add(" end\n")
+    :end_of(start) => text.add(" end of {start}\n")
+  }
 }
 
 fn add_movable(edit text: Text, layout: Layout, id: PartId, field: Part) {

@@ -27,12 +27,21 @@ test "reads objects, pointers and movable fields" {
       Part { owner: 3, offset: 0, size: 5, align: 1 },
     ],
     pointers: [
-      Pointer { owner: 0, offset: 8, is_end: false },
-      Pointer { owner: 0, offset: 16, is_end: true },
+      Pointer { owner: 0, offset: 8, role: :plain },
+      Pointer { owner: 0, offset: 16, role: :bare_end },
     ],
   }
 
   expect layout == Layout { starts: [16, 40, 20, 0], size: 44 }
+}
+
+test "reads an end that names its start" {
+  (contents, _) = parse(
+    "{header}object a at 0 size 24 align 8\npointer 0 end of 0x8\npointer 8\npointer 16 end\tof 8",
+    24,
+  )
+
+  expect contents.pointers.map(pointer => pointer.role) == [:end_of(8), :plain, :end_of(8)]
 }
 
 fn complaint(text: [u8]) -> Text {
@@ -86,6 +95,13 @@ test "refuses a bad line after an object" {
     ("object a at 32 size 8 align 8", "there's already an object called a"),
     ("pointer 25", "the pointer doesn't fit in its object"),
     ("pointer 15", "an object's pointers have to be in order, and can't overlap"),
+    ("pointer 16 of 8", "didn't expect \"of\""),
+    ("pointer 16 end of", "the pointer at a+16: expected its start's offset"),
+    (
+      "pointer 16 end of -8",
+      "the pointer at a+16: expected its start's offset from 0 to 2^56, but found \"-8\"",
+    ),
+    ("pointer 16 end of 8 end", "didn't expect \"end\""),
     ("movable 28 size 5 align 4", "the field doesn't fit in its object"),
     ("movable 6 size 4 align 4", "the field isn't aligned in its object"),
     ("movable 16 size 4 align 16", "the alignment has to be a power of two, up to its object's"),
@@ -104,6 +120,7 @@ test "writes a map as it reads one" {
   text = """
     image base 0x1000 page 64
     object list at 16 size 24 align 8
+      pointer 0 end of 8
       pointer 8
       pointer 16 end
       movable 0 size 4 align 4 at 40

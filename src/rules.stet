@@ -39,10 +39,11 @@ pub spec fn keeps_pointer(
   now = address_in(pointer, contents, layout, bytes)
   if not is_whole(pointer, contents) { return false }
   if was == 0 { return now == 0 }
+  is_end = pointer.role is not :plain
   any object: Size, offset: Size {
     is_byte(contents, object, offset)
-      and was == address_of(contents, original.layout, object, offset, pointer.is_end)
-      and now == address_of(contents, layout, object, offset, pointer.is_end)
+      and was == address_of(contents, original.layout, object, offset, is_end)
+      and now == address_of(contents, layout, object, offset, is_end)
   }
 }
 

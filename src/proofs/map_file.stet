@@ -48,10 +48,10 @@ spec fn object_words(name: [u8], start: Int, part: Part) -> List<List<u8>> {
 }
 
 spec fn pointer_words(pointer: Pointer) -> List<List<u8>> {
-  if pointer.is_end {
-    ["pointer", digits(pointer.offset), "end"]
-  } else {
-    ["pointer", digits(pointer.offset)]
+  match pointer.role {
+    :plain => ["pointer", digits(pointer.offset)]
+    :bare_end => ["pointer", digits(pointer.offset), "end"]
+    :end_of(start) => ["pointer", digits(pointer.offset), "end", "of", digits(start)]
   }
 }
 
