@@ -15,6 +15,7 @@
 5. The page counts are just what replaying my traces gives, even where a write crosses a page boundary.
 6. I get my original image back, byte for byte, unless the new one uses less total memory.
 7. A run never damages my files, and never leaves half of an image.
+8. An end that names its start is as far from it in the new image as in the old, and in the same object, even if the array is empty or full.
 
 ## Other rules
 - A movable field stays in its object if a pointer leads into it. A plain pointer to an object's first byte stands for the object, and pins nothing.

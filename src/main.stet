@@ -57,8 +57,8 @@ spec fn Input.is_original(self, map_text: [u8], bytes: [u8]) -> Bool {
   map_text == @map_text and bytes == @image.bytes
 }
 
-// The map lists the same objects, and with the bytes it keeps rules 1 to 4 in less total memory.
-// It's a sound image too, so no field that a pointer leads into has left its object.
+// The map lists the same objects, and with the bytes it keeps rules 1 to 4 and 8 in less total
+// memory. It's a sound image too, so no field that a pointer leads into has left its object.
 spec fn Input.is_improved_by(self, map_text: [u8], bytes: [u8]) -> Bool {
   opaque
   any layout: Layout, before: Usage, after: Usage {

@@ -4,7 +4,11 @@ import random
 const base = 0x40_0000
 
 data Field { offset: Int, size: Int, align: Int }
-data Link { offset: Int, target: Int?, byte: Int, is_end: Bool }
+data Link { offset: Int, target: Int?, byte: Int, is_end: Bool, array: Array? = none }
+
+// For an end that names its start. Its link has that start's byte, and its target unless it's null.
+data Array { start: Int, length: Int }
+
 data Thing { align: Int, value: List<u8>, fields: List<Field>, links: List<Link> }
 data Kind { workers: Int, fixes: Bool, written: List<(Int, Int, Int)> }
 
@@ -44,7 +48,21 @@ pub fn generate(seed: u32, page: Int) -> World {
     Kind { workers: [0, 1, 3, 200][rng.below(4)], fixes: rng.below(2) == 0, written }
   })
 
+  for edit thing in things { make_arrays(edit rng, edit thing.links, sizes) }
   World { page, things, kinds }
+}
+
+// Turns some links into the ends of arrays that others begin. Many are empty, and many are full.
+fn make_arrays(edit rng: random.Rng, edit links: List<Link>, sizes: [Int]) {
+  starts = links.filter(link => not link.is_end and rng.below(2) == 0)
+  for edit link in links {
+    if starts.has(link) or rng.below(3) == 0 { continue }
+    start = rng.choice(starts) else return
+    room = if start.target is some(target) { sizes[target] - start.byte } else { 0 }
+    length = [0, room, rng.below(room + 1)][rng.below(3)]
+    link = Link { ..start, offset: link.offset, array: Array { start: start.offset, length } }
+    if rng.below(6) == 0 { link.target = none }
+  }
 }
 
 fn random_thing(edit rng: random.Rng, page: Int) -> Thing {
@@ -89,9 +107,7 @@ pub fn World.files(self) -> (Text, List<u8>) {
       map.add("movable {field.offset} size {field.size} align {field.align}\n")
     }
 
-    for link in thing.links {
-      map.add("pointer {link.offset}" + if link.is_end { " end\n" } else { "\n" })
-    }
+    for link in thing.links { map.add(link.line() + "\n") }
 
     end = start + thing.value.size
   }
@@ -105,6 +121,11 @@ pub fn World.files(self) -> (Text, List<u8>) {
   (map, bytes)
 }
 
+fn Link.line(self) -> Text {
+  if @array is some(array) { return "pointer {@offset} end of {array.start}" }
+  "pointer {@offset}" + if @is_end { " end" } else { "" }
+}
+
 pub fn World.trace_text(self) -> Text {
   var text = ""
   for i, kind in @kinds {
@@ -115,8 +136,12 @@ pub fn World.trace_text(self) -> Text {
   text
 }
 
-// Reads a map, and expects that it moves only movable fields, and keeps every alignment.
+// Reads a map, and expects that it moves only movable fields, and keeps every alignment and
+// every pointer's line.
 pub fn World.places(self, map: Str) -> Places {
+  expect map.lines().map(line => line.trim()).filter(line => line.starts_with("pointer")).join("\n")
+    == @things.flat_map(thing => thing.links.map(link => link.line())).join("\n")
+
   var places = Places {}
   for line in map.lines() {
     match line.words().list() {
@@ -155,6 +180,13 @@ fn World.value_of(self, i: Int, places: Places) -> List<u8> {
       // An inner pointer has to find the very byte that it did before.
       if link.byte > 0 or link.is_end {
         expect places.bytes[target][link.byte] == places.bodies[target] + link.byte
+      }
+
+      // An array keeps its length, and its last byte if it has one.
+      if link.array is some(array) and array.length > 0 {
+        address += array.length
+        last = link.byte + array.length - 1
+        expect places.bytes[target][last] == places.bodies[target] + last
       }
     }
 

@@ -1,5 +1,5 @@
-// Rules 1 to 5 of NOTES.md, for claims. They go a byte or a pointer at a time, and use none of the
-// code that builds an image, checks one or counts its pages.
+// Rules 1 to 5 and 8 of NOTES.md, for claims. They go a byte or a pointer at a time, and use none
+// of the code that builds an image, checks one or counts its pages.
 import ./catalog { Catalog, Layout, Pointer, pointer_size }
 import ./image { Image, address_in, is_whole }
 import ./replay { Usage }
@@ -11,6 +11,7 @@ pub spec fn keeps_all(contents: Catalog, original: Image, layout: Layout, bytes:
     and keeps_values(contents, original, layout, bytes)
     and (every pointer in contents.pointers {
       keeps_pointer(pointer, contents, original, layout, bytes)
+        and keeps_array(pointer, contents, original, layout, bytes)
     })
     and layout.aligns(contents.parts)
     and shares_no_byte(contents, layout)
@@ -123,6 +124,40 @@ pub spec fn is_written(page: Int, trace: Trace, contents: Catalog, layout: Layou
       layout.position(contents, line.object, offset) / contents.page_size == page
     }
   }
+}
+
+// Rule 8. An end that names its start is as far from it as it was, and both are in the same object
+// as they were. Rule 2 covers a null end.
+pub spec fn keeps_array(
+  end: Pointer,
+  contents: Catalog,
+  original: Image,
+  layout: Layout,
+  bytes: [u8],
+) -> Bool {
+  :end_of(offset) = end.role else return true
+  start = Pointer { owner: end.owner, offset, role: :plain }
+  old_start = address_in(start, contents, original.layout, original.bytes)
+  old_end = address_in(end, contents, original.layout, original.bytes)
+  new_start = address_in(start, contents, layout, bytes)
+  new_end = address_in(end, contents, layout, bytes)
+  if old_end == 0 { return true }
+  new_end - new_start == old_end - old_start and any object: Size {
+    has_array(contents, original.layout, object, old_start, old_end)
+      and has_array(contents, layout, object, new_start, new_end)
+  }
+}
+
+// Whether the start is in the object, and the end is from there to just past the object.
+pub spec fn has_array(
+  contents: Catalog,
+  layout: Layout,
+  object: Int,
+  start: Int,
+  end: Int,
+) -> Bool {
+  first = contents.base + layout.start(object)
+  is_byte(contents, object, start - first) and start <= end <= first + contents.part(object).size
 }
 
 pub spec fn is_byte(contents: Catalog, object: Int, offset: Int) -> Bool {

@@ -9,6 +9,7 @@ proof fn same_links_keep_pointers(contents: Catalog, before: Image, after: Image
   require before.is_of(contents) and after.is_of(contents) and before.links == after.links
   claim every pointer in contents.pointers {
     rules.keeps_pointer(pointer, contents, before, after.layout, after.bytes)
+      and rules.keeps_array(pointer, contents, before, after.layout, after.bytes)
   }
 
   was = not_null(contents.pointers, contents, before.layout, before.bytes)
