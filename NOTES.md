@@ -1,7 +1,6 @@
 # Notes
 
 ## Open questions about the spec
-- **Can a map mark the end of an empty array with `end`?** It's assumed not to. Such a pointer holds the array's first address, so it's taken to be the end of the object before, and follows that object with no warning. If maps are made from types and not from values, `end` would have to name the pointer that it's paired with.
 - **When does "the layout permit" separating a field?** Only the image's owner knows which fields the workers' code looks up, and which it reaches at a fixed offset. So a field is separated only if the input marks it as movable. The table that says where it went isn't counted as memory.
 - **What is "total memory"?** It's taken to be one shared copy of every page of the image, plus each worker's private pages. So a layout that grows the image has to pay for that.
 - **Does every worker fix pointers?** It's assumed to, unless its trace says otherwise, as that of a worker forked after the fixes would. A null pointer needs no fix.
@@ -9,7 +8,7 @@
 
 ## Rules that must always hold
 1. Every object in the new image has the values that it had before.
-2. Every pointer leads to the same byte of the same object as before, and a null one stays null.
+2. Every pointer leads to the same byte of the same object as before, and a null one stays null. An end that equals the start it names leads where that start does. Any other end leads just past its byte.
 3. Every object and field keeps its alignment, and no two share a byte.
 4. A field leaves its object only if I said that it may.
 5. The page counts are just what replaying my traces gives, even where a write crosses a page boundary.
@@ -19,6 +18,7 @@
 
 ## Other rules
 - A movable field stays in its object if a pointer leads into it. A plain pointer to an object's first byte stands for the object, and pins nothing.
+- An end that equals the start it names keeps in place just the field that its start does. One that's past its start keeps the field that has the byte before it, as a bare `end` does.
 - A write that covers both a movable field and its neighbors doesn't pin the field. Each byte is replayed wherever it ends up.
 - A pointer to anything but an object is refused, including one that leads outside the image or to a separated field. To count the fix of an outside pointer, leave it out of the map and put it in the traces as a write.
 - Any object may move, even the first. Workers find their roots by name in the new map.

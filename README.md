@@ -38,13 +38,16 @@ An image is a folder. Its `image.bin` has the bytes that workers map, and its `i
     image base 0x10000 page 4096
     object queue at 0 size 32 align 8
       pointer 8
-      pointer 16 end
+      pointer 16 end of 8
+      pointer 24 end of 8
       movable 0 size 4 align 4
     object slots at 32 size 64 align 16
 
 - `image` comes first. `base` is the address of the first byte, as the image's pointers have it. It's a nonzero multiple of the page size, which is a power of two up to 2^30.
 - `object` gives a name and a position in `image.bin`. Its alignment is a power of two, up to the page size.
-- `pointer OFFSET` marks 8 little-endian bytes of the object above. They hold 0, or the address of any byte of an object. With `end`, they hold the address just past that byte, so the end of an array isn't mistaken for the next object. Leave `end` off the end of an empty array, or it will follow the object before the array, and no longer equal the array's start.
+- `pointer OFFSET` marks 8 little-endian bytes of the object above. They hold 0, or the address of any byte of an object.
+- `pointer OFFSET end of START` marks the end of an array. START is the offset of a plain pointer (one without `end`) of the same object, earlier or later, and several ends may share it. The end belongs to the object that its start leads into, and stays as far from its start, even if the array is empty or full. It holds any address from its start's up to just past that object's last byte, or 0 whatever its start holds. Both commands refuse any other address, and any other START.
+- A bare `pointer OFFSET end` holds 0, or the address just past any byte of an object, and follows that byte. So it can't mark the end of an empty array: that would follow the object before the array, and give the array a false length. Use `end of` for any array that may be empty.
 - `movable OFFSET` marks a field that may leave its object, because the workers' code finds it through the map. It may contain whole pointers. If it has left, its line ends in `at POSITION`, and its old bytes are unused.
 - List an object's pointers in order of offset, and its movable fields too.
 
@@ -67,8 +70,9 @@ It finds who writes each object and field (src/writers.stet), and separates the 
 - What's handed over to be saved is either the original's two files, byte for byte, or a map and an image in which:
   - every object has the same values;
   - every pointer leads to the same byte of the same object, and a null one stays null;
+  - every end that names its start, unless it's null, is as far from that start as it was, and both are in the same object as before;
   - every object and field is aligned, and no two share a byte;
-  - only movable fields have left their objects, and none that a pointer leads into (a plain pointer to an object's first byte stands for the object);
+  - only movable fields have left their objects, and none that a pointer leads into (a plain pointer to an object's first byte stands for the object, as does an end that names it and equals it);
   - the fleet needs fewer shared and private pages in all.
 - `cleanpages` accepts the map that it writes, and reads it back as the same names, fields, pointers and positions.
 - The planner's layout, and the bytes that are built for it, always pass the check that's made before saving. That check still runs, and is proved to accept just the images with the same values and links and the right alignments.
@@ -83,7 +87,8 @@ It finds who writes each object and field (src/writers.stet), and separates the 
 - They're about runs that finish. Indexes and sums are checked as the program runs, so a slip in one would stop it with a panic, and not save a wrong image.
 
 **Only tested**
-- Whole runs on generated images agree with a byte-by-byte model, in values, links, alignment, which fields may move, page counts, and the exact copy of a kept original. Their pages are from 1 byte to 64 KiB, and their movable fields may hold several pointers among other bytes.
+- Whole runs on generated images agree with a byte-by-byte model, in values, links, alignment, which fields may move, page counts, and the exact copy of a kept original. Their pages are from 1 byte to 64 KiB, and their movable fields may hold several pointers among other bytes. Their arrays are empty, full or in between.
+- An end pins no more fields than NOTES.md says, and a refusal names the object that holds the pointer.
 - Linux copies exactly the reported number of pages when the sample's traces are played on a private mapping (test/kernel.py).
 - The output appears whole or not at all, despite a kill, a power cut, a failing disk or a second run, and replaces nothing. Its files are no more open than the original's folder and files, for drawn modes and groups, and on a real disk (test/access.sh).
 - The arrangements are good ones. src/planner.tests records the total pages for seven made-up heaps, of up to 38,000 objects and 100 traces, and fails if one changes. A change that only hurts other kinds of heap could still pass.

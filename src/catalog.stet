@@ -40,6 +40,11 @@ pub data Layout { starts: List<Size> = [], size: Size }
 
 pub fn Part.end(self) -> Size { @offset + @size }
 
+// The plain pointer that this one names as its start. The map may not have such a pointer.
+pub fn Pointer.start(self) -> Pointer? {
+  if @role is :end_of(offset) { Pointer { owner: @owner, offset, role: :plain } } else { none }
+}
+
 pub fn Catalog.is_object(self, id: PartId) -> Bool { @parts[id].owner == id }
 
 pub fn Catalog.fields(self, object: PartId) -> [Part] {
@@ -53,6 +58,16 @@ pub fn Catalog.part_at(self, object: PartId, offset: Size) -> PartId {
   fields = @fields(object)
   index = fields.partition_point(field => field.end() <= offset)
   if index < fields.size and fields[index].offset <= offset { object + 1 + index } else { object }
+}
+
+pub fn Catalog.has_pointer(self, wanted: Pointer) -> Bool {
+  claim if @is_sound() { result == @pointers.has(wanted) }
+
+  index = @pointers.partition_point(
+    pointer => (pointer.owner, pointer.offset) < (wanted.owner, wanted.offset)
+  )
+
+  @pointers.get(index) == wanted
 }
 
 // This searches all the names, so it only suits messages.

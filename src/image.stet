@@ -70,31 +70,36 @@ fn follow(
   proved require layout.fits(contents.parts) and layout.size == bytes.size
   proved require layout.keeps_apart(contents.parts) and directory.lists(contents.parts, layout)
   spec is_null = address_in(pointer, contents, layout, bytes) == 0
-  claim if succeeds { is_whole(pointer, contents) and (result is none) == is_null }
+  spec is_well_formed = is_whole(pointer, contents) and has_its_start(pointer, contents)
+  claim if succeeds { is_well_formed and (result is none) == is_null }
   claim if succeeds and result is some(link) { link.describes(pointer, contents, layout, bytes) }
-  claim if is_whole(pointer, contents) and is_null { succeeds }
+  claim if is_well_formed and is_null { succeeds }
   claim every link: Link {
-    if is_whole(pointer, contents) and link.describes(pointer, contents, layout, bytes) { succeeds }
+    if is_well_formed and link.describes(pointer, contents, layout, bytes) { succeeds }
   }
 
-  holder = contents.part_at(pointer.owner, pointer.offset)
-  for byte in 1..pointer_size {
-    if contents.part_at(pointer.owner, pointer.offset + byte) != holder {
-      fail Mistake { message: "is only partly in a movable field" }
-    }
-  }
-
-  offset = pointer.offset - contents.parts[holder].offset
-  address = bytes.load_le64(layout.starts[holder] + offset)
+  check_whole(pointer, contents)
+  address = read_address(pointer, contents, layout, bytes)
+  start = read_start(pointer, contents, layout, bytes)
   if address == 0 { return none }
+  if start is some(first) {
+    if first == 0 { fail Mistake { message: "isn't null, but its start is" } }
+    if address < first { fail misplaced(address, "below its start") }
+  }
 
-  is_end = pointer.role is not :plain
+  // An empty array has no last byte to be just past, so its end leads wherever its start does.
+  is_end = pointer.role is not :plain and start != address
   byte_at = i128(address) - contents.base - Int(is_end)
   if Size.of(byte_at) is some(at)
       and directory.find(at) is some(found)
       and contents.is_object(found.id) {
-    link = Link { holder, offset, target: found.id, target_offset: at - found.start, is_end }
+    if start is some(first) and i128(first) < contents.base + found.start {
+      fail misplaced(address, "past the end of its start's object")
+    }
 
+    holder = contents.part_at(pointer.owner, pointer.offset)
+    offset = pointer.offset - contents.parts[holder].offset
+    link = Link { holder, offset, target: found.id, target_offset: at - found.start, is_end }
     if link.pinned_field(contents) is some(field)
         and layout.is_separated(field, contents.parts[field]) {
       fail Mistake { message: "leads to a field that has left its object" }
@@ -103,7 +108,55 @@ fn follow(
     return link
   }
 
-  fail Mistake { message: "holds 0x{address.hex(1)}, which is in no object" }
+  fail misplaced(address, "in no object")
+}
+
+fn misplaced(address: u64, place: Str) -> Mistake {
+  Mistake { message: "holds 0x{address.hex(1)}, which is {place}" }
+}
+
+fn check_whole(pointer: Pointer, contents: Catalog) {
+  proved require contents.is_sound() and contents.pointers.has(pointer)
+  claim succeeds == is_whole(pointer, contents)
+
+  holder = contents.part_at(pointer.owner, pointer.offset)
+  for byte in 1..pointer_size {
+    if contents.part_at(pointer.owner, pointer.offset + byte) != holder {
+      fail Mistake { message: "is only partly in a movable field" }
+    }
+  }
+}
+
+fn read_address(pointer: Pointer, contents: Catalog, layout: Layout, bytes: [u8]) -> u64 {
+  proved require contents.is_sound() and contents.pointers.has(pointer)
+  claim result == address_in(pointer, contents, layout, bytes)
+
+  holder = contents.part_at(pointer.owner, pointer.offset)
+  bytes.load_le64(layout.starts[holder] + pointer.offset - contents.parts[holder].offset)
+}
+
+// Returns the address that the pointer's start holds, or none if it names no start.
+fn read_start(pointer: Pointer, contents: Catalog, layout: Layout, bytes: [u8]) -> u64? {
+  proved require contents.is_sound()
+  claim succeeds == has_its_start(pointer, contents)
+  claim if succeeds {
+    match pointer.start() {
+      some(start) => result is some(first) and first == address_in(start, contents, layout, bytes)
+      none => result is none
+    }
+  }
+
+  start = try pointer.start()
+  if not contents.has_pointer(start) {
+    fail Mistake { message: "is the end of {start.offset}, which isn't a plain pointer" }
+  }
+
+  // A start that's listed later hasn't been checked yet.
+  check_whole(start, contents) catch e {
+    fail Mistake { message: "is the end of {start.offset}, which {e.message}" }
+  }
+
+  read_address(start, contents, layout, bytes)
 }
 
 // Code that has a pointer into a movable field reads it in place, so that field has to stay. But a
@@ -239,11 +292,25 @@ pub spec fn Link.describes(
 ) -> Bool {
   @holder == contents.home(pointer.owner, pointer.offset)
     and @offset == pointer.offset - contents.part(@holder).offset
-    and @is_end == (pointer.role is not :plain)
+    and @suits_role(pointer, contents, layout, bytes)
     and contents.has_object(@target)
     and @target_offset < contents.part(@target).size
     and address_in(pointer, contents, layout, bytes) == @address(contents, layout)
     and @finds_its_byte(contents, layout)
+}
+
+// An end that names its start has that start in its own target, and is only past a byte if it's
+// past the start.
+pub spec fn Link.suits_role(
+  self,
+  pointer: Pointer,
+  contents: Catalog,
+  layout: Layout,
+  bytes: [u8],
+) -> Bool {
+  start = pointer.start() else return @is_end == (pointer.role is :bare_end)
+  first = address_in(start, contents, layout, bytes) - contents.base - layout.start(@target)
+  if @is_end { 0 <= first <= @target_offset } else { first == @target_offset }
 }
 
 pub spec fn Link.address(self, contents: Catalog, layout: Layout) -> Int {
@@ -271,6 +338,11 @@ pub spec fn is_whole(pointer: Pointer, contents: Catalog) -> Bool {
   every offset in pointer.offset..pointer.offset + pointer_size {
     contents.home(pointer.owner, offset) == contents.home(pointer.owner, pointer.offset)
   }
+}
+
+// If it names a start, that's a plain pointer of the same object.
+pub spec fn has_its_start(pointer: Pointer, contents: Catalog) -> Bool {
+  if pointer.start() is some(start) { contents.pointers.has(start) and is_whole(start, contents) }
 }
 
 pub spec fn not_null(
@@ -310,7 +382,9 @@ pub spec fn is_image(contents: Catalog, layout: Layout, bytes: [u8], links: [Lin
     and layout.fits(contents.parts)
     and layout.size == bytes.size
     and layout.keeps_apart(contents.parts)
-    and (every pointer in contents.pointers { is_whole(pointer, contents) })
+    and (every pointer in contents.pointers {
+      is_whole(pointer, contents) and has_its_start(pointer, contents)
+    })
     and are_links_of(links, contents.pointers, contents, layout, bytes)
 }
 

@@ -37,6 +37,96 @@ test "follows plain, inner, end and null pointers" {
   ]
 }
 
+// The pointer at 0 is the end of the one at 8. b's fields are parts 3 and 4, and c follows it.
+const array = """
+  object a at 0 size 16 align 8
+    pointer 0 end of 8
+    pointer 8
+    movable 8 size 8 align 8 at 512
+  object b at 16 size 16 align 8
+    movable 0 size 4 align 4
+    movable 8 size 4 align 4
+  object c at 32 size 8 align 8
+  """
+
+test "an end pins what its start does if they're equal, and else what a bare end would" {
+  (contents, _) = map_file.parse("image base 0x1000 page 64\n{array}", 1024)
+  cases: List<(u64, u64, PartId?)> = [
+    (0, 0, none),
+    (0, 1, 3),
+    (0, 4, 3),
+    (0, 8, none),
+    (0, 16, none),
+    (3, 3, 3),
+    (4, 4, none),
+    (8, 8, 4),
+    (8, 12, 4),
+    (12, 12, none),
+  ]
+
+  for (start, end, pinned) in cases {
+    link = load(array, [(0, 0x1010 + end), (512, 0x1010 + start)]).links[0]
+    expect link.target == 2 and link.pinned_field(contents) == pinned
+  }
+}
+
+test "an end is null, or from its start to just past its start's object" {
+  for start in 0x1010..0x1020 {
+    for end in 0xfff..0x1030 {
+      verdict = complaint(array, [(0, u64(end)), (512, u64(start))])
+      expect (verdict == "accepted") == (start <= end <= 0x1020)
+    }
+  }
+
+  expect load(array, [(512, 0x1010)]).links.map(link => link.holder) == [1]
+  expect load(array).links.is_empty()
+}
+
+test "says what's wrong with an end, whatever its start holds" {
+  cases: List<(u64, u64, Str)> = [
+    (0, 0x1010, "isn't null, but its start is"),
+    (0x1011, 0x1010, "holds 0x1010, which is below its start"),
+    (0xffff_ffff_ffff_ffff, 0x1010, "holds 0x1010, which is below its start"),
+    (0x1010, 0x1021, "holds 0x1021, which is past the end of its start's object"),
+    (0x1010, 0xffff_ffff_ffff_ffff, "holds 0xffffffffffffffff, which is in no object"),
+    (0x1028, 0x1028, "holds 0x1028, which is in no object"),
+  ]
+
+  for (start, end, message) in cases {
+    expect complaint(array, [(0, end), (512, start)]) == "the pointer at a+0 {message}"
+  }
+}
+
+test "refuses a start that isn't a plain pointer of the same object, even for a null end" {
+  start = each(0, 4, 8, 16, 32, 40, 1 << 56)
+  objects = """
+    object a at 0 size 48 align 8
+      pointer 32
+    object b at 48 size 48 align 8
+      pointer 0 end of {start}
+      pointer 8 end
+      pointer 16 end of 24
+      pointer 24
+    object c at 96 size 48 align 8
+      pointer 40
+    """
+  expect complaint(objects)
+    == "the pointer at b+0 is the end of {start}, which isn't a plain pointer"
+}
+
+test "refuses a later start that's torn, without reading past the image" {
+  objects = "object a at 0 size 16 align 8\npointer 0 end of 8\npointer 8"
+  expect complaint("{objects}\nmovable 8 size 4 align 4 at 1020")
+    == "the pointer at a+0 is the end of 8, which is only partly in a movable field"
+}
+
+test "refuses an end that's just past a byte which has left its object" {
+  objects = array.replace("movable 0 size 4 align 4", "movable 0 size 4 align 4 at 600")
+  expect complaint(objects, [(0, 0x1014), (512, 0x1010)])
+    == "the pointer at a+0 leads to a field that has left its object"
+  expect complaint(objects, [(0, each(0x1010, 0x1015)), (512, 0x1010)]) == "accepted"
+}
+
 test "refuses parts that overlap" {
   a = "object a at 8 size 16 align 8\n"
   expect complaint("{a}object b at {each(8, 23)} size 1 align 1") == "a overlaps b"

@@ -250,6 +250,70 @@ test "an empty array stays empty, and a full one full" with scenarios {
   })
 }
 
+test "an empty array's end needs a fix and pins nothing, and a null end needs none" with scenarios {
+  map = """
+    image base 0x1000 page 64
+    object slots at 0 size 16 align 8
+      movable 0 size 4 align 4 at 16
+    object queue at 56 size 24 align 8
+      pointer 0 end of 8
+      pointer 8
+      pointer 16 end of 8
+    object idle at 128 size 16 align 8
+      pointer 0
+      pointer 8 end of 0
+    """
+  var bytes = List.filled(20, u8('s'))
+  bytes.grow_to(144, 0)
+  for at in [56, 64] { bytes.store_le64(at, 0x1000) }
+  with_heap(map, bytes, () => {
+    expect run_command("replay heap web.trace") == CommandResult {
+      stdout: """
+                                   workers    image
+        pages with pointer fixes                  2
+        private pages of each web       10        2
+        private pages in all            10       20
+        shared pages                              3
+        total pages                              23
+        private memory                      1.3 KiB
+        total memory                        1.4 KiB
+
+        """,
+    }
+  })
+}
+
+fn expect_refusal(map: Str, queue: [u64], message: Str) {
+  with_heap(map, arrays_bytes(queue), () => {
+    expect run_command(each("replay heap web.trace", "arrange heap web.trace --out new"))
+      == failure(1, "heap: the pointer at {message}")
+    expect read_file("new/image.map") is none and read_file_bytes("new/image.bin") is none
+  })
+}
+
+test "both commands refuse an end that doesn't fit its start" with scenarios {
+  cases: List<([u64; 3], Str)> = [
+    ([0x1020, 0x1018, 0x1040], "queue+8 holds 0x1018, which is below its start"),
+    (
+      [0x1018, 0x1018, 0x1041],
+      "queue+16 holds 0x1041, which is past the end of its start's object",
+    ),
+    ([0, 0x1020, 0], "queue+8 isn't null, but its start is"),
+  ]
+
+  (queue, message) = cases[each(0..3)]
+  expect_refusal(arrays_map("end of 0"), queue, message)
+}
+
+test "both commands refuse an end whose start is another end" with scenarios {
+  (before, some(after)) = arrays_map("end of 0").cut_text("8 end of 0") else panic("it's missing")
+  expect_refusal(
+    "{before}8 end of 16{after}",
+    [0x1018, 0x1040, 0x1040],
+    "queue+8 is the end of 16, which isn't a plain pointer",
+  )
+}
+
 // The program runs in group 0.
 fn set_permissions(path: Path, mode: Int, group: Int = 0) {
   scenarios.main_host().edit_disk((edit disk) => {

@@ -40,11 +40,24 @@ pub spec fn keeps_pointer(
   now = address_in(pointer, contents, layout, bytes)
   if not is_whole(pointer, contents) { return false }
   if was == 0 { return now == 0 }
-  is_end = pointer.role is not :plain
+  is_end = is_past_a_byte(pointer, contents, original)
   any object: Size, offset: Size {
     is_byte(contents, object, offset)
       and was == address_of(contents, original.layout, object, offset, is_end)
       and now == address_of(contents, layout, object, offset, is_end)
+  }
+}
+
+// The end of an empty array isn't. It leads to the same byte as its start.
+pub spec fn is_past_a_byte(pointer: Pointer, contents: Catalog, original: Image) -> Bool {
+  match pointer.role {
+    :plain => false
+    :bare_end => true
+    :end_of(offset) => {
+      start = Pointer { owner: pointer.owner, offset, role: :plain }
+      address_in(pointer, contents, original.layout, original.bytes)
+        != address_in(start, contents, original.layout, original.bytes)
+    }
   }
 }
 

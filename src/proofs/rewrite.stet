@@ -22,6 +22,46 @@ proof fn same_links_keep_pointers(contents: Catalog, before: Image, after: Image
       link_is_kept(before.links[i], pointer, contents, before, after)
     }
   }
+
+  prove every pointer in contents.pointers {
+    rules.keeps_array(pointer, contents, before, after.layout, after.bytes)
+  } by {
+    if pointer.start() is some(start) and was.find(pointer) is some(i) {
+      start_has_same_target(i, start, contents, before)
+      if was.find(start) is some(j) {
+        array_is_kept(before.links[i], before.links[j], pointer, contents, before, after)
+      }
+    }
+  }
+}
+
+// The start of link `i` isn't null, and since no two objects overlap, it leads into the same one.
+proof fn start_has_same_target(i: Int, start: Pointer, contents: Catalog, original: Image) {
+  spec live = not_null(contents.pointers, contents, original.layout, original.bytes)
+
+  require original.is_of(contents) and 0 <= i < live.size and live[i].start() == start
+
+  claim live.find(start) is some(j) and original.links[j].target == original.links[i].target
+
+  prove contents.pointers.has(live[i])
+  prove live.has(start)
+}
+
+proof fn array_is_kept(
+  link: Link,
+  start_link: Link,
+  end: Pointer,
+  contents: Catalog,
+  before: Image,
+  after: Image,
+) {
+  require link.target == start_link.target
+  require link.describes(end, contents, before.layout, before.bytes)
+  require link.describes(end, contents, after.layout, after.bytes)
+  require end.start() is some(start)
+    and start_link.describes(start, contents, before.layout, before.bytes)
+    and start_link.describes(start, contents, after.layout, after.bytes)
+  claim rules.keeps_array(end, contents, before, after.layout, after.bytes)
 }
 
 proof fn link_is_kept(
@@ -156,6 +196,9 @@ proof fn fixing_changes_only_pointers(
   }
 
   prove not_null(contents.pointers, contents, layout, bytes) == live
+  prove every i, link in original.links { link.suits_role(live[i], contents, layout, bytes) } by {
+    if live[i].start() is some(start) { start_has_same_target(i, start, contents, original) }
+  }
 }
 
 proof fn same_bytes_same_address(
