@@ -47,7 +47,7 @@ An image is a folder. Its `image.bin` has the bytes that workers map, and its `i
 - `object` gives a name and a position in `image.bin`. Its alignment is a power of two, up to the page size.
 - `pointer OFFSET` marks 8 little-endian bytes of the object above. They hold 0, or the address of any byte of an object.
 - `pointer OFFSET end of START` marks the end of an array. START is the offset of a plain pointer (one without `end`) of the same object, earlier or later, and several ends may share it. The end belongs to the object that its start leads into, and stays as far from its start, even if the array is empty or full. It holds any address from its start's up to just past that object's last byte, or 0 whatever its start holds. Both commands refuse any other address, and any other START.
-- A bare `pointer OFFSET end` holds 0, or the address just past any byte of an object, and follows that byte. So it can't mark the end of an empty array: that would follow the object before the array, and give the array a false length. Use `end of` for any array that may be empty.
+- A bare `pointer OFFSET end` holds 0, or the address just past any byte of an object, and follows that byte. So it can't mark the end of an empty array: that would follow the object before the array, and give the array a false length. Use `end of` for any array that may be empty. If `arrange` rearranges an image in which a bare `end` holds the same address as a plain pointer of its own object, and that isn't 0, it prints one warning, with their count and the first of them. It still saves the image, and exits with 0.
 - `movable OFFSET` marks a field that may leave its object, because the workers' code finds it through the map. It may contain whole pointers. If it has left, its line ends in `at POSITION`, and its old bytes are unused.
 - List an object's pointers in order of offset, and its movable fields too.
 
@@ -89,6 +89,7 @@ It finds who writes each object and field (src/writers.stet), and separates the 
 **Only tested**
 - Whole runs on generated images agree with a byte-by-byte model, in values, links, alignment, which fields may move, page counts, and the exact copy of a kept original. Their pages are from 1 byte to 64 KiB, and their movable fields may hold several pointers among other bytes. Their arrays are empty, full or in between.
 - An end pins no more fields than NOTES.md says, and a refusal names the object that holds the pointer.
+- The warning about bare ends counts the right ones, and is printed just when it should be.
 - Linux copies exactly the reported number of pages when the sample's traces are played on a private mapping (test/kernel.py).
 - The output appears whole or not at all, despite a kill, a power cut, a failing disk or a second run, and replaces nothing. Its files are no more open than the original's folder and files, for drawn modes and groups, and on a real disk (test/access.sh).
 - The arrangements are good ones. src/planner.tests records the total pages for seven made-up heaps, of up to 38,000 objects and 100 traces, and fails if one changes. A change that only hurts other kinds of heap could still pass.

@@ -58,6 +58,29 @@ pub fn Image.stray_bytes(self, contents: Catalog) -> Int {
   count + @bytes[end..].count(byte => byte != 0)
 }
 
+// Returns the bare ends that hold the same address as a plain pointer of their own object, in the
+// map's order. Each may be the end of an empty array, which a new arrangement would tear apart.
+pub fn Image.doubtful_ends(self, contents: Catalog) -> List<Pointer> {
+  proved require @is_of(contents)
+
+  var ends = List<Pointer>()
+  for pointers in contents.pointers.chunks_by(pointer => pointer.owner) {
+    if not pointers.any(pointer => pointer.role is :bare_end) { continue }
+
+    var starts = Set<u64>()
+    for pointer in pointers {
+      if pointer.role is :plain { starts.add(read_address(pointer, contents, @layout, @bytes)) }
+    }
+
+    for pointer in pointers {
+      address = read_address(pointer, contents, @layout, @bytes)
+      if pointer.role is :bare_end and address != 0 and starts.has(address) { ends.push(pointer) }
+    }
+  }
+
+  ends
+}
+
 // Returns none for a null pointer.
 fn follow(
   pointer: Pointer,

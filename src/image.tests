@@ -155,6 +155,43 @@ test "refuses a pointer that a movable field would tear" {
     == "the pointer at a+8 is only partly in a movable field"
 }
 
+test "doubts just the bare ends that equal a plain pointer of their own object" {
+  objects = """
+    object a at 512 size 56 align 8
+      pointer 0 end
+      pointer 8
+      pointer 16 end
+      pointer 24 end
+      pointer 32
+      pointer 40 end
+      pointer 48 end of 8
+      movable 8 size 8 align 8 at 1000
+    object b at 0 size 32 align 8
+      pointer 0 end
+      pointer 8
+      pointer 16
+      pointer 24 end
+    object c at 32 size 8 align 8
+    """
+
+  // a+24 equals only other ends and b's plain pointers. a+32 and a+40 are null.
+  image = load(objects, [
+    (512, 0x1020),
+    (1000, 0x1020),
+    (528, 0x1020),
+    (536, 0x1024),
+    (560, 0x1024),
+    (0, 0x1020),
+    (8, 0x1024),
+    (16, 0x1024),
+    (24, 0x1024),
+  ])
+
+  (contents, _) = map_file.parse("image base 0x1000 page 64\n{objects}", 1024)
+  expect image.doubtful_ends(contents).map(end => (end.owner, end.offset))
+    == [(0, 0), (0, 16), (2, 24)]
+}
+
 test "counts the nonzero bytes before, between and after the parts" {
   text = "image base 64 page 64\nobject a at 2 size 2 align 1\nmovable 0 size 1 align 1 at 5"
   (contents, layout) = map_file.parse(text, 8)

@@ -8,7 +8,7 @@ import system
 import unix { FileInfo, Process }
 import ./access { Permissions }
 import ./arrange
-import ./catalog { Catalog, Layout }
+import ./catalog { Catalog, Layout, Pointer }
 import ./image { Image }
 import ./map_file
 import ./replay { Usage, Workload }
@@ -203,6 +203,7 @@ fn run_arrange(folder: Path, trace_files: [cli.File], out: Path) {
     proof is_improvement(input, map_text, moved, outcome.original, outcome.proposed)
     save_image(out, mode, map_text, moved.bytes)
     warn_of_strays(input.image.stray_bytes(input.contents))
+    warn_of_ends(input.contents, input.image.doubtful_ends(input.contents))
   } else {
     save_image(out, mode, input.map_text, input.image.bytes)
   }
@@ -216,6 +217,19 @@ fn warn_of_strays(count: Int) {
     amount = count.with_noun("nonzero byte", "nonzero bytes")
     io.print_error("cleanpages: warning: left out {amount} that no object has")
   }
+}
+
+// It's only a warning, since a full array's end may hold the address of the next object too.
+fn warn_of_ends(contents: Catalog, ends: [Pointer]) {
+  first = ends.first() else return
+  amount = ends.size.with_noun(
+    "bare end may be the end of an empty array",
+    "bare ends may be the ends of empty arrays",
+  )
+
+  place = "{contents.describe(first.owner)}+{first.offset}"
+  advice = "Mark such an end with \"end of START\", or its array may get a false length."
+  io.print_error("cleanpages: warning: {amount}. The first is at {place}. {advice}")
 }
 
 // If the original can't be opened to see who may use it, the new files are private.

@@ -283,6 +283,34 @@ test "an empty array's end needs a fix and pins nothing, and a null end needs no
   })
 }
 
+fn warning_of_ends(count: Int, first: Str) -> Text {
+  amount = if count == 1 {
+    "1 bare end may be the end of an empty array"
+  } else {
+    "{count} bare ends may be the ends of empty arrays"
+  }
+
+  "cleanpages: warning: {amount}. The first is at {first}. "
+    + "Mark such an end with \"end of START\", or its array may get a false length.\n"
+}
+
+test "a bare end that equals a plain pointer follows the object before, with a warning"
+    with scenarios {
+  with_heap(arrays_map("end"), arrays_bytes(), () => {
+    expect run_command("arrange heap web.trace --out new")
+      == CommandResult { stdout: arrays_report, stderr: warning_of_ends(1, "queue+8") }
+    expect [0, 8].map(at => image_in("new").1.load_le64(at)) == [0x1030, 0x1018]
+  })
+}
+
+test "there's no warning from replay, or if the original is kept" with scenarios {
+  with_heap(arrays_map("end"), arrays_bytes(), () => {
+    write_file("idle.trace", "worker idle 50 no-fixes")
+    result = run_command(each("replay heap web.trace", "arrange heap idle.trace --out new"))
+    expect result.exit_code == 0 and result.stderr == ""
+  })
+}
+
 fn expect_refusal(map: Str, queue: [u64], message: Str) {
   with_heap(map, arrays_bytes(queue), () => {
     expect run_command(each("replay heap web.trace", "arrange heap web.trace --out new"))
@@ -433,10 +461,16 @@ fn expect_sound_run(world: model.World, from: Str, to: Str) {
   after = world.pages(world.places(new_map), new_bytes.size)
   expect reported(result.stdout, 2) == before
   if result.stdout.contains("Kept the original") {
+    expect result.stderr == ""
     expect new_map == old_map and new_bytes == old_bytes
     expect reported(result.stdout, 1).1 >= before.1
   } else {
     expect reported(result.stdout, 1) == after and after.1 < before.1
+
+    ends = world.doubtful_ends(world.places(old_map))
+    warnings = result.stderr.lines().filter(line => not line.contains("left out"))
+    expect warnings.map(line => "{line}\n").join("")
+      == if ends.first() is some(first) { warning_of_ends(ends.size, first) } else { "" }
   }
 }
 

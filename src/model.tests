@@ -62,6 +62,11 @@ fn make_arrays(edit rng: random.Rng, edit links: List<Link>, sizes: [Int]) {
     length = [0, room, rng.below(room + 1)][rng.below(3)]
     link = Link { ..start, offset: link.offset, array: Array { start: start.offset, length } }
     if rng.below(6) == 0 { link.target = none }
+
+    // A map may also leave an empty array's end bare, which makes it the end of the byte before.
+    if length == 0 and start.byte > 0 and rng.below(2) == 0 {
+      link = Link { ..link, byte: start.byte - 1, is_end: true, array: none }
+    }
   }
 }
 
@@ -202,6 +207,25 @@ pub fn World.expect_same_objects(self, places: Places, bytes: [u8]) {
     expect positions.map(at => bytes[at]) == @value_of(i, places)
     for at in positions { expect used.add(at) }
   }
+}
+
+// Names each bare end that holds the same address, not 0, as a plain pointer of its own object.
+pub fn World.doubtful_ends(self, places: Places) -> List<Text> {
+  var found = List<Text>()
+  for i, thing in @things {
+    value = @value_of(i, places)
+    plain = thing.links.filter(link => not link.is_end and link.array is none)
+    for end in thing.links {
+      address = value.load_le64(end.offset)
+      if end.is_end
+          and address != 0
+          and plain.any(link => value.load_le64(link.offset) == address) {
+        found.push("t{i}+{end.offset}")
+      }
+    }
+  }
+
+  found
 }
 
 // For each field that has left its object, how many pointers that aren't null it holds, and its
