@@ -88,6 +88,7 @@ It finds who writes each object and field (src/writers.stet), and separates the 
 
 **Only tested**
 - Whole runs on generated images agree with a byte-by-byte model, in values, links, alignment, which fields may move, page counts, and the exact copy of a kept original. Their pages are from 1 byte to 64 KiB, and their movable fields may hold several pointers among other bytes. Their arrays are empty, full or in between.
+- 200,000 arrays keep their lengths and storage in the built program (test/arrays.py).
 - An end pins no more fields than NOTES.md says, and a refusal names the object that holds the pointer.
 - The warning about bare ends counts the right ones, and is printed just when it should be.
 - Linux copies exactly the reported number of pages when the sample's traces are played on a private mapping (test/kernel.py).
