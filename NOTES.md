@@ -1,14 +1,11 @@
 # Notes
 
 ## Open questions about the spec
-- **When does "the layout permit" separating a field?** Only the image's owner knows which fields the workers' code looks up, and which it reaches at a fixed offset. So a field is separated only if the input marks it as movable. The table that says where it went isn't counted as memory.
-- **What is "total memory"?** It's taken to be one shared copy of every page of the image, plus each worker's private pages. So a layout that grows the image has to pay for that.
-- **Does every worker fix pointers?** It's assumed to, unless its trace says otherwise, as that of a worker forked after the fixes would. A null pointer needs no fix.
-- **What is a "frequently changed" field?** One that many workers write. A second write by the same worker copies nothing more, so repeats carry no weight.
+There are none.
 
 ## Rules that must always hold
 1. Every object in the new image has the values that it had before.
-2. Every pointer leads to the same byte of the same object as before, and a null one stays null. An end that equals the start it names leads where that start does. Any other end leads just past its byte.
+2. Every pointer leads to the same byte of the same object as before, and a null one stays null.
 3. Every object and field keeps its alignment, and no two share a byte.
 4. A field leaves its object only if I said that it may.
 5. The page counts are just what replaying my traces gives, even where a write crosses a page boundary.
@@ -17,8 +14,12 @@
 8. An end that names its start is as far from it in the new image as in the old, and in the same object, even if the array is empty or full.
 
 ## Other rules
+- Only a field that the map marks as movable is separated. The table that says where it went isn't counted as memory.
+- Total memory is one shared copy of every page of the image, plus each worker's private pages. So a layout that grows the image has to pay for that.
+- Every worker fixes pointers, unless its trace says `no-fixes`. A null pointer needs no fix.
+- A frequently changed field is one that many workers write. A second write by the same worker copies nothing more, so repeats carry no weight.
 - A movable field stays in its object if a pointer leads into it. A plain pointer to an object's first byte stands for the object, and pins nothing.
-- An end that equals the start it names keeps in place just the field that its start does. One that's past its start keeps the field that has the byte before it, as a bare `end` does.
+- An end that equals the start it names leads to the same byte as that start, and keeps in place just the field that the start does. One that's past its start leads to the byte before it, and keeps that byte's field in place, as a bare `end` does.
 - A write that covers both a movable field and its neighbors doesn't pin the field. Each byte is replayed wherever it ends up.
 - A pointer to anything but an object is refused, including one that leads outside the image or to a separated field. To count the fix of an outside pointer, leave it out of the map and put it in the traces as a write.
 - Any object may move, even the first. Workers find their roots by name in the new map.
