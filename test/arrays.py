@@ -1,6 +1,6 @@
 #!/usr/bin/env python3
 """Arranges 200,000 arrays, a third of them empty and a third full, and checks each one's length and
-storage. One object holds half of them, so time that grew as the square of its pointers would show."""
+storage. One object holds half of them, so any time that grows as its pointers squared shows."""
 import os
 import struct
 import subprocess
