@@ -1,7 +1,7 @@
 # Notes
 
 ## Open questions about the spec
-There are none.
+- Should an image be rearranged when only its worst case would improve? It isn't, since the worst case never decides. So if `likely` lines are added to an image that's already arranged for the same samples, it's usually kept as it is. Add them to the image that it was made from.
 
 ## Rules that must always hold
 1. Every object in the new image has the values that it had before.
@@ -9,9 +9,11 @@ There are none.
 3. Every object and field keeps its alignment, and no two share a byte.
 4. A field leaves its object only if I said that it may.
 5. The page counts are just what replaying my traces gives, even where a write crosses a page boundary.
-6. I get my original image back, byte for byte, unless the new one uses less total memory.
+6. I get my original image back, byte for byte, unless the new one uses less total memory, on the samples and on any check traces.
 7. A run never damages my files, and never leaves half of an image.
 8. An end that names its start is as far from it in the new image as in the old, and in the same object, even if the array is empty or full.
+9. A worker that writes only likely bytes and what its kind's trace names never needs more pages than its reported worst case. One that writes them all needs just that many.
+10. Check traces can stop a proposal, but never change it. If they stop it, I get my original back, byte for byte.
 
 ## Other rules
 - Only a field that the map marks as movable is separated. The table that says where it went isn't counted as memory.
@@ -26,8 +28,10 @@ There are none.
 - Bytes that are in no object are left out of a new arrangement, with a warning if any of them isn't 0.
 - A field that was separated earlier may be put back in its object.
 - A write of no bytes changes no page. A kind with no workers is reported, but costs nothing.
-- A kind has fewer than 2^32 workers, and no two traces have the same name.
-- With more than 64 traces, the smaller ones are clustered in groups. They're still counted one by one.
+- A kind has fewer than 2^32 workers, and no two samples have the same name. Nor do two check traces.
+- With more than 64 traces, or 63 if the map has a `likely` line, the smaller ones are clustered in groups. They're still counted one by one.
+- Two `likely` lines may touch. The new map lists an object's `likely` lines after its other lines, and doesn't join them.
+- A likely pointer counts in every kind's worst case, even if it's null or the kind is `no-fixes`.
 - The output folder mustn't exist, and its parent has to.
 - Others may read or write the new files only as they may both of the original's, through its folder. The new files get the group that any new file would, so rights that only another group had are dropped. If the original has a POSIX access list, or its folder can't be listed, they're private. Other folders on the way to the original aren't looked at, and nor is a default access list where the output goes.
 - A run that's killed may leave a private folder, `.partial-tree-of-NAME`, beside the output. The next run with that output removes it.
