@@ -27,12 +27,16 @@ pub type Role =
   // It ends the array that begins where its owner's pointer at `start` leads.
   | end_of(start: Size)
 
+// The bytes of an object that a `write` line or a `likely` line names.
+pub data Line { object: PartId, offset: Size, size: Size }
+
 pub data Catalog {
   base: Size,  // The address of the image's first byte, as its pointers have it.
   page_size: PageSize,
   names: Map<Text, PartId> = Map(),  // In the same order as `parts`.
   parts: List<Part> = [],
   pointers: List<Pointer> = [],  // In order of owner, and then of offset.
+  likely: List<Line> = [],       // Bytes that any worker may write, in the same order.
 }
 
 // Where each part begins in an image. A field that's inside its object has a start too.
@@ -116,6 +120,12 @@ pub spec fn Catalog.home(self, object: Int, offset: Int) -> Int {
   range_list(0, @parts.size).find_where(id => @is_field_at(id, object, offset)) else object
 }
 
+// Whether the line names a byte that's held at this offset in this part.
+pub spec fn Line.names(self, contents: Catalog, part: Int, byte: Int) -> Bool {
+  offset = contents.part(part).offset + byte
+  @offset <= offset < @offset + @size and contents.home(@object, offset) == part
+}
+
 // What every map that's accepted has in common.
 pub spec fn Catalog.is_sound(self) -> Bool {
   @base > 0
@@ -126,6 +136,7 @@ pub spec fn Catalog.is_sound(self) -> Bool {
     and are_grouped(@parts)
     and are_in_objects(@pointers, @parts)
     and are_in_order(@pointers)
+    and are_marks_of(@likely, @parts)
 }
 
 // Each object has a name of one word, and they're in the objects' order.
@@ -183,6 +194,22 @@ pub spec fn are_in_order(pointers: [Pointer]) -> Bool {
       pointers[i].owner < later.owner
         or (pointers[i].owner == later.owner and pointers[i].offset + pointer_size <= later.offset)
     }
+  }
+}
+
+// Each line has some bytes of an object, and they're in order and share no byte.
+pub spec fn are_marks_of(likely: [Line], parts: [Part]) -> Bool {
+  opaque
+  every j, later in likely {
+    later.object < parts.size
+      and parts[later.object].owner == later.object
+      and later.size > 0
+      and later.offset + later.size <= parts[later.object].size
+      and every i in 0..j {
+        likely[i].object < later.object
+          or (likely[i].object == later.object
+            and likely[i].offset + likely[i].size <= later.offset)
+      }
   }
 }
 

@@ -1,7 +1,7 @@
 // Reads and writes an image's map. README.md gives the format.
 part proofs/map_file
 
-import ./catalog { Catalog, Layout, PageSize, Part, PartId, Pointer, Role, pointer_size }
+import ./catalog { Catalog, Layout, Line, PageSize, Part, PartId, Pointer, Role, pointer_size }
 import ./words { Mistake, Words, is_plain, is_word, number_in, words_of }
 
 pub fn parse(text: [u8], image_size: Size) -> (Catalog, Layout) {
@@ -94,7 +94,10 @@ fn read_entry(keyword: Str, edit line: Words, edit contents: Catalog, edit layou
     "object" => read_object(edit line, edit contents, edit layout)
     "pointer" => read_pointer(edit line, edit contents)
     "movable" => read_movable(edit line, edit contents, edit layout)
-    else => fail Mistake { message: "expected object, pointer or movable, but found \"{keyword}\"" }
+    "likely" => read_likely(edit line, edit contents)
+    else => fail Mistake {
+      message: "expected object, pointer, movable or likely, but found \"{keyword}\"",
+    }
   }
 }
 
@@ -103,9 +106,7 @@ fn no_header() -> Mistake {
 }
 
 fn read_header(edit line: Words) -> Catalog {
-  claim if succeeds {
-    result.is_sound() and progress_of(result) == Progress { names: 0, parts: 0, pointers: 0 }
-  }
+  claim if succeeds { result.is_sound() and progress_of(result) == Progress {} }
 
   claim every whole: Catalog {
     if whole.is_sound() and (old line).remaining() == header_words(whole)[1..] {
@@ -238,6 +239,31 @@ fn read_movable(edit line: Words, edit contents: Catalog, edit layout: Layout) {
   layout.starts.push(start)
 }
 
+fn read_likely(edit line: Words, edit contents: Catalog) {
+  proved require contents.is_sound()
+  claim contents.is_sound() and contents.parts == old contents.parts
+  claim every whole: Catalog, places: Layout, layout: Layout {
+    if is_due(:likely, old line, old contents, layout, whole, places) {
+      succeeds and has_advanced(line, old contents, contents, layout, whole, places)
+    }
+  }
+
+  object = latest_object(contents)
+  offset = line.number("an offset")
+  size = read_size(edit line)
+  if offset + size > contents.parts[object].size {
+    fail Mistake { message: "the likely bytes don't fit in their object" }
+  }
+
+  if contents.likely.last() is some(last)
+      and last.object == object
+      and offset < last.offset + last.size {
+    fail Mistake { message: "an object's likely bytes have to be in order, and can't overlap" }
+  }
+
+  contents.likely.push(Line { object, offset, size })
+}
+
 fn latest_object(contents: Catalog) -> PartId {
   latest = contents.parts.last() else fail Mistake { message: "a field has to follow its object" }
   latest.owner
@@ -273,10 +299,11 @@ pub fn format(contents: Catalog, layout: Layout) -> Text {
   proved require is_mapped(contents, layout)
   claim is_map(result, contents, layout)
 
-  var text = header_line(contents), next_pointer: Size = 0
-  spec var at = Progress { names: 0, parts: 0, pointers: 0 }
+  var text = header_line(contents), next_pointer: Size = 0, next_likely: Size = 0
+  spec var at = Progress {}
   for name, id in contents.names {
-    invariant is_written(text, contents, layout, at) and at.pointers == next_pointer
+    invariant is_written(text, contents, layout, at)
+    invariant at.pointers == next_pointer and at.likely == next_likely
     invariant _rest.entry_list() == contents.names.entry_list()[at.names..]
     invariant next_line(contents, at) is :object | :end
 
@@ -287,7 +314,8 @@ pub fn format(contents: Catalog, layout: Layout) -> Text {
     spec named = at.names
     while contents.pointers.get(next_pointer) is some(pointer) and pointer.owner == id {
       invariant is_written(text, contents, layout, at)
-      invariant at == Progress { names: named, parts: id + 1, pointers: next_pointer }
+      invariant at
+        == Progress { names: named, parts: id + 1, pointers: next_pointer, likely: next_likely }
 
       add_pointer(edit text, pointer)
       next_pointer += 1
@@ -297,9 +325,26 @@ pub fn format(contents: Catalog, layout: Layout) -> Text {
 
     for index, field in contents.fields(id) {
       invariant is_written(text, contents, layout, at)
-      invariant at == Progress { names: named, parts: id + 1 + index, pointers: next_pointer }
+      invariant at == Progress {
+        names: named,
+        parts: id + 1 + index,
+        pointers: next_pointer,
+        likely: next_likely,
+      }
 
       add_movable(edit text, layout, id + 1 + index, field)
+      proof wrote_line(contents, layout, at)
+      spec at = after_line(contents, at)
+    }
+
+    spec listed = at.parts
+    while contents.likely.get(next_likely) is some(marked) and marked.object == id {
+      invariant is_written(text, contents, layout, at)
+      invariant at
+        == Progress { names: named, parts: listed, pointers: next_pointer, likely: next_likely }
+
+      add_likely(edit text, marked)
+      next_likely += 1
       proof wrote_line(contents, layout, at)
       spec at = after_line(contents, at)
     }
@@ -345,6 +390,12 @@ fn add_movable(edit text: Text, layout: Layout, id: PartId, field: Part) {
 
   if layout.is_separated(id, field) { text.add(" at {layout.starts[id]}") }
   text.add("\n")
+}
+
+fn add_likely(edit text: Text, marked: Line) {
+  claim text == old text + "  " + likely_words(marked).join(" ") + "\n"
+
+  text.add("  likely {marked.offset} size {marked.size}\n")
 }
 
 // Int.hex doesn't tell a proof which digits it writes.

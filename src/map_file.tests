@@ -44,6 +44,29 @@ test "reads an end that names its start" {
   expect contents.pointers.map(pointer => pointer.role) == [:end_of(8), :plain, :end_of(8)]
 }
 
+test "reads likely bytes among an object's other lines, whatever else is there" {
+  (contents, _) = parse(
+    """
+      image base 0x1000 page 64
+      object a at 0 size 24 align 8
+        likely 2 size 8
+        pointer 8
+        movable 0 size 4 align 4
+        likely 0xa size 14
+        movable 20 size 4 align 4
+      object b at 24 size 1 align 1
+        likely 0 size 1
+      """,
+    25,
+  )
+
+  expect contents.likely == [
+    Line { object: 0, offset: 2, size: 8 },
+    Line { object: 0, offset: 10, size: 14 },
+    Line { object: 3, offset: 0, size: 1 },
+  ]
+}
+
 fn complaint(text: [u8]) -> Text {
   _ = parse(text, 64) catch e { return e.message }
   "accepted"
@@ -61,7 +84,7 @@ test "refuses a bad header" {
 
 test "refuses a bad object" {
   for (line, message) in [
-    ("thing", "expected object, pointer or movable, but found \"thing\""),
+    ("thing", "expected object, pointer, movable or likely, but found \"thing\""),
     ("object", "expected a name"),
     ("object a size 8", "expected \"at\""),
     ("object a at", "expected a number"),
@@ -84,6 +107,7 @@ test "refuses a bad object" {
       "it ends past the image's 64 bytes",
     ),
     ("pointer 0", "a field has to follow its object"),
+    ("likely 0 size 8", "a field has to follow its object"),
   ] {
     expect complaint("{header}{line}") == "line 2: {message}"
   }
@@ -116,6 +140,27 @@ test "refuses a bad line after an object" {
   }
 }
 
+test "refuses bad likely bytes" {
+  object = "object a at 0 size 32 align 8\nlikely 8 size 8\nmovable 16 size 4 align 4\n"
+  out_of_order = "an object's likely bytes have to be in order, and can't overlap"
+  for (line, message) in [
+    ("likely 16 size 0", "the size can't be 0"),
+    ("likely 0 size 8", out_of_order),
+    ("likely 8 size 8", out_of_order),
+    ("likely 15 size 1", out_of_order),
+    ("likely 16 size 17", "the likely bytes don't fit in their object"),
+    (
+      "likely 0x100000000000000 size 0x100000000000000",
+      "the likely bytes don't fit in their object",
+    ),
+    ("likely", "expected an offset"),
+    ("likely 16 8", "expected \"size\""),
+    ("likely 16 size 8 align 8", "didn't expect \"align\""),
+  ] {
+    expect complaint("{header}{object}{line}") == "line 5: {message}"
+  }
+}
+
 test "writes a map as it reads one" {
   text = """
     image base 0x1000 page 64
@@ -125,9 +170,12 @@ test "writes a map as it reads one" {
       pointer 16 end
       movable 0 size 4 align 4 at 40
       movable 4 size 2 align 2
+      likely 2 size 8
+      likely 10 size 1
     object café at 0 size 5 align 1
     object last at 48 size 8 align 16
       pointer 0
+      likely 0 size 8
 
     """
   (contents, layout) = parse(text, 64)

@@ -1,12 +1,9 @@
 // Reads write traces. README.md gives the format.
-import ./catalog { Catalog, PartId }
+import ./catalog { Catalog, Line, PartId }
 import ./words { Mistake, Words }
 
 // Bytes that a worker changes, which stay together in any arrangement.
 pub data Write { part: PartId, offset: Size, size: Size } where size > 0
-
-// The bytes of an object that a `write` line names.
-pub data Line { object: PartId, offset: Size, size: Size }
 
 // What one kind of worker writes.
 pub data Trace {
@@ -31,12 +28,6 @@ pub spec fn has_byte(writes: [Write], part: Int, byte: Int) -> Bool {
   any write in writes {
     write.part == part and write.offset <= byte < write.offset + write.size
   }
-}
-
-// Whether the line names a byte that's held at this offset in this part.
-pub spec fn Line.names(self, contents: Catalog, part: Int, byte: Int) -> Bool {
-  offset = contents.part(part).offset + byte
-  @offset <= offset < @offset + @size and contents.home(@object, offset) == part
 }
 
 // Returns the traces in one file.

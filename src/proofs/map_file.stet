@@ -1,18 +1,19 @@
 // Why a map that's written reads back. Both sides go through the same lines, one at a time.
 part of map_file
 
-// How many of a catalog's names, parts and pointers the lines so far have listed.
-spec data Progress { names: Int, parts: Int, pointers: Int }
+// How many of a catalog's names, parts, pointers and likely lines the lines so far have listed.
+spec data Progress { names: Int = 0, parts: Int = 0, pointers: Int = 0, likely: Int = 0 }
 
-spec type Next = object | pointer | movable | end
+spec type Next = object | pointer | movable | likely | end
 
 spec fn next_line(whole: Catalog, at: Progress) -> Next {
   if whole.pointers.get(at.pointers) is some(pointer) and pointer.owner < at.parts {
     return :pointer
   }
 
-  if not 0 <= at.parts < whole.parts.size { return :end }
-  if whole.has_object(at.parts) { :object } else { :movable }
+  if 0 <= at.parts < whole.parts.size and not whole.has_object(at.parts) { return :movable }
+  if whole.likely.get(at.likely) is some(marked) and marked.object < at.parts { return :likely }
+  if whole.has_object(at.parts) { :object } else { :end }
 }
 
 spec fn after_line(whole: Catalog, at: Progress) -> Progress {
@@ -20,16 +21,25 @@ spec fn after_line(whole: Catalog, at: Progress) -> Progress {
     :object => Progress { ..at, names: at.names + 1, parts: at.parts + 1 }
     :pointer => Progress { ..at, pointers: at.pointers + 1 }
     :movable => Progress { ..at, parts: at.parts + 1 }
+    :likely => Progress { ..at, likely: at.likely + 1 }
     :end => at
   }
 }
 
-// An object's line comes first, then those of its pointers, and then those of its fields.
+// An object's line comes first, then those of its pointers, its fields and its likely bytes.
 spec fn can_reach(whole: Catalog, at: Progress) -> Bool {
   0 <= at.names <= whole.names.size
     and 0 <= at.parts <= whole.parts.size
     and 0 <= at.pointers <= whole.pointers.size
     and (every i, entry in whole.names.entry_list() { (i < at.names) == (entry.value < at.parts) })
+    and 0 <= at.likely <= whole.likely.size
+    and (every i, marked in whole.likely {
+      if i < at.likely {
+        marked.object < at.parts
+      } else {
+        marked.object >= whole.part(at.parts - 1).owner
+      }
+    })
     and every i, pointer in whole.pointers {
       if i < at.pointers {
         pointer.owner < at.parts
@@ -64,6 +74,10 @@ spec fn movable_words(places: Layout, id: Int, part: Part) -> List<List<u8>> {
   field_words(part) + ["at", digits(places.start(id))]
 }
 
+spec fn likely_words(marked: Line) -> List<List<u8>> {
+  ["likely", digits(marked.offset), "size", digits(marked.size)]
+}
+
 spec fn next_words(whole: Catalog, places: Layout, at: Progress) -> List<List<u8>> {
   opaque
   match next_line(whole, at) {
@@ -73,6 +87,7 @@ spec fn next_words(whole: Catalog, places: Layout, at: Progress) -> List<List<u8
     }
     :pointer => pointer_words(whole.pointers[at.pointers])
     :movable => movable_words(places, at.parts, whole.part(at.parts))
+    :likely => likely_words(whole.likely[at.likely])
     :end => []
   }
 }
@@ -86,16 +101,16 @@ spec fn next_text(whole: Catalog, places: Layout, at: Progress) -> [u8] {
 spec fn text_from(whole: Catalog, places: Layout, at: Progress) -> [u8] {
   opaque
 
-  decreases max(whole.parts.size - at.parts, 0) + max(whole.pointers.size - at.pointers, 0)
+  decreases max(whole.parts.size - at.parts, 0)
+    + max(whole.pointers.size - at.pointers, 0)
+    + max(whole.likely.size - at.likely, 0)
 
   if next_line(whole, at) is :end { return [] }
   next_text(whole, places, at) + "\n" + text_from(whole, places, after_line(whole, at))
 }
 
 spec fn map_of(whole: Catalog, places: Layout) -> [u8] {
-  header_words(whole).join(" ")
-    + "\n"
-    + text_from(whole, places, Progress { names: 0, parts: 0, pointers: 0 })
+  header_words(whole).join(" ") + "\n" + text_from(whole, places, Progress {})
 }
 
 spec fn digits(n: Int) -> [u8] {
@@ -131,7 +146,9 @@ proof fn next_object_is_named(whole: Catalog, at: Progress) {
   }
 
   claim if next_line(whole, at) is :end {
-    at.names == whole.names.size and at.pointers == whole.pointers.size
+    at.names == whole.names.size
+      and at.pointers == whole.pointers.size
+      and at.likely == whole.likely.size
   }
 }
 
@@ -156,6 +173,7 @@ spec fn progress_of(contents: Catalog) -> Progress {
     names: contents.names.size,
     parts: contents.parts.size,
     pointers: contents.pointers.size,
+    likely: contents.likely.size,
   }
 }
 
@@ -167,6 +185,7 @@ spec fn has_read(contents: Catalog, layout: Layout, whole: Catalog, places: Layo
     and contents.page_size == whole.page_size
     and contents.names.entry_list().is_prefix_of(whole.names.entry_list())
     and contents.pointers.is_prefix_of(whole.pointers)
+    and contents.likely.is_prefix_of(whole.likely)
     and layout.size == places.size
     and layout.starts.is_prefix_of(places.starts)
     and are_first_parts(contents.parts, whole.parts)
@@ -316,8 +335,7 @@ proof fn reads_line(whole: Catalog, places: Layout, at: Progress) {
 
 proof fn reads_header(whole: Catalog, places: Layout) {
   spec text = header_words(whole).join(" ")
-  claim map_of(whole, places).parts('\n')
-    == [text] + lines_from(whole, places, Progress { names: 0, parts: 0, pointers: 0 })
+  claim map_of(whole, places).parts('\n') == [text] + lines_from(whole, places, Progress {})
   claim is_plain(text) and words_of(text) == header_words(whole)
 
   words.joined_words_read_back(header_words(whole))
