@@ -113,7 +113,7 @@ fn read_input(folder: Path, trace_files: [cli.File]) -> Input {
   original = Image(contents, layout, bytes) catch e { fail mistake_in("{folder}", e) }
 
   fleet = read_traces(trace_files, contents)
-  workload = Workload(original.links, fleet)
+  workload = Workload(original.links, fleet, traces.writes_of(contents.likely, contents))
   Input { map_text, contents, image: original, workload }
 }
 

@@ -342,6 +342,69 @@ test "both commands refuse an end whose start is another end" with scenarios {
   )
 }
 
+// The cache's likely bytes cross a page boundary, and reach into a field that has left it.
+fn with_cache(last_likely: Str, scene: fn()) {
+  map = """
+    image base 0x1000 page 64
+    object root at 0 size 16 align 8
+      pointer 0
+    object cache at 112 size 32 align 8
+      likely 12 size 8
+      movable 24 size 8 align 8 at 256
+      likely {last_likely}
+    object log at 192 size 16 align 8
+    """
+  var bytes = List.filled(264, u8('c'))
+  bytes.store_le64(0, 0x1070)
+  with_heap(map, bytes, () => {
+    write_file(
+      "web.trace",
+      """
+        worker web 10
+        write cache 0 4
+        worker cron 3 no-fixes
+        write log 0 4
+        worker idle 0 no-fixes
+        """,
+    )
+    scene()
+  })
+}
+
+test "a worst case has the trace's writes, its fixes and every likely byte" with scenarios {
+  with_cache("20 size 6", () => {
+    expect run_command("replay heap web.trace") == CommandResult {
+      stdout: """
+                                    workers    image
+        pages with pointer fixes                   1
+        private pages of each web        10        2
+        private pages of each cron        3        1
+        private pages of each idle        0        0
+        private pages in all             13       23
+        shared pages                               5
+        total pages                               28
+        private memory                       1.4 KiB
+        total memory                         1.8 KiB
+        pages with likely writes                   3
+        worst case of each web           10        4
+        worst case of each cron           3        4
+        worst case of each idle           0        3
+        worst total pages                         57
+
+        """,
+    }
+  })
+}
+
+test "both commands refuse likely bytes that overlap" with scenarios {
+  with_cache("19 size 6", () => {
+    problem = "an object's likely bytes have to be in order, and can't overlap"
+    expect run_command(each("replay heap web.trace", "arrange heap web.trace --out new"))
+      == failure(1, "heap/image.map: line 7: {problem}")
+    expect read_file("new/image.map") is none and read_file_bytes("new/image.bin") is none
+  })
+}
+
 // The program runs in group 0.
 fn set_permissions(path: Path, mode: Int, group: Int = 0) {
   scenarios.main_host().edit_disk((edit disk) => {
@@ -449,6 +512,13 @@ fn reported(stdout: Str, from_right: Int) -> (List<Int>, Int) {
   (private, total)
 }
 
+// The numbers in one column of the rows about likely writes.
+fn reported_worst(stdout: Str, from_right: Int) -> List<Int> {
+  stdout.lines()
+    .filter(line => line.starts_with("pages with likely") or line.starts_with("worst"))
+    .filter_map(line => line.words().list().reversed()[from_right - 1].to_int())
+}
+
 // Arranges the image in one folder into another, and holds the result to the model.
 fn expect_sound_run(world: model.World, from: Str, to: Str) {
   result = run_command("arrange {from} world.trace --out {to}")
@@ -460,12 +530,15 @@ fn expect_sound_run(world: model.World, from: Str, to: Str) {
   before = world.pages(world.places(old_map), old_bytes.size)
   after = world.pages(world.places(new_map), new_bytes.size)
   expect reported(result.stdout, 2) == before
+  expect reported_worst(result.stdout, 2) == world.worst_case(world.places(old_map), old_bytes.size)
   if result.stdout.contains("Kept the original") {
     expect result.stderr == ""
     expect new_map == old_map and new_bytes == old_bytes
     expect reported(result.stdout, 1).1 >= before.1
   } else {
     expect reported(result.stdout, 1) == after and after.1 < before.1
+    expect reported_worst(result.stdout, 1)
+      == world.worst_case(world.places(new_map), new_bytes.size)
 
     ends = world.doubtful_ends(world.places(old_map))
     warnings = result.stderr.lines().filter(line => not line.contains("left out"))

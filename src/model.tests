@@ -9,7 +9,14 @@ data Link { offset: Int, target: Int?, byte: Int, is_end: Bool, array: Array? = 
 // For an end that names its start. Its link has that start's byte, and its target unless it's null.
 data Array { start: Int, length: Int }
 
-data Thing { align: Int, value: List<u8>, fields: List<Field>, links: List<Link> }
+data Thing {
+  align: Int,
+  value: List<u8>,
+  fields: List<Field>,
+  links: List<Link>,
+  likely: List<(Int, Int)> = [],
+}
+
 data Kind { workers: Int, fixes: Bool, written: List<(Int, Int, Int)> }
 
 // Objects and traces, with no addresses.
@@ -49,7 +56,29 @@ pub fn generate(seed: u32, page: Int) -> World {
   })
 
   for edit thing in things { make_arrays(edit rng, edit thing.links, sizes) }
+  if rng.below(2) == 0 {
+    for edit thing in things { mark_likely(edit rng, edit thing) }
+  }
+
   World { page, things, kinds }
+}
+
+// Marks nothing, or just the movable fields, or stretches that take no notice of fields or
+// pointers.
+fn mark_likely(edit rng: random.Rng, edit thing: Thing) {
+  match rng.below(3) {
+    0 => {}
+    1 => thing.likely = thing.fields.map(field => (field.offset, field.size))
+    else => {
+      var at = Int(rng.below(thing.value.size))
+      while at < thing.value.size and thing.likely.size < 3 {
+        room = thing.value.size - at
+        size = 1 + rng.below(if rng.below(3) == 0 { room } else { min(8, room) })
+        thing.likely.push((at, size))
+        at += size + rng.below(2) * rng.below(room)
+      }
+    }
+  }
 }
 
 // Turns some links into the ends of arrays that others begin. Many are empty, and many are full.
@@ -108,6 +137,7 @@ pub fn World.files(self) -> (Text, List<u8>) {
   for i, thing in @things {
     start = (end + i % 3).round_up(thing.align)
     map.add("object t{i} at {start} size {thing.value.size} align {thing.align}\n")
+    for (offset, size) in thing.likely { map.add("likely {offset} size {size}\n") }
     for field in thing.fields {
       map.add("movable {field.offset} size {field.size} align {field.align}\n")
     }
@@ -142,12 +172,12 @@ pub fn World.trace_text(self) -> Text {
 }
 
 // Reads a map, and expects that it moves only movable fields, and keeps every alignment and
-// every pointer's line.
+// every `pointer` and `likely` line.
 pub fn World.places(self, map: Str) -> Places {
   expect map.lines().map(line => line.trim()).filter(line => line.starts_with("pointer")).join("\n")
     == @things.flat_map(thing => thing.links.map(link => link.line())).join("\n")
 
-  var places = Places {}
+  var places = Places {}, likely = List<(Int, Int, Int)>()
   for line in map.lines() {
     match line.words().list() {
       ["object", name, "at", at, ..] => {
@@ -164,12 +194,23 @@ pub fn World.places(self, map: Str) -> Places {
         expect (base + number(at)) % field.align == 0
         for byte in 0..field.size { places.bytes[i][field.offset + byte] = number(at) + byte }
       }
+      ["likely", offset, "size", size] =>
+        likely.push((places.bodies.size - 1, number(offset), number(size)))
       else => {}
     }
   }
 
-  expect places.bodies.size == @things.size
+  expect places.bodies.size == @things.size and likely == @likely_writes()
   places
+}
+
+fn World.likely_writes(self) -> List<(Int, Int, Int)> {
+  var writes = List<(Int, Int, Int)>()
+  for i, thing in @things {
+    for (offset, size) in thing.likely { writes.push((i, offset, size)) }
+  }
+
+  writes
 }
 
 fn number(word: Str) -> Int { word.to_int() else panic("expected a number") }
@@ -266,4 +307,18 @@ pub fn World.pages(self, places: Places, image_size: Int) -> (List<Int>, Int) {
   })
 
   (private, total)
+}
+
+// Returns the numbers that a report's foot should have, in order, by replaying other workers.
+pub fn World.worst_case(self, places: Places, image_size: Int) -> List<Int> {
+  likely = @likely_writes()
+  if likely.is_empty() { return [] }
+  only_likely = World { ..self, kinds: [Kind { workers: 1, fixes: false, written: likely }] }
+  busiest = World {
+    ..self,
+    kinds: @kinds.map(kind => Kind { ..kind, written: kind.written + likely }),
+  }
+
+  (private, total) = busiest.pages(places, image_size)
+  only_likely.pages(places, image_size).0 + private + [total]
 }

@@ -1,24 +1,36 @@
 // Counts the pages that a fleet of workers needs with a given layout.
 part proofs/replay
 
-import ./catalog { Catalog, Layout, PageSize, pointer_size }
+import ./catalog { Catalog, Layout, Line, PageSize, pointer_size }
 import ./image { Image, Link, not_null }
 import ./rules
-import ./traces { Trace, Write, has_byte }
+import ./traces { Trace, Write, are_cut_from, has_byte }
 
 // Everything that's written to the image after it's mapped.
-pub data Workload { fixes: List<Write>, traces: List<Trace> }
-
-pub fn Workload.new(links: [Link], take fleet: List<Trace>) -> Workload {
-  claim are_fixes_of(result.fixes, links) and identical(result.traces, old fleet)
-
-  fixes = links.map(link => Write { part: link.holder, offset: link.offset, size: pointer_size })
-  Workload { fixes, traces: fleet }
+pub data Workload {
+  fixes: List<Write>,
+  traces: List<Trace>,
+  likely: List<Write> = [],  // What any worker may write, whatever its trace says.
 }
 
-// Whether it has what the traces' lines name, and a fix for each of the image's links.
+pub fn Workload.new(
+  links: [Link],
+  take fleet: List<Trace>,
+  take likely: List<Write> = [],
+) -> Workload {
+  claim are_fixes_of(result.fixes, links) and identical(result.traces, old fleet)
+  claim result.likely == old likely
+
+  fixes = links.map(link => Write { part: link.holder, offset: link.offset, size: pointer_size })
+  Workload { fixes, traces: fleet, likely }
+}
+
+// Whether it has what the traces and the `likely` lines name, and a fix for each of the image's
+// links.
 pub spec fn Workload.is_for(self, contents: Catalog, original: Image) -> Bool {
-  are_fixes_of(@fixes, original.links) and every trace in @traces { trace.keeps_lines(contents) }
+  are_fixes_of(@fixes, original.links)
+    and are_cut_from(@likely, contents.likely, contents)
+    and every trace in @traces { trace.keeps_lines(contents) }
 }
 
 // Each fix writes all 8 bytes of its link's pointer.
@@ -30,10 +42,18 @@ pub spec fn are_fixes_of(fixes: [Write], links: [Link]) -> Bool {
 
 // All in pages.
 pub data Usage {
-  shared: Size,            // The one copy of the whole image.
-  fixed: Size,             // What the pointer fixes alone change.
-  per_worker: List<Size>,  // What one worker changes, for each trace.
-  private: i128,           // What all the workers change.
+  shared: Size,              // The one copy of the whole image.
+  fixed: Size,               // What the pointer fixes alone change.
+  per_worker: List<Size>,    // What one worker changes, for each trace.
+  private: i128,             // What all the workers change.
+  worst: WorstCase? = none,  // It's none if no byte is likely.
+}
+
+// What's needed if every worker also writes every likely byte.
+pub data WorstCase {
+  likely: Size,  // What the likely writes alone change.
+  per_worker: List<Size>,
+  total: i128,  // Shared and private together.
 }
 
 pub fn Usage.total(self) -> i128 { @shared + @private }
@@ -66,25 +86,102 @@ pub fn measure(workload: Workload, layout: Layout, page_size: PageSize) -> Usage
   var fixed = copy untouched
   fixed.add(workload.fixes, layout, page_size)
 
-  var per_worker = List<Size>(), private = i128(0)
-  for at, trace in workload.traces {
-    invariant per_worker.size == at
-    invariant every i in 0..at {
-      per_worker[i] == private_pages(workload, workload.traces[i], layout, page_size, page_count)
-    }
+  per_worker = count_each(workload.traces, untouched, fixed, layout, page_size)
+  Usage {
+    shared: page_count,
+    fixed: fixed.count(),
+    per_worker,
+    private: count_all(workload.traces, per_worker),
+    worst: worst_case(workload, layout, page_size, page_count),
+  }
+}
 
-    var changed = copy if trace.fixes_pointers { fixed } else { untouched }
-    changed.add(trace.writes, layout, page_size)
-    count = changed.count()
-    prove count == private_pages(workload, trace, layout, page_size, page_count) by {
-      cases trace.fixes_pointers
-    }
-
-    per_worker.push(count)
-    private += i128(trace.workers) * count
+fn worst_case(
+  workload: Workload,
+  layout: Layout,
+  page_size: PageSize,
+  page_count: Size,
+) -> WorstCase? {
+  claim (result is none) == workload.likely.is_empty()
+  claim if result is some(worst) {
+    worst.likely == pages_changed(workload.likely, [], layout, page_size, page_count)
+      and worst.per_worker.size == workload.traces.size
+      and (every i, trace in workload.traces {
+        worst.per_worker[i] == worst_pages(workload, trace, layout, page_size, page_count)
+      })
+      and worst.total
+        == page_count + range_list(0, workload.traces.size)
+          .sum(i => workload.traces[i].workers * worst.per_worker[i])
   }
 
-  Usage { shared: page_count, fixed: fixed.count(), per_worker, private }
+  if workload.likely.is_empty() { return none }
+  var likely = PageSet { run_ends: List.filled(page_count, 0) }
+  likely.add(workload.likely, layout, page_size)
+  var fixed = copy likely
+  fixed.add(workload.fixes, layout, page_size)
+
+  per_worker = count_each(workload.traces, likely, fixed, layout, page_size)
+  WorstCase {
+    likely: likely.count(),
+    per_worker,
+    total: page_count + count_all(workload.traces, per_worker),
+  }
+}
+
+// Counts the pages of one worker of each kind. It begins with `fixed` if it fixes pointers, and
+// otherwise with `unfixed`.
+fn count_each(
+  fleet: [Trace],
+  unfixed: PageSet,
+  fixed: PageSet,
+  layout: Layout,
+  page_size: PageSize,
+) -> List<Size> {
+  claim result.size == fleet.size
+  claim every i, trace in fleet {
+    result[i] == pages_after(
+      if trace.fixes_pointers { fixed } else { unfixed },
+      trace.writes,
+      layout,
+      page_size,
+    )
+  }
+
+  var per_worker = List<Size>()
+  for trace in fleet {
+    var changed = copy if trace.fixes_pointers { fixed } else { unfixed }
+    changed.add(trace.writes, layout, page_size)
+    per_worker.push(changed.count())
+  }
+
+  per_worker
+}
+
+fn count_all(fleet: [Trace], per_worker: [Size]) -> i128 {
+  claim result == range_list(0, fleet.size).sum(i => fleet[i].workers * per_worker[i])
+
+  var pages = i128(0)
+  for i, trace in fleet { pages += i128(trace.workers) * per_worker[i] }
+  pages
+}
+
+spec fn pages_after(begun: PageSet, writes: [Write], layout: Layout, page_size: PageSize) -> Int {
+  range_list(0, begun.run_ends.size)
+    .count(page => begun.has(page) or is_changed(writes, layout, page_size, page))
+}
+
+spec fn worst_pages(
+  workload: Workload,
+  trace: Trace,
+  layout: Layout,
+  page_size: PageSize,
+  page_count: Int,
+) -> Int {
+  range_list(0, page_count).count(
+    page => is_changed(workload.likely, layout, page_size, page)
+      or (trace.fixes_pointers and is_changed(workload.fixes, layout, page_size, page))
+      or is_changed(trace.writes, layout, page_size, page)
+  )
 }
 
 spec fn private_pages(

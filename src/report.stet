@@ -3,7 +3,7 @@ import printf
 import unicode
 import ./arrange { Outcome }
 import ./catalog { Catalog, PageSize }
-import ./replay { Usage }
+import ./replay { Usage, WorstCase }
 import ./traces { Trace }
 
 pub fn comparison(contents: Catalog, fleet: [Trace], outcome: Outcome) -> Text {
@@ -47,11 +47,24 @@ pub fn usage_table(fleet: [Trace], page_size: PageSize, columns: [(Str, Usage)])
     row("total memory", "", usages.map(usage => memory(usage.total(), page_size))),
   ])
 
+  rows.append(worst_rows(fleet, usages.filter_map(usage => usage.worst)))
   unicode.format_table(rows, List.filled_by(2 + columns.size, i => if i == 0 {
     :left
   } else {
     :right
   }))
+}
+
+fn worst_rows(fleet: [Trace], cases: [WorstCase]) -> List<List<Text>> {
+  if cases.is_empty() { return [] }
+  var rows = [row("pages with likely writes", "", cases.map(worst => "{worst.likely}"))].list()
+  for i, trace in fleet {
+    cells = cases.map(worst => "{worst.per_worker[i]}")
+    rows.push(row("worst case of each {trace.name}", "{trace.workers}", cells))
+  }
+
+  rows.push(row("worst total pages", "", cases.map(worst => "{worst.total}")))
+  rows
 }
 
 fn row(label: Str, workers: Str, cells: [Text]) -> List<Text> {

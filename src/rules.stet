@@ -1,6 +1,6 @@
-// Rules 1 to 5 and 8 of NOTES.md, for claims. They go a byte or a pointer at a time, and use none
-// of the code that builds an image, checks one or counts its pages.
-import ./catalog { Catalog, Layout, Pointer, pointer_size }
+// Rules 1 to 5, 8 and 9 of NOTES.md, for claims. They go a byte or a pointer at a time, and use
+// none of the code that builds an image, checks one or counts its pages.
+import ./catalog { Catalog, Layout, Line, Pointer, pointer_size }
 import ./image { Image, address_in, is_whole }
 import ./replay { Usage }
 import ./traces { Trace }
@@ -109,6 +109,30 @@ pub spec fn is_exact(
       usage.per_worker[i] == pages.count(page => is_copied(page, trace, contents, original, layout))
     })
     and usage.private == range_list(0, fleet.size).sum(i => fleet[i].workers * usage.per_worker[i])
+    and has_worst_case(usage, contents, original, fleet, layout)
+}
+
+// Rule 9. A kind's worst case is what it copies if it writes every likely byte as well.
+pub spec fn has_worst_case(
+  usage: Usage,
+  contents: Catalog,
+  original: Image,
+  fleet: [Trace],
+  layout: Layout,
+) -> Bool {
+  worst = usage.worst else return contents.likely.is_empty()
+  pages = range_list(0, usage.shared)
+  not contents.likely.is_empty()
+    and worst.likely == pages.count(page => is_written(page, contents.likely, contents, layout))
+    and worst.per_worker.size == fleet.size
+    and (every i, trace in fleet {
+      worst.per_worker[i] == pages.count(
+        page => is_copied(page, trace, contents, original, layout)
+          or is_written(page, contents.likely, contents, layout)
+      )
+    })
+    and worst.total
+      == usage.shared + range_list(0, fleet.size).sum(i => fleet[i].workers * worst.per_worker[i])
 }
 
 pub spec fn is_copied(
@@ -119,7 +143,7 @@ pub spec fn is_copied(
   layout: Layout,
 ) -> Bool {
   (trace.fixes_pointers and is_fixed(page, contents, original, layout))
-    or is_written(page, trace, contents, layout)
+    or is_written(page, trace.lines, contents, layout)
 }
 
 pub spec fn is_fixed(page: Int, contents: Catalog, original: Image, layout: Layout) -> Bool {
@@ -131,8 +155,8 @@ pub spec fn is_fixed(page: Int, contents: Catalog, original: Image, layout: Layo
   }
 }
 
-pub spec fn is_written(page: Int, trace: Trace, contents: Catalog, layout: Layout) -> Bool {
-  any line in trace.lines {
+pub spec fn is_written(page: Int, lines: [Line], contents: Catalog, layout: Layout) -> Bool {
+  any line in lines {
     any offset in line.offset..line.offset + line.size {
       layout.position(contents, line.object, offset) / contents.page_size == page
     }

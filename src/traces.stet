@@ -17,10 +17,14 @@ pub data Trace {
 // A `worker` line, and the `write` lines below it.
 data Worker { name: Text, count: u32, fixes_pointers: Bool, lines: List<Line> = [] }
 
-// The writes have every byte that the lines name, each in the part that holds it, and no other.
 pub spec fn Trace.keeps_lines(self, contents: Catalog) -> Bool {
+  are_cut_from(@writes, @lines, contents)
+}
+
+// The writes have every byte that the lines name, each in the part that holds it, and no other.
+pub spec fn are_cut_from(writes: [Write], lines: [Line], contents: Catalog) -> Bool {
   every part: Int, byte: Int {
-    has_byte(@writes, part, byte) == any line in @lines { line.names(contents, part, byte) }
+    has_byte(writes, part, byte) == any line in lines { line.names(contents, part, byte) }
   }
 }
 
@@ -121,18 +125,7 @@ fn trace_of(worker: Worker, contents: Catalog) -> Trace {
 
   // One line may cover many fields, so cutting each of its repeats could fill the memory.
   stretches = joined(worker.lines)
-  var writes = List<Write>()
-  for at, stretch in stretches {
-    invariant if contents.is_sound() and are_in_objects(stretches, contents) {
-      every part: Int, byte: Int {
-        has_byte(writes, part, byte)
-          == any line in stretches[..at] { line.names(contents, part, byte) }
-      }
-    }
-
-    cut_at_fields(contents, stretch, edit writes)
-  }
-
+  writes = writes_of(stretches, contents)
   proof name_the_same(stretches, worker.lines, contents)
   proof name_the_same(worker.lines, stretches, contents)
   Trace {
@@ -142,6 +135,23 @@ fn trace_of(worker: Worker, contents: Catalog) -> Trace {
     writes,
     lines: proof_only(worker.lines),
   }
+}
+
+pub fn writes_of(lines: [Line], contents: Catalog) -> List<Write> {
+  claim if contents.is_sound() and are_in_objects(lines, contents) {
+    are_cut_from(result, lines, contents)
+  }
+
+  var writes = List<Write>()
+  for at, line in lines {
+    invariant if contents.is_sound() and are_in_objects(lines, contents) {
+      are_cut_from(writes, lines[..at], contents)
+    }
+
+    cut_at_fields(contents, line, edit writes)
+  }
+
+  writes
 }
 
 // Returns lines that name the same bytes, each of them once.
@@ -200,7 +210,7 @@ proof fn name_the_same(these: [Line], those: [Line], contents: Catalog) {
   }
 }
 
-spec fn are_in_objects(lines: [Line], contents: Catalog) -> Bool {
+pub spec fn are_in_objects(lines: [Line], contents: Catalog) -> Bool {
   every line in lines { contents.has_object(line.object) }
 }
 

@@ -28,10 +28,10 @@ proof fn counts_named_bytes(
   prove every trace in workload.traces {
     every page in 0..page_count {
       is_changed(trace.writes, layout, contents.page_size, page)
-        == rules.is_written(page, trace, contents, layout)
+        == rules.is_written(page, trace.lines, contents, layout)
     }
   } by {
-    writes_land_on_lines(trace, contents, layout, page)
+    writes_land_on_lines(trace.writes, trace.lines, contents, layout, page)
   }
 }
 
@@ -82,17 +82,23 @@ proof fn fixes_land_on_pointers(
   }
 }
 
-proof fn writes_land_on_lines(trace: Trace, contents: Catalog, layout: Layout, page: Int) {
-  require trace.keeps_lines(contents)
-  claim is_changed(trace.writes, layout, contents.page_size, page)
-    == rules.is_written(page, trace, contents, layout)
+proof fn writes_land_on_lines(
+  writes: [Write],
+  lines: [Line],
+  contents: Catalog,
+  layout: Layout,
+  page: Int,
+) {
+  require are_cut_from(writes, lines, contents)
+  claim is_changed(writes, layout, contents.page_size, page)
+    == rules.is_written(page, lines, contents, layout)
 
-  prove every write in trace.writes {
+  prove every write in writes {
     if lands_on(write, layout, contents.page_size, page) {
-      rules.is_written(page, trace, contents, layout)
+      rules.is_written(page, lines, contents, layout)
     }
   } by {
     byte = byte_on(write, layout, contents.page_size, page)
-    prove has_byte(trace.writes, write.part, byte)
+    prove has_byte(writes, write.part, byte)
   }
 }
