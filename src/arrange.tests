@@ -8,7 +8,8 @@ fn arranged(objects: Str, size: Size, trace_text: Str, pointers: [(Int, Int)] = 
   (contents, layout) = map_file.parse("image base 0x1000 page 64\n{objects}", size)
   original = Image(contents, layout, bytes)
   fleet = traces.parse(trace_text, contents)
-  arrange(contents, original, Workload(original.links, fleet))
+  likely = traces.writes_of(contents.likely, contents)
+  arrange(contents, original, Workload(original.links, fleet, likely))
 }
 
 // Objects o0, o1 and so on, one after another, each followed by the lines in `fields`.
@@ -89,4 +90,36 @@ test "a large object slides so that its written bytes share a page" {
 test "large objects that are wholly written stay close together" {
   outcome = arranged(row_of(16, 72), 1152, worker("web 100", numbers(8).map(i => 2 * i), "0 72"))
   expect outcome.proposed.per_worker == [9] and outcome.proposed.shared == 18
+}
+
+test "a large object slides so that its likely bytes share a page" {
+  outcome = arranged(row_of(4, 256, "likely 40 size 60"), 1024, "worker web 100")
+  expect outcome.original.worst?.likely == 8 and outcome.proposed.worst?.likely == 4
+}
+
+test "a likely mark doesn't free a field that a pointer leads into" {
+  objects = row_of(4, 64, "movable 8 size 8 align 8\nlikely 8 size 8") + "pointer 16"
+  outcome = arranged(objects, 256, "worker web 100 no-fixes", [(208, 9)])
+  expect outcome.proposed.worst?.likely == 2
+}
+
+test "a better worst case doesn't replace the original" {
+  outcome =
+    arranged(row_of(8, 64, "movable 0 size 8 align 8\nlikely 0 size 8"), 512, "worker web 100")
+  expect outcome.original.worst?.total == 808 and outcome.proposed.worst?.total == 109
+  expect outcome.replacement is none
+}
+
+test "a worse worst case doesn't keep the original" {
+  // The likely bytes of the first two objects share a page only while they're back to back.
+  objects = """
+    object second at 96 size 64 align 8
+      likely 0 size 1
+    object first at 32 size 64 align 8
+      likely 63 size 1
+    object far at 1000 size 8 align 8
+    """
+  outcome = arranged(objects, 1008, "worker web 100")
+  expect outcome.original.worst?.total == 116 and outcome.proposed.worst?.total == 203
+  expect outcome.replacement is not none
 }

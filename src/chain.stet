@@ -19,7 +19,10 @@ data Attempt {
 
 pub data Chain {
   starts: List<(Size, Size)>,  // Each block's index and start, in order of position.
-  private_pages: i128,         // An estimate, which takes small pieces to be wholly written.
+
+  // An estimate, which includes any worst case. It takes small pieces to be wholly written, and
+  // counts a large piece's likely bytes apart from its other writes.
+  private_pages: i128,
 }
 
 // Each block is aligned, and ends before any later one starts.
@@ -89,8 +92,8 @@ fn Attempt.followed_by(
   var next = Attempt { ..self, end, open: if end_page == open_page { @open } else { 0 } }
   for span in block.spans {
     (first, last) = ((start + span.start) / page_size, (start + span.end - 1) / page_size)
-    next.private_pages += i128(teams.workers(span.writers)) * (last - first + 1)
-    if first == open_page { next.private_pages -= teams.workers(span.writers & @open) }
+    next.private_pages += teams.added_cost(span.writers, if first == open_page { @open } else { 0 })
+    next.private_pages += i128(teams.cost(span.writers)) * (last - first)
     if last == end_page { next.open |= span.writers }
   }
 

@@ -405,6 +405,101 @@ test "both commands refuse likely bytes that overlap" with scenarios {
   })
 }
 
+// Objects a, b, c and so on, each of them filled with its name. `marks` has each one's other lines.
+fn with_letters(size: Int, marks: [Str], samples: Str, scene: fn()) {
+  var map = "image base 0x1000 page 64\n", bytes = List<u8>()
+  for i, lines in marks {
+    letter = u8(97 + i)
+    map.add("object {Char(letter)} at {bytes.size} size {size} align {size}\n{lines}")
+    bytes.grow_by(size, letter)
+  }
+
+  with_heap(map, bytes, () => {
+    write_file("web.trace", samples)
+    scene()
+  })
+}
+
+// Each of four objects has a likely count. The samples write two of them, and held.trace the
+// others.
+fn with_counts(scene: fn()) {
+  count = "  movable 0 size 8 align 8\n  likely 0 size 8\n"
+  with_letters(64, [count; 4], "worker web 10\nwrite a 0 8\nwrite b 0 8\n", () => {
+    write_file("held.trace", "worker web 10\nwrite c 0 8\nwrite d 0 8\n")
+    scene()
+  })
+}
+
+test "likely fields are separated though no sample writes them, and the new map keeps the marks"
+    with scenarios {
+  with_counts(() => {
+    expect run_command("arrange heap web.trace --out new") == CommandResult {
+      stdout: """
+                                   workers  original  proposed
+        pages with pointer fixes                   0         0
+        private pages of each web       10         2         1
+        private pages in all            10        20        10
+        shared pages                               4         5
+        total pages                               24        15
+        private memory                       1.3 KiB     640 B
+        total memory                         1.5 KiB     960 B
+        pages with likely writes                   4         1
+        worst case of each web          10         4         1
+        worst total pages                         44        15
+
+        Rearranged the image, with 4 fields separated. It saves 576 B (37.5%).
+
+        """,
+    }
+
+    expect run_command("replay new held.trace") == CommandResult {
+      stdout: """
+                                   workers  image
+        pages with pointer fixes                0
+        private pages of each web       10      1
+        private pages in all            10     10
+        shared pages                            5
+        total pages                            15
+        private memory                      640 B
+        total memory                        960 B
+        pages with likely writes                1
+        worst case of each web          10      1
+        worst total pages                      15
+
+        """,
+    }
+  })
+}
+
+test "objects whose likely bytes can't leave are gathered" with scenarios {
+  mark = "  likely 8 size 4\n"
+  with_letters(
+    32,
+    ["", "", "", "", mark, "", mark, ""],
+    "worker web 10\nwrite a 0 4\nwrite c 0 4\n",
+    () => {
+      expect run_command("arrange heap web.trace --out new") == CommandResult {
+        stdout: """
+                                     workers  original  proposed
+          pages with pointer fixes                   0         0
+          private pages of each web       10         2         1
+          private pages in all            10        20        10
+          shared pages                               4         4
+          total pages                               24        14
+          private memory                       1.3 KiB     640 B
+          total memory                         1.5 KiB     896 B
+          pages with likely writes                   2         1
+          worst case of each web          10         4         2
+          worst total pages                         44        24
+
+          Rearranged the image, with 0 fields separated. It saves 640 B (41.6%).
+
+          """,
+      }
+    },
+  )
+}
+
 // The program runs in group 0.
 fn set_permissions(path: Path, mode: Int, group: Int = 0) {
   scenarios.main_host().edit_disk((edit disk) => {

@@ -37,7 +37,7 @@ pub fn nearest_first(sorted: [Block], teams: Teams, page_size: PageSize) -> List
       window.push((sorted[next].writers, next))
     }
 
-    nearest = window.find_min_by(((writers, _)) => teams.workers(writers ^ page_writers))
+    nearest = window.find_min_by(((writers, _)) => teams.distance(writers, page_writers))
     (writers, index) = window.remove(nearest else panic("a block is left"))
     order.push(index)
     page_used += sorted[index].size

@@ -6,7 +6,7 @@ import ./chain { Chain }
 import ./image { Link, can_hold }
 import ./ordering
 import ./pool { Piece, Placed, Pool, has_place }
-import ./replay { Workload }
+import ./replay { Usage, Workload }
 import ./splitting
 import ./writers { Teams, Writers }
 
@@ -22,13 +22,16 @@ pub fn plan(contents: Catalog, links: [Link], workload: Workload) -> Layout {
 
   var trials = parallel.map(choices, separated => {
     layout = cluster(contents, workload, teams, writers_of_parts, separated)
-    (replay.measure(workload, layout, contents.page_size).total(), layout)
+    (cost(replay.measure(workload, layout, contents.page_size)), layout)
   })
 
   prove every trial in trials { can_hold(trial.1, contents, links) }
-  trials.sort_by(((total, _)) => total)
+  trials.sort_by(((pages, _)) => pages)
   trials.remove(0).1
 }
+
+// What the planner tries to make small.
+fn cost(usage: Usage) -> i128 { usage.total() + (usage.worst?.total else 0) }
 
 fn cluster(
   contents: Catalog,

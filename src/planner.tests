@@ -18,14 +18,20 @@ fn random_shape(edit rng: random.Rng) -> (Int, Int, Str) {
 }
 
 // Each object is in a module, and each kind of worker writes the objects of some modules.
-fn made_up_heap(object_count: Int, trace_count: Int, page_size: Int) -> (Catalog, Workload) {
+// `marks` has more lines for every object.
+fn made_up_heap(
+  object_count: Int,
+  trace_count: Int,
+  page_size: Int,
+  marks: Str = "",
+) -> (Catalog, Workload) {
   var rng = random.new(1), map = "image base 0x100000 page {page_size}\n", end = 0
   var by_module = List<Text>.filled(module_count, "")
   for i in 0..object_count {
     (size, align, fields) = random_shape(edit rng)
     start = end.round_up(align)
     end = start + size
-    map.add("object o{i} at {start} size {size} align {align}\n{fields}")
+    map.add("object o{i} at {start} size {size} align {align}\n{fields}{marks}")
     by_module[rng.below(module_count)].add(
       if size >= 5000 {
         "write o{i} {size / 3} 3000\nwrite o{i} {size - 8} 8\n"
@@ -43,8 +49,13 @@ fn made_up_heap(object_count: Int, trace_count: Int, page_size: Int) -> (Catalog
     }
   }
 
-  (contents, _) = map_file.parse(map, end)
-  workload = Workload([], traces.parse(trace_text, contents))
+  parsed(map, end, trace_text)
+}
+
+fn parsed(map: Str, size: Size, trace_text: Str) -> (Catalog, Workload) {
+  (contents, _) = map_file.parse(map, size)
+  likely = traces.writes_of(contents.likely, contents)
+  workload = Workload([], traces.parse(trace_text, contents), likely)
   (contents, workload)
 }
 
@@ -63,6 +74,41 @@ test planned_pages {
   3000, 40, 512    => 55_917
   1500, 100, 4096  => 12_489
   38_000, 40, 4096 => 271_220
+}
+
+// The total pages plus the worst total pages, if each object's first 4 bytes are likely.
+fn planned_sum(object_count: Int, trace_count: Int, page_size: Int) -> i128 {
+  (contents, workload) = made_up_heap(object_count, trace_count, page_size, "likely 0 size 4\n")
+  usage = replay.measure(workload, plan(contents, [], workload), contents.page_size)
+  usage.total() + (usage.worst else panic("some bytes are likely")).total
+}
+
+// These were measured too.
+test planned_sum {
+  3000, 4, 4096    => 22_829
+  3000, 40, 512    => 185_493
+  1500, 100, 4096  => 42_609
+  38_000, 40, 4096 => 1_179_589
+}
+
+test "40,000 likely counts end up on 83 pages at most, whichever of them the samples write" {
+  var rng = random.new(1), map = "image base 0x100000 page 4096\n", trace_text = ""
+  for i in 0..40_000 {
+    map.add("object o{i} at {i * 160} size 160 align 8\n")
+    map.add("movable 0 size 8 align 8\nlikely 0 size 8\n")
+  }
+
+  one_in = each(2, 20, 500)
+  for kind, workers in [300, 150, 40, 10] {
+    trace_text.add("worker k{kind} {workers} no-fixes\n")
+    for i in 0..40_000 {
+      if rng.below(one_in) == 0 { trace_text.add("write o{i} 0 8\n") }
+    }
+  }
+
+  (contents, workload) = parsed(map, 40_000 * 160, trace_text)
+  usage = replay.measure(workload, plan(contents, [], workload), contents.page_size)
+  expect usage.worst is some(worst) and worst.likely <= 83
 }
 
 test "a field stays if separating it only adds a shared page" {

@@ -32,6 +32,10 @@ pub fn of_large_pieces(
     if trace.fixes_pointers and fixers.add(teams.of_trace[i]) { writes.extend(fixes) }
   }
 
+  if teams.likely != 0 {
+    by_team[teams.likely] = in_large_pieces(workload.likely, contents, separated, is_in_large)
+  }
+
   var by_piece = Map<PartId, List<Span>>()
   for (team, writes) in take by_team.into_list() {
     for write in merged(writes, contents.page_size) {
@@ -84,8 +88,8 @@ pub fn best_phase(spans: [Span], align: PageSize, teams: Teams, page_size: PageS
   // and loses one when its first byte does.
   var changes = List<(Int, Int)>()
   for span in spans {
-    workers = teams.workers(span.writers)
-    for (byte, change) in [(span.end - 1, workers), (Int(span.start), -workers)] {
+    page_cost = teams.cost(span.writers)
+    for (byte, change) in [(span.end - 1, page_cost), (Int(span.start), -page_cost)] {
       phase = (page_size - byte % page_size).round_up(align)
       if phase < page_size { changes.push((phase, change)) }
     }

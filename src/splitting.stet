@@ -78,9 +78,9 @@ fn rejoin_fields(
     everyone |= writers
 
     // A separated field leaves a hole, so the shared image grows too.
-    apart = i128(contents.parts[id].size) * (teams.workers(writers) + 1)
-    added = if is_large { writers } else { writers & ~body }
-    together = i128(min(size, contents.page_size)) * teams.workers(added)
+    apart = i128(contents.parts[id].size) * (teams.cost(writers) + teams.shared_cost())
+    added = if is_large { teams.cost(writers) } else { teams.added_cost(writers, body) }
+    together = i128(min(size, contents.page_size)) * added
     if together <= apart {
       separated[id] = false
       body |= writers
@@ -90,7 +90,7 @@ fn rejoin_fields(
   }
 
   // Fields that each look worth separating may not be, if there's little left without them.
-  if not is_large and i128(size) * teams.workers(everyone & ~body) <= cost_apart {
+  if not is_large and i128(size) * teams.added_cost(everyone, body) <= cost_apart {
     separated[object + 1..fields_end].fill(false)
   }
 }

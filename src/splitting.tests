@@ -3,19 +3,20 @@ import ./replay { Workload }
 import ./traces
 
 // Whether each field of an object of this size is separated. It has fields at 0 and 8.
-fn choice(size: Int, trace_text: Str, links: [Link] = []) -> List<Bool> {
+fn choice(size: Int, trace_text: Str, links: [Link] = [], likely: Str = "") -> List<Bool> {
   (contents, _) = map_file.parse(
     """
       image base 64 page 64
       object a at 0 size {size} align 8
         movable 0 size 8 align 8
         movable 8 size 8 align 8
+        {likely}
       """,
     size,
   )
 
   fleet = traces.parse(trace_text, contents)
-  workload = Workload([], fleet)
+  workload = Workload([], fleet, traces.writes_of(contents.likely, contents))
   teams = Teams(workload)
   copy choose(contents, links, teams, teams.writers_of_parts(workload, 3))[1..]
 }
@@ -53,4 +54,20 @@ test "a pointer into a field pins it, but a pointer to the object doesn't" {
     link = Link { holder: 0, offset: 16, target: 0, target_offset, is_end }
     expect choice(480, "worker web 100\nwrite a 0 16", [link]) == expected
   }
+}
+
+test "a field with likely bytes leaves, unless the rest of its object has some too" {
+  expect choice(48, "worker web 100", likely: "likely 9 size 1") == [false, true]
+  expect choice(48, "worker web 100", likely: "likely 9 size 8") == [false, false]
+  expect choice(48, "worker web 0", likely: "likely 9 size 1") == [false, false]
+}
+
+test "a likely field stays if every worker changes the rest anyway" {
+  samples = "worker web 100\nwrite a 40 1"
+  expect choice(48, samples, likely: "likely 0 size 8") == [false, false]
+  expect choice(48, "{samples}\nworker mail 100", likely: "likely 0 size 8") == [true, false]
+}
+
+test "a written field still leaves an object that's likely as a whole" {
+  expect choice(48, "worker web 100\nwrite a 0 8", likely: "likely 0 size 48") == [true, false]
 }

@@ -28,3 +28,22 @@ test "every worker is in one team, however many traces there are" {
   expect teams.of_trace.is_sorted()
   expect teams.workers(teams.of_trace[count - 1]) == count
 }
+
+test "the likely bytes have a team of their own, however many traces there are" {
+  count = each(1, 62, 63, 64, 65, 200)
+  fleet =
+    List.filled_by(count, i => Trace { name: "{i}", workers: u32(i + 1), fixes_pointers: true })
+  teams = Teams(Workload([], fleet, writes_to([0])))
+  expect teams.of_trace.all(team => 0 < team < teams.likely)
+  expect Set.of(teams.of_trace).size == min(count, 63)
+  expect teams.cost(teams.likely) == count * (count + 1) / 2
+  expect teams.cost(u64.max_value()) == count * (count + 1)
+}
+
+test "a distance is what each set adds to the other" (a: u8, b: u8, has_likely: Bool) {
+  fleet = List.filled_by(7, i => Trace { name: "{i}", workers: u32(3 << i), fixes_pointers: true })
+  teams = Teams(Workload([], fleet, writes_to(if has_likely { [0] } else { [] })))
+  (these, those) = (u64(a) << 56, u64(b) << 56)
+  expect teams.distance(these, those)
+    == teams.added_cost(these, those) + teams.added_cost(those, these)
+}
