@@ -1,54 +1,99 @@
 // Decides between the original arrangement and a new one.
-import ./catalog { Catalog }
+import ./catalog { Catalog, Layout }
 import ./image { Image }
 import ./planner
 import ./replay { Usage, Workload, measure }
 import ./rewrite
 import ./rules
 
+// What one fleet needs with each layout.
+pub data Comparison { original: Usage, proposed: Usage }
+
 pub data Outcome {
-  original: Usage,
-  proposed: Usage,
-  replacement: Image?,  // It's none if the original is kept.
+  sampled: Comparison,
+  checked: Comparison?,  // It's none if there are no check traces.
+  replacement: Image?,   // It's none if the original is kept.
 }
 
-pub fn arrange(contents: Catalog, original: Image, workload: Workload) -> Outcome {
-  proved require original.is_of(contents) and workload.is_for(contents, original)
-  claim result.original == measure(workload, original.layout, contents.page_size)
-  claim rules.is_exact(result.original, contents, original, workload.traces, original.layout)
+// The worst case plays no part in this.
+pub fn Comparison.is_saving(self) -> Bool { @proposed.total() < @original.total() }
 
-  // The proposal is the planner's, and it's counted exactly even if it isn't chosen.
-  claim rules.is_exact(
-    result.proposed,
+pub fn arrange(
+  contents: Catalog,
+  original: Image,
+  samples: Workload,
+  checks: Workload?,
+) -> Outcome {
+  proved require original.is_of(contents) and samples.is_for(contents, original)
+  proved require if checks is some(unseen) { unseen.is_for(contents, original) }
+
+  // The proposal is the planner's, which never sees the check traces. It's counted exactly, for
+  // both fleets, even if it isn't chosen.
+  claim result.sampled.is_exact(
     contents,
     original,
-    workload.traces,
-    planner.plan(contents, original.links, workload),
+    samples,
+    planner.plan(contents, original.links, samples),
   )
+  claim match checks {
+    some(unseen) => result.checked is some(checked)
+      and checked.is_exact(
+        contents,
+        original,
+        unseen,
+        planner.plan(contents, original.links, samples),
+      )
+    none => result.checked is none
+  }
 
-  // The original is kept unless the proposal uses less memory, in shared and private pages
-  // together.
+  // The original is kept unless the proposal uses less memory for each fleet, in shared and private
+  // pages together.
   claim (result.replacement is not none)
-    == (result.proposed.shared + result.proposed.private
-      < result.original.shared + result.original.private)
+    == (result.sampled.has_fewer_pages()
+      and if result.checked is some(checked) { checked.has_fewer_pages() })
 
-  // The proposal's counts are those of the image that's handed over, which has the same objects.
+  // The image that's handed over is that proposal, and has the same objects.
   claim if result.replacement is some(moved) {
-    result.proposed == measure(workload, moved.layout, contents.page_size)
-      and rules.is_exact(result.proposed, contents, original, workload.traces, moved.layout)
+    moved.layout == planner.plan(contents, original.links, samples)
       and moved.is_of(contents)
       and moved.links == original.links
       and rules.keeps_all(contents, original, moved.layout, moved.bytes)
   }
 
-  layout = planner.plan(contents, original.links, workload)
-  before = measure(workload, original.layout, contents.page_size)
-  after = measure(workload, layout, contents.page_size)
-  replacement = if after.total() < before.total() {
+  layout = planner.plan(contents, original.links, samples)
+  sampled = compare(contents, original, samples, layout)
+  checked = checks.map(unseen => compare(contents, original, unseen, layout))
+  replacement = if sampled.is_saving() and (checked?.is_saving() else true) {
     rewrite.rearranged(contents, original, layout)
   } else {
     none
   }
 
-  Outcome { original: before, proposed: after, replacement }
+  Outcome { sampled, checked, replacement }
+}
+
+fn compare(contents: Catalog, original: Image, workload: Workload, layout: Layout) -> Comparison {
+  proved require original.is_of(contents) and workload.is_for(contents, original)
+  claim result.is_exact(contents, original, workload, layout)
+
+  Comparison {
+    original: measure(workload, original.layout, contents.page_size),
+    proposed: measure(workload, layout, contents.page_size),
+  }
+}
+
+// Whether it has this fleet's exact counts, for the original and for this layout.
+pub spec fn Comparison.is_exact(
+  self,
+  contents: Catalog,
+  original: Image,
+  workload: Workload,
+  layout: Layout,
+) -> Bool {
+  rules.is_exact(@original, contents, original, workload.traces, original.layout)
+    and rules.is_exact(@proposed, contents, original, workload.traces, layout)
+}
+
+pub spec fn Comparison.has_fewer_pages(self) -> Bool {
+  @proposed.shared + @proposed.private < @original.shared + @original.private
 }

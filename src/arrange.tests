@@ -9,7 +9,7 @@ fn arranged(objects: Str, size: Size, trace_text: Str, pointers: [(Int, Int)] = 
   original = Image(contents, layout, bytes)
   fleet = traces.parse(trace_text, contents)
   likely = traces.writes_of(contents.likely, contents)
-  arrange(contents, original, Workload(original.links, fleet, likely))
+  arrange(contents, original, Workload(original.links, fleet, likely), none)
 }
 
 // Objects o0, o1 and so on, one after another, each followed by the lines in `fields`.
@@ -24,14 +24,14 @@ fn worker(header: Str, objects: [Int], span: Str = "0 1") -> Text {
 test "each kind of worker ends up with just the pages that its objects fill" {
   fleet = worker("web 100", [0, 4, 8, 12]) + worker("mail 10", [1, 5, 9, 13])
   outcome = arranged(row_of(16, 16), 256, fleet)
-  expect outcome.original.per_worker == [4, 4]
-  expect outcome.proposed == Usage { shared: 4, fixed: 0, per_worker: [1, 1], private: 110 }
+  expect outcome.sampled.original.per_worker == [4, 4]
+  expect outcome.sampled.proposed == Usage { shared: 4, fixed: 0, per_worker: [1, 1], private: 110 }
   expect outcome.replacement is not none
 }
 
 test "what two kinds both write goes between what each writes alone" {
   fleet = worker("web 100", [0, 4, 8, 12]) + worker("mail 10", [0, 4, 9, 13, 1, 5])
-  expect arranged(row_of(16, 16), 256, fleet).proposed.per_worker == [1, 2]
+  expect arranged(row_of(16, 16), 256, fleet).sampled.proposed.per_worker == [1, 2]
 }
 
 test "pointers that need fixing are gathered, and null ones aren't" {
@@ -41,19 +41,19 @@ test "pointers that need fixing are gathered, and null ones aren't" {
     (136, 3),
     (200, 192),
   ])
-  expect outcome.original.fixed == 4 and outcome.proposed.fixed == 1
+  expect outcome.sampled.original.fixed == 4 and outcome.sampled.proposed.fixed == 1
 }
 
 test "a tie keeps the original" {
   outcome = arranged(row_of(8, 16), 128, worker("web 100", [4, 7]))
-  expect outcome.proposed == outcome.original and outcome.replacement is none
+  expect outcome.sampled.proposed == outcome.sampled.original and outcome.replacement is none
 }
 
 test "a better original is kept" {
   // The original has both writes on one page. The planner takes small objects to be wholly written.
   objects = "object second at 56 size 56 align 8\nobject first at 0 size 56 align 8"
   outcome = arranged(objects, 112, "worker web 5\nwrite first 55 1\nwrite second 0 1")
-  expect outcome.original.total() == 7 and outcome.proposed.total() == 12
+  expect outcome.sampled.original.total() == 7 and outcome.sampled.proposed.total() == 12
   expect outcome.replacement is none
 }
 
@@ -67,46 +67,47 @@ fn numbers(count: Int) -> List<Int> { List.filled_by(count, i => i) }
 test "counters leave objects that are otherwise only read" {
   outcome =
     arranged(row_of(16, 64, "movable 0 size 4 align 4"), 1024, worker("web 100", numbers(16)))
-  expect outcome.proposed == Usage { shared: 17, fixed: 0, per_worker: [1], private: 100 }
+  expect outcome.sampled.proposed == Usage { shared: 17, fixed: 0, per_worker: [1], private: 100 }
 }
 
 test "counters stay if they aren't movable" {
   outcome =
     arranged(row_of(16, 64, "movable 4 size 4 align 4"), 1024, worker("web 100", numbers(16)))
-  expect outcome.proposed.per_worker == [16] and outcome.replacement is none
+  expect outcome.sampled.proposed.per_worker == [16] and outcome.replacement is none
 }
 
 test "movable pointers are gathered for their fixes" {
   objects = row_of(8, 64, "pointer 8\nmovable 8 size 8 align 8")
   outcome = arranged(objects, 512, "worker web 9", numbers(8).map(i => (i * 64 + 8, i * 64)))
-  expect outcome.original.fixed == 8 and outcome.proposed.fixed == 1
+  expect outcome.sampled.original.fixed == 8 and outcome.sampled.proposed.fixed == 1
 }
 
 test "a large object slides so that its written bytes share a page" {
   outcome = arranged(row_of(4, 256), 1024, worker("web 100", numbers(4), "40 60"))
-  expect outcome.original.per_worker == [8] and outcome.proposed.per_worker == [4]
+  expect outcome.sampled.original.per_worker == [8] and outcome.sampled.proposed.per_worker == [4]
 }
 
 test "large objects that are wholly written stay close together" {
   outcome = arranged(row_of(16, 72), 1152, worker("web 100", numbers(8).map(i => 2 * i), "0 72"))
-  expect outcome.proposed.per_worker == [9] and outcome.proposed.shared == 18
+  expect outcome.sampled.proposed.per_worker == [9] and outcome.sampled.proposed.shared == 18
 }
 
 test "a large object slides so that its likely bytes share a page" {
   outcome = arranged(row_of(4, 256, "likely 40 size 60"), 1024, "worker web 100")
-  expect outcome.original.worst?.likely == 8 and outcome.proposed.worst?.likely == 4
+  expect outcome.sampled.original.worst?.likely == 8 and outcome.sampled.proposed.worst?.likely == 4
 }
 
 test "a likely mark doesn't free a field that a pointer leads into" {
   objects = row_of(4, 64, "movable 8 size 8 align 8\nlikely 8 size 8") + "pointer 16"
   outcome = arranged(objects, 256, "worker web 100 no-fixes", [(208, 9)])
-  expect outcome.proposed.worst?.likely == 2
+  expect outcome.sampled.proposed.worst?.likely == 2
 }
 
 test "a better worst case doesn't replace the original" {
   outcome =
     arranged(row_of(8, 64, "movable 0 size 8 align 8\nlikely 0 size 8"), 512, "worker web 100")
-  expect outcome.original.worst?.total == 808 and outcome.proposed.worst?.total == 109
+  expect outcome.sampled.original.worst?.total == 808
+    and outcome.sampled.proposed.worst?.total == 109
   expect outcome.replacement is none
 }
 
@@ -120,6 +121,7 @@ test "a worse worst case doesn't keep the original" {
     object far at 1000 size 8 align 8
     """
   outcome = arranged(objects, 1008, "worker web 100")
-  expect outcome.original.worst?.total == 116 and outcome.proposed.worst?.total == 203
+  expect outcome.sampled.original.worst?.total == 116
+    and outcome.sampled.proposed.worst?.total == 203
   expect outcome.replacement is not none
 }

@@ -7,11 +7,11 @@ import parallel
 import system
 import unix { FileInfo, Process }
 import ./access { Permissions }
-import ./arrange
+import ./arrange { Comparison, Outcome }
 import ./catalog { Catalog, Layout, Pointer }
 import ./image { Image }
 import ./map_file
-import ./replay { Usage, Workload }
+import ./replay { Workload }
 import ./report
 import ./rules
 import ./traces { Trace }
@@ -32,25 +32,34 @@ claim never uses files except [files.read, save_image]
 // that holds image.bin and image.map.
 type Command =
   // write an image that needs less memory
-  | arrange(image: cli.File, traces: TraceFiles, Destination)
+  | arrange(image: cli.File, traces: TraceFiles, ArrangeOptions)
   | replay(image: cli.File, traces: TraceFiles)  // count the pages that the workers need
 
 type TraceFiles = List<cli.File> where it.size > 0
 
-data Destination {
-  out: cli.File,  // the folder to create
+data ArrangeOptions {
+  out: cli.File,           // the folder to create
+  checks: List<cli.File>,  // traces that judge the proposal, but don't shape it
 }
 
 Command is cli.Cli
-Destination is cli.Cli { out as "-o --out FOLDER" }
+ArrangeOptions is cli.Cli { out as "-o --out FOLDER", checks as "--check FILE" }
 
 // The ways that a run can fail. Each one holds the message for the user.
 type Failure = bad_input(Text) | read_failed(Text) | write_failed(Text)
 
-data Input { map_text: List<u8>, contents: Catalog, image: Image, workload: Workload }
+data Input {
+  map_text: List<u8>,
+  contents: Catalog,
+  image: Image,
+  workload: Workload,
+  checks: Workload?,
+}
 
 spec fn Input.is_sound(self) -> Bool {
-  @image.is_of(@contents) and @workload.is_for(@contents, @image)
+  @image.is_of(@contents)
+    and @workload.is_for(@contents, @image)
+    and if @checks is some(unseen) { unseen.is_for(@contents, @image) }
 }
 
 spec fn Input.is_original(self, map_text: [u8], bytes: [u8]) -> Bool {
@@ -58,28 +67,37 @@ spec fn Input.is_original(self, map_text: [u8], bytes: [u8]) -> Bool {
 }
 
 // The map lists the same objects, and with the bytes it keeps rules 1 to 4 and 8 in less total
-// memory. It's a sound image too, so no field that a pointer leads into has left its object.
+// memory, for both fleets. It's a sound image too, so no field that a pointer leads into has left
+// its object.
 spec fn Input.is_improved_by(self, map_text: [u8], bytes: [u8]) -> Bool {
   opaque
-  any layout: Layout, before: Usage, after: Usage {
+  any layout: Layout {
     map_file.is_map(map_text, @contents, layout)
       and image.is_image(@contents, layout, bytes, @image.links)
       and rules.keeps_all(@contents, @image, layout, bytes)
-      and rules.is_exact(before, @contents, @image, @workload.traces, @image.layout)
-      and rules.is_exact(after, @contents, @image, @workload.traces, layout)
-      and after.shared + after.private < before.shared + before.private
+      and @needs_less(@workload, layout)
+      and if @checks is some(unseen) { @needs_less(unseen, layout) }
   }
 }
 
-proof fn is_improvement(input: Input, map_text: [u8], moved: Image, before: Usage, after: Usage) {
+spec fn Input.needs_less(self, workload: Workload, layout: Layout) -> Bool {
+  any counts: Comparison {
+    counts.is_exact(@contents, @image, workload, layout) and counts.has_fewer_pages()
+  }
+}
+
+proof fn is_improvement(input: Input, map_text: [u8], moved: Image, outcome: Outcome) {
   require map_file.is_map(map_text, input.contents, moved.layout)
   require moved.is_of(input.contents) and moved.links == input.image.links
   require rules.keeps_all(input.contents, input.image, moved.layout, moved.bytes)
-  require rules.is_exact(
-    before, input.contents, input.image, input.workload.traces, input.image.layout,
-  )
-  require rules.is_exact(after, input.contents, input.image, input.workload.traces, moved.layout)
-  require after.shared + after.private < before.shared + before.private
+  require outcome.sampled.is_exact(input.contents, input.image, input.workload, moved.layout)
+  require outcome.sampled.has_fewer_pages()
+  require if input.checks is some(unseen) {
+    outcome.checked is some(checked)
+      and checked.is_exact(input.contents, input.image, unseen, moved.layout)
+      and checked.has_fewer_pages()
+  }
+
   claim input.is_improved_by(map_text, moved.bytes)
 }
 
@@ -91,8 +109,10 @@ fn read_whole(path: Path) -> List<u8> {
   io.read(path) catch e { fail Failure.read_failed("{e}") }
 }
 
-fn read_input(folder: Path, trace_files: [cli.File]) -> Input {
-  claim if succeeds { result.is_sound() }
+fn read_input(folder: Path, trace_files: [cli.File], check_files: [cli.File]) -> Input {
+  claim if succeeds {
+    result.is_sound() and (result.checks is none) == check_files.is_empty()
+  }
 
   // The original is what the folder's two files held, and what its map says.
   claim if succeeds {
@@ -112,9 +132,22 @@ fn read_input(folder: Path, trace_files: [cli.File]) -> Input {
 
   original = Image(contents, layout, bytes) catch e { fail mistake_in("{folder}", e) }
 
-  fleet = read_traces(trace_files, contents)
-  workload = Workload(original.links, fleet, traces.writes_of(contents.likely, contents))
-  Input { map_text, contents, image: original, workload }
+  workload = read_workload(trace_files, contents, original)
+  checks = if check_files.is_empty() {
+    none
+  } else {
+    read_workload(check_files, contents, original)
+  }
+
+  Input { map_text, contents, image: original, workload, checks }
+}
+
+fn read_workload(files: [cli.File], contents: Catalog, original: Image) -> Workload {
+  proved require contents.is_sound()
+  claim if succeeds { result.is_for(contents, original) }
+
+  fleet = read_traces(files, contents)
+  Workload(original.links, fleet, traces.writes_of(contents.likely, contents))
 }
 
 // Looking up names is the slowest part of a run, so the files are parsed on all cores.
@@ -172,7 +205,7 @@ fn run_replay(input: Input) {
   print(report.usage_table(input.workload.traces, input.contents.page_size, [("image", usage)]))
 }
 
-fn run_arrange(folder: Path, trace_files: [cli.File], out: Path) {
+fn run_arrange(folder: Path, trace_files: [cli.File], check_files: [cli.File], out: Path) {
   // An improvement is never thrown away.
   claim before save_image(_, _, _, bytes) {
     last arrange.arrange returned chosen
@@ -180,27 +213,30 @@ fn run_arrange(folder: Path, trace_files: [cli.File], out: Path) {
   }
 
   // The report is of that same choice, which was made for the whole input.
-  claim before arrange.arrange(contents, original, workload) {
+  claim before arrange.arrange(contents, original, workload, checks) {
     last read_input returned input
       and identical(contents, input.contents)
       and identical(original, input.image)
       and identical(workload, input.workload)
+      and identical(checks, input.checks)
   }
 
-  claim before report.comparison(_, fleet, shown) {
+  claim before report.comparison(_, fleet, checks, shown) {
     (last arrange.arrange returned chosen and identical(shown, chosen))
-      and (last read_input returned input and identical(fleet, input.workload.traces))
+      and (last read_input returned input
+        and identical(fleet, input.workload.traces)
+        and identical(checks, input.checks))
   }
 
-  input = read_input(folder, trace_files)
+  input = read_input(folder, trace_files, check_files)
   group = group_of_new(out) catch e { fail cannot_create(out, "{e.reason}") }
   mode = file_mode(folder, group) catch e { fail Failure.read_failed("{e}") }
-  outcome = arrange.arrange(input.contents, input.image, input.workload)
+  outcome = arrange.arrange(input.contents, input.image, input.workload, input.checks)
   if outcome.replacement is some(moved) {
     map_text = map_file.format(input.contents, moved.layout)
 
-    // The new layout and the two replays are what show that it's an improvement.
-    proof is_improvement(input, map_text, moved, outcome.original, outcome.proposed)
+    // The new layout and the replays are what show that it's an improvement.
+    proof is_improvement(input, map_text, moved, outcome)
     save_image(out, mode, map_text, moved.bytes)
     warn_of_strays(input.image.stray_bytes(input.contents))
     warn_of_ends(input.contents, input.image.doubtful_ends(input.contents))
@@ -208,7 +244,7 @@ fn run_arrange(folder: Path, trace_files: [cli.File], out: Path) {
     save_image(out, mode, input.map_text, input.image.bytes)
   }
 
-  print(report.comparison(input.contents, input.workload.traces, outcome))
+  print(report.comparison(input.contents, input.workload.traces, input.checks, outcome))
 }
 
 // They're usually just dirty padding, but the map may have missed an object.
@@ -279,8 +315,9 @@ fn save_image(out: Path, mode: Int, map_text: [u8], bytes: [u8]) {
 
 fn run(command: Command) {
   match command {
-    :arrange(folder, trace_files, to) => run_arrange(folder.path(), trace_files, to.out.path())
-    :replay(folder, trace_files) => run_replay(read_input(folder.path(), trace_files))
+    :arrange(folder, trace_files, options) =>
+      run_arrange(folder.path(), trace_files, options.checks, options.out.path())
+    :replay(folder, trace_files) => run_replay(read_input(folder.path(), trace_files, []))
   }
 }
 

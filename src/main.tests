@@ -500,6 +500,116 @@ test "objects whose likely bytes can't leave are gathered" with scenarios {
   )
 }
 
+test "check traces get a table of their own, and a line in the verdict" with scenarios {
+  with_counts(() => {
+    write_file("cron.trace", "worker cron 2\nwrite a 0 8\nwrite d 16 4\n")
+    command = "arrange heap web.trace --check held.trace --check cron.trace --out new"
+    expect run_command(command) == CommandResult {
+      stdout: """
+                                   workers  original  proposed
+        pages with pointer fixes                   0         0
+        private pages of each web       10         2         1
+        private pages in all            10        20        10
+        shared pages                               4         5
+        total pages                               24        15
+        private memory                       1.3 KiB     640 B
+        total memory                         1.5 KiB     960 B
+        pages with likely writes                   4         1
+        worst case of each web          10         4         1
+        worst total pages                         44        15
+
+        check traces                workers  original  proposed
+        pages with pointer fixes                    0         0
+        private pages of each web        10         2         1
+        private pages of each cron        2         2         2
+        private pages in all             12        24        14
+        shared pages                                4         5
+        total pages                                28        19
+        private memory                        1.5 KiB     896 B
+        total memory                          1.8 KiB   1.2 KiB
+
+        Rearranged the image, with 4 fields separated. It saves 576 B (37.5%).
+        On the check traces it saves 576 B (32.1%).
+
+        """,
+    }
+  })
+}
+
+fn with_four_objects(checks: Str, scene: fn()) {
+  with_letters(32, [""; 4], "worker web 10\nwrite a 0 4\nwrite c 0 4\n", () => {
+    write_file("held.trace", checks)
+    scene()
+  })
+}
+
+test "a tie on the check traces keeps the original" with scenarios {
+  checks = "worker web 10\nwrite a 0 4\nwrite b 0 4\nworker api 10\nwrite a 0 4\nwrite c 0 4\n"
+  with_four_objects(checks, () => {
+    expect run_command("arrange heap web.trace --check held.trace --out new") == CommandResult {
+      stdout: """
+                                   workers  original  proposed
+        pages with pointer fixes                   0         0
+        private pages of each web       10         2         1
+        private pages in all            10        20        10
+        shared pages                               2         2
+        total pages                               22        12
+        private memory                       1.3 KiB     640 B
+        total memory                         1.4 KiB     768 B
+
+        check traces               workers  original  proposed
+        pages with pointer fixes                   0         0
+        private pages of each web       10         1         2
+        private pages of each api       10         2         1
+        private pages in all            20        30        30
+        shared pages                               2         2
+        total pages                               32        32
+        private memory                       1.9 KiB   1.9 KiB
+        total memory                         2.0 KiB   2.0 KiB
+
+        Kept the original, as the proposal doesn't use less total memory on the check traces.
+
+        """,
+    }
+
+    expect image_in("new") == image_in("heap")
+  })
+}
+
+test "a proposal that loses on the samples gets the plain verdict, whatever the checks say"
+    with scenarios {
+  with_four_objects("worker web 10\nwrite a 0 4\nwrite {each("b", "c")} 0 4\n", () => {
+    write_file("web.trace", "worker web 10\nwrite a 0 4\n")
+    result = run_command("arrange heap web.trace --check held.trace --out new")
+    expect result.exit_code == 0 and result.stdout.contains("\n\ncheck traces ")
+    expect result.stdout.ends_with(
+      "\n\nKept the original, as the proposal doesn't use less total memory.\n"
+    )
+    expect image_in("new") == image_in("heap")
+  })
+}
+
+test "check traces are refused as the samples are, before anything is written" with scenarios {
+  cases: List<(Str, CommandResult)> = [
+    ("held.trace", failure(1, "held.trace: line 2: there's no object called ghost")),
+    ("web.trace --check web.trace", failure(1, "there are two traces for web")),
+    ("x", failure(2, "\"x\": no such file or folder")),
+  ]
+
+  (files, refusal) = cases[each(0..3)]
+  with_four_objects("worker web 10\nwrite ghost 0 4\n", () => {
+    expect run_command("arrange heap web.trace --check {files} --out new") == refusal
+    expect read_file("new/image.map") is none and read_file_bytes("new/image.bin") is none
+  })
+}
+
+test "replay takes no check traces" with scenarios {
+  with_counts(() => {
+    result = run_command("replay heap web.trace --check held.trace")
+    expect result.exit_code == 2 and result.stdout == ""
+  })
+}
+
 // The program runs in group 0.
 fn set_permissions(path: Path, mode: Int, group: Int = 0) {
   scenarios.main_host().edit_disk((edit disk) => {
@@ -692,4 +802,58 @@ test "some generated fields leave with two pointers, and some with one among oth
 
   expect fields.count(((pointers, _)) => pointers >= 2) >= 3
   expect fields.count(((pointers, size)) => pointers == 1 and size > 8) >= 3
+}
+
+// Arranges a generated image with and without check traces, and returns the verdict's first line
+// for the run that has them.
+fn expect_sound_check(seed: u32) -> Text {
+  world = model.generate(seed, 16 << (seed % 4))
+  unseen = world.with_other_workers(seed)
+  (map, bytes) = world.files()
+  var verdict = ""
+  with_heap(map, bytes, () => {
+    write_file("web.trace", world.trace_text())
+    write_file("held.trace", unseen.trace_text())
+    unchecked = run_command("arrange heap web.trace --out unchecked")
+    checked = run_command("arrange heap web.trace --check held.trace --out checked")
+    expect unchecked.exit_code == 0 and checked.exit_code == 0
+    [first, plain_verdict] = unchecked.stdout.split_text("\n\n").list() else panic("no table")
+    [same, second, last] = checked.stdout.split_text("\n\n").list() else panic("not two tables")
+    expect same == first and reported_worst(second, 1).is_empty()
+
+    before = unseen.pages(world.places(map), bytes.size)
+    expect reported(second, 2) == before
+    verdict = last.lines()[0]
+    if plain_verdict.starts_with("Kept") {
+      expect last == plain_verdict and image_in("checked") == image_in("heap")
+      return
+    }
+
+    (new_map, new_bytes) = image_in("unchecked")
+    after = unseen.pages(world.places(new_map), new_bytes.size)
+    expect reported(second, 1) == after
+    if after.1 < before.1 {
+      tenths = (before.1 - after.1) * 1000 / before.1
+      expect last.starts_with("{plain_verdict}On the check traces it saves ")
+      expect last.ends_with(" ({tenths / 10}.{tenths % 10}%).\n")
+      expect image_in("checked") == image_in("unchecked") and checked.stderr == unchecked.stderr
+    } else {
+      expect last.starts_with("Kept") and last.ends_with(" on the check traces.\n")
+      expect image_in("checked") == image_in("heap") and checked.stderr == ""
+    }
+  })
+
+  verdict
+}
+
+test "check traces can stop a proposal, but never change it" (seed: u32) with scenarios {
+  _ = expect_sound_check(seed)
+}
+
+test "generated check traces reach each verdict" with scenarios {
+  var verdicts = List<Text>()
+  for seed in 0..30 { verdicts.push(expect_sound_check(u32(seed))) }
+  for ending in ["%).", "total memory.", "check traces."] {
+    expect verdicts.count(verdict => verdict.ends_with(ending)) >= 2
+  }
 }

@@ -37,9 +37,25 @@ pub fn generate(seed: u32, page: Int) -> World {
     }
   }
 
+  kinds = random_kinds(edit rng, sizes)
+  for edit thing in things { make_arrays(edit rng, edit thing.links, sizes) }
+  if rng.below(2) == 0 {
+    for edit thing in things { mark_likely(edit rng, edit thing) }
+  }
+
+  World { page, things, kinds }
+}
+
+// The same objects, with another fleet whose kinds have the same names.
+pub fn World.with_other_workers(self, seed: u32) -> World {
+  var rng = random.new(~seed)
+  World { ..self, kinds: random_kinds(edit rng, @things.map(thing => thing.value.size)) }
+}
+
+fn random_kinds(edit rng: random.Rng, sizes: [Int]) -> List<Kind> {
   // Now and then there are more kinds than the planner has teams.
   kind_count = if rng.below(10) == 0 { 70 } else { 1 + rng.below(4) }
-  kinds = List.filled_by(kind_count, _ => {
+  List.filled_by(kind_count, _ => {
     written = List.filled_by(rng.below(12), _ => {
       thing = rng.below(sizes.size)
       offset = if rng.below(2) == 0 { 0 } else { rng.below(sizes[thing]) }
@@ -54,13 +70,6 @@ pub fn generate(seed: u32, page: Int) -> World {
 
     Kind { workers: [0, 1, 3, 200][rng.below(4)], fixes: rng.below(2) == 0, written }
   })
-
-  for edit thing in things { make_arrays(edit rng, edit thing.links, sizes) }
-  if rng.below(2) == 0 {
-    for edit thing in things { mark_likely(edit rng, edit thing) }
-  }
-
-  World { page, things, kinds }
 }
 
 // Marks nothing, or just the movable fields, or stretches that take no notice of fields or

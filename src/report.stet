@@ -1,31 +1,65 @@
 // The text that's printed for the user.
 import printf
 import unicode
-import ./arrange { Outcome }
+import ./arrange { Comparison, Outcome }
 import ./catalog { Catalog, PageSize }
-import ./replay { Usage, WorstCase }
+import ./replay { Usage, Workload, WorstCase }
 import ./traces { Trace }
 
-pub fn comparison(contents: Catalog, fleet: [Trace], outcome: Outcome) -> Text {
-  columns = [("original", outcome.original), ("proposed", outcome.proposed)]
-  "{usage_table(fleet, contents.page_size, columns)}\n{verdict(contents, outcome)}\n"
+pub fn comparison(contents: Catalog, fleet: [Trace], checks: Workload?, outcome: Outcome) -> Text {
+  var text = "{usage_table(fleet, contents.page_size, columns_of(outcome.sampled))}\n"
+  if checks is some(unseen) and outcome.checked is some(checked) {
+    rows = usage_rows("check traces", unseen.traces, contents.page_size, columns_of(checked))
+    text.add("{aligned(rows)}\n")
+  }
+
+  "{text}{verdict(contents, outcome)}\n"
+}
+
+fn columns_of(counts: Comparison) -> List<(Str, Usage)> {
+  [("original", counts.original), ("proposed", counts.proposed)]
 }
 
 fn verdict(contents: Catalog, outcome: Outcome) -> Text {
-  moved = outcome.replacement
-    else return "Kept the original, as the proposal doesn't use less total memory."
+  moved = outcome.replacement else {
+    stopped_by = if outcome.sampled.is_saving() { " on the check traces" } else { "" }
+    return "Kept the original, as the proposal doesn't use less total memory{stopped_by}."
+  }
 
   var separated = 0
   for id, part in contents.parts { separated += Int(moved.layout.is_separated(id, part)) }
-  saved = outcome.original.total() - outcome.proposed.total()
-  tenths = saved * 1000 / outcome.original.total()
-  saving = "{memory(saved, contents.page_size)} ({tenths / 10}.{tenths % 10}%)"
-  "Rearranged the image, with {separated.with_noun("field", "fields")} separated. It saves {saving}."
+  var text = "Rearranged the image, with {separated.with_noun("field", "fields")} separated."
+  text.add(" It saves {saving(outcome.sampled, contents.page_size)}.")
+  if outcome.checked is some(checked) {
+    text.add("\nOn the check traces it saves {saving(checked, contents.page_size)}.")
+  }
+
+  text
 }
 
-// A table with a titled column for each layout.
+fn saving(counts: Comparison, page_size: PageSize) -> Text {
+  saved = counts.original.total() - counts.proposed.total()
+  tenths = saved * 1000 / counts.original.total()
+  "{memory(saved, page_size)} ({tenths / 10}.{tenths % 10}%)"
+}
+
+// A table with a titled column for each layout, and any worst case at its foot.
 pub fn usage_table(fleet: [Trace], page_size: PageSize, columns: [(Str, Usage)]) -> Text {
-  var rows = [row("", "workers", columns.map(((title, _)) => copy title))].list()
+  cases = columns.filter_map(((_, usage)) => usage.worst)
+  aligned(usage_rows("", fleet, page_size, columns) + worst_rows(fleet, cases))
+}
+
+fn aligned(rows: [List<Text>]) -> Text {
+  unicode.format_table(rows, List.filled_by(rows[0].size, i => if i == 0 { :left } else { :right }))
+}
+
+fn usage_rows(
+  corner: Str,
+  fleet: [Trace],
+  page_size: PageSize,
+  columns: [(Str, Usage)],
+) -> List<List<Text>> {
+  var rows = [row(corner, "workers", columns.map(((title, _)) => copy title))].list()
   usages = columns.map(((_, usage)) => usage)
   rows.push(row("pages with pointer fixes", "", usages.map(usage => "{usage.fixed}")))
   for i, trace in fleet {
@@ -47,12 +81,7 @@ pub fn usage_table(fleet: [Trace], page_size: PageSize, columns: [(Str, Usage)])
     row("total memory", "", usages.map(usage => memory(usage.total(), page_size))),
   ])
 
-  rows.append(worst_rows(fleet, usages.filter_map(usage => usage.worst)))
-  unicode.format_table(rows, List.filled_by(2 + columns.size, i => if i == 0 {
-    :left
-  } else {
-    :right
-  }))
+  rows
 }
 
 fn worst_rows(fleet: [Trace], cases: [WorstCase]) -> List<List<Text>> {
