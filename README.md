@@ -3,6 +3,7 @@
 Hundreds of workers can share one preloaded memory image, but each gets a private copy of any page that it changes. `cleanpages` rearranges the image so that pointer fixes and later writes touch few pages. It clusters objects by who writes them, moves often-written fields out of their objects where you allow it, and compares the memory that the whole fleet needs. If the new arrangement isn't smaller, you get the original back.
 
     cleanpages arrange IMAGE TRACES... --out FOLDER    writes the better image to a new folder
+      [--check FILE]...                                and judges it on other traces too
     cleanpages replay IMAGE TRACES...                  only counts the pages
 
 It exits with 1 for a mistake in the input, 2 for a wrong argument or an unreadable file, and 3 if it can't write. The report comes last, so the new folder is there even if that can't be printed.
@@ -31,6 +32,54 @@ Rearranged the image, with 11,768 fields separated. It saves 1.4 GiB (93.4%).
 
 A million objects (179 MB) with 2.4 million writes take about 3 seconds and 900 MB on four cores. Each trace adds a pass over the image's pages, so 20,000 traces of a 1 GB image take half a minute.
 
+## Workers that the samples missed
+
+An arrangement fits its samples closely, so other workers of the same kinds may need far more. Mark the bytes that any worker may write with `likely` lines in the map, and hold some traces back for `--check`. This sample has `likely 0 size 4` for each reference count, and a like line for each cache.
+
+    python3 example/make_sample.py tmp/marked --likely
+    tmp/cleanpages arrange tmp/marked/heap tmp/marked/*.trace --out tmp/marked/arranged \
+      --check tmp/marked/unseen/web.trace --check tmp/marked/unseen/cron.trace
+
+```
+                            workers  original   proposed
+pages with pointer fixes                  783         37
+private pages of each api       150       794         49
+private pages of each cron       10       659         11
+private pages of each mail       40       794         48
+private pages of each web       300       796         52
+private pages in all            500    396250      24980
+shared pages                              904        918
+total pages                            397154      25898
+private memory                        1.5 GiB   97.6 MiB
+total memory                          1.5 GiB  101.2 MiB
+pages with likely writes                  786         57
+worst case of each api          150       796         72
+worst case of each cron          10       792         60
+worst case of each mail          40       795         72
+worst case of each web          300       799         74
+worst total pages                      399724      37398
+
+check traces                workers   original  proposed
+pages with pointer fixes                   783        37
+private pages of each web       300        799        75
+private pages of each cron       10        677        55
+private pages in all            310     246470     23050
+shared pages                               904       918
+total pages                             247374     23968
+private memory                       962.8 MiB  90.0 MiB
+total memory                         966.3 MiB  93.6 MiB
+
+Rearranged the image, with 19,478 fields separated. It saves 1.4 GiB (93.4%).
+On the check traces it saves 872.7 MiB (90.3%).
+```
+
+Without the marks, that unseen web worker would need 587 pages, and not 75. It's over its worst case of 74 because it also writes tables, which aren't marked.
+
+- **The worst case** of a kind is the private pages of a worker that makes its trace's writes and its fixes, and writes every likely byte too. The worst total is the shared pages plus every worker's worst case. Both commands add these rows if the map has a `likely` line, and the other rows count only the traces and fixes. The proposal aims at a small sum of total pages and worst total pages, but the worst case never decides whether the original is kept. So mark the image that you began with, and not one that's already arranged for the same samples.
+- **Check traces** are a second fleet, and play no part in making the proposal. They're read as the samples are, and may have the same names as those. The image is rearranged only if the proposal has fewer total pages in both tables. Otherwise you get the original back, and the exit code is still 0.
+
+With both, a million objects take about 4 seconds and 1 GB.
+
 ## The files
 
 An image is a folder. Its `image.bin` has the bytes that workers map, and its `image.map` says what's in them. The output is a folder of the same kind. Numbers are decimal or `0x` hex, `#` begins a comment, and indentation doesn't matter.
@@ -41,6 +90,7 @@ An image is a folder. Its `image.bin` has the bytes that workers map, and its `i
       pointer 16 end of 8
       pointer 24 end of 8
       movable 0 size 4 align 4
+      likely 0 size 4
     object slots at 32 size 64 align 16
 
 - `image` comes first. `base` is the address of the first byte, as the image's pointers have it. It's a nonzero multiple of the page size, which is a power of two up to 2^30.
@@ -49,7 +99,8 @@ An image is a folder. Its `image.bin` has the bytes that workers map, and its `i
 - `pointer OFFSET end of START` marks the end of an array. START is the offset of a plain pointer (one without `end`) of the same object, earlier or later, and several ends may share it. The end belongs to the object that its start leads into, and stays as far from its start, even if the array is empty or full. It holds any address from its start's up to just past that object's last byte, or 0 whatever its start holds. Both commands refuse any other address, and any other START.
 - A bare `pointer OFFSET end` holds 0, or the address just past any byte of an object, and follows that byte. So it can't mark the end of an empty array: that would follow the object before the array, and give the array a false length. Use `end of` for any array that may be empty. If `arrange` rearranges an image in which a bare `end` holds the same address as a plain pointer of its own object, and that isn't 0, it prints one warning, with their count and the first of them. It still saves the image, and exits with 0.
 - `movable OFFSET` marks a field that may leave its object, because the workers' code finds it through the map. It may contain whole pointers. If it has left, its line ends in `at POSITION`, and its old bytes are unused.
-- List an object's pointers in order of offset, and its movable fields too.
+- `likely OFFSET size SIZE` marks bytes that any worker may write. They may include pointers, and parts of movable fields. The mark neither makes a field movable nor keeps one in place. It can't be empty, overlap another or pass its object's end.
+- List an object's pointers in order of offset, and its movable fields and `likely` lines too.
 
 A trace file has one or more kinds of worker. Each has a count, and the writes that one such worker makes, as an object, an offset and a size. So the same traces fit any arrangement.
 
@@ -62,7 +113,7 @@ Each worker also fixes every pointer that isn't null, unless it's marked `no-fix
 
 ## How it arranges
 
-It finds who writes each object and field (src/writers.stet), and separates the fields that are worth it (splitting). Pieces with the same writers are packed into blocks (blocks, pool), and like blocks go side by side (ordering). A block skips to a new page where that saves one (chain), and a large object slides so that its written bytes cover the fewest pages (spans). Objects that nobody writes fill the gaps. This is a heuristic, so a better arrangement may exist. For example, it doesn't try to put one object's written tail next to another's written head.
+It finds who writes each object and field (src/writers.stet), where the likely bytes count as one more writer, and separates the fields that are worth it (splitting). Pieces with the same writers are packed into blocks (blocks, pool), and like blocks go side by side (ordering). A block skips to a new page where that saves one (chain), and a large object slides so that its written bytes cover the fewest pages (spans). Objects that nobody writes fill the gaps. This is a heuristic, so a better arrangement may exist. For example, it doesn't try to put one object's written tail next to another's written head.
 
 ## What's checked
 

@@ -1,8 +1,9 @@
 """Makes up an interpreter's preloaded heap, and traces for 500 workers of four kinds.
 
-usage: make_sample.py FOLDER [OBJECT_COUNT]
+usage: make_sample.py FOLDER [OBJECT_COUNT] [--likely]
 
-It writes FOLDER/heap/ and FOLDER/KIND.trace.
+It writes FOLDER/heap/ and FOLDER/KIND.trace. With --likely, the map marks each reference count and
+cache as likely, and FOLDER/unseen/KIND.trace has other workers of the same kinds.
 """
 import os
 import random
@@ -31,7 +32,7 @@ def make_shape(rng):
     return "table", rng.randrange(5000, 40000), 8, [], []
 
 
-def make_heap(rng, count, folder):
+def make_heap(rng, count, folder, marks_likely):
     objects, end = [], 0
     for number in range(count):
         kind, size, align, pointers, movable = make_shape(rng)
@@ -51,6 +52,8 @@ def make_heap(rng, count, folder):
                 out.write(f"  pointer {offset}\n")
             for offset, width in movable:
                 out.write(f"  movable {offset} size {width} align {width}\n")
+            if marks_likely and not name.startswith("table"):
+                out.write(f"  likely 0 size {size if name.startswith('cache') else 4}\n")
 
     with open(f"{folder}/image.bin", "wb") as out:
         out.write(image)
@@ -71,14 +74,17 @@ def make_trace(rng, objects, modules, path, header, share):
                 out.write(f"write {name} 0 4\n")  # Its reference count.
 
 
-def main(folder, count="20000"):
+def main(folder, count="20000", marks_likely=False):
     rng = random.Random(1)
     os.makedirs(f"{folder}/heap")
-    objects = make_heap(rng, int(count), f"{folder}/heap")
+    objects = make_heap(rng, int(count), f"{folder}/heap", marks_likely)
     modules = [rng.randrange(MODULE_COUNT) for _ in objects]
-    for name, workers, share in KINDS:
-        make_trace(rng, objects, modules, f"{folder}/{name}.trace", f"{name} {workers}", share)
+    for place in [folder, f"{folder}/unseen"] if marks_likely else [folder]:
+        os.makedirs(place, exist_ok=True)
+        for name, workers, share in KINDS:
+            make_trace(rng, objects, modules, f"{place}/{name}.trace", f"{name} {workers}", share)
 
 
 if __name__ == "__main__":
-    main(*sys.argv[1:])
+    operands = [word for word in sys.argv[1:] if word != "--likely"]
+    main(*operands, marks_likely="--likely" in sys.argv)
