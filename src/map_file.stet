@@ -246,6 +246,11 @@ fn read_likely(edit line: Words, edit contents: Catalog) {
     if is_due(:likely, old line, old contents, layout, whole, places) {
       succeeds and has_advanced(line, old contents, contents, layout, whole, places)
     }
+  } by {
+    if is_due(:likely, old line, old contents, layout, whole, places) {
+      likely_is_accepted(old line, old contents, layout, whole, places)
+      stays_in_reach(whole, progress_of(old contents))
+    }
   }
 
   object = latest_object(contents)

@@ -79,6 +79,7 @@ pub fn measure(workload: Workload, layout: Layout, page_size: PageSize) -> Usage
     }
   } by {
     counts_named_bytes(workload, contents, original, layout, result.shared)
+    counts_likely_bytes(workload, contents, original, layout, result.shared)
   }
 
   page_count = layout.size.ceil_div(page_size)

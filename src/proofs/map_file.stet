@@ -309,6 +309,28 @@ proof fn movable_is_accepted(
   }
 }
 
+// So does a line of likely bytes.
+proof fn likely_is_accepted(
+  line: Words,
+  contents: Catalog,
+  layout: Layout,
+  whole: Catalog,
+  places: Layout,
+) {
+  require contents.is_sound() and is_due(:likely, line, contents, layout, whole, places)
+
+  spec said = line.remaining()
+  spec marked = whole.likely[contents.likely.size]
+  claim said.size == 3
+    and number_in(said[0]) == marked.offset
+    and says(said, 1, "size", marked.size)
+  claim contents.parts.size > 0 and contents.part(contents.parts.size - 1).owner == marked.object
+  claim marked.size > 0 and marked.offset + marked.size <= contents.part(marked.object).size
+  claim if contents.likely.last() is some(last) and last.object == marked.object {
+    last.offset + last.size <= marked.offset
+  }
+}
+
 // The lines that are left, when the reader has got this far.
 spec fn lines_from(whole: Catalog, places: Layout, at: Progress) -> List<List<u8>> {
   text_from(whole, places, at).parts('\n')

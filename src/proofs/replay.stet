@@ -35,6 +35,55 @@ proof fn counts_named_bytes(
   }
 }
 
+proof fn counts_likely_bytes(
+  workload: Workload,
+  contents: Catalog,
+  original: Image,
+  layout: Layout,
+  page_count: Size,
+) {
+  require original.is_of(contents) and workload.is_for(contents, original)
+
+  spec pages = range_list(0, page_count)
+  claim workload.likely.is_empty() == contents.likely.is_empty()
+  claim pages_changed(workload.likely, [], layout, contents.page_size, page_count)
+    == pages.count(page => rules.is_written(page, contents.likely, contents, layout))
+  claim every trace in workload.traces {
+    worst_pages(workload, trace, layout, contents.page_size, page_count) == pages.count(
+      page => rules.is_copied(page, trace, contents, original, layout)
+        or rules.is_written(page, contents.likely, contents, layout)
+    )
+  }
+
+  if workload.likely.first() is some(write) {
+    prove has_byte(workload.likely, write.part, write.offset)
+  }
+
+  if contents.likely.first() is some(line) {
+    home = contents.home(line.object, line.offset)
+    prove line.names(contents, home, line.offset - contents.part(home).offset)
+    prove has_byte(workload.likely, home, line.offset - contents.part(home).offset)
+  }
+
+  prove every page in 0..page_count {
+    is_changed(workload.likely, layout, contents.page_size, page)
+      == rules.is_written(page, contents.likely, contents, layout)
+  } by {
+    writes_land_on_lines(workload.likely, contents.likely, contents, layout, page)
+  }
+
+  prove every trace in workload.traces {
+    every page in 0..page_count {
+      ((trace.fixes_pointers and is_changed(workload.fixes, layout, contents.page_size, page))
+          or is_changed(trace.writes, layout, contents.page_size, page))
+        == rules.is_copied(page, trace, contents, original, layout)
+    }
+  } by {
+    fixes_land_on_pointers(workload.fixes, contents, original, layout, page)
+    writes_land_on_lines(trace.writes, trace.lines, contents, layout, page)
+  }
+}
+
 // The write's first byte on the page, if it has any there.
 spec fn byte_on(write: Write, layout: Layout, page_size: PageSize, page: Int) -> Int {
   opaque
