@@ -34,7 +34,7 @@ A million objects (179 MB) with 2.4 million writes take about 3 seconds and 900 
 
 ## Workers that the samples missed
 
-An arrangement fits its samples closely, so other workers of the same kinds may need far more. Mark the bytes that any worker may write with `likely` lines in the map, and hold some traces back for `--check`. This sample has `likely 0 size 4` for each reference count, and a like line for each cache.
+An arrangement fits its samples closely, so other workers of the same kinds may need far more. Mark the bytes that any worker may write with `likely` lines in the map, and hold some traces back for `--check`. This sample has `likely 0 size 4` for each reference count, and marks each cache whole.
 
     python3 example/make_sample.py tmp/marked --likely
     tmp/cleanpages arrange tmp/marked/heap tmp/marked/*.trace --out tmp/marked/arranged \
@@ -124,24 +124,28 @@ It finds who writes each object and field (src/writers.stet), where the likely b
   - every end that names its start, unless it's null, is as far from that start as it was, and both are in the same object as before;
   - every object and field is aligned, and no two share a byte;
   - only movable fields have left their objects, and none that a pointer leads into (a plain pointer to an object's first byte stands for the object, as does an end that names it and equals it);
-  - the fleet needs fewer shared and private pages in all.
-- `cleanpages` accepts the map that it writes, and reads it back as the same names, fields, pointers and positions.
+  - the fleet needs fewer shared and private pages in all, and so does the check traces' fleet if there is one.
+- `cleanpages` accepts the map that it writes, and reads it back as the same names, fields, pointers, likely bytes and positions.
 - The planner's layout, and the bytes that are built for it, always pass the check that's made before saving. That check still runs, and is proved to accept just the images with the same values and links and the right alignments.
 - Each worker's count is exactly the number of pages that have a byte which its `write` lines name or, unless it's `no-fixes`, one of the 8 bytes of a pointer that isn't null. That includes bytes in separated fields, and writes that cross pages. The fleet's count is their sum, and the shared count is the fewest pages that hold the image.
-- The planner's proposal is counted in the same way, even if it loses. It's chosen just when it has fewer pages in all, and the report is given the counts that decided it.
+- There's a worst case just when the map has a `likely` line. Each kind's is exactly its count with every likely byte written too, and the worst total is their sum over the fleet plus the shared pages. A worker that writes only likely bytes and what its kind's trace names never needs more, and one that writes them all needs just that many.
+- The planner's proposal is counted in the same way for each fleet, even if it loses. It's chosen just when it has fewer pages in all for each, whatever the worst case, and the report is given the counts that decided it.
+- Check traces never change a proposal. What's handed over to be saved is the image that the planner makes from the samples alone, or else the original's two files.
 - Only one function changes any file. That's the one that saves the output folder.
 
 **Where the proofs stop**
 - They start from the original map as it was parsed. One that's written as `cleanpages` writes them is proved to be read rightly. Comments, other spacing, other spellings of numbers, other orders of lines and the error messages are only tested.
-- A `worker` or `write` line is proved to be read as the name and numbers that it has. That every line of every trace file is taken, and goes to the right worker, is only tested.
+- A `worker` or `write` line is proved to be read as the name and numbers that it has. That every line of every trace file is taken, and goes to the right worker and the right fleet, is only tested.
 - They end where the bytes are passed to be saved, and the counts to be printed. The saving and the printing are only tested.
 - They're about runs that finish. Indexes and sums are checked as the program runs, so a slip in one would stop it with a panic, and not save a wrong image.
 
 **Only tested**
-- Whole runs on generated images agree with a byte-by-byte model, in values, links, alignment, which fields may move, page counts, and the exact copy of a kept original. Their pages are from 1 byte to 64 KiB, and their movable fields may hold several pointers among other bytes. Their arrays are empty, full or in between.
+- Whole runs on generated images agree with a byte-by-byte model, in values, links, alignment, which fields may move, page counts, worst cases, and the exact copy of a kept original. Their pages are from 1 byte to 64 KiB, and their movable fields may hold several pointers among other bytes. Their arrays are empty, full or in between, and their likely bytes may cross fields and pointers.
+- With generated check traces, the second table and the verdict agree with that model, and the files are those of a run without them, or the original's.
+- The examples above print what they show (test/readme.py), and a million objects with likely bytes and check traces replay as reported (test/unseen.sh).
 - 200,000 arrays keep their lengths and storage in the built program (test/arrays.py).
 - An end pins no more fields than NOTES.md says, and a refusal names the object that holds the pointer.
 - The warning about bare ends counts the right ones, and is printed just when it should be.
 - Linux copies exactly the reported number of pages when the sample's traces are played on a private mapping (test/kernel.py).
 - The output appears whole or not at all, despite a kill, a power cut, a failing disk or a second run, and replaces nothing. Its files are no more open than the original's folder and files, for drawn modes and groups, and on a real disk (test/access.sh).
-- The arrangements are good ones. src/planner.tests records the total pages for seven made-up heaps, of up to 38,000 objects and 100 traces, and fails if one changes. A change that only hurts other kinds of heap could still pass.
+- The arrangements are good ones. src/planner.tests records the total pages for seven made-up heaps, of up to 38,000 objects and 100 traces, and the sum with the worst total for four that have likely bytes. It fails if one changes, or if 40,000 likely counts take more than 83 pages. A change that only hurts other kinds of heap could still pass.

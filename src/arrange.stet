@@ -55,6 +55,8 @@ pub fn arrange(
   // The image that's handed over is that proposal, and has the same objects.
   claim if result.replacement is some(moved) {
     moved.layout == planner.plan(contents, original.links, samples)
+      and moved
+        == rewrite.rearranged(contents, original, planner.plan(contents, original.links, samples))
       and moved.is_of(contents)
       and moved.links == original.links
       and rules.keeps_all(contents, original, moved.layout, moved.bytes)

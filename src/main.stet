@@ -212,6 +212,16 @@ fn run_arrange(folder: Path, trace_files: [cli.File], check_files: [cli.File], o
       and if chosen.replacement is some(better) { bytes == better.bytes }
   }
 
+  // Rule 10. The map is that improvement's too, and without one the files are the original's.
+  claim before save_image(_, _, map_text, bytes) {
+    last arrange.arrange returned chosen
+      and last read_input returned input
+      and match chosen.replacement {
+        some(better) => map_file.is_map(map_text, input.contents, better.layout)
+        none => input.is_original(map_text, bytes)
+      }
+  }
+
   // The report is of that same choice, which was made for the whole input.
   claim before arrange.arrange(contents, original, workload, checks) {
     last read_input returned input

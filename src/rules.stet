@@ -135,6 +135,54 @@ pub spec fn has_worst_case(
       == usage.shared + range_list(0, fleet.size).sum(i => fleet[i].workers * worst.per_worker[i])
 }
 
+// Rule 9 from the side of a worker that the samples missed, which is of the fleet's kind `i`.
+pub proof fn worst_case_covers(
+  unseen: Trace,
+  i: Size,
+  usage: Usage,
+  contents: Catalog,
+  original: Image,
+  fleet: [Trace],
+  layout: Layout,
+) {
+  require is_exact(usage, contents, original, fleet, layout) and not contents.likely.is_empty()
+  require i < fleet.size and unseen.fixes_pointers == fleet[i].fixes_pointers
+  require are_among(unseen.lines, fleet[i].lines + contents.likely)
+
+  spec needed =
+    range_list(0, usage.shared).count(page => is_copied(page, unseen, contents, original, layout))
+  claim usage.worst is some(worst) and needed <= worst.per_worker[i]
+  claim if are_among(fleet[i].lines + contents.likely, unseen.lines) {
+    usage.worst is some(worst) and needed == worst.per_worker[i]
+  }
+
+  prove every page in 0..usage.shared {
+    if is_written(page, unseen.lines, contents, layout) {
+      is_written(page, fleet[i].lines, contents, layout)
+        or is_written(page, contents.likely, contents, layout)
+    }
+  }
+
+  prove every page in 0..usage.shared {
+    if are_among(fleet[i].lines + contents.likely, unseen.lines)
+        and (is_written(page, fleet[i].lines, contents, layout)
+          or is_written(page, contents.likely, contents, layout)) {
+      is_written(page, unseen.lines, contents, layout)
+    }
+  }
+}
+
+// Each byte that these lines name is named by one of those.
+pub spec fn are_among(these: [Line], those: [Line]) -> Bool {
+  every line in these {
+    every offset in line.offset..line.offset + line.size {
+      any other in those {
+        other.object == line.object and other.offset <= offset < other.offset + other.size
+      }
+    }
+  }
+}
+
 pub spec fn is_copied(
   page: Int,
   trace: Trace,
