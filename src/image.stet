@@ -33,6 +33,7 @@ pub fn Image.new(contents: Catalog, take layout: Layout, take bytes: List<u8>) -
   directory = Directory(contents, layout)
   var links = List<Link>()
   for at, pointer in contents.pointers {
+    // Each pointer so far has its link, unless it's null.
     invariant are_links_of(links, contents.pointers[..at], contents, layout, bytes)
 
     link = follow(pointer, contents, layout, bytes, directory) catch e {

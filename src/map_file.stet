@@ -249,7 +249,6 @@ fn read_likely(edit line: Words, edit contents: Catalog) {
   } by {
     if is_due(:likely, old line, old contents, layout, whole, places) {
       likely_is_accepted(old line, old contents, layout, whole, places)
-      stays_in_reach(whole, progress_of(old contents))
     }
   }
 

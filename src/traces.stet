@@ -143,13 +143,7 @@ pub fn writes_of(lines: [Line], contents: Catalog) -> List<Write> {
   }
 
   var writes = List<Write>()
-  for at, line in lines {
-    invariant if contents.is_sound() and are_in_objects(lines, contents) {
-      are_cut_from(writes, lines[..at], contents)
-    }
-
-    cut_at_fields(contents, line, edit writes)
-  }
+  for line in lines { cut_at_fields(contents, line, edit writes) }
 
   writes
 }

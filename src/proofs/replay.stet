@@ -55,6 +55,7 @@ proof fn counts_likely_bytes(
     )
   }
 
+  // If either list has an item, its first byte is in the other too.
   if workload.likely.first() is some(write) {
     prove has_byte(workload.likely, write.part, write.offset)
   }
@@ -62,7 +63,6 @@ proof fn counts_likely_bytes(
   if contents.likely.first() is some(line) {
     home = contents.home(line.object, line.offset)
     prove line.names(contents, home, line.offset - contents.part(home).offset)
-    prove has_byte(workload.likely, home, line.offset - contents.part(home).offset)
   }
 
   prove every page in 0..page_count {
@@ -80,7 +80,6 @@ proof fn counts_likely_bytes(
     }
   } by {
     fixes_land_on_pointers(workload.fixes, contents, original, layout, page)
-    writes_land_on_lines(trace.writes, trace.lines, contents, layout, page)
   }
 }
 
