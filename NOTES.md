@@ -1,11 +1,11 @@
 # Notes
 
 ## Open questions about the spec
-- Should an image be rearranged when only its worst case would improve? It isn't, since the worst case never decides. So if `likely` lines are added to an image that's already arranged for the same samples, it's usually kept as it is. Add them to the image that it was made from.
+There are none.
 
 ## Rules that must always hold
 1. Every object in the new image has the values that it had before.
-2. Every pointer leads to the same byte of the same object as before, and a null one stays null.
+2. Every pointer that isn't external leads to the same byte of the same object as before, and a null one stays null.
 3. Every object and field keeps its alignment, and no two share a byte.
 4. A field leaves its object only if I said that it may.
 5. The page counts are just what replaying my traces gives, even where a write crosses a page boundary.
@@ -14,6 +14,9 @@
 8. An end that names its start is as far from it in the new image as in the old, and in the same object, even if the array is empty or full.
 9. A worker that writes only likely bytes and what its kind's trace names never needs more pages than its reported worst case. One that writes them all needs just that many.
 10. Check traces can stop a proposal, but never change it. If they stop it, I get my original back, byte for byte.
+11. An external pointer holds the same 8 bytes in the new image as in the old.
+12. Unless it's null, an external pointer is counted as a fix on every page that has one of its bytes, wherever those now are.
+13. An image isn't rearranged when only its worst case would improve.
 
 ## Other rules
 - Only a field that the map marks as movable is separated. The table that says where it went isn't counted as memory.
@@ -23,7 +26,8 @@
 - A movable field stays in its object if a pointer leads into it. A plain pointer to an object's first byte stands for the object, and pins nothing.
 - An end that equals the start it names leads to the same byte as that start, and keeps in place just the field that the start does. One that's past its start leads to the byte before it, and keeps that byte's field in place, as a bare `end` does.
 - A write that covers both a movable field and its neighbors doesn't pin the field. Each byte is replayed wherever it ends up.
-- A pointer to anything but an object is refused, including one that leads outside the image or to a separated field. To count the fix of an outside pointer, leave it out of the map and put it in the traces as a write.
+- Unless it's marked `external`, a pointer to anything but an object is refused, including one that leads outside the image or to a separated field.
+- An external pointer may hold an address that's also one of the image's. It still isn't followed, so it isn't changed, pins no field, and makes no bare end doubtful.
 - Any object may move, even the first. Workers find their roots by name in the new map.
 - Bytes that are in no object are left out of a new arrangement, with a warning if any of them isn't 0.
 - A field that was separated earlier may be put back in its object.
