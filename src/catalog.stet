@@ -18,7 +18,7 @@ pub data Part {
   field_count: Size = 0,  // An object's movable fields come right after it, in order of offset.
 }
 
-// A field that holds a little-endian address in the image, or 0.
+// A field that holds a little-endian address, or 0.
 pub data Pointer { owner: PartId, offset: Size, role: Role }
 
 pub type Role =
@@ -26,6 +26,7 @@ pub type Role =
   | bare_end  // It points just past one.
   // It ends the array that begins where its owner's pointer at `start` leads.
   | end_of(start: Size)
+  | external  // It leads to the program or a library, so it's fixed but never followed.
 
 // The bytes of an object that a `write` line or a `likely` line names.
 pub data Line { object: PartId, offset: Size, size: Size }

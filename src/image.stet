@@ -4,12 +4,15 @@ import ./words { Mistake }
 
 // A pointer that isn't null, in terms that no arrangement changes.
 pub data Link {
-  holder: PartId,       // The object or movable field that it's in.
-  offset: Size,         // Where it is in the holder.
-  target: PartId,       // Always an object.
-  target_offset: Size,  // The byte that it points at, or just past if `is_end`.
-  is_end: Bool,
+  holder: PartId,  // The object or movable field that it's in.
+  offset: Size,    // Where it is in the holder.
+  target: Target,
 }
+
+pub type Target = inside(Spot) | external(address: u64)
+
+// A byte of an object. A pointer points at it, or just past it if `is_end`.
+pub data Spot { object: PartId, offset: Size, is_end: Bool }
 
 // Only `Image.new` makes one, so no two of its parts overlap, and no pointer dangles.
 pub type Image {
@@ -106,6 +109,10 @@ fn follow(
   address = read_address(pointer, contents, layout, bytes)
   start = read_start(pointer, contents, layout, bytes)
   if address == 0 { return none }
+
+  holder = contents.part_at(pointer.owner, pointer.offset)
+  offset = pointer.offset - contents.parts[holder].offset
+  if pointer.role is :external { return Link { holder, offset, target: :external(address) } }
   if start is some(first) {
     if first == 0 { fail Mistake { message: "isn't null, but its start is" } }
     if address < first { fail misplaced(address, "below its start") }
@@ -121,15 +128,13 @@ fn follow(
       fail misplaced(address, "past the end of its start's object")
     }
 
-    holder = contents.part_at(pointer.owner, pointer.offset)
-    offset = pointer.offset - contents.parts[holder].offset
-    link = Link { holder, offset, target: found.id, target_offset: at - found.start, is_end }
-    if link.pinned_field(contents) is some(field)
+    spot = Spot { object: found.id, offset: at - found.start, is_end }
+    if spot.pinned_field(contents) is some(field)
         and layout.is_separated(field, contents.parts[field]) {
       fail Mistake { message: "leads to a field that has left its object" }
     }
 
-    return link
+    return Link { holder, offset, target: :inside(spot) }
   }
 
   fail misplaced(address, "in no object")
@@ -185,21 +190,21 @@ fn read_start(pointer: Pointer, contents: Catalog, layout: Layout, bytes: [u8]) 
 
 // Code that has a pointer into a movable field reads it in place, so that field has to stay. But a
 // pointer to an object's first byte stands for the object, whatever field is there.
-pub fn Link.pinned_field(self, contents: Catalog) -> PartId? {
-  claim if contents.is_sound() and contents.has_object(@target) {
+pub fn Spot.pinned_field(self, contents: Catalog) -> PartId? {
+  claim if contents.is_sound() and contents.has_object(@object) {
     every layout: Layout {
       @finds_its_byte(contents, layout)
         == not (result is some(field) and layout.stands_alone(field, contents.part(field)))
     }
   }
 
-  claim if contents.is_sound() and contents.has_object(@target) and result is some(field) {
-    contents.is_field_at(field, @target, @target_offset)
+  claim if contents.is_sound() and contents.has_object(@object) and result is some(field) {
+    contents.is_field_at(field, @object, @offset)
   }
 
-  if @target_offset == 0 and not @is_end { return none }
-  part = contents.part_at(@target, @target_offset)
-  if part == @target { none } else { part }
+  if @offset == 0 and not @is_end { return none }
+  part = contents.part_at(@object, @offset)
+  if part == @object { none } else { part }
 }
 
 // The bytes that an object or a separated field takes up.
@@ -307,6 +312,7 @@ fn Directory.find(self, position: Size) -> Extent? {
 // The rest of this file defines the terms that other modules' claims use.
 
 // Whether the link says where this pointer is, and which byte of which object is at its address.
+// For an external pointer, it has the address itself.
 pub spec fn Link.describes(
   self,
   pointer: Pointer,
@@ -316,16 +322,20 @@ pub spec fn Link.describes(
 ) -> Bool {
   @holder == contents.home(pointer.owner, pointer.offset)
     and @offset == pointer.offset - contents.part(@holder).offset
-    and @suits_role(pointer, contents, layout, bytes)
-    and contents.has_object(@target)
-    and @target_offset < contents.part(@target).size
     and address_in(pointer, contents, layout, bytes) == @address(contents, layout)
-    and @finds_its_byte(contents, layout)
+    and match @target {
+      :inside(spot) => pointer.role is not :external
+        and spot.suits_role(pointer, contents, layout, bytes)
+        and contents.has_object(spot.object)
+        and spot.offset < contents.part(spot.object).size
+        and spot.finds_its_byte(contents, layout)
+      :external(address) => pointer.role is :external and address != 0
+    }
 }
 
 // An end that names its start has that start in its own target, and is only past a byte if it's
 // past the start.
-pub spec fn Link.suits_role(
+pub spec fn Spot.suits_role(
   self,
   pointer: Pointer,
   contents: Catalog,
@@ -333,18 +343,21 @@ pub spec fn Link.suits_role(
   bytes: [u8],
 ) -> Bool {
   start = pointer.start() else return @is_end == (pointer.role is :bare_end)
-  first = address_in(start, contents, layout, bytes) - contents.base - layout.start(@target)
-  if @is_end { 0 <= first <= @target_offset } else { first == @target_offset }
+  first = address_in(start, contents, layout, bytes) - contents.base - layout.start(@object)
+  if @is_end { 0 <= first <= @offset } else { first == @offset }
 }
 
 pub spec fn Link.address(self, contents: Catalog, layout: Layout) -> Int {
-  contents.base + layout.start(@target) + @target_offset + Int(@is_end)
+  match @target {
+    :inside(spot) => contents.base + layout.start(spot.object) + spot.offset + Int(spot.is_end)
+    :external(address) => Int(address)
+  }
 }
 
 // The byte that it points at hasn't left its object, unless it just stands for the whole object.
-pub spec fn Link.finds_its_byte(self, contents: Catalog, layout: Layout) -> Bool {
-  (@target_offset == 0 and not @is_end)
-    or layout.position(contents, @target, @target_offset) == layout.start(@target) + @target_offset
+pub spec fn Spot.finds_its_byte(self, contents: Catalog, layout: Layout) -> Bool {
+  (@offset == 0 and not @is_end)
+    or layout.position(contents, @object, @offset) == layout.start(@object) + @offset
 }
 
 // The address that the pointer holds.
@@ -397,7 +410,9 @@ pub spec fn can_hold(layout: Layout, contents: Catalog, links: [Link]) -> Bool {
   layout.fits(contents.parts)
     and layout.aligns(contents.parts)
     and layout.keeps_apart(contents.parts)
-    and every link in links { link.finds_its_byte(contents, layout) }
+    and every link in links {
+      if link.target is :inside(spot) { spot.finds_its_byte(contents, layout) }
+    }
 }
 
 // Whether these make an image of the catalog, in which nothing overlaps, is torn or dangles.

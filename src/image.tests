@@ -30,11 +30,25 @@ test "follows plain, inner, end and null pointers" {
   )
 
   expect image.links == [
-    Link { holder: 0, offset: 0, target: 3, target_offset: 0, is_end: false },
-    Link { holder: 0, offset: 8, target: 2, target_offset: 599, is_end: false },
-    Link { holder: 0, offset: 16, target: 2, target_offset: 599, is_end: true },
-    Link { holder: 1, offset: 0, target: 0, target_offset: 0, is_end: false },
+    Link { holder: 0, offset: 0, target: :inside(Spot { object: 3, offset: 0, is_end: false }) },
+    Link { holder: 0, offset: 8, target: :inside(Spot { object: 2, offset: 599, is_end: false }) },
+    Link { holder: 0, offset: 16, target: :inside(Spot { object: 2, offset: 599, is_end: true }) },
+    Link { holder: 1, offset: 0, target: :inside(Spot { object: 0, offset: 0, is_end: false }) },
   ]
+}
+
+test "doesn't follow an external pointer, even if its address is one of the image's" {
+  objects = """
+    object a at 0 size 24 align 8
+      pointer 0 external
+      pointer 8 external
+      movable 8 size 8 align 8 at 512
+    """
+
+  // Among these are a's first byte, where its field was, and where that is now.
+  address: u64 = each(1, 0x1000, 0x1008, 0x1200, 1 << 63, 0xffff_ffff_ffff_ffff)
+  expect load(objects, [(512, address)]).links
+    == [Link { holder: 1, offset: 0, target: :external(address) }]
 }
 
 // The pointer at 0 is the end of the one at 8. b's fields are parts 3 and 4, and c follows it.
@@ -66,7 +80,9 @@ test "an end pins what its start does if they're equal, and else what a bare end
 
   for (start, end, pinned) in cases {
     link = load(array, [(0, 0x1010 + end), (512, 0x1010 + start)]).links[0]
-    expect link.target == 2 and link.pinned_field(contents) == pinned
+    expect link.target is :inside(spot)
+      and spot.object == 2
+      and spot.pinned_field(contents) == pinned
   }
 }
 
@@ -98,16 +114,17 @@ test "says what's wrong with an end, whatever its start holds" {
 }
 
 test "refuses a start that isn't a plain pointer of the same object, even for a null end" {
-  start = each(0, 4, 8, 16, 32, 40, 1 << 56)
+  start = each(0, 4, 8, 16, 32, 40, 48, 1 << 56)
   objects = """
     object a at 0 size 48 align 8
       pointer 32
-    object b at 48 size 48 align 8
+    object b at 48 size 56 align 8
       pointer 0 end of {start}
       pointer 8 end
       pointer 16 end of 24
       pointer 24
-    object c at 96 size 48 align 8
+      pointer 48 external
+    object c at 104 size 48 align 8
       pointer 40
     """
   expect complaint(objects)
@@ -151,7 +168,8 @@ test "refuses a pointer to where a separated field used to be" {
 
 test "refuses a pointer that a movable field would tear" {
   field = each("4 size 8", "12 size 8", "10 size 2")
-  expect complaint("object a at 0 size 24 align 8\npointer 8\nmovable {field} align 1")
+  pointer = each("pointer 8", "pointer 8 external")
+  expect complaint("object a at 0 size 24 align 8\n{pointer}\nmovable {field} align 1")
     == "the pointer at a+8 is only partly in a movable field"
 }
 

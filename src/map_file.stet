@@ -197,6 +197,7 @@ fn read_pointer(edit line: Words, edit contents: Catalog) {
 }
 
 fn read_role(edit line: Words) -> Role {
+  if line.accept("external") { return :external }
   if not line.accept("end") { return :plain }
   if line.accept("of") { :end_of(line.number("its start's offset")) } else { :bare_end }
 }
@@ -378,6 +379,7 @@ fn add_pointer(edit text: Text, pointer: Pointer) {
     :plain => text.add("\n")
     :bare_end => text.add(" end\n")
     :end_of(start) => text.add(" end of {start}\n")
+    :external => text.add(" external\n")
   }
 }
 

@@ -126,6 +126,12 @@ test "refuses a bad line after an object" {
       "the pointer at a+16: expected its start's offset from 0 to 2^56, but found \"-8\"",
     ),
     ("pointer 16 end of 8 end", "didn't expect \"end\""),
+    ("pointer 16 external end", "didn't expect \"end\""),
+    ("pointer 16 external end of 8", "didn't expect \"end\""),
+    ("pointer 16 end external", "didn't expect \"external\""),
+    ("pointer 16 end of 8 external", "didn't expect \"external\""),
+    ("pointer 25 external", "the pointer doesn't fit in its object"),
+    ("pointer 0 external", "an object's pointers have to be in order, and can't overlap"),
     ("movable 28 size 5 align 4", "the field doesn't fit in its object"),
     ("movable 6 size 4 align 4", "the field isn't aligned in its object"),
     ("movable 16 size 4 align 16", "the alignment has to be a power of two, up to its object's"),
@@ -173,8 +179,9 @@ test "writes a map as it reads one" {
       likely 2 size 8
       likely 10 size 1
     object café at 0 size 5 align 1
-    object last at 48 size 8 align 16
+    object last at 48 size 16 align 16
       pointer 0
+      pointer 8 external
       likely 0 size 8
 
     """

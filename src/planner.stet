@@ -12,7 +12,10 @@ import ./writers { Teams, Writers }
 
 // The choice of fields rests on estimates, so this also tries leaving them all in their objects.
 pub fn plan(contents: Catalog, links: [Link], workload: Workload) -> Layout {
-  proved require contents.is_sound() and every link in links { contents.has_object(link.target) }
+  proved require contents.is_sound() and every link in links {
+    if link.target is :inside(spot) { contents.has_object(spot.object) }
+  }
+
   claim can_hold(result, contents, links)
 
   teams = Teams(workload)

@@ -19,7 +19,8 @@ test "a write counts each page that it has a byte on, once" {
 }
 
 test "a pointer fix can cross pages, and only costs the workers that make it" {
-  link = Link { holder: 0, offset: 0, target: 1, target_offset: 0, is_end: false }
+  spot = image.Spot { object: 1, offset: 0, is_end: false }
+  link = Link { holder: 0, offset: 0, target: each(:inside(spot), :external(0x400)) }
   writes: List<Write> = [Write { part: 1, offset: 0, size: 1 }]
   workload =
     Workload([link], [worker(100, true, writes), worker(7, false, writes), worker(3, true, [])])

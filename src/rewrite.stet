@@ -57,8 +57,13 @@ fn moved_bytes(contents: Catalog, original: Image, layout: Layout) -> List<u8> {
     }
 
     spec earlier = bytes
-    address = contents.base + layout.starts[link.target] + link.target_offset + Int(link.is_end)
-    bytes.store_le64(layout.starts[link.holder] + link.offset, u64(address))
+    address = match link.target {
+      :inside(spot) =>
+        u64(contents.base + layout.starts[spot.object] + spot.offset + Int(spot.is_end))
+      :external(same) => same
+    }
+
+    bytes.store_le64(layout.starts[link.holder] + link.offset, address)
     prove layout.position(contents, live[at].owner, live[at].offset)
       == layout.starts[link.holder] + link.offset
     prove every i in 0..at {

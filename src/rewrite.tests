@@ -49,6 +49,15 @@ test "the check notices a pointer that has become null" {
   expect not keeps_objects(contents, original, Image(contents, original.layout, bytes))
 }
 
+test "the check notices a change to any byte of an external pointer, null or not" {
+  text = "image base 0x100 page 16\nobject a at 0 size 8 align 8\npointer 0 external"
+  (contents, layout) = map_file.parse(text, 8)
+  var bytes = List.filled(8, u8(each(0, 0xff)))
+  original = Image(contents, layout, bytes)
+  bytes[each(0..8)] ^= 1
+  expect not keeps_objects(contents, original, Image(contents, layout, bytes))
+}
+
 test "the check notices an object or a field that isn't aligned" {
   (contents, original) = sample()
   for (starts, is_aligned) in [

@@ -28,7 +28,8 @@ pub spec fn keeps_values(contents: Catalog, original: Image, layout: Layout, byt
   }
 }
 
-// Rule 2. A null pointer stays null, and any other leads to the same byte of the same object.
+// Rule 2. A null pointer stays null, and an external one keeps its address. Any other leads to the
+// same byte of the same object.
 pub spec fn keeps_pointer(
   pointer: Pointer,
   contents: Catalog,
@@ -39,7 +40,7 @@ pub spec fn keeps_pointer(
   was = address_in(pointer, contents, original.layout, original.bytes)
   now = address_in(pointer, contents, layout, bytes)
   if not is_whole(pointer, contents) { return false }
-  if was == 0 { return now == 0 }
+  if was == 0 or pointer.role is :external { return now == was }
   is_end = is_past_a_byte(pointer, contents, original)
   any object: Size, offset: Size {
     is_byte(contents, object, offset)
@@ -51,7 +52,7 @@ pub spec fn keeps_pointer(
 // The end of an empty array isn't. It leads to the same byte as its start.
 pub spec fn is_past_a_byte(pointer: Pointer, contents: Catalog, original: Image) -> Bool {
   match pointer.role {
-    :plain => false
+    :plain | :external => false
     :bare_end => true
     :end_of(offset) => {
       start = Pointer { owner: pointer.owner, offset, role: :plain }

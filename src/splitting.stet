@@ -17,7 +17,9 @@ pub fn choose(
   for at, link in links {
     invariant if contents.is_sound() { keeps_pinned(separated, contents, links[..at]) }
 
-    if link.pinned_field(contents) is some(field) { separated[field] = false }
+    if link.target is :inside(spot) and spot.pinned_field(contents) is some(field) {
+      separated[field] = false
+    }
   }
 
   for _, object in contents.names {
@@ -32,9 +34,11 @@ pub fn choose(
 // No field that a pointer leads into is separated. One to an object's first byte pins nothing.
 pub spec fn keeps_pinned(separated: [Bool], contents: Catalog, links: [Link]) -> Bool {
   every link in links {
-    if contents.has_object(link.target) and (link.target_offset > 0 or link.is_end) {
-      home = contents.home(link.target, link.target_offset)
-      home == link.target or separated.get(home) == false
+    if link.target is :inside(spot)
+        and contents.has_object(spot.object)
+        and (spot.offset > 0 or spot.is_end) {
+      home = contents.home(spot.object, spot.offset)
+      home == spot.object or separated.get(home) == false
     }
   }
 }

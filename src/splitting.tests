@@ -51,7 +51,8 @@ test "a pointer into a field pins it, but a pointer to the object doesn't" {
     (8, false, [true, false]),
     (16, false, [true, true]),
   ] {
-    link = Link { holder: 0, offset: 16, target: 0, target_offset, is_end }
+    spot = image.Spot { object: 0, offset: target_offset, is_end }
+    link = Link { holder: 0, offset: 16, target: :inside(spot) }
     expect choice(480, "worker web 100\nwrite a 0 16", [link]) == expected
   }
 }

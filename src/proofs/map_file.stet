@@ -62,6 +62,7 @@ spec fn pointer_words(pointer: Pointer) -> List<List<u8>> {
     :plain => ["pointer", digits(pointer.offset)]
     :bare_end => ["pointer", digits(pointer.offset), "end"]
     :end_of(start) => ["pointer", digits(pointer.offset), "end", "of", digits(start)]
+    :external => ["pointer", digits(pointer.offset), "external"]
   }
 }
 

@@ -41,10 +41,14 @@ proof fn start_has_same_target(i: Int, start: Pointer, contents: Catalog, origin
 
   require original.is_of(contents) and 0 <= i < live.size and live[i].start() == start
 
-  claim live.find(start) is some(j) and original.links[j].target == original.links[i].target
+  claim live.find(start) is some(j) and are_in_one_object(original.links[i], original.links[j])
 
   prove contents.pointers.has(live[i])
   prove live.has(start)
+}
+
+spec fn are_in_one_object(a: Link, b: Link) -> Bool {
+  a.target is :inside(first) and b.target is :inside(second) and first.object == second.object
 }
 
 proof fn array_is_kept(
@@ -55,7 +59,7 @@ proof fn array_is_kept(
   before: Image,
   after: Image,
 ) {
-  require link.target == start_link.target
+  require are_in_one_object(link, start_link)
   require link.describes(end, contents, before.layout, before.bytes)
   require link.describes(end, contents, after.layout, after.bytes)
   require end.start() is some(start)
@@ -196,7 +200,9 @@ proof fn fixing_changes_only_pointers(
   }
 
   prove not_null(contents.pointers, contents, layout, bytes) == live
-  prove every i, link in original.links { link.suits_role(live[i], contents, layout, bytes) } by {
+  prove every i, link in original.links {
+    if link.target is :inside(spot) { spot.suits_role(live[i], contents, layout, bytes) }
+  } by {
     if live[i].start() is some(start) { start_has_same_target(i, start, contents, original) }
   }
 }
