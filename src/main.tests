@@ -610,6 +610,173 @@ test "replay takes no check traces" with scenarios {
   })
 }
 
+const library_address = 0x7f11_2233_4455
+
+test "external pointers are counted and gathered with the other fixes, and keep their bytes"
+    with scenarios {
+  map = """
+    image base 0x1000 page 64
+    object a at 0 size 32 align 8
+      pointer 0 external
+      pointer 8
+    object b at 32 size 32 align 8
+    object c at 64 size 32 align 8
+      pointer 0 external
+    object d at 96 size 32 align 8
+
+    """
+  var bytes = List.filled_by(128, i => u8(97 + i / 32))
+  for (at, address) in [(0, library_address), (8, 0x1020), (64, 0x400)] {
+    bytes.store_le64(at, u64(address))
+  }
+
+  with_heap(map, bytes, () => {
+    write_file("web.trace", "worker web 10\nworker cron 2 no-fixes\nwrite b 8 4\n")
+    expect run_command("replay heap web.trace") == CommandResult {
+      stdout: """
+                                    workers    image
+        pages with pointer fixes                   2
+        private pages of each web        10        2
+        private pages of each cron        2        1
+        private pages in all             12       22
+        shared pages                               2
+        total pages                               24
+        private memory                       1.4 KiB
+        total memory                         1.5 KiB
+
+        """,
+    }
+
+    expect run_command("arrange heap web.trace --out new") == CommandResult {
+      stdout: """
+                                    workers  original  proposed
+        pages with pointer fixes                    2         1
+        private pages of each web        10         2         1
+        private pages of each cron        2         1         1
+        private pages in all             12        22        12
+        shared pages                                2         2
+        total pages                                24        14
+        private memory                        1.4 KiB     768 B
+        total memory                          1.5 KiB     896 B
+
+        Rearranged the image, with 0 fields separated. It saves 640 B (41.6%).
+
+        """,
+    }
+
+    (new_map, new_bytes) = image_in("new")
+    expect new_map
+      == map
+        .replace("a at 0", "a at 64")
+        .replace("b at 32", "b at 0")
+        .replace("c at 64", "c at 96")
+        .replace("d at 96", "d at 32")
+    expect [64, 72, 96].map(at => new_bytes.load_le64(at)) == [library_address, 0x1000, 0x400]
+    expect run_command("replay new web.trace") == CommandResult {
+      stdout: """
+                                    workers  image
+        pages with pointer fixes                 1
+        private pages of each web        10      1
+        private pages of each cron        2      1
+        private pages in all             12     12
+        shared pages                             2
+        total pages                             14
+        private memory                       768 B
+        total memory                         896 B
+
+        """,
+    }
+  })
+}
+
+test "an external pointer can cross pages and counts in a worst case, unless it's null"
+    with scenarios {
+  map = """
+    image base 0x1000 page 64
+    object a at 0 size 128 align 4
+      pointer 60 external
+    object b at 128 size 64 align 8
+      pointer 0 external
+    object c at 192 size 64 align 8
+      likely 0 size 4
+
+    """
+  var bytes =
+    concat(["a".repeat(60), "z".repeat(8), "a".repeat(60), "b".repeat(64), "c".repeat(64)])
+  bytes.store_le64(128, 0)
+  with_heap(map, bytes, () => {
+    write_file("web.trace", "worker web 10\nworker cron 2 no-fixes\n")
+    expect run_command("replay heap web.trace") == CommandResult {
+      stdout: """
+                                    workers    image
+        pages with pointer fixes                   2
+        private pages of each web        10        2
+        private pages of each cron        2        0
+        private pages in all             12       20
+        shared pages                               4
+        total pages                               24
+        private memory                       1.3 KiB
+        total memory                         1.5 KiB
+        pages with likely writes                   1
+        worst case of each web           10        3
+        worst case of each cron           2        1
+        worst total pages                         36
+
+        """,
+    }
+  })
+}
+
+test "external pointers leave with their movable fields" with scenarios {
+  lines = "  pointer 0 external\n  movable 0 size 8 align 8\n"
+  with_letters(64, [lines; 4], "worker web 10\n", () => {
+    var bytes = image_in("heap").1
+    for i in 0..4 { bytes.store_le64(64 * i, u64(library_address + i)) }
+    write_file("heap/image.bin", bytes)
+    expect run_command("arrange heap web.trace --out new") == CommandResult {
+      stdout: """
+                                   workers  original  proposed
+        pages with pointer fixes                   4         1
+        private pages of each web       10         4         1
+        private pages in all            10        40        10
+        shared pages                               4         5
+        total pages                               44        15
+        private memory                       2.5 KiB     640 B
+        total memory                         2.8 KiB     960 B
+
+        Rearranged the image, with 4 fields separated. It saves 1.8 KiB (65.9%).
+
+        """,
+    }
+  })
+}
+
+test "both commands refuse an unmarked outside pointer, and an external start or end"
+    with scenarios {
+  cases: List<(Str, u64, Str)> = [
+    (
+      "8",
+      library_address,
+      "heap: the pointer at queue+8 holds 0x7f1122334455, which is in no object",
+    ),
+    ("8 end of 0", 0, "heap: the pointer at queue+8 is the end of 0, which isn't a plain pointer"),
+    ("8 external end", library_address + 8, "heap/image.map: line 4: didn't expect \"end\""),
+  ]
+
+  (second, address, message) = cases[each(0..3)]
+  map = """
+    image base 0x1000 page 64
+    object queue at 0 size 16 align 8
+      pointer 0 external
+      pointer {second}
+    """
+  with_heap(map, concat([u64(library_address).le_bytes(), address.le_bytes()]), () => {
+    expect run_command(each("replay heap web.trace", "arrange heap web.trace --out new"))
+      == failure(1, message)
+    expect read_file("new/image.map") is none and read_file_bytes("new/image.bin") is none
+  })
+}
+
 // The program runs in group 0.
 fn set_permissions(path: Path, mode: Int, group: Int = 0) {
   scenarios.main_host().edit_disk((edit disk) => {
