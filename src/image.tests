@@ -210,6 +210,12 @@ test "doubts just the bare ends that equal a plain pointer of their own object" 
     == [(0, 0), (0, 16), (2, 24)]
 }
 
+test "doesn't doubt a bare end that equals an external pointer" {
+  objects = "object a at 0 size 16 align 8\npointer 0 external\npointer 8 end"
+  (contents, _) = map_file.parse("image base 0x1000 page 64\n{objects}", 1024)
+  expect load(objects, [(0, 0x1010), (8, 0x1010)]).doubtful_ends(contents).is_empty()
+}
+
 test "counts the nonzero bytes before, between and after the parts" {
   text = "image base 64 page 64\nobject a at 2 size 2 align 1\nmovable 0 size 1 align 1 at 5"
   (contents, layout) = map_file.parse(text, 8)

@@ -4,7 +4,15 @@ import random
 const base = 0x40_0000
 
 data Field { offset: Int, size: Int, align: Int }
-data Link { offset: Int, target: Int?, byte: Int, is_end: Bool, array: Array? = none }
+
+data Link {
+  offset: Int,
+  target: Int?,
+  byte: Int,
+  is_end: Bool,
+  array: Array? = none,
+  external: u64? = none,  // What an external pointer holds. It has no target.
+}
 
 // For an end that names its start. Its link has that start's byte, and its target unless it's null.
 data Array { start: Int, length: Int }
@@ -41,6 +49,10 @@ pub fn generate(seed: u32, page: Int) -> World {
   for edit thing in things { make_arrays(edit rng, edit thing.links, sizes) }
   if rng.below(2) == 0 {
     for edit thing in things { mark_likely(edit rng, edit thing) }
+  }
+
+  if rng.below(2) == 0 {
+    for edit thing in things { make_externals(edit rng, edit thing.links, sizes.sum()) }
   }
 
   World { page, things, kinds }
@@ -108,6 +120,25 @@ fn make_arrays(edit rng: random.Rng, edit links: List<Link>, sizes: [Int]) {
   }
 }
 
+// Turns some links that begin no array into external pointers. One may be null, have a single bit,
+// use all 64, or look like an address in the image.
+fn make_externals(edit rng: random.Rng, edit links: List<Link>, image_size: Int) {
+  starts = links.filter_map(link => link.array?.start)
+  for edit link in links {
+    if starts.has(link.offset) or rng.below(2) == 0 { continue }
+    external: u64 = match rng.below(4) {
+      0 => 0
+      1 => u64(1) << rng.below(64)
+      2 => ~u64(rng.below(1 << 48))
+      else => u64(base + rng.below(image_size))
+    }
+
+    link = Link { offset: link.offset, target: none, byte: 0, is_end: false, external }
+  }
+}
+
+fn Link.is_null(self) -> Bool { @target is none and (@external else 0) == 0 }
+
 fn random_thing(edit rng: random.Rng, page: Int) -> Thing {
   var thing = Thing { align: min(1 << rng.below(6), page), value: [], fields: [], links: [] }
   for _ in 0..=rng.below(7) {
@@ -166,6 +197,7 @@ pub fn World.files(self) -> (Text, List<u8>) {
 }
 
 fn Link.line(self) -> Text {
+  if @external is not none { return "pointer {@offset} external" }
   if @array is some(array) { return "pointer {@offset} end of {array.start}" }
   "pointer {@offset}" + if @is_end { " end" } else { "" }
 }
@@ -245,7 +277,7 @@ fn World.value_of(self, i: Int, places: Places) -> List<u8> {
       }
     }
 
-    value.store_le64(link.offset, u64(address))
+    value.store_le64(link.offset, link.external else u64(address))
   }
 
   value
@@ -264,7 +296,8 @@ pub fn World.doubtful_ends(self, places: Places) -> List<Text> {
   var found = List<Text>()
   for i, thing in @things {
     value = @value_of(i, places)
-    plain = thing.links.filter(link => not link.is_end and link.array is none)
+    plain =
+      thing.links.filter(link => not link.is_end and link.array is none and link.external is none)
     for end in thing.links {
       address = value.load_le64(end.offset)
       if end.is_end
@@ -286,7 +319,7 @@ pub fn World.separated_fields(self, places: Places) -> List<(Int, Int)> {
     for field in thing.fields {
       if places.bytes[i][field.offset] == places.bodies[i] + field.offset { continue }
       pointers = thing.links.count(link => {
-        link.target is not none and field.offset <= link.offset < field.offset + field.size
+        not link.is_null() and field.offset <= link.offset < field.offset + field.size
       })
 
       found.push((pointers, field.size))
@@ -303,7 +336,7 @@ pub fn World.pages(self, places: Places, image_size: Int) -> (List<Int>, Int) {
     var written = copy kind.written, pages = Set<Int>()
     for i, thing in @things {
       for link in thing.links {
-        if kind.fixes and link.target is not none { written.push((i, link.offset, 8)) }
+        if kind.fixes and not link.is_null() { written.push((i, link.offset, 8)) }
       }
     }
 
