@@ -92,11 +92,13 @@ An image is a folder. Its `image.bin` has the bytes that workers map, and its `i
       movable 0 size 4 align 4
       likely 0 size 4
     object slots at 32 size 64 align 16
+      pointer 0 external
 
 - `image` comes first. `base` is the address of the first byte, as the image's pointers have it. It's a nonzero multiple of the page size, which is a power of two up to 2^30.
 - `object` gives a name and a position in `image.bin`. Its alignment is a power of two, up to the page size.
-- `pointer OFFSET` marks 8 little-endian bytes of the object above. They hold 0, or the address of any byte of an object.
-- `pointer OFFSET end of START` marks the end of an array. START is the offset of a plain pointer (one without `end`) of the same object, earlier or later, and several ends may share it. The end belongs to the object that its start leads into, and stays as far from its start, even if the array is empty or full. It holds any address from its start's up to just past that object's last byte, or 0 whatever its start holds. Both commands refuse any other address, and any other START.
+- `pointer OFFSET` marks 8 little-endian bytes of the object above. They hold 0, or the address of any byte of an object. Both commands refuse any other address.
+- `pointer OFFSET external` marks 8 little-endian bytes that hold 0, or an address in the program or one of its libraries, such as that of a type or a method table. It may use all 64 bits. `arrange` doesn't follow it, but copies its bytes and keeps the word in the new map. Unless it's null, it's a fix like any other: it counts in every row of both tables, and is gathered with the other fixes, so it needs no `write` in the traces. It goes in order among its object's pointers, and may lie wholly in a movable field, or be likely. It takes no `end` and can't be a START, so mark both ends of a library's array as external.
+- `pointer OFFSET end of START` marks the end of an array. START is the offset of a plain pointer (one without `end` or `external`) of the same object, earlier or later, and several ends may share it. The end belongs to the object that its start leads into, and stays as far from its start, even if the array is empty or full. It holds any address from its start's up to just past that object's last byte, or 0 whatever its start holds. Both commands refuse any other address, and any other START.
 - A bare `pointer OFFSET end` holds 0, or the address just past any byte of an object, and follows that byte. So it can't mark the end of an empty array: that would follow the object before the array, and give the array a false length. Use `end of` for any array that may be empty. If `arrange` rearranges an image in which a bare `end` holds the same address as a plain pointer of its own object, and that isn't 0, it prints one warning, with their count and the first of them. It still saves the image, and exits with 0.
 - `movable OFFSET` marks a field that may leave its object, because the workers' code finds it through the map. It may contain whole pointers. If it has left, its line ends in `at POSITION`, and its old bytes are unused.
 - `likely OFFSET size SIZE` marks bytes that any worker may write. They may include pointers, and parts of movable fields. The mark neither makes a field movable nor keeps one in place. It can't be empty, overlap another or pass its object's end.
@@ -109,7 +111,7 @@ A trace file has one or more kinds of worker. Each has a count, and the writes t
     worker cron 10 no-fixes
     write slots 8 16
 
-Each worker also fixes every pointer that isn't null, unless it's marked `no-fixes`. For several samples of one kind, give each its own name and a share of the count.
+Each worker also fixes every pointer that isn't null, external or not, unless it's marked `no-fixes`. For several samples of one kind, give each its own name and a share of the count.
 
 ## How it arranges
 
@@ -140,11 +142,12 @@ It finds who writes each object and field (src/writers.stet), where the likely b
 - They're about runs that finish. Indexes and sums are checked as the program runs, so a slip in one would stop it with a panic, and not save a wrong image.
 
 **Only tested**
-- Whole runs on generated images agree with a byte-by-byte model, in values, links, alignment, which fields may move, page counts, worst cases, and the exact copy of a kept original. Their pages are from 1 byte to 64 KiB, and their movable fields may hold several pointers among other bytes. Their arrays are empty, full or in between, and their likely bytes may cross fields and pointers.
+- Whole runs on generated images agree with a byte-by-byte model, in values, links, alignment, which fields may move, page counts, worst cases, and the exact copy of a kept original. Their pages are from 1 byte to 64 KiB, and their movable fields may hold several pointers among other bytes. Their arrays are empty, full or in between, and their likely bytes may cross fields and pointers. Their external pointers may be null, use all 64 bits or look like addresses in the image.
 - With generated check traces, the second table and the verdict agree with that model, and the files are those of a run without them, or the original's.
 - The examples above print what they show (test/readme.py), and a million objects with likely bytes and check traces replay as reported (test/unseen.sh).
 - 200,000 arrays keep their lengths and storage in the built program (test/arrays.py).
-- An end pins no more fields than NOTES.md says, and a refusal names the object that holds the pointer.
+- A million external pointers keep their bytes in the built program, and are counted and gathered (test/external.py).
+- An end pins no more fields than NOTES.md says, and an external pointer pins none. A refusal names the object that holds the pointer, or its line of the map.
 - The warning about bare ends counts the right ones, and is printed just when it should be.
 - Linux copies exactly the reported number of pages when the sample's traces are played on a private mapping (test/kernel.py).
 - The output appears whole or not at all, despite a kill, a power cut, a failing disk or a second run, and replaces nothing. Its files are no more open than the original's folder and files, for drawn modes and groups, and on a real disk (test/access.sh).
