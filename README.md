@@ -122,14 +122,15 @@ It finds who writes each object and field (src/writers.stet), where the likely b
 **Proved,** for every image and trace that's accepted. src/rules.stet says what these mean a byte at a time, and the claim at the top of src/main.stet applies them to what's saved.
 - What's handed over to be saved is either the original's two files, byte for byte, or a map and an image in which:
   - every object has the same values;
-  - every pointer leads to the same byte of the same object, and a null one stays null;
+  - every pointer that isn't external leads to the same byte of the same object, and a null one stays null;
+  - every external pointer holds the same 8 bytes;
   - every end that names its start, unless it's null, is as far from that start as it was, and both are in the same object as before;
   - every object and field is aligned, and no two share a byte;
   - only movable fields have left their objects, and none that a pointer leads into (a plain pointer to an object's first byte stands for the object, as does an end that names it and equals it);
   - the fleet needs fewer shared and private pages in all, and so does the check traces' fleet if there is one.
 - `cleanpages` accepts the map that it writes, and reads it back as the same names, fields, pointers, likely bytes and positions.
 - The planner's layout, and the bytes that are built for it, always pass the check that's made before saving. That check still runs, and is proved to accept just the images with the same values and links and the right alignments.
-- Each worker's count is exactly the number of pages that have a byte which its `write` lines name or, unless it's `no-fixes`, one of the 8 bytes of a pointer that isn't null. That includes bytes in separated fields, and writes that cross pages. The fleet's count is their sum, and the shared count is the fewest pages that hold the image.
+- Each worker's count is exactly the number of pages that have a byte which its `write` lines name or, unless it's `no-fixes`, one of the 8 bytes of a pointer that isn't null. That includes external pointers, bytes in separated fields, and writes and pointers that cross pages. The pages with pointer fixes are counted in the same way. The fleet's count is their sum, and the shared count is the fewest pages that hold the image.
 - There's a worst case just when the map has a `likely` line. Each kind's is exactly its count with every likely byte written too, and the worst total is their sum over the fleet plus the shared pages. A worker that writes only likely bytes and what its kind's trace names never needs more, and one that writes them all needs just that many.
 - The planner's proposal is counted in the same way for each fleet, even if it loses. It's chosen just when it has fewer pages in all for each, whatever the worst case, and the report is given the counts that decided it.
 - Check traces never change a proposal. What's handed over to be saved is the image that the planner makes from the samples alone, or else the original's two files.

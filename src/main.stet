@@ -66,7 +66,7 @@ spec fn Input.is_original(self, map_text: [u8], bytes: [u8]) -> Bool {
   map_text == @map_text and bytes == @image.bytes
 }
 
-// The map lists the same objects, and with the bytes it keeps rules 1 to 4 and 8 in less total
+// The map lists the same objects, and with the bytes it keeps rules 1 to 4, 8 and 11 in less total
 // memory, for both fleets. It's a sound image too, so no field that a pointer leads into has left
 // its object.
 spec fn Input.is_improved_by(self, map_text: [u8], bytes: [u8]) -> Bool {

@@ -1,5 +1,5 @@
-// Rules 1 to 5, 8 and 9 of NOTES.md, for claims. They go a byte or a pointer at a time, and use
-// none of the code that builds an image, checks one or counts its pages.
+// Rules 1 to 5, 8, 9, 11 and 12 of NOTES.md, for claims. They go a byte or a pointer at a time, and
+// use none of the code that builds an image, checks one or counts its pages.
 import ./catalog { Catalog, Layout, Line, Pointer, pointer_size }
 import ./image { Image, address_in, is_whole }
 import ./replay { Usage }
@@ -12,6 +12,7 @@ pub spec fn keeps_all(contents: Catalog, original: Image, layout: Layout, bytes:
     and (every pointer in contents.pointers {
       keeps_pointer(pointer, contents, original, layout, bytes)
         and keeps_array(pointer, contents, original, layout, bytes)
+        and keeps_external(pointer, contents, original, layout, bytes)
     })
     and layout.aligns(contents.parts)
     and shares_no_byte(contents, layout)
@@ -244,6 +245,46 @@ pub spec fn has_array(
 ) -> Bool {
   first = contents.base + layout.start(object)
   is_byte(contents, object, start - first) and start <= end <= first + contents.part(object).size
+}
+
+// Rule 11. Each of an external pointer's bytes is as it was, wherever it now is.
+pub spec fn keeps_external(
+  pointer: Pointer,
+  contents: Catalog,
+  original: Image,
+  layout: Layout,
+  bytes: [u8],
+) -> Bool {
+  pointer.role is not :external or every offset in pointer.offset..pointer.offset + pointer_size {
+    bytes.get(layout.position(contents, pointer.owner, offset))
+      == original.bytes.get(original.layout.position(contents, pointer.owner, offset))
+  }
+}
+
+// Rule 12 from the side of a worker that finds an external pointer in the new image, and fixes this
+// byte of it. The page that it copies is one of those that were counted.
+pub proof fn external_fix_is_counted(
+  pointer: Pointer,
+  offset: Size,
+  contents: Catalog,
+  original: Image,
+  layout: Layout,
+  bytes: [u8],
+) {
+  require contents.is_sound() and keeps_all(contents, original, layout, bytes)
+  require contents.pointers.has(pointer) and pointer.role is :external
+  require address_in(pointer, contents, layout, bytes) != 0
+  require pointer.offset <= offset < pointer.offset + pointer_size
+
+  spec page = layout.position(contents, pointer.owner, offset) / contents.page_size
+  claim is_fixed(page, contents, original, layout)
+  claim every usage: Usage, fleet: List<Trace> {
+    if is_exact(usage, contents, original, fleet, layout) {
+      0 <= page < usage.shared and every trace in fleet {
+        if trace.fixes_pointers { is_copied(page, trace, contents, original, layout) }
+      }
+    }
+  }
 }
 
 pub spec fn is_byte(contents: Catalog, object: Int, offset: Int) -> Bool {

@@ -10,6 +10,7 @@ proof fn same_links_keep_pointers(contents: Catalog, before: Image, after: Image
   claim every pointer in contents.pointers {
     rules.keeps_pointer(pointer, contents, before, after.layout, after.bytes)
       and rules.keeps_array(pointer, contents, before, after.layout, after.bytes)
+      and rules.keeps_external(pointer, contents, before, after.layout, after.bytes)
   }
 
   was = not_null(contents.pointers, contents, before.layout, before.bytes)
@@ -33,6 +34,26 @@ proof fn same_links_keep_pointers(contents: Catalog, before: Image, after: Image
       }
     }
   }
+
+  prove every pointer in contents.pointers {
+    rules.keeps_external(pointer, contents, before, after.layout, after.bytes)
+  } by {
+    if pointer.role is :external { same_address_same_bytes(pointer, contents, before, after) }
+  }
+}
+
+proof fn same_address_same_bytes(pointer: Pointer, contents: Catalog, before: Image, after: Image) {
+  require before.is_of(contents) and after.is_of(contents) and contents.pointers.has(pointer)
+  require address_in(pointer, contents, after.layout, after.bytes)
+    == address_in(pointer, contents, before.layout, before.bytes)
+  claim rules.keeps_external(pointer, contents, before, after.layout, after.bytes)
+
+  now = after.layout.position(contents, pointer.owner, pointer.offset)
+  was = before.layout.position(contents, pointer.owner, pointer.offset)
+  prove after.layout.position(contents, pointer.owner, pointer.offset + 7) == now + 7
+  prove before.layout.position(contents, pointer.owner, pointer.offset + 7) == was + 7
+  prove 0 <= now <= after.bytes.size - pointer_size and 0 <= was <= before.bytes.size - pointer_size
+  prove every step in 0..pointer_size { after.bytes[now + step] == before.bytes[was + step] }
 }
 
 // The start of link `i` isn't null, and since no two objects overlap, it leads into the same one.
