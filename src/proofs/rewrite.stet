@@ -50,7 +50,11 @@ proof fn same_address_same_bytes(pointer: Pointer, contents: Catalog, before: Im
 
   now = after.layout.position(contents, pointer.owner, pointer.offset)
   was = before.layout.position(contents, pointer.owner, pointer.offset)
+
+  // Its last byte is in the same part as its first, so all 8 are in the new image.
   prove after.layout.position(contents, pointer.owner, pointer.offset + 7) == now + 7
+
+  // The same goes for the old image.
   prove before.layout.position(contents, pointer.owner, pointer.offset + 7) == was + 7
   prove 0 <= now <= after.bytes.size - pointer_size and 0 <= was <= before.bytes.size - pointer_size
   prove every step in 0..pointer_size { after.bytes[now + step] == before.bytes[was + step] }
