@@ -119,27 +119,31 @@ It finds who writes each object and field (src/writers.stet), where the likely b
 
 ## What's checked
 
-**Proved,** for every image and trace that's accepted. src/rules.stet says what these mean a byte at a time, and the claim at the top of src/main.stet applies them to what's saved.
-- What's handed over to be saved is either the original's two files, byte for byte, or a map and an image in which:
+**Proved,** for every image and trace that's accepted, within the limits that follow this list. src/rules.stet says what these mean a byte at a time, and the claim at the top of src/main.stet applies them to what's saved.
+- The output is either the original's two files, byte for byte, or a map and an image in which:
   - every object has the same values;
   - every pointer that isn't external leads to the same byte of the same object, and a null one stays null;
   - every external pointer holds the same 8 bytes;
   - every end that names its start, unless it's null, is as far from that start as it was, and both are in the same object as before;
   - every object and field is aligned, and no two share a byte;
-  - only movable fields have left their objects, and none that a pointer leads into (a plain pointer to an object's first byte stands for the object, as does an end that names it and equals it);
-  - the fleet needs fewer shared and private pages in all, and so does the check traces' fleet if there is one.
+  - only movable fields have left their objects, and none that a pointer leads into (but a plain pointer to an object's first byte keeps no field in place, and nor does the end of an empty array that starts there);
+  - the fleet needs fewer total pages, and so does the check traces' fleet if there is one.
 - `cleanpages` accepts the map that it writes, and reads it back as the same names, fields, pointers, likely bytes and positions.
-- The planner's layout, and the bytes that are built for it, always pass the check that's made before saving. That check still runs, and is proved to accept just the images with the same values and links and the right alignments.
-- Each worker's count is exactly the number of pages that have a byte which its `write` lines name or, unless it's `no-fixes`, one of the 8 bytes of a pointer that isn't null. That includes external pointers, bytes in separated fields, and writes and pointers that cross pages. The pages with pointer fixes are counted in the same way. The fleet's count is their sum, and the shared count is the fewest pages that hold the image.
-- There's a worst case just when the map has a `likely` line. Each kind's is exactly its count with every likely byte written too, and the worst total is their sum over the fleet plus the shared pages. A worker that writes only likely bytes and what its kind's trace names never needs more, and one that writes them all needs just that many.
-- The planner's proposal is counted in the same way for each fleet, even if it loses. It's chosen just when it has fewer pages in all for each, whatever the worst case, and the report is given the counts that decided it.
-- Check traces never change a proposal. What's handed over to be saved is the image that the planner makes from the samples alone, or else the original's two files.
-- Only one function changes any file. That's the one that saves the output folder.
+- A new image is checked again before it's saved, and always passes. That check accepts an image just when its values and links are the same and everything is aligned.
+- A worker's private pages are exactly those with a byte that its trace writes or that it fixes. Unless it's `no-fixes`, it fixes all 8 bytes of every pointer that isn't null, external or not. This holds in separated fields and across page boundaries too.
+- The pages with pointer fixes are just as exact. The private pages in all are the sum over every worker, and the shared pages are the fewest that hold the image.
+- A worst case is counted just when the map has a `likely` line. A worker that writes only likely bytes and what its kind's trace names never needs more than its kind's worst case, and one that writes them all needs just that many. The worst total is the shared pages plus every worker's worst case.
+- The proposal's counts are exact too, even if it loses. It's chosen just when it has fewer total pages on the samples and on any check traces, whatever the worst case. The report is made from those same counts.
+- Check traces can stop a proposal, but never change it.
+- Only the function that saves the output folder changes any file.
 
 **Where the proofs stop**
-- They start from the original map as it was parsed. One that's written as `cleanpages` writes them is proved to be read rightly. Comments, other spacing, other spellings of numbers, other orders of lines and the error messages are only tested.
-- A `worker` or `write` line is proved to be read as the name and numbers that it has. That every line of every trace file is taken, and goes to the right worker and the right fleet, is only tested.
-- They end where the bytes are passed to be saved, and the counts to be printed. The saving and the printing are only tested.
+- They take the map at its word. A pointer that the map leaves out, or wrongly marks `external`, isn't updated when its target moves. Bytes that are in no object are left out of a new arrangement.
+- They take the two files as they were read, and don't show that those belong together. So don't replace an image during a run: the output may mix the old with the new, or get the wrong permissions (REVIEWS.md).
+- The total pages are those of `image.bin` alone. They leave out any table that your workers need to find the separated fields.
+- A map is proved to be read rightly if it's written as `cleanpages` writes them. Comments, other spacing, other spellings of numbers, other orders of lines and the error messages are only tested.
+- In a trace, the words of a `worker` or `write` line are proved to be read as the right name and numbers. That every line is taken, and goes to the right worker among the samples or the check traces, is only tested. Comments are skipped as in a map, and only tested there.
+- They end where the bytes are passed to be saved, and the counts to be printed. The saving, the new files' permissions and the printing are only tested.
 - They're about runs that finish. Indexes and sums are checked as the program runs, so a slip in one would stop it with a panic, and not save a wrong image.
 
 **Only tested**
