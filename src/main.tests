@@ -777,6 +777,155 @@ test "both commands refuse an unmarked outside pointer, and an external start or
   })
 }
 
+fn refusal_of_external(place: Str, address: u64) -> CommandResult {
+  problem = "is marked external, but holds 0x{address.hex(1)}, which is on the image's pages"
+  failure(1, "heap: the pointer at {place} {problem}")
+}
+
+test "both commands refuse an external pointer to an object of the image" with scenarios {
+  map = """
+    image base 0x1000 page 64
+    object widget at 0 size 32 align 8
+      pointer 0 external
+    object class at 32 size 32 align 8
+    object gadget at 64 size 32 align 8
+      pointer 0 external
+    object spare at 96 size 32 align 8
+
+    """
+  var bytes = List.filled_by(128, i => "wcgs".bytes[i / 32])
+  bytes.store_le64(0, 0x1020)
+  bytes.store_le64(64, 0x400)
+  with_heap(map, bytes, () => {
+    expect run_command(each("arrange heap web.trace --out new", "replay heap web.trace"))
+      == refusal_of_external("widget+0", 0x1020)
+    expect read_file("new/image.map") is none and read_file_bytes("new/image.bin") is none
+  })
+}
+
+test "an image's pages run from its base to the end of its last page" with scenarios {
+  map = """
+    image base 0x1020 page 32
+    object widget at 0 size 40 align 8
+      pointer 0 external
+      pointer 8 external
+
+    """
+  var bytes = List.filled(40, u8('w'))
+  bytes.store_le64(0, 0x101f)
+  bytes.store_le64(8, 0x105f)
+  with_heap(map, bytes, () => {
+    expect run_command("replay heap web.trace") == refusal_of_external("widget+8", 0x105f)
+
+    write_file("heap/image.bin", concat([bytes[..8], u64(0x1060).le_bytes(), bytes[16..]]))
+    expect run_command("replay heap web.trace") == CommandResult {
+      stdout: """
+                                   workers  image
+        pages with pointer fixes                1
+        private pages of each web       10      1
+        private pages in all            10     10
+        shared pages                            2
+        total pages                            12
+        private memory                      320 B
+        total memory                        384 B
+
+        """,
+    }
+  })
+}
+
+// Four objects of a page each, whose movable external pointers would go on a fifth. The last one
+// holds this address.
+fn with_library_at(address: u64, scene: fn()) {
+  lines = "  pointer 0 external\n  movable 0 size 8 align 8\n"
+  with_letters(64, [lines; 4], "worker web 10\n", () => {
+    var bytes = image_in("heap").1
+    for i in 0..3 { bytes.store_le64(64 * i, u64(0x400 + 8 * i)) }
+    bytes.store_le64(192, address)
+    write_file("heap/image.bin", bytes)
+    scene()
+  })
+}
+
+const five_pages_table = """
+                             workers  original  proposed
+  pages with pointer fixes                   4         1
+  private pages of each web       10         4         1
+  private pages in all            10        40        10
+  shared pages                               4         5
+  total pages                               44        15
+  private memory                       2.5 KiB     640 B
+  total memory                         2.8 KiB     960 B
+
+  """
+
+test "the original is kept if the proposal would cover an external address" with scenarios {
+  with_library_at(each(0x1100, 0x113f), () => {
+    verdict = "Kept the original, as the proposal would cover an external address."
+    expect run_command("arrange heap web.trace --out new")
+      == CommandResult { stdout: "{five_pages_table}\n{verdict}\n" }
+    expect image_in("new") == image_in("heap")
+    expect run_command("replay new web.trace") == CommandResult {
+      stdout: """
+                                   workers    image
+        pages with pointer fixes                  4
+        private pages of each web       10        4
+        private pages in all            10       40
+        shared pages                              4
+        total pages                              44
+        private memory                      2.5 KiB
+        total memory                        2.8 KiB
+
+        """,
+    }
+  })
+}
+
+test "a proposal may end just before an external address" with scenarios {
+  with_library_at(0x1140, () => {
+    verdict = "Rearranged the image, with 4 fields separated. It saves 1.8 KiB (65.9%)."
+    expect run_command("arrange heap web.trace --out new")
+      == CommandResult { stdout: "{five_pages_table}\n{verdict}\n" }
+    expect run_command("replay new web.trace").exit_code == 0
+  })
+}
+
+test "a loss on the check traces is named before a covered address" with scenarios {
+  with_library_at(0x113f, () => {
+    write_file("cron.trace", "worker cron 1 no-fixes\n")
+    expect run_command("arrange heap web.trace --check cron.trace --out new") == CommandResult {
+      stdout: five_pages_table + """
+
+        check traces                workers  original  proposed
+        pages with pointer fixes                    4         1
+        private pages of each cron        1         0         0
+        private pages in all              1         0         0
+        shared pages                                4         5
+        total pages                                 4         5
+        private memory                            0 B       0 B
+        total memory                            256 B     320 B
+
+        Kept the original, as the proposal doesn't use less total memory on the check traces.
+
+        """,
+    }
+  })
+}
+
+test "so is a loss on the samples" with scenarios {
+  with_library_at(0x113f, () => {
+    // The likely pointers go on a fifth page for the worst case's sake alone.
+    write_file(
+      "heap/image.map",
+      image_in("heap").0.replace("external", "external\nlikely 0 size 8"),
+    )
+    write_file("web.trace", "worker web 10 no-fixes\n")
+    stdout = run_command("arrange heap web.trace --out new").stdout
+    expect reported(stdout, 1) == ([0], 5)
+    expect stdout.ends_with("\nKept the original, as the proposal doesn't use less total memory.\n")
+  })
+}
+
 // The program runs in group 0.
 fn set_permissions(path: Path, mode: Int, group: Int = 0) {
   scenarios.main_host().edit_disk((edit disk) => {
