@@ -26,6 +26,12 @@ claim before save_image(_, _, map_text, bytes) {
     and (input.is_original(map_text, bytes) or input.is_improved_by(map_text, bytes))
 }
 
+// No external pointer leads into the original, whether it's saved or replaced.
+claim before save_image(_, _, _, _) {
+  last read_input returned input
+    and rules.externals_lead_outside(input.contents, input.image.layout, input.image.bytes)
+}
+
 claim never uses files except [files.read, save_image]
 
 // Arranges a preloaded image so that its workers can share most of its pages. IMAGE is a folder
@@ -66,15 +72,16 @@ spec fn Input.is_original(self, map_text: [u8], bytes: [u8]) -> Bool {
   map_text == @map_text and bytes == @image.bytes
 }
 
-// The map lists the same objects, and with the bytes it keeps rules 1 to 4, 8 and 11 in less total
-// memory, for both fleets. It's a sound image too, so no field that a pointer leads into has left
-// its object.
+// The map lists the same objects, and with the bytes it keeps rules 1 to 4, 8, 11 and 14 in less
+// total memory, for both fleets. It's a sound image too, so no field that a pointer leads into has
+// left its object.
 spec fn Input.is_improved_by(self, map_text: [u8], bytes: [u8]) -> Bool {
   opaque
   any layout: Layout {
     map_file.is_map(map_text, @contents, layout)
       and image.is_image(@contents, layout, bytes, @image.links)
       and rules.keeps_all(@contents, @image, layout, bytes)
+      and rules.externals_lead_outside(@contents, layout, bytes)
       and @needs_less(@workload, layout)
       and if @checks is some(unseen) { @needs_less(unseen, layout) }
   }

@@ -859,11 +859,12 @@ const five_pages_table = """
 
   """
 
+const would_cover = "Kept the original, as the proposal would cover an external address.\n"
+
 test "the original is kept if the proposal would cover an external address" with scenarios {
   with_library_at(each(0x1100, 0x113f), () => {
-    verdict = "Kept the original, as the proposal would cover an external address."
     expect run_command("arrange heap web.trace --out new")
-      == CommandResult { stdout: "{five_pages_table}\n{verdict}\n" }
+      == CommandResult { stdout: "{five_pages_table}\n{would_cover}" }
     expect image_in("new") == image_in("heap")
     expect run_command("replay new web.trace") == CommandResult {
       stdout: """
@@ -1040,6 +1041,12 @@ fn reported_worst(stdout: Str, from_right: Int) -> List<Int> {
     .filter_map(line => line.words().list().reversed()[from_right - 1].to_int())
 }
 
+// The shared pages of the proposal, in a report's first table.
+fn proposed_pages(stdout: Str) -> Int {
+  row = stdout.lines().first_where(line => line.starts_with("shared pages")) else panic("no row")
+  row.words().last()?.to_int() else panic("no number")
+}
+
 // Arranges the image in one folder into another, and holds the result to the model.
 fn expect_sound_run(world: model.World, from: Str, to: Str) {
   result = run_command("arrange {from} world.trace --out {to}")
@@ -1052,10 +1059,16 @@ fn expect_sound_run(world: model.World, from: Str, to: Str) {
   after = world.pages(world.places(new_map), new_bytes.size)
   expect reported(result.stdout, 2) == before
   expect reported_worst(result.stdout, 2) == world.worst_case(world.places(old_map), old_bytes.size)
+  expect world.covered_externals(new_bytes.size.ceil_div(world.page)).is_empty()
   if result.stdout.contains("Kept the original") {
     expect result.stderr == ""
     expect new_map == old_map and new_bytes == old_bytes
-    expect reported(result.stdout, 1).1 >= before.1
+    if result.stdout.ends_with(would_cover) {
+      expect reported(result.stdout, 1).1 < before.1
+      expect not world.covered_externals(proposed_pages(result.stdout)).is_empty()
+    } else {
+      expect reported(result.stdout, 1).1 >= before.1
+    }
   } else {
     expect reported(result.stdout, 1) == after and after.1 < before.1
     expect reported_worst(result.stdout, 1)
@@ -1108,6 +1121,24 @@ test "so do images with the pages of real processors" with scenarios {
   _ = expect_sound_runs(model.generate(u32(each(0..8)), each(4096, 16384, 65536)))
 }
 
+test "a generated image is refused just when an external pointer leads into it" (seed: u32)
+    with scenarios {
+  world = model.generate(seed, 1 << (seed % 8)).with_doubtful_external(seed)
+  (map, bytes) = world.files()
+  [(place, address)] = world.covered_externals(bytes.size.ceil_div(world.page)) else {
+    _ = expect_sound_runs(world)
+    return
+  }
+
+  with_heap(map, bytes, () => {
+    for command in ["replay heap web.trace", "arrange heap web.trace --out new"] {
+      expect run_command(command) == refusal_of_external(place, address)
+    }
+
+    expect read_file("new/image.map") is none and read_file_bytes("new/image.bin") is none
+  })
+}
+
 test "some generated fields leave with two pointers, and some with one among other bytes"
     with scenarios {
   var fields = List<(Int, Int)>()
@@ -1141,7 +1172,13 @@ fn expect_sound_check(seed: u32) -> Text {
     expect reported(second, 2) == before
     verdict = last.lines()[0]
     if plain_verdict.starts_with("Kept") {
-      expect last == plain_verdict and image_in("checked") == image_in("heap")
+      expect image_in("checked") == image_in("heap")
+      if plain_verdict == would_cover and reported(second, 1).1 >= before.1 {
+        expect last.starts_with("Kept") and last.ends_with(" on the check traces.\n")
+      } else {
+        expect last == plain_verdict
+      }
+
       return
     }
 
@@ -1169,7 +1206,7 @@ test "check traces can stop a proposal, but never change it" (seed: u32) with sc
 test "generated check traces reach each verdict" with scenarios {
   var verdicts = List<Text>()
   for seed in 0..30 { verdicts.push(expect_sound_check(u32(seed))) }
-  for ending in ["%).", "total memory.", "check traces."] {
+  for ending in ["%).", "total memory.", "check traces.", "external address."] {
     expect verdicts.count(verdict => verdict.ends_with(ending)) >= 2
   }
 }

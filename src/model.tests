@@ -52,7 +52,8 @@ pub fn generate(seed: u32, page: Int) -> World {
   }
 
   if rng.below(2) == 0 {
-    for edit thing in things { make_externals(edit rng, edit thing.links, sizes.sum()) }
+    span = image_size(things).round_up(page)
+    for edit thing in things { make_externals(edit rng, edit thing.links, span) }
   }
 
   World { page, things, kinds }
@@ -121,20 +122,55 @@ fn make_arrays(edit rng: random.Rng, edit links: List<Link>, sizes: [Int]) {
 }
 
 // Turns some links that begin no array into external pointers. One may be null, have a single bit,
-// use all 64, or look like an address in the image.
-fn make_externals(edit rng: random.Rng, edit links: List<Link>, image_size: Int) {
+// use all 64, or be close to either end of the image's pages, which take up `span` bytes.
+fn make_externals(edit rng: random.Rng, edit links: List<Link>, span: Int) {
   starts = links.filter_map(link => link.array?.start)
   for edit link in links {
     if starts.has(link.offset) or rng.below(2) == 0 { continue }
-    external: u64 = match rng.below(4) {
+    var external: u64 = match rng.below(5) {
       0 => 0
       1 => u64(1) << rng.below(64)
       2 => ~u64(rng.below(1 << 48))
-      else => u64(base + rng.below(image_size))
+      3 => u64(base - 1 - rng.below(16))
+      else => u64(base + span + rng.below(16))
     }
 
+    // The base is a single bit too.
+    if external == base { external -= 1 }
     link = Link { offset: link.offset, target: none, byte: 0, is_end: false, external }
   }
+}
+
+// The same world, but the pointer of one more object is external, and leads into the image or near
+// it. It's often at an edge of the image's bytes or pages.
+pub fn World.with_doubtful_external(self, seed: u32) -> World {
+  var rng = random.new(~seed), things = copy @things
+  things.push(Thing { align: 1, value: List.filled(8, u8(0)), fields: [], links: [] })
+  size = image_size(things)
+  edge = [0, size, size.round_up(@page), rng.below(size)][rng.below(4)]
+  external = u64(base + edge - rng.below(2))
+  things[@things.size].links.push(Link {
+    offset: 0,
+    target: none,
+    byte: 0,
+    is_end: false,
+    external,
+  })
+
+  World { ..self, things }
+}
+
+// Each external pointer that leads into an image of this many pages, with its address.
+pub fn World.covered_externals(self, page_count: Int) -> List<(Text, u64)> {
+  var found = List<(Text, u64)>()
+  for i, thing in @things {
+    for link in thing.links {
+      address = link.external else continue
+      if base <= address < base + page_count * @page { found.push(("t{i}+{link.offset}", address)) }
+    }
+  }
+
+  found
 }
 
 fn Link.is_null(self) -> Bool { @target is none and (@external else 0) == 0 }
@@ -171,11 +207,20 @@ fn random_thing(edit rng: random.Rng, page: Int) -> Thing {
   thing
 }
 
+// Where object `i` begins in the first image, if the one before it ends at `end`.
+fn start_after(end: Int, i: Int, thing: Thing) -> Int { (end + i % 3).round_up(thing.align) }
+
+fn image_size(things: [Thing]) -> Int {
+  var end = 0
+  for i, thing in things { end = start_after(end, i, thing) + thing.value.size }
+  end
+}
+
 // Returns the map and bytes of an image that has the objects in order, with some gaps.
 pub fn World.files(self) -> (Text, List<u8>) {
   var map = "image base {base} page {@page}\n", end = 0
   for i, thing in @things {
-    start = (end + i % 3).round_up(thing.align)
+    start = start_after(end, i, thing)
     map.add("object t{i} at {start} size {thing.value.size} align {thing.align}\n")
     for (offset, size) in thing.likely { map.add("likely {offset} size {size}\n") }
     for field in thing.fields {

@@ -1,5 +1,5 @@
-// Rules 1 to 5, 8, 9, 11 and 12 of NOTES.md, for claims. They go a byte or a pointer at a time, and
-// use none of the code that builds an image, checks one or counts its pages.
+// Rules 1 to 5, 8, 9, 11, 12 and 14 of NOTES.md, for claims. They go a byte or a pointer at a time,
+// and use none of the code that builds an image, checks one or counts its pages.
 import ./catalog { Catalog, Layout, Line, Pointer, pointer_size }
 import ./image { Image, address_in, is_whole }
 import ./replay { Usage }
@@ -258,6 +258,17 @@ pub spec fn keeps_external(
   pointer.role is not :external or every offset in pointer.offset..pointer.offset + pointer_size {
     bytes.get(layout.position(contents, pointer.owner, offset))
       == original.bytes.get(original.layout.position(contents, pointer.owner, offset))
+  }
+}
+
+// Rule 14. No external pointer holds an address on the same page as a byte of the image. So rule 2
+// covers every pointer that leads into it.
+pub spec fn externals_lead_outside(contents: Catalog, layout: Layout, bytes: [u8]) -> Bool {
+  every pointer in contents.pointers {
+    pointer.role is not :external or every position in 0..bytes.size {
+      address_in(pointer, contents, layout, bytes) / contents.page_size
+        != (contents.base + position) / contents.page_size
+    }
   }
 }
 
