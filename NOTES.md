@@ -17,6 +17,7 @@ There are none.
 11. An external pointer holds the same 8 bytes in the new image as in the old.
 12. Unless it's null, an external pointer is counted as a fix on every page that has one of its bytes, wherever those now are.
 13. An image isn't rearranged when only its worst case would improve.
+14. No external pointer leads to the image's pages, before or after. So every pointer into the image keeps its target, and `replay` accepts every image that `arrange` saves.
 
 ## Other rules
 - Only a field that the map marks as movable is separated. The table that says where it went isn't counted as memory.
@@ -27,7 +28,7 @@ There are none.
 - An end that equals the start it names leads to the same byte as that start, and keeps in place just the field that the start does. One that's past its start leads to the byte before it, and keeps that byte's field in place, as a bare `end` does.
 - A write that covers both a movable field and its neighbors doesn't pin the field. Each byte is replayed wherever it ends up.
 - Unless it's marked `external`, a pointer to anything but an object is refused, including one that leads outside the image or to a separated field.
-- An external pointer may hold an address that's also one of the image's. It still isn't followed, so it isn't changed, pins no field, and makes no bare end doubtful.
+- An external address stops a proposal, but never changes it. No smaller layout is looked for that would keep clear of it.
 - Any object may move, even the first. Workers find their roots by name in the new map.
 - Bytes that are in no object are left out of a new arrangement, with a warning if any of them isn't 0.
 - A field that was separated earlier may be put back in its object.

@@ -97,7 +97,7 @@ An image is a folder. Its `image.bin` has the bytes that workers map, and its `i
 - `image` comes first. `base` is the address of the first byte, as the image's pointers have it. It's a nonzero multiple of the page size, which is a power of two up to 2^30.
 - `object` gives a name and a position in `image.bin`. Its alignment is a power of two, up to the page size.
 - `pointer OFFSET` marks 8 little-endian bytes of the object above. They hold 0, or the address of any byte of an object. Both commands refuse any other address.
-- `pointer OFFSET external` marks 8 little-endian bytes that hold 0, or an address in the program or one of its libraries, such as that of a type or a method table. It may use all 64 bits. `arrange` doesn't follow it, but copies its bytes and keeps the word in the new map. Unless it's null, it's a fix like any other: it counts in every row of both tables, and is gathered with the other fixes, so it needs no `write` in the traces. It goes in order among its object's pointers, and may lie wholly in a movable field, or be likely. It takes no `end` and can't be a START, so mark both ends of a library's array as external.
+- `pointer OFFSET external` marks 8 little-endian bytes that hold 0, or an address in the program or one of its libraries, such as that of a type or a method table. It may use all 64 bits, but both commands refuse an address on the image's pages, which run from its base to the end of its last shared page. If the proposal would have one on its pages, `arrange` keeps the original, says so and exits with 0. `arrange` doesn't follow it, but copies its bytes and keeps the word in the new map. Unless it's null, it's a fix like any other: it counts in every row of both tables, and is gathered with the other fixes, so it needs no `write` in the traces. It goes in order among its object's pointers, and may lie wholly in a movable field, or be likely. It takes no `end` and can't be a START, so mark both ends of a library's array as external.
 - `pointer OFFSET end of START` marks the end of an array. START is the offset of a plain pointer (one without `end` or `external`) of the same object, earlier or later, and several ends may share it. The end belongs to the object that its start leads into, and stays as far from its start, even if the array is empty or full. It holds any address from its start's up to just past that object's last byte, or 0 whatever its start holds. Both commands refuse any other address, and any other START.
 - A bare `pointer OFFSET end` holds 0, or the address just past any byte of an object, and follows that byte. So it can't mark the end of an empty array: that would follow the object before the array, and give the array a false length. Use `end of` for any array that may be empty. If `arrange` rearranges an image in which a bare `end` holds the same address as a plain pointer of its own object, and that isn't 0, it prints one warning, with their count and the first of them. It still saves the image, and exits with 0.
 - `movable OFFSET` marks a field that may leave its object, because the workers' code finds it through the map. It may contain whole pointers. If it has left, its line ends in `at POSITION`, and its old bytes are unused.
@@ -123,22 +123,23 @@ It finds who writes each object and field (src/writers.stet), where the likely b
 - The output is either the original's two files, byte for byte, or a map and an image in which:
   - every object has the same values;
   - every pointer that isn't external leads to the same byte of the same object, and a null one stays null;
-  - every external pointer holds the same 8 bytes;
+  - every external pointer holds the same 8 bytes, and none leads to the new image's pages;
   - every end that names its start, unless it's null, is as far from that start as it was, and both are in the same object as before;
   - every object and field is aligned, and no two share a byte;
   - only movable fields have left their objects, and none that a pointer leads into (but a plain pointer to an object's first byte keeps no field in place, and nor does the end of an empty array that starts there);
   - the fleet needs fewer total pages, and so does the check traces' fleet if there is one.
+- No external pointer leads to the original's pages, or nothing is saved.
 - `cleanpages` accepts the map that it writes, and reads it back as the same names, fields, pointers, likely bytes and positions.
 - A new image is checked again before it's saved, and always passes. That check accepts an image just when its values and links are the same and everything is aligned.
 - A worker's private pages are exactly those with a byte that its trace writes or that it fixes. Unless it's `no-fixes`, it fixes all 8 bytes of every pointer that isn't null, external or not. This holds in separated fields and across page boundaries too.
 - The pages with pointer fixes are just as exact. The private pages in all are the sum over every worker, and the shared pages are the fewest that hold the image.
 - A worst case is counted just when the map has a `likely` line. A worker that writes only likely bytes and what its kind's trace names never needs more than its kind's worst case, and one that writes them all needs just that many. The worst total is the shared pages plus every worker's worst case.
-- The proposal's counts are exact too, even if it loses. It's chosen just when it has fewer total pages on the samples and on any check traces, whatever the worst case. The report is made from those same counts.
+- The proposal's counts are exact too, even if it loses. It's chosen just when it has fewer total pages on the samples and on any check traces, and covers no external address, whatever the worst case. The report is made from those same counts.
 - Check traces can stop a proposal, but never change it.
 - Only the function that saves the output folder changes any file.
 
 **Where the proofs stop**
-- They take the map at its word. A pointer that the map leaves out, or wrongly marks `external`, isn't updated when its target moves. Bytes that are in no object are left out of a new arrangement.
+- They take the map at its word. A pointer that the map leaves out isn't updated when its target moves. Bytes that are in no object are left out of a new arrangement.
 - They take the two files as they were read, and don't show that those belong together. So don't replace an image during a run: the output may mix the old with the new, or get the wrong permissions (REVIEWS.md).
 - The total pages are those of `image.bin` alone. They leave out any table that your workers need to find the separated fields.
 - A map is proved to be read rightly if it's written as `cleanpages` writes them. Comments, other spacing, other spellings of numbers, other orders of lines and the error messages are only tested.
@@ -147,7 +148,7 @@ It finds who writes each object and field (src/writers.stet), where the likely b
 - They're about runs that finish. Indexes and sums are checked as the program runs, so a slip in one would stop it with a panic, and not save a wrong image.
 
 **Only tested**
-- Whole runs on generated images agree with a byte-by-byte model, in values, links, alignment, which fields may move, page counts, worst cases, and the exact copy of a kept original. Their pages are from 1 byte to 64 KiB, and their movable fields may hold several pointers among other bytes. Their arrays are empty, full or in between, and their likely bytes may cross fields and pointers. Their external pointers may be null, use all 64 bits or look like addresses in the image.
+- Whole runs on generated images agree with a byte-by-byte model, in values, links, alignment, which fields may move, page counts, worst cases, and the exact copy of a kept original. Their pages are from 1 byte to 64 KiB, and their movable fields may hold several pointers among other bytes. Their arrays are empty, full or in between, and their likely bytes may cross fields and pointers. Their external pointers may be null, use all 64 bits or lie at either end of the image's pages, and the model says which of those are refused or stop a proposal.
 - With generated check traces, the second table and the verdict agree with that model, and the files are those of a run without them, or the original's.
 - The examples above print what they show (test/readme.py), and a million objects with likely bytes and check traces replay as reported (test/unseen.sh).
 - 200,000 arrays keep their lengths and storage in the built program (test/arrays.py).

@@ -47,10 +47,15 @@ pub fn arrange(
   }
 
   // The original is kept unless the proposal uses less memory for each fleet, in shared and private
-  // pages together.
+  // pages together, and covers no external address.
   claim (result.replacement is not none)
     == (result.sampled.has_fewer_pages()
-      and if result.checked is some(checked) { checked.has_fewer_pages() })
+      and if result.checked is some(checked) { checked.has_fewer_pages() }
+      and image.clears_externals(
+        planner.plan(contents, original.links, samples),
+        contents,
+        original.links,
+      ))
 
   // The image that's handed over is that proposal, and has the same objects.
   claim if result.replacement is some(moved) {
@@ -65,7 +70,8 @@ pub fn arrange(
   layout = planner.plan(contents, original.links, samples)
   sampled = compare(contents, original, samples, layout)
   checked = checks.map(unseen => compare(contents, original, unseen, layout))
-  replacement = if sampled.is_saving() and (checked?.is_saving() else true) {
+  is_smaller = sampled.is_saving() and (checked?.is_saving() else true)
+  replacement = if is_smaller and not original.would_cover_external(contents, layout) {
     rewrite.rearranged(contents, original, layout)
   } else {
     none

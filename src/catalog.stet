@@ -75,6 +75,11 @@ pub fn Catalog.has_pointer(self, wanted: Pointer) -> Bool {
   @pointers.get(index) == wanted
 }
 
+// Whether the address is from the base to the end of the last page of an image of this size.
+pub fn Catalog.is_on_pages(self, address: u64, image_size: Size) -> Bool {
+  @base <= i128(address) < @base + image_size.round_up(@page_size)
+}
+
 // This searches all the names, so it only suits messages.
 pub fn Catalog.describe(self, id: PartId) -> Text {
   part = @parts[id]

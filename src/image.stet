@@ -14,7 +14,8 @@ pub type Target = inside(Spot) | external(address: u64)
 // A byte of an object. A pointer points at it, or just past it if `is_end`.
 pub data Spot { object: PartId, offset: Size, is_end: Bool }
 
-// Only `Image.new` makes one, so no two of its parts overlap, and no pointer dangles.
+// Only `Image.new` makes one, so no two of its parts overlap, no pointer dangles, and no external
+// one leads into it.
 pub type Image {
   pub readonly layout: Layout,
   pub readonly bytes: List<u8>,
@@ -85,6 +86,15 @@ pub fn Image.doubtful_ends(self, contents: Catalog) -> List<Pointer> {
   ends
 }
 
+// Whether a new image with this layout would have one of the external addresses on its pages.
+pub fn Image.would_cover_external(self, contents: Catalog, layout: Layout) -> Bool {
+  claim result == not clears_externals(layout, contents, @links)
+
+  @links.any(
+    link => link.target is :external(address) and contents.is_on_pages(address, layout.size)
+  )
+}
+
 // Returns none for a null pointer.
 fn follow(
   pointer: Pointer,
@@ -112,7 +122,16 @@ fn follow(
 
   holder = contents.part_at(pointer.owner, pointer.offset)
   offset = pointer.offset - contents.parts[holder].offset
-  if pointer.role is :external { return Link { holder, offset, target: :external(address) } }
+  if pointer.role is :external {
+    if contents.is_on_pages(address, layout.size) {
+      fail Mistake {
+        message: "is marked external, but {misplaced(address, "on the image's pages").message}",
+      }
+    }
+
+    return Link { holder, offset, target: :external(address) }
+  }
+
   if start is some(first) {
     if first == 0 { fail Mistake { message: "isn't null, but its start is" } }
     if address < first { fail misplaced(address, "below its start") }
@@ -312,7 +331,7 @@ fn Directory.find(self, position: Size) -> Extent? {
 // The rest of this file defines the terms that other modules' claims use.
 
 // Whether the link says where this pointer is, and which byte of which object is at its address.
-// For an external pointer, it has the address itself.
+// For an external pointer, it has the address itself, which is outside the image's pages.
 pub spec fn Link.describes(
   self,
   pointer: Pointer,
@@ -329,7 +348,9 @@ pub spec fn Link.describes(
         and contents.has_object(spot.object)
         and spot.offset < contents.part(spot.object).size
         and spot.finds_its_byte(contents, layout)
-      :external(address) => pointer.role is :external and address != 0
+      :external(address) => pointer.role is :external
+        and address != 0
+        and not contents.is_on_pages(address, layout.size)
     }
 }
 
@@ -413,6 +434,12 @@ pub spec fn can_hold(layout: Layout, contents: Catalog, links: [Link]) -> Bool {
     and every link in links {
       if link.target is :inside(spot) { spot.finds_its_byte(contents, layout) }
     }
+}
+
+pub spec fn clears_externals(layout: Layout, contents: Catalog, links: [Link]) -> Bool {
+  every link in links {
+    if link.target is :external(address) { not contents.is_on_pages(address, layout.size) }
+  }
 }
 
 // Whether these make an image of the catalog, in which nothing overlaps, is torn or dangles.

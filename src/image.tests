@@ -37,7 +37,7 @@ test "follows plain, inner, end and null pointers" {
   ]
 }
 
-test "doesn't follow an external pointer, even if its address is one of the image's" {
+test "doesn't follow an external pointer, and refuses one that leads to the image's pages" {
   objects = """
     object a at 0 size 24 align 8
       pointer 0 external
@@ -45,10 +45,14 @@ test "doesn't follow an external pointer, even if its address is one of the imag
       movable 8 size 8 align 8 at 512
     """
 
-  // Among these are a's first byte, where its field was, and where that is now.
-  address: u64 = each(1, 0x1000, 0x1008, 0x1200, 1 << 63, 0xffff_ffff_ffff_ffff)
+  address: u64 = each(1, 0xfff, 0x1400, 1 << 63, 0xffff_ffff_ffff_ffff)
   expect load(objects, [(512, address)]).links
     == [Link { holder: 1, offset: 0, target: :external(address) }]
+
+  // These are a's first byte, where its field was, where that is now, and a byte of no object.
+  inside: u64 = each(0x1000, 0x1008, 0x1200, 0x13ff)
+  problem = "is marked external, but holds 0x{inside.hex(1)}, which is on the image's pages"
+  expect complaint(objects, [(512, inside)]) == "the pointer at a+8 {problem}"
 }
 
 // The pointer at 0 is the end of the one at 8. b's fields are parts 3 and 4, and c follows it.
@@ -211,9 +215,10 @@ test "doubts just the bare ends that equal a plain pointer of their own object" 
 }
 
 test "doesn't doubt a bare end that equals an external pointer" {
-  objects = "object a at 0 size 16 align 8\npointer 0 external\npointer 8 end"
+  // Only the address just past the last page can be both.
+  objects = "object a at 1008 size 16 align 8\npointer 0 external\npointer 8 end"
   (contents, _) = map_file.parse("image base 0x1000 page 64\n{objects}", 1024)
-  expect load(objects, [(0, 0x1010), (8, 0x1010)]).doubtful_ends(contents).is_empty()
+  expect load(objects, [(1008, 0x1400), (1016, 0x1400)]).doubtful_ends(contents).is_empty()
 }
 
 test "counts the nonzero bytes before, between and after the parts" {

@@ -106,6 +106,8 @@ proof fn is_improvement(input: Input, map_text: [u8], moved: Image, outcome: Out
   }
 
   claim input.is_improved_by(map_text, moved.bytes)
+
+  rules.sound_image_keeps_externals_out(input.contents, moved)
 }
 
 fn map_path(folder: Path) -> Path { "{folder}/{map_name}" }
@@ -118,7 +120,9 @@ fn read_whole(path: Path) -> List<u8> {
 
 fn read_input(folder: Path, trace_files: [cli.File], check_files: [cli.File]) -> Input {
   claim if succeeds {
-    result.is_sound() and (result.checks is none) == check_files.is_empty()
+    result.is_sound()
+      and rules.externals_lead_outside(result.contents, result.image.layout, result.image.bytes)
+      and (result.checks is none) == check_files.is_empty()
   }
 
   // The original is what the folder's two files held, and what its map says.
@@ -146,6 +150,7 @@ fn read_input(folder: Path, trace_files: [cli.File], check_files: [cli.File]) ->
     read_workload(check_files, contents, original)
   }
 
+  proof rules.sound_image_keeps_externals_out(contents, original)
   Input { map_text, contents, image: original, workload, checks }
 }
 

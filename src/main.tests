@@ -1125,7 +1125,7 @@ test "a generated image is refused just when an external pointer leads into it" 
     with scenarios {
   world = model.generate(seed, 1 << (seed % 8)).with_doubtful_external(seed)
   (map, bytes) = world.files()
-  [(place, address)] = world.covered_externals(bytes.size.ceil_div(world.page)) else {
+  [(place, address), ..] = world.covered_externals(bytes.size.ceil_div(world.page)) else {
     _ = expect_sound_runs(world)
     return
   }

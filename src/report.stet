@@ -21,10 +21,7 @@ fn columns_of(counts: Comparison) -> List<(Str, Usage)> {
 }
 
 fn verdict(contents: Catalog, outcome: Outcome) -> Text {
-  moved = outcome.replacement else {
-    stopped_by = if outcome.sampled.is_saving() { " on the check traces" } else { "" }
-    return "Kept the original, as the proposal doesn't use less total memory{stopped_by}."
-  }
+  moved = outcome.replacement else return "Kept the original, as the proposal {drawback(outcome)}."
 
   var separated = 0
   for id, part in contents.parts { separated += Int(moved.layout.is_separated(id, part)) }
@@ -35,6 +32,16 @@ fn verdict(contents: Catalog, outcome: Outcome) -> Text {
   }
 
   text
+}
+
+// The first reason that applies to a proposal which wasn't chosen.
+fn drawback(outcome: Outcome) -> Str {
+  if not outcome.sampled.is_saving() { return "doesn't use less total memory" }
+  if outcome.checked is some(checked) and not checked.is_saving() {
+    return "doesn't use less total memory on the check traces"
+  }
+
+  "would cover an external address"
 }
 
 fn saving(counts: Comparison, page_size: PageSize) -> Text {

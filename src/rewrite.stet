@@ -2,13 +2,14 @@
 part proofs/rewrite
 
 import ./catalog { Catalog, Layout, PartId, Pointer, pointer_size }
-import ./image { Image, Link, address_in, can_hold, is_image, is_whole, not_null }
+import ./image { Image, Link, address_in, can_hold, clears_externals, is_image, is_whole, not_null }
 import ./rules { is_byte, is_in_pointer }
 import ./words { Mistake }
 
 // A layout comes from the planner, so a bad one is a bug. The check's claim rules out this panic.
 pub fn rearranged(contents: Catalog, original: Image, take layout: Layout) -> Image {
   proved require original.is_of(contents) and can_hold(layout, contents, original.links)
+  proved require clears_externals(layout, contents, original.links)
   claim result.layout == old layout and result.links == original.links
   claim result.is_of(contents) and rules.keeps_all(contents, original, result.layout, result.bytes)
 
@@ -19,6 +20,7 @@ pub fn rearranged(contents: Catalog, original: Image, take layout: Layout) -> Im
 
 fn checked_image(contents: Catalog, original: Image, take layout: Layout) -> Image {
   proved require original.is_of(contents) and can_hold(layout, contents, original.links)
+  proved require clears_externals(layout, contents, original.links)
   claim never fails
   claim if succeeds {
     result.layout == old layout
@@ -39,6 +41,7 @@ fn checked_image(contents: Catalog, original: Image, take layout: Layout) -> Ima
 
 fn moved_bytes(contents: Catalog, original: Image, layout: Layout) -> List<u8> {
   proved require original.is_of(contents) and can_hold(layout, contents, original.links)
+  proved require clears_externals(layout, contents, original.links)
   claim is_image(contents, layout, result, original.links)
   claim rules.keeps_values(contents, original, layout, result)
 

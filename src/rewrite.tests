@@ -50,7 +50,7 @@ test "the check notices a pointer that has become null" {
 }
 
 test "the check notices a change to any byte of an external pointer, null or not" {
-  text = "image base 0x100 page 16\nobject a at 0 size 8 align 8\npointer 0 external"
+  text = "image base 0x300 page 16\nobject a at 0 size 8 align 8\npointer 0 external"
   (contents, layout) = map_file.parse(text, 8)
   var bytes = List.filled(8, u8(each(0, 0xff)))
   original = Image(contents, layout, bytes)

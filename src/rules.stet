@@ -272,6 +272,34 @@ pub spec fn externals_lead_outside(contents: Catalog, layout: Layout, bytes: [u8
   }
 }
 
+pub proof fn sound_image_keeps_externals_out(contents: Catalog, sound: Image) {
+  require sound.is_of(contents)
+  claim externals_lead_outside(contents, sound.layout, sound.bytes)
+
+  live = image.not_null(contents.pointers, contents, sound.layout, sound.bytes)
+  prove every pointer in contents.pointers {
+    pointer.role is not :external or every position in 0..sound.bytes.size {
+      address_in(pointer, contents, sound.layout, sound.bytes) / contents.page_size
+        != (contents.base + position) / contents.page_size
+    }
+  } by {
+    if pointer.role is :external {
+      address = address_in(pointer, contents, sound.layout, sound.bytes)
+      if live.find(pointer) is some(i) {
+        prove sound.links[i].describes(pointer, contents, sound.layout, sound.bytes)
+      }
+
+      shares_no_page(address, contents.base, sound.bytes.size, contents.page_size)
+    }
+  }
+}
+
+proof fn shares_no_page(address: Int, base: Size, size: Size, page_size: catalog.PageSize) {
+  require address >= 0 and base % page_size == 0
+  require address < base or address >= base + size.round_up(page_size)
+  claim every position in 0..size { address / page_size != (base + position) / page_size }
+}
+
 // Rule 12 from the side of a worker that finds an external pointer in the new image, and fixes this
 // byte of it. The page that it copies is one of those that were counted.
 pub proof fn external_fix_is_counted(

@@ -8,9 +8,9 @@ import subprocess
 BASE, PAGE, COUNT, SIZE, OFFSET = 0x10000, 4096, 1_000_000, 60, 12
 rng = random.Random(1)
 
-# Some are null, and some look like addresses in the image. Only a few can't leave their objects.
+# Some are null, and some are just below the image. Only a few can't leave their objects.
 addresses = [
-    rng.choice([0, BASE + rng.randrange(COUNT * SIZE), rng.getrandbits(64)]).to_bytes(8, "little")
+    rng.choice([0, rng.randrange(BASE), rng.getrandbits(64)]).to_bytes(8, "little")
     for _ in range(COUNT)
 ]
 

@@ -183,6 +183,7 @@ proof fn fixing_changes_only_pointers(
   bytes: [u8],
 ) {
   require original.is_of(contents) and can_hold(layout, contents, original.links)
+  require clears_externals(layout, contents, original.links)
   require copied.size == layout.size and bytes.size == layout.size
   require has_parts(contents, original, layout, copied, contents.parts.size)
 
