@@ -1,6 +1,7 @@
 // These tests run the real main on a simulated machine.
 import file_details
 import random
+import sim
 import server/scenarios { CommandResult, read_file, read_file_bytes, run_command, write_file }
 import ./model
 
@@ -1019,6 +1020,48 @@ test "nobody gains a right to the image, and within one group nobody loses one" 
         if is_one_group { expect has == had }
       }
     }
+  })
+}
+
+fn make_link(target: Path, at: Path) {
+  scenarios.main_host().edit_disk((edit disk) => {
+    with Fs, Disk, FileInfo, FileControl = edit disk { file_details.make_symlink(target, at) }
+  })
+}
+
+fn rename(from: Path, to: Path) {
+  scenarios.main_host().edit_disk((edit disk) => {
+    with Fs, Disk, FileInfo, FileControl = edit disk {
+      expect Fs.rename(:path(from), :path(to)) is :done
+    }
+  })
+}
+
+// Two objects that each hold their own name. Either image's map would suit the other's bytes.
+const first_release = ("object a at 0 size 1 align 1\nobject b at 1 size 1 align 1\n", "ab")
+const second_release = ("object b at 0 size 1 align 1\nobject a at 1 size 1 align 1\n", "ba")
+
+fn write_release(folder: Str, release: (Str, Str)) {
+  write_file("{folder}/image.map", "image base 0x1000 page 64\n{release.0}")
+  write_file("{folder}/image.bin", release.1)
+}
+
+test "a link that's switched between the two reads doesn't mix the images" with scenarios {
+  with_tool(() => {
+    write_release("v1", first_release)
+    write_release("v2", second_release)
+    write_file("web.trace", "worker web 10\n")
+    make_link("v1", "live")
+    make_link("v2", "next")
+    (result, _) = sim.pause_at_file_operation(
+      2,
+      1m,
+      () => run_command("arrange live web.trace --out new"),
+      _ => rename("next", "live"),
+    )
+
+    expect read_file("new/image.map") is none and read_file_bytes("new/image.bin") is none
+    expect result == failure(2, "live: the image was replaced as it was being opened")
   })
 }
 
