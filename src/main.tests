@@ -1037,19 +1037,25 @@ fn rename(from: Path, to: Path) {
   })
 }
 
-// Two objects that each hold their own name. Either image's map would suit the other's bytes.
-const first_release = ("object a at 0 size 1 align 1\nobject b at 1 size 1 align 1\n", "ab")
-const second_release = ("object b at 0 size 1 align 1\nobject a at 1 size 1 align 1\n", "ba")
+// The same two objects in either order. One's map suits the other's bytes, but then a's pointer is
+// null, so the mix shows in a replay too.
+fn release(is_a_first: Bool) -> (Text, List<u8>) {
+  (a, b) = if is_a_first { (0, 8) } else { (8, 0) }
+  var bytes = List.filled(16, u8(0))
+  bytes.store_le64(a, library_address)
+  objects = "object a at {a} size 8 align 8\npointer 0 external\nobject b at {b} size 8 align 8\n"
+  ("image base 0x1000 page 64\n{objects}", bytes)
+}
 
-fn write_release(folder: Str, release: (Str, Str)) {
-  write_file("{folder}/image.map", "image base 0x1000 page 64\n{release.0}")
-  write_file("{folder}/image.bin", release.1)
+fn write_image(folder: Str, files: (Text, List<u8>)) {
+  write_file("{folder}/image.map", files.0)
+  write_file("{folder}/image.bin", files.1)
 }
 
 test "a link that's switched between the two reads doesn't mix the images" with scenarios {
   with_tool(() => {
-    write_release("v1", first_release)
-    write_release("v2", second_release)
+    write_image("v1", release(true))
+    write_image("v2", release(false))
     write_file("web.trace", "worker web 10\n")
     make_link("v1", "live")
     make_link("v2", "next")
@@ -1062,6 +1068,89 @@ test "a link that's switched between the two reads doesn't mix the images" with 
 
     expect read_file("new/image.map") is none and read_file_bytes("new/image.bin") is none
     expect result == failure(2, "live: the image was replaced as it was being opened")
+  })
+}
+
+// The ways to replace the whole image that's called live.
+type Deploy =
+  | switch_link
+  | rename_folders
+  | switch_inner_link  // Both of its files are links that go through this one.
+
+fn Deploy.prepare(self) {
+  write_file("web.trace", "worker web 10\n")
+  for i, folder in @folders() { write_image(folder.display(), release(i == 0)) }
+  match self {
+    :switch_link => {
+      make_link("v1", "live")
+      make_link("v2", "next")
+    }
+    :rename_folders => {}
+    :switch_inner_link => {
+      make_link("v1", "live/current")
+      make_link("v2", "live/next")
+      make_link("current/image.map", "live/image.map")
+      make_link("current/image.bin", "live/image.bin")
+    }
+  }
+}
+
+// Where the old image's files and the new one's are at first.
+fn Deploy.folders(self) -> List<Path> {
+  match self {
+    :switch_link => ["v1", "v2"]
+    :rename_folders => ["live", "next"]
+    :switch_inner_link => ["live/v1", "live/v2"]
+  }
+}
+
+fn Deploy.run(self) {
+  match self {
+    :switch_link => rename("next", "live")
+    :rename_folders => {
+      rename("live", "old")
+      rename("next", "live")
+    }
+    :switch_inner_link => rename("live/next", "live/current")
+  }
+}
+
+// No run here makes this many file operations.
+const operation_count = 70
+
+// Runs the command with a deploy before each of its file operations in turn. Returns none if it's
+// refused, which it may be only if the deploy came during the run.
+fn run_during(deploy: Deploy, command: Str) -> CommandResult? {
+  operation = each(1..=operation_count)
+  (result, deployed) =
+    sim.pause_at_file_operation(operation, 1m, () => run_command(command), _ => deploy.run())
+  if operation == operation_count { expect deployed is none }
+  if result.exit_code == 0 { return result }
+
+  expect deployed is not none
+  expect result == failure(2, "live: the image was replaced as it was being opened")
+  expect read_file("new/image.map") is none and read_file_bytes("new/image.bin") is none
+  none
+}
+
+test "whenever an image is replaced, both commands use one image or refuse" with scenarios {
+  set_time_limit(120s)
+  deploy = each(Deploy.all)
+  scenarios.run(main, autostart: false, () => {
+    deploy.prepare()
+    if each(false, true) {
+      // They can be entered, but not listed.
+      for folder in deploy.folders() { set_permissions(folder, 0o111) }
+    }
+
+    if each("replay", "arrange") == "replay" {
+      undisturbed = run_command("replay live web.trace")
+      if run_during(deploy, "replay live web.trace") is some(result) {
+        expect result == undisturbed
+      }
+    } else if run_during(deploy, "arrange live web.trace --out new") is not none {
+      expect [release(true), release(false)].has(image_in("new"))
+    }
   })
 }
 
