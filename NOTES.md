@@ -18,6 +18,7 @@ There are none.
 12. Unless it's null, an external pointer is counted as a fix on every page that has one of its bytes, wherever those now are.
 13. An image isn't rearranged when only its worst case would improve.
 14. No external pointer leads to the image's pages, before or after. So every pointer into the image keeps its target, and `replay` accepts every image that `arrange` saves.
+15. Whenever the image's folder or link is replaced, what's counted and saved comes from one image.
 
 ## Other rules
 - Only a field that the map marks as movable is separated. The table that says where it went isn't counted as memory.

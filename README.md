@@ -6,7 +6,7 @@ Hundreds of workers can share one preloaded memory image, but each gets a privat
       [--check FILE]...                                and judges it on other traces too
     cleanpages replay IMAGE TRACES...                  only counts the pages
 
-It exits with 1 for a mistake in the input, 2 for a wrong argument or an unreadable file, and 3 if it can't write. The report comes last, so the new folder is there even if that can't be printed.
+It exits with 1 for a mistake in the input, 2 for a wrong argument, an unreadable file or an image that's replaced as it's opened, and 3 if it can't write. The report comes last, so the new folder is there even if that can't be printed.
 
 ## Try it
 
@@ -113,6 +113,12 @@ A trace file has one or more kinds of worker. Each has a count, and the writes t
 
 Each worker also fixes every pointer that isn't null, external or not, unless it's marked `no-fixes`. For several samples of one kind, give each its own name and a share of the count.
 
+### Replacing an image during a run
+
+Put the new image in a folder of its own, and then switch a link or rename the folders. Both commands open the two files together as they start, and keep to those. If the switch comes just then, they may exit with 2 and save nothing, so run them again.
+
+That doesn't cover files that are overwritten, or replaced one by one, or links inside the folder that are changed. Nothing in a map says which bytes it's for, so a run may then take an old file with a new one, or read one that's half written, and still exit with 0.
+
 ## How it arranges
 
 It finds who writes each object and field (src/writers.stet), where the likely bytes count as one more writer, and separates the fields that are worth it (splitting). Pieces with the same writers are packed into blocks (blocks, pool), and like blocks go side by side (ordering). A block skips to a new page where that saves one (chain), and a large object slides so that its written bytes cover the fewest pages (spans). Objects that nobody writes fill the gaps. This is a heuristic, so a better arrangement may exist. For example, it doesn't try to put one object's written tail next to another's written head.
@@ -140,7 +146,7 @@ It finds who writes each object and field (src/writers.stet), where the likely b
 
 **Where the proofs stop**
 - They take the map at its word. A pointer that the map leaves out isn't updated when its target moves. Bytes that are in no object are left out of a new arrangement.
-- They take the two files as they were read, and don't show that those belong together. So don't replace an image during a run: the output may mix the old with the new, or get the wrong permissions (REVIEWS.md).
+- They take the two files as they were read. That those belong to one image is only tested.
 - The total pages are those of `image.bin` alone. They leave out any table that your workers need to find the separated fields.
 - A map is proved to be read rightly if it's written as `cleanpages` writes them. Comments, other spacing, other spellings of numbers, other orders of lines and the error messages are only tested.
 - In a trace, the words of a `worker` or `write` line are proved to be read as the right name and numbers. That every line is taken, and goes to the right worker among the samples or the check traces, is only tested. Comments are skipped as in a map, and only tested there.
@@ -156,5 +162,6 @@ It finds who writes each object and field (src/writers.stet), where the likely b
 - An end pins no more fields than NOTES.md says, and an external pointer pins none. A refusal names the object that holds the pointer, or its line of the map.
 - The warning about bare ends counts the right ones, and is printed just when it should be.
 - Linux copies exactly the reported number of pages when the sample's traces are played on a private mapping (test/kernel.py).
+- Both commands use one image or refuse, if its folder or a link is replaced before any one of their file operations, or again and again on a real disk (test/deploy.py).
 - The output appears whole or not at all, despite a kill, a power cut, a failing disk or a second run, and replaces nothing. Its files are no more open than the original's folder and files, for drawn modes and groups, and on a real disk (test/access.sh).
 - The arrangements are good ones. src/planner.tests records the total pages for seven made-up heaps, of up to 38,000 objects and 100 traces, and the sum with the worst total for four that have likely bytes. It fails if one changes, or if 40,000 likely counts take more than 83 pages. A change that only hurts other kinds of heap could still pass.

@@ -1,4 +1,4 @@
-// The command line and the files. No other module uses a port.
+// The command line and the files. The only other module that uses a port is source.stet.
 import cli
 import file_details
 import file_trees
@@ -14,11 +14,9 @@ import ./map_file
 import ./replay { Workload }
 import ./report
 import ./rules
+import ./source { Replaced, Source, bytes_name, map_name }
 import ./traces { Trace }
 import ./words { Mistake }
-
-const bytes_name = "image.bin"
-const map_name = "image.map"
 
 // What's saved is the original, byte for byte, or an image that keeps the rules and is smaller.
 claim before save_image(_, _, map_text, bytes) {
@@ -118,25 +116,45 @@ fn read_whole(path: Path) -> List<u8> {
   io.read(path) catch e { fail Failure.read_failed("{e}") }
 }
 
-fn read_input(folder: Path, trace_files: [cli.File], check_files: [cli.File]) -> Input {
+fn read_opened(file: io.File) -> List<u8> {
+  file.read_all() catch e { fail Failure.read_failed("{e}") }
+}
+
+fn open_image(folder: Path) -> Source {
+  Source.open(folder) catch e {
+    fail Failure.read_failed(match e {
+      Replaced(_) => "{folder}: the image was replaced as it was being opened"
+      io.Error(reason) => "{reason}"
+    })
+  }
+}
+
+fn read_input(
+  folder: Path,
+  opened: Source,
+  trace_files: [cli.File],
+  check_files: [cli.File],
+) -> Input {
   claim if succeeds {
     result.is_sound()
       and rules.externals_lead_outside(result.contents, result.image.layout, result.image.bytes)
       and (result.checks is none) == check_files.is_empty()
   }
 
-  // The original is what the folder's two files held, and what its map says.
+  // The original is what the two open files held, and what its map says.
   claim if succeeds {
-    (any io.read(path, _) returned text { path == map_path(folder) and text == result.map_text })
-      and (any io.read(path, _) returned bytes {
-        path == bytes_path(folder) and bytes == result.image.bytes
+    (any io.File.read_all(file, _) returned text {
+      file.name == opened.map.name and text == result.map_text
+    })
+      and (any io.File.read_all(file, _) returned bytes {
+        file.name == opened.bytes.name and bytes == result.image.bytes
       })
       and map_file.parse(result.map_text, result.image.bytes.size)
         == (result.contents, result.image.layout)
   }
 
-  map_text = read_whole(map_path(folder))
-  bytes = read_whole(bytes_path(folder))
+  map_text = read_opened(opened.map)
+  bytes = read_opened(opened.bytes)
   (contents, layout) = map_file.parse(map_text, bytes.size) catch e {
     fail mistake_in("{map_path(folder)}", e)
   }
@@ -250,7 +268,8 @@ fn run_arrange(folder: Path, trace_files: [cli.File], check_files: [cli.File], o
         and identical(checks, input.checks))
   }
 
-  input = read_input(folder, trace_files, check_files)
+  opened = open_image(folder)
+  input = read_input(folder, opened, trace_files, check_files)
   group = group_of_new(out) catch e { fail cannot_create(out, "{e.reason}") }
   mode = file_mode(folder, group) catch e { fail Failure.read_failed("{e}") }
   outcome = arrange.arrange(input.contents, input.image, input.workload, input.checks)
@@ -339,7 +358,8 @@ fn run(command: Command) {
   match command {
     :arrange(folder, trace_files, options) =>
       run_arrange(folder.path(), trace_files, options.checks, options.out.path())
-    :replay(folder, trace_files) => run_replay(read_input(folder.path(), trace_files, []))
+    :replay(folder, trace_files) =>
+      run_replay(read_input(folder.path(), open_image(folder.path()), trace_files, []))
   }
 }
 

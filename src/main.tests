@@ -1060,7 +1060,7 @@ test "a link that's switched between the two reads doesn't mix the images" with 
     make_link("v1", "live")
     make_link("v2", "next")
     (result, _) = sim.pause_at_file_operation(
-      2,
+      3,
       1m,
       () => run_command("arrange live web.trace --out new"),
       _ => rename("next", "live"),
@@ -1115,19 +1115,17 @@ fn Deploy.run(self) {
   }
 }
 
-// No run here makes this many file operations.
-const operation_count = 70
-
-// Runs the command with a deploy before each of its file operations in turn. Returns none if it's
-// refused, which it may be only if the deploy came during the run.
+// Runs the command with a deploy before each of its file operations in turn, after a rehearsal that
+// counts them. Returns none if it's refused.
 fn run_during(deploy: Deploy, command: Str) -> CommandResult? {
-  operation = each(1..=operation_count)
+  before = sim.file_operations()
+  expect run_command(command.replace("--out new", "--out rehearsed")).exit_code == 0
+  operation = each(1..=sim.file_operations() - before)
   (result, deployed) =
     sim.pause_at_file_operation(operation, 1m, () => run_command(command), _ => deploy.run())
-  if operation == operation_count { expect deployed is none }
+  expect deployed is not none
   if result.exit_code == 0 { return result }
 
-  expect deployed is not none
   expect result == failure(2, "live: the image was replaced as it was being opened")
   expect read_file("new/image.map") is none and read_file_bytes("new/image.bin") is none
   none
