@@ -27,6 +27,18 @@ for name in image.bin image.map; do
   refused 2 "linked-$name" out
 done
 
+# A private image stays private, though an open one takes its place while a trace is awaited.
+cp -R heap live
+cp -R heap next
+chmod 600 live/*
+chmod 644 next/*
+mkfifo slow.trace
+(exec > slow.trace; mv live old; mv next live; cat web.trace) &
+"$PROGRAM" arrange live slow.trace --out deployed > report
+wait
+test "$(mode deployed/image.bin)" = 600
+test "$(mode deployed/image.map)" = 600
+
 refused 3 heap missing/out
 test ! -e missing
 
