@@ -1152,6 +1152,27 @@ test "whenever an image is replaced, both commands use one image or refuse" with
   })
 }
 
+test "whenever an image is replaced, what's saved is just as open as the image that it came from"
+    with scenarios {
+  deploy = each(Deploy.all)
+  scenarios.run(main, autostart: false, () => {
+    deploy.prepare()
+    private = each(0, 1)
+    folder = deploy.folders()[private]
+
+    // The folder that counts is the one that's named, which an inner link doesn't replace.
+    match each(0..if deploy is :switch_inner_link { 2 } else { 3 }) {
+      0 => set_permissions("{folder}/image.bin", 0o600)
+      1 => set_permissions("{folder}/image.map", 0o600)
+      else => set_permissions(folder, 0o700)
+    }
+
+    if run_during(deploy, "arrange live web.trace --out new") is none { return }
+    mode = if image_in("new") == release(private == 0) { 0o600 } else { 0o644 }
+    expect permissions("new/image.bin").0 == mode and permissions("new/image.map").0 == mode
+  })
+}
+
 // One column of a report: each kind's private pages, and the fleet's total. 1 is the last column.
 fn reported(stdout: Str, from_right: Int) -> (List<Int>, Int) {
   var private = List<Int>(), total = -1

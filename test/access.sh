@@ -27,17 +27,25 @@ for name in image.bin image.map; do
   refused 2 "linked-$name" out
 done
 
-# A private image stays private, though an open one takes its place while a trace is awaited.
-cp -R heap live
-cp -R heap next
-chmod 600 live/*
-chmod 644 next/*
+# The image's files have this mode, and this command runs while a trace is awaited.
+stays_private() {
+  rm -rf live next old deployed
+  cp -R heap live
+  cp -R heap next
+  chmod "$1" live/*
+  chmod 644 next/*
+  (exec > slow.trace; eval "$2"; cat web.trace) &
+  "$PROGRAM" arrange live slow.trace --out deployed > report
+  wait
+  test "$(mode deployed/image.bin)" = 600
+  test "$(mode deployed/image.map)" = 600
+}
+
 mkfifo slow.trace
-(exec > slow.trace; mv live old; mv next live; cat web.trace) &
-"$PROGRAM" arrange live slow.trace --out deployed > report
-wait
-test "$(mode deployed/image.bin)" = 600
-test "$(mode deployed/image.map)" = 600
+stays_private 600 'mv live old; mv next live'
+stays_private 600 'rm -r live; mv next live'
+stays_private 600 'cp -p next/* live'
+stays_private 644 'chmod 600 live/*'
 
 refused 3 heap missing/out
 test ! -e missing
