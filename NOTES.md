@@ -18,7 +18,7 @@ There are none.
 12. Unless it's null, an external pointer is counted as a fix on every page that has one of its bytes, wherever those now are.
 13. An image isn't rearranged when only its worst case would improve.
 14. No external pointer leads to the image's pages, before or after. So every pointer into the image keeps its target, and `replay` accepts every image that `arrange` saves.
-15. Whenever the image's folder or link is replaced, what's counted and saved comes from one image.
+15. Whenever the image's folder or link is replaced, what's counted and saved comes from one image, and is no more open than that image was.
 
 ## Other rules
 - Only a field that the map marks as movable is separated. The table that says where it went isn't counted as memory.
@@ -39,6 +39,6 @@ There are none.
 - Two `likely` lines may touch. The new map lists an object's `likely` lines after its other lines, and doesn't join them.
 - A likely pointer counts in every kind's worst case, even if it's null or the kind is `no-fixes`.
 - The output folder mustn't exist, and its parent has to.
-- Others may read or write the new files only as they may both of the original's, through its folder. The new files get the group that any new file would, so rights that only another group had are dropped. If the original has a POSIX access list, or its folder can't be listed, they're private. Other folders on the way to the original aren't looked at, and nor is a default access list where the output goes.
+- Others may read or write the new files only as they may both of the original's, through its folder. The new files get the group that any new file would, so rights that only another group had are dropped. If the original has a POSIX access list, or its folder can't be listed, they're private. If its permissions change while the input is read, the stricter ones count. Other folders on the way to the original aren't looked at, and nor is a default access list where the output goes.
 - A run that's killed may leave a private folder, `.partial-tree-of-NAME`, beside the output. The next run with that output removes it.
 - `image.bin` and `image.map` can't be links that lead out of their folder.

@@ -115,7 +115,7 @@ Each worker also fixes every pointer that isn't null, external or not, unless it
 
 ### Replacing an image during a run
 
-Put the new image in a folder of its own, and then switch a link or rename the folders. Both commands open the two files together as they start, and keep to those. If the switch comes just then, they may exit with 2 and save nothing, so run them again.
+Put the new image in a folder of its own, and then switch a link or rename the folders. Both commands open the two files together as they start, and keep to those, for the new files' permissions too. If the switch comes just then, they may exit with 2 and save nothing, so run them again.
 
 That doesn't cover files that are overwritten, or replaced one by one, or links inside the folder that are changed. Nothing in a map says which bytes it's for, so a run may then take an old file with a new one, or read one that's half written, and still exit with 0.
 
@@ -162,6 +162,6 @@ It finds who writes each object and field (src/writers.stet), where the likely b
 - An end pins no more fields than NOTES.md says, and an external pointer pins none. A refusal names the object that holds the pointer, or its line of the map.
 - The warning about bare ends counts the right ones, and is printed just when it should be.
 - Linux copies exactly the reported number of pages when the sample's traces are played on a private mapping (test/kernel.py).
-- Both commands use one image or refuse, if its folder or a link is replaced before any one of their file operations, or again and again on a real disk (test/deploy.py).
+- Both commands use one image or refuse, and what's saved is no more open than that image, if its folder or a link is replaced before any one of their file operations, or again and again on a real disk (test/deploy.py).
 - The output appears whole or not at all, despite a kill, a power cut, a failing disk or a second run, and replaces nothing. Its files are no more open than the original's folder and files, for drawn modes and groups, and on a real disk (test/access.sh).
 - The arrangements are good ones. src/planner.tests records the total pages for seven made-up heaps, of up to 38,000 objects and 100 traces, and the sum with the worst total for four that have likely bytes. It fails if one changes, or if 40,000 likely counts take more than 83 pages. A change that only hurts other kinds of heap could still pass.

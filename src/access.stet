@@ -2,22 +2,23 @@
 
 pub data Permissions { mode: Int, group: Int }
 
+pub data ImagePermissions { folder: Permissions, files: List<Permissions> }
+
 const read_and_write = 0o6
 const enter = 0o1
 
-// Returns the mode for new files that will be in `new_group`, given the original's folder and
-// files.
-pub fn file_mode(folder: Permissions, files: [Permissions], new_group: Int) -> Int {
-  of_members = rights_to_all(folder, files, new_group, is_member: true)
-  of_others = rights_to_all(folder, files, new_group, is_member: false)
+// Returns the mode for new files that will be in `new_group`.
+pub fn file_mode(original: ImagePermissions, new_group: Int) -> Int {
+  of_members = rights_to_all(original, new_group, is_member: true)
+  of_others = rights_to_all(original, new_group, is_member: false)
   0o600 | (of_members << 3) | of_others
 }
 
-fn rights_to_all(folder: Permissions, files: [Permissions], group: Int, is_member: Bool) -> Int {
-  if folder.least_rights(group, is_member) & enter == 0 { return 0 }
+fn rights_to_all(original: ImagePermissions, group: Int, is_member: Bool) -> Int {
+  if original.folder.least_rights(group, is_member) & enter == 0 { return 0 }
 
   var rights = read_and_write
-  for file in files { rights &= file.least_rights(group, is_member) }
+  for file in original.files { rights &= file.least_rights(group, is_member) }
   rights
 }
 

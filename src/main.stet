@@ -6,7 +6,7 @@ import io
 import parallel
 import system
 import unix { FileInfo, Process }
-import ./access { Permissions }
+import ./access { ImagePermissions }
 import ./arrange { Comparison, Outcome }
 import ./catalog { Catalog, Layout, Pointer }
 import ./image { Image }
@@ -109,8 +109,6 @@ proof fn is_improvement(input: Input, map_text: [u8], moved: Image, outcome: Out
 }
 
 fn map_path(folder: Path) -> Path { "{folder}/{map_name}" }
-
-fn bytes_path(folder: Path) -> Path { "{folder}/{bytes_name}" }
 
 fn read_whole(path: Path) -> List<u8> {
   io.read(path) catch e { fail Failure.read_failed("{e}") }
@@ -269,9 +267,12 @@ fn run_arrange(folder: Path, trace_files: [cli.File], check_files: [cli.File], o
   }
 
   opened = open_image(folder)
+  at_first = permissions_of(opened)
   input = read_input(folder, opened, trace_files, check_files)
   group = group_of_new(out) catch e { fail cannot_create(out, "{e.reason}") }
-  mode = file_mode(folder, group) catch e { fail Failure.read_failed("{e}") }
+
+  // A trace may be slow to come, and the image may have been opened up or closed meanwhile.
+  mode = access.file_mode(at_first, group) & access.file_mode(permissions_of(opened), group)
   outcome = arrange.arrange(input.contents, input.image, input.workload, input.checks)
   if outcome.replacement is some(moved) {
     map_text = map_file.format(input.contents, moved.layout)
@@ -309,23 +310,8 @@ fn warn_of_ends(contents: Catalog, ends: [Pointer]) {
   io.print_error("cleanpages: warning: {amount}. The first is at {place}. {advice}")
 }
 
-// If the original can't be opened to see who may use it, the new files are private.
-fn file_mode(folder: Path, new_group: Int) -> Int {
-  {
-    paths = [bytes_path(folder), map_path(folder)]
-    files = paths.map(path => permissions_of(io.open(path)))
-    access.file_mode(permissions_of(io.Folder.open_to_read(folder)), files, new_group)
-  } catch io.Error { reason: :denied, .. } {
-    0o600
-  }
-}
-
-// An access list can shut out anyone that the mode lets in.
-fn permissions_of(file: any file_details.Opened) -> Permissions {
-  metadata = file_details.metadata_of(file)
-  attributes = file_details.attributes(file) catch io.Error { reason: :unsupported, .. } { [] }
-  has_list = attributes.any(name => name == "system.posix_acl_access")
-  Permissions { mode: if has_list { 0 } else { metadata.mode }, group: metadata.group }
+fn permissions_of(opened: Source) -> ImagePermissions {
+  opened.permissions() catch e { fail Failure.read_failed("{e}") }
 }
 
 // The group that the system will give to a new folder at this path, and to the files in it.

@@ -978,7 +978,7 @@ test "a disk with no attributes has no access lists"
     with Fs, Disk, FileInfo, FileControl = system.FakeDisk.new() {
   for name in ["image.bin", "image.map"] { Fs.files["app/{name}"] = [] }
   FileInfo.read_attributes.answer_next(:failed(:unsupported))
-  expect file_mode("app", 0) == 0o644
+  expect access.file_mode(Source.open("app").permissions(), 0) == 0o644
 }
 
 // The read, write and enter bits that apply to someone in these groups, who isn't the owner.

@@ -3,24 +3,57 @@ import file_details
 import io
 import system { OpenFile }
 import unix { FileInfo, Metadata }
+import ./access { ImagePermissions, Permissions }
 
 pub const bytes_name = "image.bin"
 pub const map_name = "image.map"
 
-// Only `Source.open` makes one, so both files are of one image, whatever its path now leads to.
-pub type Source { pub readonly map: io.File, pub readonly bytes: io.File }
+// Only `Source.open` makes one, so these are all of one image, whatever its path now leads to.
+pub type Source {
+  pub readonly map: io.File,
+  pub readonly bytes: io.File,
+  folder: io.Folder?,  // It's none if it can't be listed.
+}
 
 pub data Replaced {}
 
-// An `io.Folder` would be simpler, but it follows no link, and has to be one that can be listed.
+// Opening the files through an `io.Folder` would be simpler, but that follows no link, and has to
+// be a folder that can be listed.
 pub fn Source.open(path: Path) -> Source {
   map = file_details.open_regular_file("{path}/{map_name}")
   bytes = file_details.open_regular_file("{path}/{bytes_name}")
 
   // The path may have led to another folder each time. Those that are open can't change.
-  folder = folder_holding(map, path, map_name)
-  check_same(folder_holding(bytes, path, bytes_name), file_details.metadata_of(folder))
-  Source { map, bytes }
+  home = folder_holding(map, path, map_name)
+  identity = file_details.metadata_of(home)
+  check_same(folder_holding(bytes, path, bytes_name), identity)
+
+  folder = io.Folder.open_to_read(path) catch io.Error { reason: :denied, .. } {
+    return Source { map, bytes, folder: none }
+  }
+
+  check_same(folder, identity)
+  Source { map, bytes, folder }
+}
+
+// Who may use it now. If that can't be seen, it counts as private.
+pub fn Source.permissions(self) -> ImagePermissions {
+  private = ImagePermissions { folder: Permissions { mode: 0, group: 0 }, files: [] }
+  some(folder) = @folder else return private
+  ImagePermissions {
+    folder: permissions_of(folder),
+    files: [permissions_of(@bytes), permissions_of(@map)],
+  } catch io.Error { reason: :denied, .. } {
+    private
+  }
+}
+
+// An access list can shut out anyone that the mode lets in.
+fn permissions_of(file: any file_details.Opened) -> Permissions {
+  metadata = file_details.metadata_of(file)
+  attributes = file_details.attributes(file) catch io.Error { reason: :unsupported, .. } { [] }
+  has_list = attributes.any(name => name == "system.posix_acl_access")
+  Permissions { mode: if has_list { 0 } else { metadata.mode }, group: metadata.group }
 }
 
 // Opens the folder at this path, and fails unless the name leads to this very file in it.
