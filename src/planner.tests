@@ -117,3 +117,27 @@ test "a field stays if separating it only adds a shared page" {
   workload = Workload([], traces.parse("worker web 100\nwrite a 0 4", contents))
   expect plan(contents, [], workload) == layout
 }
+
+// The total pages of the plan for these objects, whose bytes are all 1, so that no pointer is null.
+fn total_for(objects: Str, size: Size, trace_text: Str, page_size: Int = 4096) -> i128 {
+  (contents, layout) = map_file.parse("image base 0x100000 page {page_size}\n{objects}", size)
+  links = image.Image(contents, layout, List.filled(size, u8(1))).links
+  workload = Workload(links, traces.parse(trace_text, contents))
+  replay.measure(workload, plan(contents, links, workload), contents.page_size).total()
+}
+
+// Counters that are as far apart as their alignment, and that 300 workers write.
+fn total_for_counters(count: Int, align: Int) -> i128 {
+  var objects = "", trace_text = "worker web 300\n"
+  for i in 0..count {
+    objects.add("object c{i} at {i * align} size 8 align {align}\nmovable 0 size 8 align 8\n")
+    trace_text.add("write c{i} 0 8\n")
+  }
+
+  total_for(objects, count * align, trace_text)
+}
+
+test "counters that each have a cache line or a page are separated" {
+  expect total_for_counters(100_000, 64) <= 60_558
+  expect total_for_counters(400, 4096) <= 701
+}
