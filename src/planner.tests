@@ -141,3 +141,76 @@ test "counters that each have a cache line or a page are separated" {
   expect total_for_counters(100_000, 64) <= 60_558
   expect total_for_counters(400, 4096) <= 701
 }
+
+// A field, or other bytes that are written together. `kinds` has a bit for each kind that writes
+// it.
+data Slot { offset: Int, size: Int, align: Int, kinds: Int, is_movable: Bool }
+
+// Some objects that are all alike.
+data Class { count: Int, size: Int, align: Int, slots: List<Slot> }
+
+// `fleet` has the end of each kind's `worker` line.
+data Heap { classes: List<Class>, fleet: List<Text> }
+
+// Pages are small, so that a few thousand objects fill many.
+const drawn_page_size = 512
+
+fn Heap.total(self) -> i128 {
+  var objects = "", end = 0, count = 0
+  var by_kind = List.filled_by(@fleet.size, kind => "worker k{kind} {@fleet[kind]}\n")
+  for class in @classes {
+    for _ in 0..class.count {
+      start = end.round_up(class.align)
+      end = start + class.size
+      count += 1
+      objects.add("object o{count} at {start} size {class.size} align {class.align}\n")
+      for slot in class.slots {
+        if slot.is_movable {
+          objects.add("movable {slot.offset} size {slot.size} align {slot.align}\n")
+        }
+
+        for kind in 0..@fleet.size {
+          if (slot.kinds >> kind) & 1 == 1 {
+            by_kind[kind].add("write o{count} {slot.offset} {slot.size}\n")
+          }
+        }
+      }
+    }
+  }
+
+  total_for(objects, end, by_kind.join(""), drawn_page_size)
+}
+
+fn random_fleet(edit rng: random.Rng) -> List<Text> {
+  List.filled_by(1 + rng.below(3), _ => "{[1, 10, 40, 300][rng.below(4)]}")
+}
+
+// Objects of up to four words, most of them movable, whose alignment may be much larger than that.
+fn random_counters(edit rng: random.Rng, kind_count: Int) -> Class {
+  slots = List.filled_by(1 + rng.below(4), i => Slot {
+    offset: 8 * i,
+    size: 8,
+    align: 8,
+    kinds: rng.below(1 << kind_count),
+    is_movable: rng.below(4) > 0,
+  })
+
+  Class { count: 500 + rng.below(1000), size: 8 * slots.size, align: 8 << rng.below(7), slots }
+}
+
+// Whether the first total is no more than the second, give or take 1% and one page for each worker.
+fn Heap.is_as_good(self, total: i128, other: i128) -> Bool {
+  total <= other + other / 100 + @fleet.sum(line => line.words().first()?.to_int() else 0)
+}
+
+test "objects do as well as they would if their padding were part of them" {
+  set_time_limit(120s)
+  var rng = random.new(each(0..100))
+  fleet = random_fleet(edit rng)
+  classes = List.filled_by(1 + rng.below(3), _ => random_counters(edit rng, fleet.size))
+  heap = Heap { classes, fleet }
+
+  // Any layout of these suits the smaller objects too.
+  padded = classes.map(class => Class { ..class, size: class.size.round_up(class.align) })
+  expect heap.is_as_good(heap.total(), Heap { classes: padded, fleet }.total())
+}
