@@ -121,7 +121,7 @@ That doesn't cover files that are overwritten, or replaced one by one, or links 
 
 ## How it arranges
 
-It finds who writes each object and field (src/writers.stet), where the likely bytes count as one more writer, and separates the fields that are worth it (splitting). Pieces with the same writers are packed into blocks (blocks, pool), and like blocks go side by side (ordering). A block skips to a new page where that saves one (chain), and a large object slides so that its written bytes cover the fewest pages (spans). Objects that nobody writes fill the gaps. This is a heuristic, so a better arrangement may exist. For example, it doesn't try to put one object's written tail next to another's written head.
+It finds who writes each object and field (src/writers.stet), where the likely bytes count as one more writer, and separates the fields that are worth it (splitting). That rests on guesses, such as whether other pieces will fill an object's padding, so it tries each and counts the pages (planner). Pieces with the same writers are packed into blocks (blocks, pool), and like blocks go side by side (ordering). A block skips to a new page where that saves one (chain), and a large object slides so that its written bytes cover the fewest pages (spans). Objects that nobody writes fill the gaps. This is a heuristic, so a better arrangement may exist. For example, it doesn't try to put one object's written tail next to another's written head.
 
 ## What's checked
 

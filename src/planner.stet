@@ -7,10 +7,11 @@ import ./image { Link, can_hold }
 import ./ordering
 import ./pool { Piece, Placed, Pool, has_place }
 import ./replay { Usage, Workload }
-import ./splitting
+import ./splitting { Guess }
 import ./writers { Teams, Writers }
 
-// The choice of fields rests on estimates, so this also tries leaving them all in their objects.
+// The choice of fields rests on estimates, so this tries the choice that each guess leads to, and
+// leaving them all in their objects.
 pub fn plan(contents: Catalog, links: [Link], workload: Workload) -> Layout {
   proved require contents.is_sound() and every link in links {
     if link.target is :inside(spot) { contents.has_object(spot.object) }
@@ -21,7 +22,9 @@ pub fn plan(contents: Catalog, links: [Link], workload: Workload) -> Layout {
   teams = Teams(workload)
   writers_of_parts = teams.writers_of_parts(workload, contents.parts.size)
   var choices: List<List<Bool>> = [List.filled(contents.parts.size, false)]
-  choices.push_unique(splitting.choose(contents, links, teams, writers_of_parts))
+  for guess in Guess.all {
+    choices.push_unique(splitting.choose(contents, links, teams, writers_of_parts, guess))
+  }
 
   var trials = parallel.map(choices, separated => {
     layout = cluster(contents, workload, teams, writers_of_parts, separated)

@@ -1,7 +1,19 @@
 // Chooses which movable fields leave their objects.
-import ./catalog { Catalog, PartId }
+import ./catalog { Catalog, Part, PartId }
 import ./image { Link }
 import ./writers { Teams, Writers }
+
+// Whether a piece takes up the padding that its alignment leaves after it. That depends on whether
+// other pieces will fit there, which isn't known until they're placed.
+pub table Guess  | pads_objects: Bool | pads_fields: Bool {
+  no_padding     | false              | false
+  object_padding | true               | false
+  all_padding    | true               | true
+}
+
+fn room_for(part: Part, is_padded: Bool) -> Int {
+  if is_padded { part.size.round_up(part.align) } else { part.size }
+}
 
 // Returns, for each part, whether it's a field to separate.
 pub fn choose(
@@ -9,6 +21,7 @@ pub fn choose(
   links: [Link],
   teams: Teams,
   writers_of_parts: [Writers],
+  guess: Guess,
 ) -> List<Bool> {
   claim result.size == contents.parts.size
   claim if contents.is_sound() { keeps_pinned(result, contents, links) }
@@ -24,7 +37,7 @@ pub fn choose(
 
   for _, object in contents.names {
     if contents.parts[object].field_count > 0 {
-      rejoin_fields(contents, object, teams, writers_of_parts, edit separated)
+      rejoin_fields(contents, object, teams, writers_of_parts, guess, edit separated)
     }
   }
 
@@ -65,11 +78,12 @@ fn rejoin_fields(
   object: PartId,
   teams: Teams,
   writers_of_parts: [Writers],
+  guess: Guess,
   edit separated: [Bool],
 ) {
   claim every id, is_separated in separated { not is_separated or (old separated)[id] }
 
-  size = contents.parts[object].size
+  size = room_for(contents.parts[object], guess.pads_objects)
   fields_end = object + 1 + contents.parts[object].field_count
   var body = writers_of_body(contents, object, writers_of_parts, separated)
 
@@ -82,7 +96,8 @@ fn rejoin_fields(
     everyone |= writers
 
     // A separated field leaves a hole, so the shared image grows too.
-    apart = i128(contents.parts[id].size) * (teams.cost(writers) + teams.shared_cost())
+    room = room_for(contents.parts[id], guess.pads_fields)
+    apart = i128(room) * (teams.cost(writers) + teams.shared_cost())
     added = if is_large { teams.cost(writers) } else { teams.added_cost(writers, body) }
     together = i128(min(size, contents.page_size)) * added
     if together <= apart {

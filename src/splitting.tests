@@ -18,7 +18,7 @@ fn choice(size: Int, trace_text: Str, links: [Link] = [], likely: Str = "") -> L
   fleet = traces.parse(trace_text, contents)
   workload = Workload([], fleet, traces.writes_of(contents.likely, contents))
   teams = Teams(workload)
-  copy choose(contents, links, teams, teams.writers_of_parts(workload, 3))[1..]
+  copy choose(contents, links, teams, teams.writers_of_parts(workload, 3), :no_padding)[1..]
 }
 
 test "a written field leaves a clean object, and a clean field stays" {
@@ -71,4 +71,26 @@ test "a likely field stays if every worker changes the rest anyway" {
 
 test "a written field still leaves an object that's likely as a whole" {
   expect choice(48, "worker web 100\nwrite a 0 8", likely: "likely 0 size 48") == [true, false]
+}
+
+test "padding counts as the guess says" {
+  (contents, _) = map_file.parse(
+    """
+      image base 64 page 64
+      object a at 0 size 8 align 32
+        movable 0 size 8 align 8
+      object b at 32 size 16 align 32
+        movable 0 size 8 align 32
+      """,
+    48,
+  )
+
+  workload = Workload([], traces.parse("worker web 100\nwrite a 0 8\nwrite b 0 8", contents))
+  teams = Teams(workload)
+  choices = Guess.all.map(guess => {
+    separated = choose(contents, [], teams, teams.writers_of_parts(workload, 4), guess)
+    (separated[1], separated[3])
+  })
+
+  expect choices == [(false, true), (true, true), (true, false)]
 }
