@@ -928,6 +928,42 @@ test "so is a loss on the samples" with scenarios {
   })
 }
 
+test "a table's counters stay on the pages that its pointers change" with scenarios {
+  var map = "image base 0x1000 page 64\nobject table at 0 size 512 align 64\n"
+  var trace_text = "worker web 10\n", bytes = List<u8>()
+  for at in 0..512 by 16 {
+    map.add("  pointer {at} external\n  movable {at + 8} size 8 align 8\n")
+    trace_text.add("write table {at + 8} 8\n")
+    bytes.put_le64(0x400)
+    bytes.grow_by(8, 't')
+  }
+
+  for name in ["a", "b", "c", "d"] {
+    map.add("object {name} at {bytes.size} size 64 align 64\n  movable 0 size 4 align 4\n")
+    trace_text.add("write {name} 0 4\n")
+    bytes.grow_by(64, name[0])
+  }
+
+  with_heap(map, bytes, () => {
+    write_file("web.trace", trace_text)
+    expect run_command("arrange heap web.trace --out new") == CommandResult {
+      stdout: """
+                                   workers  original  proposed
+        pages with pointer fixes                   8         8
+        private pages of each web       10        12         9
+        private pages in all            10       120        90
+        shared pages                              12        13
+        total pages                              132       103
+        private memory                       7.5 KiB   5.6 KiB
+        total memory                         8.3 KiB   6.4 KiB
+
+        Rearranged the image, with 4 fields separated. It saves 1.8 KiB (21.9%).
+
+        """,
+    }
+  })
+}
+
 // The program runs in group 0.
 fn set_permissions(path: Path, mode: Int, group: Int = 0) {
   scenarios.main_host().edit_disk((edit disk) => {

@@ -142,6 +142,21 @@ test "counters that each have a cache line or a page are separated" {
   expect total_for_counters(400, 4096) <= 701
 }
 
+test "a table's movable counters stay beside its pointers, and the other counts still leave" {
+  var objects = "object table at 0 size 1600000 align 8\n", trace_text = "worker web 300\n"
+  for at in 0..1_600_000 by 16 {
+    objects.add("pointer {at} external\nmovable {at + 8} size 8 align 8\n")
+    trace_text.add("write table {at + 8} 8\n")
+  }
+
+  for i in 0..6000 {
+    objects.add("object o{i} at {1_600_000 + 128 * i} size 128 align 8\nmovable 0 size 4 align 4\n")
+    trace_text.add("write o{i} 0 4\n")
+  }
+
+  expect total_for(objects, 2_368_000, trace_text) <= 119_684
+}
+
 // A field, or other bytes that are written together. `kinds` has a bit for each kind that writes
 // it.
 data Slot { offset: Int, size: Int, align: Int, kinds: Int, is_movable: Bool }
