@@ -159,7 +159,14 @@ test "a table's movable counters stay beside its pointers, and the other counts 
 
 // A field, or other bytes that are written together. `kinds` has a bit for each kind that writes
 // it.
-data Slot { offset: Int, size: Int, align: Int, kinds: Int, is_movable: Bool }
+data Slot {
+  offset: Int,
+  size: Int,
+  align: Int,
+  kinds: Int,
+  is_movable: Bool,
+  is_pointer: Bool = false,
+}
 
 // Some objects that are all alike.
 data Class { count: Int, size: Int, align: Int, slots: List<Slot> }
@@ -180,6 +187,7 @@ fn Heap.total(self) -> i128 {
       count += 1
       objects.add("object o{count} at {start} size {class.size} align {class.align}\n")
       for slot in class.slots {
+        if slot.is_pointer { objects.add("pointer {slot.offset} external\n") }
         if slot.is_movable {
           objects.add("movable {slot.offset} size {slot.size} align {slot.align}\n")
         }
@@ -228,4 +236,54 @@ test "objects do as well as they would if their padding were part of them" {
   // Any layout of these suits the smaller objects too.
   padded = classes.map(class => Class { ..class, size: class.size.round_up(class.align) })
   expect heap.is_as_good(heap.total(), Heap { classes: padded, fleet }.total())
+}
+
+// Words that repeat through one large object, a few of some pages, or many that each fit in a page.
+// The first word of an entry may be a pointer, and some stretches may have only the other words.
+fn random_tables(edit rng: random.Rng, kind_count: Int) -> Class {
+  entry = List.filled_by(2 + rng.below(3), i => Slot {
+    offset: 8 * i,
+    size: 8,
+    align: 8,
+    kinds: rng.below(1 << kind_count),
+    is_movable: rng.below(4) > 0,
+    is_pointer: i == 0 and rng.below(2) == 0,
+  })
+
+  entry_size = 8 * entry.size * (1 + rng.below(2))
+  entry_count = [1 + rng.below(8), 20 + rng.below(100), 2000][rng.below(3)]
+  stretch = [entry_count, 1, 10, 100][rng.below(4)]
+  var slots = List<Slot>()
+  for i in 0..entry_count {
+    for slot in entry[i / stretch % 2..] {
+      slots.push(Slot { ..slot, offset: i * entry_size + slot.offset })
+    }
+  }
+
+  Class { count: 2000 / entry_count, size: entry_count * entry_size, align: 8, slots }
+}
+
+// The same objects, but only the fields that the mask has are movable. It has a bit for each word
+// of every four.
+fn Class.with_fewer_marks(self, mask: Int) -> Class {
+  slots = @slots.map(slot => {
+    Slot { ..slot, is_movable: slot.is_movable and (mask >> (slot.offset / 8 % 4)) & 1 == 1 }
+  })
+
+  Class { ..self, slots }
+}
+
+test "marking more fields as movable doesn't lose a saving" {
+  set_time_limit(120s)
+  var rng = random.new(each(0..200))
+  fleet = random_fleet(edit rng).map(count => count + ["", " no-fixes"][rng.below(2)])
+  classes = List.filled_by(1 + rng.below(3), i => {
+    if i == 1 { random_counters(edit rng, fleet.size) } else { random_tables(edit rng, fleet.size) }
+  })
+
+  heap = Heap { classes, fleet }
+
+  // Any layout of these suits the others too.
+  fewer = classes.map(class => class.with_fewer_marks([0, 15, rng.below(16)][rng.below(3)]))
+  expect heap.is_as_good(heap.total(), Heap { classes: fewer, fleet }.total())
 }
