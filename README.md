@@ -121,7 +121,7 @@ That doesn't cover files that are overwritten, or replaced one by one, or links 
 
 ## How it arranges
 
-It finds who writes each object and field (src/writers.stet), where the likely bytes count as one more writer, and separates the fields that are worth it (splitting). That rests on guesses, such as whether other pieces will fill an object's padding, so it tries each and counts the pages (planner). Pieces with the same writers are packed into blocks (blocks, pool), and like blocks go side by side (ordering). A block skips to a new page where that saves one (chain), and a large object slides so that its written bytes cover the fewest pages (spans). Objects that nobody writes fill the gaps. This is a heuristic, so a better arrangement may exist. For example, it doesn't try to put one object's written tail next to another's written head.
+It finds who writes each object and field (src/writers.stet), where the likely bytes count as one more writer, and separates the fields that are worth it (splitting). In an object of several pages, fields stay on the pages that are written anyway (large_objects). All that rests on guesses, such as whether other pieces will fill an object's padding, so it lays out each choice that looks clearly better, and counts the pages (planner). Pieces with the same writers are packed into blocks (blocks, pool), and like blocks go side by side (ordering). A block skips to a new page where that saves one (chain), and a large object slides so that its written bytes cover the fewest pages (spans). Objects that nobody writes fill the gaps. This is a heuristic, so a better arrangement may exist. For example, it doesn't try to put one object's written tail next to another's written head. And one guess about padding serves for the whole image, so on rare heaps, marking more fields as movable costs a few percent.
 
 ## What's checked
 
@@ -164,4 +164,4 @@ It finds who writes each object and field (src/writers.stet), where the likely b
 - Linux copies exactly the reported number of pages when the sample's traces are played on a private mapping (test/kernel.py).
 - Both commands use one image or refuse, and what's saved is no more open than that image, if its folder or a link is replaced before any one of their file operations, or again and again on a real disk (test/deploy.py).
 - The output appears whole or not at all, despite a kill, a power cut, a failing disk or a second run, and replaces nothing. Its files are no more open than the original's folder and files, for drawn modes and groups, and on a real disk (test/access.sh).
-- The arrangements are good ones. src/planner.tests records the total pages for seven made-up heaps, of up to 38,000 objects and 100 traces, and the sum with the worst total for four that have likely bytes. It fails if one changes, or if 40,000 likely counts take more than 83 pages. A change that only hurts other kinds of heap could still pass.
+- The arrangements are good ones. src/planner.tests records the total pages for seven made-up heaps, of up to 38,000 objects and 100 traces, and the sum with the worst total for four that have likely bytes. It fails if one changes, or if 40,000 likely counts take more than 83 pages. On 300 drawn heaps, it checks that objects with padding do as well as ones that fill it, and that marking more fields as movable does as well as marking fewer, give or take 1% and a page for each worker. A change that only hurts other kinds of heap could still pass.

@@ -4,14 +4,14 @@ import ./blocks { Block, are_in_order, are_places, has_piece, is_in_block, needs
 import ./catalog { Catalog, Layout, PageSize, Part, is_aligned }
 import ./chain { Chain }
 import ./image { Link, can_hold }
+import ./large_objects
 import ./ordering
 import ./pool { Piece, Placed, Pool, has_place }
 import ./replay { Usage, Workload }
 import ./splitting { Guess }
 import ./writers { Teams, Writers }
 
-// The choice of fields rests on estimates, so this tries the choice that each guess leads to, and
-// leaving them all in their objects.
+// The choice of fields rests on estimates, so this lays out several and counts their pages.
 pub fn plan(contents: Catalog, links: [Link], workload: Workload) -> Layout {
   proved require contents.is_sound() and every link in links {
     if link.target is :inside(spot) { contents.has_object(spot.object) }
@@ -21,11 +21,7 @@ pub fn plan(contents: Catalog, links: [Link], workload: Workload) -> Layout {
 
   teams = Teams(workload)
   writers_of_parts = teams.writers_of_parts(workload, contents.parts.size)
-  var choices: List<List<Bool>> = [List.filled(contents.parts.size, false)]
-  for guess in Guess.all {
-    choices.push_unique(splitting.choose(contents, links, teams, writers_of_parts, guess))
-  }
-
+  choices = choices_to_try(contents, links, workload, teams, writers_of_parts)
   var trials = parallel.map(choices, separated => {
     layout = cluster(contents, workload, teams, writers_of_parts, separated)
     (cost(replay.measure(workload, layout, contents.page_size)), layout)
@@ -34,6 +30,39 @@ pub fn plan(contents: Catalog, links: [Link], workload: Workload) -> Layout {
   prove every trial in trials { can_hold(trial.1, contents, links) }
   trials.sort_by(((pages, _)) => pages)
   trials.remove(0).1
+}
+
+// One choice leaves every field in its object, and one is the first guess's. The others are only
+// tried if they look clearly better, since each takes as long again.
+fn choices_to_try(
+  contents: Catalog,
+  links: [Link],
+  workload: Workload,
+  teams: Teams,
+  writers_of_parts: [Writers],
+) -> List<List<Bool>> {
+  proved require contents.is_sound()
+  claim not result.is_empty()
+  claim every separated in result { splitting.keeps_pinned(separated, contents, links) }
+
+  first = splitting.choose(contents, links, teams, writers_of_parts, Guess.all[0])
+  var guessed: List<List<Bool>> = [first]
+  for guess in Guess.all[1..] {
+    separated = splitting.choose(contents, links, teams, writers_of_parts, guess)
+    if guessed.has(separated) { continue }
+    expected = guess.cost_of(separated, contents, teams, writers_of_parts)
+    others = guessed.map(other => guess.cost_of(other, contents, teams, writers_of_parts))
+    if others.all(other => splitting.is_clear_saving(other, expected)) { guessed.push(separated) }
+  }
+
+  var choices: List<List<Bool>> = [List.filled(contents.parts.size, false)]
+  choices.push_unique(first)
+  for separated in guessed {
+    rejoined = large_objects.rejoin(contents, workload, teams, writers_of_parts, separated)
+    choices.push_unique(rejoined)
+  }
+
+  choices
 }
 
 // What the planner tries to make small.

@@ -54,30 +54,40 @@ fn in_large_pieces(
   separated: [Bool],
   is_in_large: [Bool],
 ) -> List<Write> {
-  writes.filter_map(write => {
-    if not is_in_large[write.part] { return none }
-    if separated[write.part] { return write }
+  var found = List<Write>()
+  for write in writes {
+    if not is_in_large[write.part] { continue }
     part = contents.parts[write.part]
-    Write { part: part.owner, offset: part.offset + write.offset, size: write.size }
-  })
+    in_piece = if separated[write.part] {
+      write
+    } else {
+      Write { part: part.owner, offset: part.offset + write.offset, size: write.size }
+    }
+
+    // A table's writes often come in order, and then there's little left to sort.
+    push_or_join(edit found, in_piece, contents.page_size)
+  }
+
+  found
 }
 
-// Joins writes that are less than a page apart, since no clean page can fit between them.
 fn merged(take writes: List<Write>, page_size: PageSize) -> List<Write> {
   writes.sort_by_int(write => write.offset)
   writes.sort_by_int(write => write.part)
   var joined = List<Write>()
-  for write in writes {
-    if edit joined.last() is some(last)
-        and last.part == write.part
-        and write.offset < last.offset + last.size + page_size {
-      last.size = max(last.size, write.offset + write.size - last.offset)
-    } else {
-      joined.push(write)
-    }
-  }
-
+  for write in writes { push_or_join(edit joined, write, page_size) }
   joined
+}
+
+// Joins writes that are less than a page apart, since no clean page can fit between them.
+fn push_or_join(edit writes: List<Write>, write: Write, page_size: PageSize) {
+  if edit writes.last() is some(last)
+      and last.part == write.part
+      and last.offset <= write.offset < last.offset + last.size + page_size {
+    last.size = max(last.size, write.offset + write.size - last.offset)
+  } else {
+    writes.push(write)
+  }
 }
 
 // Returns the aligned offset in a page at which a piece with these spans costs least by itself.

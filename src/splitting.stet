@@ -3,12 +3,15 @@ import ./catalog { Catalog, Part, PartId }
 import ./image { Link }
 import ./writers { Teams, Writers }
 
-// Whether a piece takes up the padding that its alignment leaves after it. That depends on whether
-// other pieces will fit there, which isn't known until they're placed.
-pub table Guess  | pads_objects: Bool | pads_fields: Bool {
-  no_padding     | false              | false
-  object_padding | true               | false
-  all_padding    | true               | true
+// The ways to estimate costs. Each is the best for some heaps.
+// - `pads_objects`, `pads_fields`: they take up the padding that their alignment leaves after them.
+//   That depends on whether other pieces will fit there, which isn't known until they're placed.
+// - `weighs_groups`: a small object's fields that aren't worth keeping one by one may stay in
+//   groups with the same writers, and not just all or none.
+pub table Guess  | pads_objects: Bool | pads_fields: Bool | weighs_groups: Bool {
+  no_padding     | false              | false             | false
+  object_padding | true               | false             | true
+  all_padding    | true               | true              | true
 }
 
 fn room_for(part: Part, is_padded: Bool) -> Int {
@@ -95,9 +98,7 @@ fn rejoin_fields(
     writers = writers_of_parts[id]
     everyone |= writers
 
-    // A separated field leaves a hole, so the shared image grows too.
-    room = room_for(contents.parts[id], guess.pads_fields)
-    apart = i128(room) * (teams.cost(writers) + teams.shared_cost())
+    apart = guess.candidate(contents.parts[id], writers).cost_apart(teams)
     added = if is_large { teams.cost(writers) } else { teams.added_cost(writers, body) }
     together = i128(min(size, contents.page_size)) * added
     if together <= apart {
@@ -109,7 +110,80 @@ fn rejoin_fields(
   }
 
   // Fields that each look worth separating may not be, if there's little left without them.
-  if not is_large and i128(size) * teams.added_cost(everyone, body) <= cost_apart {
+  if is_large { return }
+  if guess.weighs_groups and separated[object + 1..fields_end].count(is_out => is_out) > 1 {
+    var leaving = List<Candidate>()
+    for id in object + 1..fields_end {
+      if separated[id] {
+        leaving.push(guess.candidate(contents.parts[id], writers_of_parts[id]))
+      }
+    }
+
+    best = best_writers(size, body, leaving, teams)
+    for id in object + 1..fields_end {
+      if teams.added_cost(writers_of_parts[id], best) == 0 { separated[id] = false }
+    }
+  } else if i128(size) * teams.added_cost(everyone, body) <= cost_apart {
     separated[object + 1..fields_end].fill(false)
   }
 }
+
+// What the guess expects a choice to cost, in bytes over the whole fleet. A piece that's larger
+// than a page counts as one page.
+pub fn Guess.cost_of(
+  self,
+  separated: [Bool],
+  contents: Catalog,
+  teams: Teams,
+  writers_of_parts: [Writers],
+) -> i128 {
+  var total = i128(0)
+  for id, part in contents.parts {
+    if separated[id] {
+      total += @candidate(part, writers_of_parts[id]).cost_apart(teams)
+    } else if part.owner == id {
+      writers = writers_of_body(contents, id, writers_of_parts, separated)
+      room = min(room_for(part, @pads_objects), contents.page_size)
+      total += i128(room) * (teams.cost(writers) + teams.shared_cost())
+    }
+  }
+
+  total
+}
+
+fn Guess.candidate(self, field: Part, writers: Writers) -> Candidate {
+  Candidate { writers, room: room_for(field, @pads_fields) }
+}
+
+// A field that may leave, or its bytes on one page.
+pub data Candidate { writers: Writers, room: Int }
+
+// A separated field leaves a hole, so the shared image grows too.
+pub fn Candidate.cost_apart(self, teams: Teams) -> i128 {
+  i128(@room) * (teams.cost(@writers) + teams.shared_cost())
+}
+
+// Returns who had best write a small object or a page of this size, which `body` writes in any
+// case. A field stays there if it brings no other writer.
+pub fn best_writers(size: Int, body: Writers, fields: [Candidate], teams: Teams) -> Writers {
+  var by_writers = Map<Writers, i128>()
+  for field in fields {
+    by_writers.get_or_insert(field.writers | body, 0) += field.cost_apart(teams)
+  }
+
+  // Those that bring the least for what they save come first, and it's best to stop somewhere.
+  var groups = by_writers.into_list()
+  groups.sort_by(((writers, saved)) => F64(teams.added_cost(writers, body)) / F64(saved))
+  var best = body, best_gain = i128(0), so_far = body, saved_so_far = i128(0)
+  for (writers, saved) in groups {
+    so_far |= writers
+    saved_so_far += saved
+    gain = saved_so_far - i128(size) * teams.added_cost(so_far, body)
+    if gain >= best_gain { (best, best_gain) = (so_far, gain) }
+  }
+
+  best
+}
+
+// Whether an estimate falls by enough to be worth acting on, which is half of one percent.
+pub fn is_clear_saving(before: i128, after: i128) -> Bool { before - after > before / 200 }

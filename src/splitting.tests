@@ -94,3 +94,14 @@ test "padding counts as the guess says" {
 
   expect choices == [(false, true), (true, true), (true, false)]
 }
+
+test "fields with few other writers can stay together, though one with many leaves" {
+  web_and_cron = "worker web 100\nwrite a 0 24\nwrite a 56 1\nworker cron 20\nwrite a 0 24"
+  fields = [0, 8, 16, 24].map(offset => "movable {offset} size 8 align 8\n").join("")
+  (contents, _) =
+    map_file.parse("image base 64 page 64\nobject a at 0 size 64 align 8\n{fields}", 64)
+  workload = Workload([], traces.parse("{web_and_cron}\nworker api 100\nwrite a 24 8", contents))
+  teams = Teams(workload)
+  separated = choose(contents, [], teams, teams.writers_of_parts(workload, 5), :object_padding)
+  expect separated[1..] == [false, false, false, true]
+}
