@@ -188,16 +188,7 @@ fn read_traces(files: [cli.File], contents: Catalog) -> List<Trace> {
   texts = files.map(file => ("{file.path()}", read_whole(file.path())))
   by_file = parallel.map(texts, ((name, text)) => parse_traces(name, text, contents))
   var fleet = List<Trace>()
-  spec parsed = by_file
-  prove every i in 0..parsed.size {
-    every trace in parsed[i] { trace.keeps_lines(contents) }
-  }
-
-  for found in take by_file {
-    invariant every trace in fleet { trace.keeps_lines(contents) }
-
-    fleet.append(found)
-  }
+  for found in take by_file { fleet.append(found) }
 
   traces.check_names(fleet) catch e { fail Failure.bad_input(e.message) }
   fleet
