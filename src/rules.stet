@@ -300,6 +300,16 @@ proof fn shares_no_page(address: Int, base: Size, size: Size, page_size: catalog
   claim every position in 0..size { address / page_size != (base + position) / page_size }
 }
 
+// Nor is an address ever said to be on an image's pages if it shares none with a byte of the image.
+pub proof fn only_its_pages_count(contents: Catalog, address: u64, size: Size) {
+  require contents.base % contents.page_size == 0 and contents.is_on_pages(address, size)
+
+  // That byte is the first of its page.
+  spec position = (Int(address) - contents.base) / contents.page_size * contents.page_size
+  claim 0 <= position < size
+  claim Int(address) / contents.page_size == (contents.base + position) / contents.page_size
+}
+
 // Rule 12 from the side of a worker that finds an external pointer in the new image, and fixes this
 // byte of it. The page that it copies is one of those that were counted.
 pub proof fn external_fix_is_counted(
