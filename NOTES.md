@@ -6,19 +6,15 @@ There are none.
 ## Rules that must always hold
 1. Every object in the new image has the values that it had before.
 2. Every pointer that isn't external leads to the same byte of the same object as before, and a null one stays null.
-3. Every object and field keeps its alignment, and no two share a byte.
-4. A field leaves its object only if I said that it may.
-5. The page counts are just what replaying my traces gives, even where a write crosses a page boundary.
-6. I get my original image back, byte for byte, unless the new one uses less total memory, on the samples and on any check traces.
-7. A run never damages my files, and never leaves half of an image.
-8. An end that names its start is as far from it in the new image as in the old, and in the same object, even if the array is empty or full.
-9. A worker that writes only likely bytes and what its kind's trace names never needs more pages than its reported worst case. One that writes them all needs just that many.
-10. Check traces can stop a proposal, but never change it. If they stop it, I get my original back, byte for byte.
-11. An external pointer holds the same 8 bytes in the new image as in the old.
-12. Unless it's null, an external pointer is counted as a fix on every page that has one of its bytes, wherever those now are.
-13. An image isn't rearranged when only its worst case would improve.
-14. No external pointer leads to the image's pages, before or after. So every pointer into the image keeps its target, and `replay` accepts every image that `arrange` saves.
-15. Whenever the image's folder or link is replaced, what's counted and saved comes from one image, and is no more open than that image was.
+3. An end that names its start is as far from it in the new image as in the old, and in the same object, even if the array is empty or full.
+4. An external pointer holds the same 8 bytes in the new image as in the old, and doesn't lead to the pages of either. So every pointer into the image keeps its target, and `replay` accepts every image that `arrange` saves.
+5. Every object and field keeps its alignment, and no two share a byte.
+6. A field leaves its object only if I said that it may.
+7. The page counts are just what replaying my traces and the pointer fixes gives, even where a write crosses a page boundary. Unless it's null, a pointer, external or not, is counted as a fix on every page that has one of its bytes, wherever those now are.
+8. A worker that writes only likely bytes and what its kind's trace names never needs more pages than its reported worst case. One that writes them all needs just that many.
+9. I get my original image back, byte for byte, unless the new one uses less total memory, on the samples and on any check traces. A better worst case isn't enough. Check traces can stop a proposal, but never change it.
+10. A run never damages my files, and never leaves half of an image.
+11. Whenever the image's folder or link is replaced, what's counted and saved comes from one image, and is no more open than that image was.
 
 ## Other rules
 - Only a field that the map marks as movable is separated. The table that says where it went isn't counted as memory.

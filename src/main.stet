@@ -70,9 +70,9 @@ spec fn Input.is_original(self, map_text: [u8], bytes: [u8]) -> Bool {
   map_text == @map_text and bytes == @image.bytes
 }
 
-// The map lists the same objects, and with the bytes it keeps rules 1 to 4, 8, 11 and 14 in less
-// total memory, for both fleets. It's a sound image too, so no field that a pointer leads into has
-// left its object.
+// The map lists the same objects, and with the bytes it keeps rules 1 to 6 in less total memory,
+// for both fleets. It's a sound image too, so no field that a pointer leads into has left its
+// object.
 spec fn Input.is_improved_by(self, map_text: [u8], bytes: [u8]) -> Bool {
   opaque
   any layout: Layout {
@@ -231,7 +231,7 @@ fn run_arrange(folder: Path, trace_files: [cli.File], check_files: [cli.File], o
       and if chosen.replacement is some(better) { bytes == better.bytes }
   }
 
-  // Rule 10. The map is that improvement's too, and without one the files are the original's.
+  // Rule 9. The map is that improvement's too, and without one the files are the original's.
   claim before save_image(_, _, map_text, bytes) {
     last arrange.arrange returned chosen
       and last read_input returned input

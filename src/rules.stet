@@ -1,5 +1,5 @@
-// Rules 1 to 5, 8, 9, 11, 12 and 14 of NOTES.md, for claims. They go a byte or a pointer at a time,
-// and use none of the code that builds an image, checks one or counts its pages.
+// Rules 1 to 8 of NOTES.md, for claims. They go a byte or a pointer at a time, and use none of the
+// code that builds an image, checks one or counts its pages.
 import ./catalog { Catalog, Layout, Line, Pointer, pointer_size }
 import ./image { Image, address_in, is_whole }
 import ./replay { Usage }
@@ -75,7 +75,7 @@ pub spec fn address_of(
   contents.base + layout.position(contents, object, offset) + Int(is_end)
 }
 
-// Rule 3, along with `Layout.aligns`.
+// Rule 5, along with `Layout.aligns`.
 pub spec fn shares_no_byte(contents: Catalog, layout: Layout) -> Bool {
   every a: Size, in_a: Size, b: Size, in_b: Size {
     if is_byte(contents, a, in_a) and is_byte(contents, b, in_b) and (a != b or in_a != in_b) {
@@ -84,7 +84,7 @@ pub spec fn shares_no_byte(contents: Catalog, layout: Layout) -> Bool {
   }
 }
 
-// Rule 4. A byte that's in no movable field is at its own offset in its object.
+// Rule 6. A byte that's in no movable field is at its own offset in its object.
 pub spec fn moves_only_fields(contents: Catalog, layout: Layout) -> Bool {
   every object: Size, offset: Size {
     if is_byte(contents, object, offset)
@@ -94,7 +94,7 @@ pub spec fn moves_only_fields(contents: Catalog, layout: Layout) -> Bool {
   }
 }
 
-// Rule 5. The counts are those of replaying the traces' lines, and the fixes of the original's
+// Rule 7. The counts are those of replaying the traces' lines, and the fixes of the original's
 // pointers, on an image with this layout.
 pub spec fn is_exact(
   usage: Usage,
@@ -114,7 +114,7 @@ pub spec fn is_exact(
     and has_worst_case(usage, contents, original, fleet, layout)
 }
 
-// Rule 9. A kind's worst case is what it copies if it writes every likely byte as well.
+// Rule 8. A kind's worst case is what it copies if it writes every likely byte as well.
 pub spec fn has_worst_case(
   usage: Usage,
   contents: Catalog,
@@ -137,7 +137,7 @@ pub spec fn has_worst_case(
       == usage.shared + range_list(0, fleet.size).sum(i => fleet[i].workers * worst.per_worker[i])
 }
 
-// Rule 9 from the side of a worker that the samples missed, which is of the fleet's kind `i`.
+// Rule 8 from the side of a worker that the samples missed, which is of the fleet's kind `i`.
 pub proof fn worst_case_covers(
   unseen: Trace,
   i: Size,
@@ -213,7 +213,7 @@ pub spec fn is_written(page: Int, lines: [Line], contents: Catalog, layout: Layo
   }
 }
 
-// Rule 8. An end that names its start is as far from it as it was, and both are in the same object
+// Rule 3. An end that names its start is as far from it as it was, and both are in the same object
 // as they were. Rule 2 covers a null end.
 pub spec fn keeps_array(
   end: Pointer,
@@ -247,7 +247,7 @@ pub spec fn has_array(
   is_byte(contents, object, start - first) and start <= end <= first + contents.part(object).size
 }
 
-// Rule 11. Each of an external pointer's bytes is as it was, wherever it now is.
+// Rule 4. Each of an external pointer's bytes is as it was, wherever it now is.
 pub spec fn keeps_external(
   pointer: Pointer,
   contents: Catalog,
@@ -261,7 +261,7 @@ pub spec fn keeps_external(
   }
 }
 
-// Rule 14. No external pointer holds an address on the same page as a byte of the image. So rule 2
+// Rule 4. No external pointer holds an address on the same page as a byte of the image. So rule 2
 // covers every pointer that leads into it.
 pub spec fn externals_lead_outside(contents: Catalog, layout: Layout, bytes: [u8]) -> Bool {
   every pointer in contents.pointers {
@@ -310,7 +310,7 @@ pub proof fn only_its_pages_count(contents: Catalog, address: u64, size: Size) {
   claim Int(address) / contents.page_size == (contents.base + position) / contents.page_size
 }
 
-// Rule 12 from the side of a worker that finds an external pointer in the new image, and fixes this
+// Rule 7 from the side of a worker that finds an external pointer in the new image, and fixes this
 // byte of it. The page that it copies is one of those that were counted.
 pub proof fn external_fix_is_counted(
   pointer: Pointer,
