@@ -964,6 +964,203 @@ test "a table's counters stay on the pages that its pointers change" with scenar
   })
 }
 
+// Its counter crosses a page, and its class's field has left. The map and the trace each have a
+// comment and a number in hex, and the trace's lines end in CR LF.
+fn with_three_kinds(scene: fn()) {
+  map = """
+    image base 0x1000 page 64
+    object text at 0 size 60 align 4
+    object hits at 0x3c size 8 align 4  # It crosses a page.
+    object class at 128 size 64 align 8
+      movable 0 size 4 align 4 at 192
+
+    """
+  trace_text = """
+    # Three kinds.
+    worker web 10
+    write hits 0 8
+    write hits 0 8
+    write class 0x2 4
+    worker cron 3
+    write text 0 0
+    worker idle 0
+    write text 0 1
+
+    """
+  with_heap(map, concat(["t".repeat(60), "h".repeat(8), [u8(0); 60], "c".repeat(68)]), () => {
+    write_file("fleet.trace", trace_text.replace("\n", "\r\n"))
+    scene()
+  })
+}
+
+test "a repeated write, an empty write and a kind with no workers add nothing" with scenarios {
+  with_three_kinds(() => {
+    expect run_command("replay heap fleet.trace") == CommandResult {
+      stdout: """
+                                    workers    image
+        pages with pointer fixes                   0
+        private pages of each web        10        4
+        private pages of each cron        3        0
+        private pages of each idle        0        1
+        private pages in all             13       40
+        shared pages                               4
+        total pages                               44
+        private memory                       2.5 KiB
+        total memory                         2.8 KiB
+
+        """,
+    }
+  })
+}
+
+test "nothing is reported if a later trace file is missing" with scenarios {
+  with_three_kinds(() => {
+    expect run_command("replay heap fleet.trace gone.trace")
+      == failure(2, "\"gone.trace\": no such file or folder")
+  })
+}
+
+test "a tie saves the original's files, and a second run leaves them alone" with scenarios {
+  map = """
+    image base 0x1000 page 64
+    object a at 0 size 32 align 8
+    object b at 32 size 32 align 8
+
+    """
+  with_heap(map, "a".repeat(32) + "b".repeat(32), () => {
+    write_file("web.trace", "worker web 10\nwrite b 0 4\n")
+    expect run_command("arrange heap web.trace --out new") == CommandResult {
+      stdout: """
+                                   workers  original  proposed
+        pages with pointer fixes                   0         0
+        private pages of each web       10         1         1
+        private pages in all            10        10        10
+        shared pages                               1         1
+        total pages                               11        11
+        private memory                         640 B     640 B
+        total memory                           704 B     704 B
+
+        Kept the original, as the proposal doesn't use less total memory.
+
+        """,
+    }
+
+    expect image_in("new") == image_in("heap")
+    expect run_command("arrange heap web.trace --out new")
+      == failure(3, "can't create new: it already exists")
+    expect image_in("new") == image_in("heap")
+  })
+}
+
+test "a field that a pointer leads into stays, and the others leave" with scenarios {
+  field = "  movable 8 size 8 align 8\n"
+  samples = "worker web 10 no-fixes\nwrite a 8 8\nwrite b 8 8\nwrite c 8 8\nwrite d 8 8\n"
+  with_letters(64, [field, field, field, "{field}  pointer 16\n"], samples, () => {
+    var bytes = image_in("heap").1
+    bytes.store_le64(208, 0x1009)
+    write_file("heap/image.bin", bytes)
+    expect run_command("arrange heap web.trace --out new") == CommandResult {
+      stdout: """
+                                   workers  original  proposed
+        pages with pointer fixes                   1         1
+        private pages of each web       10         4         2
+        private pages in all            10        40        20
+        shared pages                               4         5
+        total pages                               44        25
+        private memory                       2.5 KiB   1.3 KiB
+        total memory                         2.8 KiB   1.6 KiB
+
+        Rearranged the image, with 3 fields separated. It saves 1.2 KiB (43.1%).
+
+        """,
+    }
+  })
+}
+
+test "bytes that are in no object are left out, with a warning" with scenarios {
+  map = """
+    image base 0x1000 page 64
+    object a at 0 size 8 align 8
+    object b at 64 size 8 align 8
+
+    """
+  with_heap(map, "a".repeat(8) + "x".repeat(56) + "b".repeat(8), () => {
+    write_file("web.trace", "worker web 10\nwrite a 0 8\nwrite b 0 8\n")
+    expect run_command("arrange heap web.trace --out new") == CommandResult {
+      stdout: """
+                                   workers  original  proposed
+        pages with pointer fixes                   0         0
+        private pages of each web       10         2         1
+        private pages in all            10        20        10
+        shared pages                               2         1
+        total pages                               22        11
+        private memory                       1.3 KiB     640 B
+        total memory                         1.4 KiB     704 B
+
+        Rearranged the image, with 0 fields separated. It saves 704 B (50.0%).
+
+        """,
+      stderr: "cleanpages: warning: left out 56 nonzero bytes that no object has\n",
+    }
+  })
+}
+
+test "counters that are whole objects leave their padding behind" with scenarios {
+  var map = "image base 0x1000 page 64\n", trace_text = "worker web 10\n", bytes = List<u8>()
+  for i in 0..8 {
+    map.add("object c{i} at {64 * i} size 8 align 64\n  movable 0 size 8 align 8\n")
+    trace_text.add("write c{i} 0 8\n")
+    bytes.grow_to(64 * i, 0)
+    bytes.extend("{i}".repeat(8))
+  }
+
+  with_heap(map, bytes, () => {
+    write_file("web.trace", trace_text)
+    expect run_command("arrange heap web.trace --out new") == CommandResult {
+      stdout: """
+                                   workers  original  proposed
+        pages with pointer fixes                   0         0
+        private pages of each web       10         8         1
+        private pages in all            10        80        10
+        shared pages                               8         9
+        total pages                               88        19
+        private memory                       5.0 KiB     640 B
+        total memory                         5.5 KiB   1.2 KiB
+
+        Rearranged the image, with 8 fields separated. It saves 4.3 KiB (78.4%).
+
+        """,
+    }
+  })
+}
+
+test "a field that was separated earlier may go back in its object" with scenarios {
+  map = """
+    image base 0x1000 page 64
+    object a at 0 size 32 align 8
+      movable 0 size 8 align 8 at 64
+
+    """
+  with_heap(map, concat([[u8(0); 8], "a".repeat(24), [u8(0); 32], "f".repeat(8)]), () => {
+    write_file("web.trace", "worker web 10\nwrite a 0 16\n")
+    expect run_command("arrange heap web.trace --out new") == CommandResult {
+      stdout: """
+                                   workers  original  proposed
+        pages with pointer fixes                   0         0
+        private pages of each web       10         2         1
+        private pages in all            10        20        10
+        shared pages                               2         1
+        total pages                               22        11
+        private memory                       1.3 KiB     640 B
+        total memory                         1.4 KiB     704 B
+
+        Rearranged the image, with 0 fields separated. It saves 704 B (50.0%).
+
+        """,
+    }
+  })
+}
+
 // The program runs in group 0.
 fn set_permissions(path: Path, mode: Int, group: Int = 0) {
   scenarios.main_host().edit_disk((edit disk) => {
