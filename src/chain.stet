@@ -92,8 +92,11 @@ fn Attempt.followed_by(
   var next = Attempt { ..self, end, open: if end_page == open_page { @open } else { 0 } }
   for span in block.spans {
     (first, last) = ((start + span.start) / page_size, (start + span.end - 1) / page_size)
-    next.private_pages += teams.added_cost(span.writers, if first == open_page { @open } else { 0 })
-    next.private_pages += i128(teams.cost(span.writers)) * (last - first)
+    next.private_pages += teams.added_copies(
+      span.writers,
+      if first == open_page { @open } else { 0 },
+    )
+    next.private_pages += i128(teams.copies(span.writers)) * (last - first)
     if last == end_page { next.open |= span.writers }
   }
 

@@ -55,20 +55,20 @@ fn worth_keeping(
   var first = Pages(object, body, spans.best_phase(body, object.align, teams, page_size), page_size)
   var second =
     Pages(object, body, spans.best_phase(whole, object.align, teams, page_size), page_size)
-  cost_apart = first.cost(teams) + fields.sum(field => field.cost_apart(teams))
+  bytes_apart = first.private_bytes(teams) + fields.sum(field => field.bytes_apart(teams))
 
   first.admit(fields, teams)
   second.admit(fields, teams)
-  (first_cost, second_cost) = (first.cost_with(fields, teams), second.cost_with(fields, teams))
+  (first_bytes, second_bytes) = (first.bytes_with(fields, teams), second.bytes_with(fields, teams))
 
   // A field that stays may make the object harder to fit beside others.
-  if not splitting.is_clear_saving(cost_apart, min(first_cost, second_cost)) { return [] }
-  best = if second_cost < first_cost { second } else { first }
+  if not splitting.is_clear_saving(bytes_apart, min(first_bytes, second_bytes)) { return [] }
+  best = if second_bytes < first_bytes { second } else { first }
   fields.filter(field => best.suits(field, teams))
 }
 
-fn Field.cost_apart(self, teams: Teams) -> i128 {
-  Candidate { writers: @writers, room: @end - @start }.cost_apart(teams)
+fn Field.bytes_apart(self, teams: Teams) -> i128 {
+  Candidate { writers: @writers, room: @end - @start }.bytes_apart(teams)
 }
 
 // Who writes each page of an object that begins at this offset in a page.
@@ -107,19 +107,20 @@ fn Pages.admit(edit self, fields: [Field], teams: Teams) {
   }
 }
 
-// Whether the field adds nothing to the cost of the pages that it's on.
+// Whether the field adds no copy of the pages that it's on.
 fn Pages.suits(self, field: Field, teams: Teams) -> Bool {
   @writers[@page_of(field.start)..=@page_of(field.end - 1)].all(
-    others => teams.added_cost(field.writers, others) == 0
+    others => teams.added_copies(field.writers, others) == 0
   )
 }
 
-// In bytes over the whole fleet.
-fn Pages.cost(self, teams: Teams) -> i128 {
-  @writers.sum(writers => i128(@page_size) * teams.cost(writers))
+// The size of the whole fleet's copies of these pages.
+fn Pages.private_bytes(self, teams: Teams) -> i128 {
+  @writers.sum(writers => i128(@page_size) * teams.copies(writers))
 }
 
-// The same, along with that of the fields that have to leave.
-fn Pages.cost_with(self, fields: [Field], teams: Teams) -> i128 {
-  @cost(teams) + fields.sum(field => if @suits(field, teams) { 0 } else { field.cost_apart(teams) })
+// The same, along with the bytes of the fields that have to leave.
+fn Pages.bytes_with(self, fields: [Field], teams: Teams) -> i128 {
+  @private_bytes(teams)
+    + fields.sum(field => if @suits(field, teams) { 0 } else { field.bytes_apart(teams) })
 }

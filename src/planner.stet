@@ -24,7 +24,7 @@ pub fn plan(contents: Catalog, links: [Link], workload: Workload) -> Layout {
   choices = choices_to_try(contents, links, workload, teams, writers_of_parts)
   var trials = parallel.map(choices, separated => {
     layout = cluster(contents, workload, teams, writers_of_parts, separated)
-    (cost(replay.measure(workload, layout, contents.page_size)), layout)
+    (pages_to_minimize(replay.measure(workload, layout, contents.page_size)), layout)
   })
 
   prove every trial in trials { can_hold(trial.1, contents, links) }
@@ -50,8 +50,8 @@ fn choices_to_try(
   for guess in Guess.all[1..] {
     separated = splitting.choose(contents, links, teams, writers_of_parts, guess)
     if guessed.has(separated) { continue }
-    expected = guess.cost_of(separated, contents, teams, writers_of_parts)
-    others = guessed.map(other => guess.cost_of(other, contents, teams, writers_of_parts))
+    expected = guess.expected_bytes(separated, contents, teams, writers_of_parts)
+    others = guessed.map(other => guess.expected_bytes(other, contents, teams, writers_of_parts))
     if others.all(other => splitting.is_clear_saving(other, expected)) { guessed.push(separated) }
   }
 
@@ -65,8 +65,8 @@ fn choices_to_try(
   choices
 }
 
-// What the planner tries to make small.
-fn cost(usage: Usage) -> i128 { usage.total() + (usage.worst?.total else 0) }
+// The total pages, plus the worst total pages if some bytes are likely.
+fn pages_to_minimize(usage: Usage) -> i128 { usage.total() + (usage.worst?.total else 0) }
 
 fn cluster(
   contents: Catalog,

@@ -90,7 +90,8 @@ fn push_or_join(edit writes: List<Write>, write: Write, page_size: PageSize) {
   }
 }
 
-// Returns the aligned offset in a page at which a piece with these spans costs least by itself.
+// Returns the aligned offset in a page at which a lone piece with these spans has the fewest pages
+// copied.
 pub fn best_phase(spans: [Span], align: PageSize, teams: Teams, page_size: PageSize) -> Size {
   claim is_aligned(result, align)
 
@@ -98,19 +99,19 @@ pub fn best_phase(spans: [Span], align: PageSize, teams: Teams, page_size: PageS
   // and loses one when its first byte does.
   var changes = List<(Int, Int)>()
   for span in spans {
-    page_cost = teams.cost(span.writers)
-    for (byte, change) in [(span.end - 1, page_cost), (Int(span.start), -page_cost)] {
+    per_page = teams.copies(span.writers)
+    for (byte, change) in [(span.end - 1, per_page), (Int(span.start), -per_page)] {
       phase = (page_size - byte % page_size).round_up(align)
       if phase < page_size { changes.push((phase, change)) }
     }
   }
 
-  // At each phase the gains come first, so that no partial sum is below the phase's real cost.
+  // At each phase the gains come first, so that no partial sum is below the phase's real count.
   changes.sort_by(((phase, change)) => (phase, -change))
-  var best = 0, best_cost = i128(0), cost = i128(0)
+  var best = 0, fewest = i128(0), copies = i128(0)
   for (phase, change) in changes {
-    cost += change
-    if change < 0 and cost < best_cost { (best, best_cost) = (phase, cost) }
+    copies += change
+    if change < 0 and copies < fewest { (best, fewest) = (phase, copies) }
   }
 
   best

@@ -1,9 +1,10 @@
-// Chooses which movable fields leave their objects.
+// Chooses which movable fields leave their objects. The estimates are in bytes over the whole
+// fleet, and suppose that each piece will be packed among others with the same writers.
 import ./catalog { Catalog, Part, PartId }
 import ./image { Link }
 import ./writers { Teams, Writers }
 
-// The ways to estimate costs. Each is the best for some heaps.
+// The ways to make an estimate. Each is the best for some heaps.
 // - `pads_objects`, `pads_fields`: they take up the padding that their alignment leaves after them.
 //   That depends on whether other pieces will fit there, which isn't known until they're placed.
 // - `weighs_groups`: a small object's fields that aren't worth keeping one by one may stay in
@@ -74,8 +75,7 @@ pub fn writers_of_body(
   writers
 }
 
-// Puts back each of an object's fields that isn't worth separating. Costs are in bytes over the
-// whole fleet, and suppose that each piece will be packed among others with the same writers.
+// Puts back each of an object's fields that isn't worth separating.
 fn rejoin_fields(
   contents: Catalog,
   object: PartId,
@@ -92,20 +92,20 @@ fn rejoin_fields(
 
   // In an object of several pages, a field's own page may be clean although another one isn't.
   is_large = size > contents.page_size
-  var everyone = body, cost_apart = i128(0)
+  var everyone = body, bytes_apart = i128(0)
   for id in object + 1..fields_end {
     if not separated[id] { continue }
     writers = writers_of_parts[id]
     everyone |= writers
 
-    apart = guess.candidate(contents.parts[id], writers).cost_apart(teams)
-    added = if is_large { teams.cost(writers) } else { teams.added_cost(writers, body) }
+    apart = guess.candidate(contents.parts[id], writers).bytes_apart(teams)
+    added = if is_large { teams.copies(writers) } else { teams.added_copies(writers, body) }
     together = i128(min(size, contents.page_size)) * added
     if together <= apart {
       separated[id] = false
       body |= writers
     } else {
-      cost_apart += apart
+      bytes_apart += apart
     }
   }
 
@@ -121,16 +121,16 @@ fn rejoin_fields(
 
     best = best_writers(size, body, leaving, teams)
     for id in object + 1..fields_end {
-      if teams.added_cost(writers_of_parts[id], best) == 0 { separated[id] = false }
+      if teams.added_copies(writers_of_parts[id], best) == 0 { separated[id] = false }
     }
-  } else if i128(size) * teams.added_cost(everyone, body) <= cost_apart {
+  } else if i128(size) * teams.added_copies(everyone, body) <= bytes_apart {
     separated[object + 1..fields_end].fill(false)
   }
 }
 
-// What the guess expects a choice to cost, in bytes over the whole fleet. A piece that's larger
-// than a page counts as one page.
-pub fn Guess.cost_of(
+// The memory that the guess expects a choice to need. A piece that's larger than a page counts as
+// one page.
+pub fn Guess.expected_bytes(
   self,
   separated: [Bool],
   contents: Catalog,
@@ -140,11 +140,11 @@ pub fn Guess.cost_of(
   var total = i128(0)
   for id, part in contents.parts {
     if separated[id] {
-      total += @candidate(part, writers_of_parts[id]).cost_apart(teams)
+      total += @candidate(part, writers_of_parts[id]).bytes_apart(teams)
     } else if part.owner == id {
       writers = writers_of_body(contents, id, writers_of_parts, separated)
       room = min(room_for(part, @pads_objects), contents.page_size)
-      total += i128(room) * (teams.cost(writers) + teams.shared_cost())
+      total += i128(room) * (teams.copies(writers) + teams.shared_copies())
     }
   }
 
@@ -159,8 +159,8 @@ fn Guess.candidate(self, field: Part, writers: Writers) -> Candidate {
 pub data Candidate { writers: Writers, room: Int }
 
 // A separated field leaves a hole, so the shared image grows too.
-pub fn Candidate.cost_apart(self, teams: Teams) -> i128 {
-  i128(@room) * (teams.cost(@writers) + teams.shared_cost())
+pub fn Candidate.bytes_apart(self, teams: Teams) -> i128 {
+  i128(@room) * (teams.copies(@writers) + teams.shared_copies())
 }
 
 // Returns who had best write a small object or a page of this size, which `body` writes in any
@@ -168,17 +168,17 @@ pub fn Candidate.cost_apart(self, teams: Teams) -> i128 {
 pub fn best_writers(size: Int, body: Writers, fields: [Candidate], teams: Teams) -> Writers {
   var by_writers = Map<Writers, i128>()
   for field in fields {
-    by_writers.get_or_insert(field.writers | body, 0) += field.cost_apart(teams)
+    by_writers.get_or_insert(field.writers | body, 0) += field.bytes_apart(teams)
   }
 
   // Those that bring the least for what they save come first, and it's best to stop somewhere.
   var groups = by_writers.into_list()
-  groups.sort_by(((writers, saved)) => F64(teams.added_cost(writers, body)) / F64(saved))
+  groups.sort_by(((writers, saved)) => F64(teams.added_copies(writers, body)) / F64(saved))
   var best = body, best_gain = i128(0), so_far = body, saved_so_far = i128(0)
   for (writers, saved) in groups {
     so_far |= writers
     saved_so_far += saved
-    gain = saved_so_far - i128(size) * teams.added_cost(so_far, body)
+    gain = saved_so_far - i128(size) * teams.added_copies(so_far, body)
     if gain >= best_gain { (best, best_gain) = (so_far, gain) }
   }
 

@@ -60,25 +60,26 @@ pub fn Teams.workers(self, writers: Writers) -> Int {
   total
 }
 
-// What a page that they write adds to the planner's aim. That's the total pages, plus the worst
-// total pages if some bytes are likely.
-pub fn Teams.cost(self, writers: Writers) -> Int {
+// How many private copies there are of a page that they write. If some bytes are likely, the
+// planner aims at the sum of the samples and the worst case, so this counts the copies in both.
+pub fn Teams.copies(self, writers: Writers) -> Int {
   sampled = @workers(writers)
   if @likely == 0 { return sampled }
   sampled + if writers & @likely == 0 { sampled } else { @all_workers }
 }
 
-// What one more page of the image adds, if nobody writes it.
-pub fn Teams.shared_cost(self) -> Int {
+// How many times the one shared copy of a page counts in that aim.
+pub fn Teams.shared_copies(self) -> Int {
   if @likely == 0 { 1 } else { 2 }
 }
 
-// What it adds if they write a page that the `others` do.
-pub fn Teams.added_cost(self, writers: Writers, others: Writers) -> Int {
-  @cost(writers | others) - @cost(others)
+// How many more copies there are if they write a page that the `others` do.
+pub fn Teams.added_copies(self, writers: Writers, others: Writers) -> Int {
+  @copies(writers | others) - @copies(others)
 }
 
-// What each set adds to a page of the other's, together. It's quicker than two added costs.
+// The copies that each set adds to a page of the other's, together. It's quicker than two calls of
+// `added_copies`.
 pub fn Teams.distance(self, a: Writers, b: Writers) -> Int {
   sampled = @workers(a ^ b)
   if @likely == 0 or a & b & @likely != 0 { return sampled }

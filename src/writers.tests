@@ -36,8 +36,8 @@ test "the likely bytes have a team of their own, however many traces there are" 
   teams = Teams(Workload([], fleet, writes_to([0])))
   expect teams.of_trace.all(team => 0 < team < teams.likely)
   expect Set.of(teams.of_trace).size == min(count, 63)
-  expect teams.cost(teams.likely) == count * (count + 1) / 2
-  expect teams.cost(u64.max_value()) == count * (count + 1)
+  expect teams.copies(teams.likely) == count * (count + 1) / 2
+  expect teams.copies(u64.max_value()) == count * (count + 1)
 }
 
 test "a distance is what each set adds to the other" (a: u8, b: u8, has_likely: Bool) {
@@ -45,5 +45,5 @@ test "a distance is what each set adds to the other" (a: u8, b: u8, has_likely: 
   teams = Teams(Workload([], fleet, writes_to(if has_likely { [0] } else { [] })))
   (these, those) = (u64(a) << 56, u64(b) << 56)
   expect teams.distance(these, those)
-    == teams.added_cost(these, those) + teams.added_cost(those, these)
+    == teams.added_copies(these, those) + teams.added_copies(those, these)
 }
