@@ -1,10 +1,9 @@
 // Gathers small pieces that have the same writers into blocks. A large piece is a block by itself.
 import ./catalog { Catalog, PageSize, Part, is_aligned }
 import ./pool { Piece, Placed, Pool, has_place }
-import ./replay { Workload }
 import ./spans { Span }
-import ./splitting
-import ./writers { Teams, Writers }
+import ./survey { Survey }
+import ./writers { Writers }
 
 // Pieces that are placed as one. The positions in its members and spans count from its start.
 pub data Block {
@@ -17,23 +16,18 @@ pub data Block {
 }
 
 // Returns the blocks, and the pieces that nobody writes.
-pub fn gather(
-  contents: Catalog,
-  workload: Workload,
-  teams: Teams,
-  writers_of_parts: [Writers],
-  separated: [Bool],
-) -> (List<Block>, List<Piece>) {
-  proved require contents.is_sound()
-  claim every block in result.0 { block.is_sound(contents, separated) }
-  claim are_pieces(result.1, contents.parts, separated)
+pub fn gather(heap: Survey, separated: [Bool]) -> (List<Block>, List<Piece>) {
+  proved require heap.contents.is_sound()
+  claim every block in result.0 { block.is_sound(heap.contents, separated) }
+  claim are_pieces(result.1, heap.contents.parts, separated)
 
   // No object is left out.
-  claim every id, part in contents.parts {
+  claim every id, part in heap.contents.parts {
     part.owner != id or is_in_block(result.0, id) or has_piece(result.1, id)
   }
 
-  large = spans.of_large_pieces(contents, workload, teams, separated)
+  contents = heap.contents
+  large = spans.of_large_pieces(heap, separated)
   var blocks = List<Block>(), groups = Map<Writers, List<Piece>>(), clean = List<Piece>()
   for id, part in contents.parts {
     invariant every block in blocks { block.is_sound(contents, separated) }
@@ -47,12 +41,7 @@ pub fn gather(
 
     if part.owner != id and not separated[id] { continue }
 
-    writers = if separated[id] {
-      writers_of_parts[id]
-    } else {
-      splitting.writers_of_body(contents, id, writers_of_parts, separated)
-    }
-
+    writers = if separated[id] { heap.writers[id] } else { heap.writers_of_body(id, separated) }
     piece = Piece { id, size: part.size, align: part.align }
     if writers == 0 {
       clean.push(piece)
@@ -61,7 +50,7 @@ pub fn gather(
         writers,
         size: part.size,
         align: part.align,
-        phase: spans.best_phase(large[id], part.align, teams, contents.page_size),
+        phase: spans.best_phase(large[id], part.align, heap.teams, contents.page_size),
         members: [Placed { id, start: 0, end: part.size }],
         spans: large[id],
       })

@@ -1,37 +1,32 @@
 // Puts a large object's fields back on those of its pages that are written anyway. `splitting`
 // takes each of them to have a clean page, which is right for a few fields, but not for a table.
-import ./catalog { Catalog, PageSize, Part, PartId }
-import ./replay { Workload }
+import ./catalog { PageSize, Part, PartId }
 import ./spans { Span }
 import ./splitting { Candidate }
+import ./survey { Survey }
 import ./writers { Teams, Writers }
 
 // Returns the same choice, without the fields that are better off on their own pages.
-pub fn rejoin(
-  contents: Catalog,
-  workload: Workload,
-  teams: Teams,
-  writers_of_parts: [Writers],
-  take separated: List<Bool>,
-) -> List<Bool> {
+pub fn rejoin(heap: Survey, take separated: List<Bool>) -> List<Bool> {
   claim result.size == old separated.size
   claim every id, is_separated in result { not is_separated or (old separated)[id] }
 
+  contents = heap.contents
   var by_object = Map<PartId, List<Field>>()
   for id, part in contents.parts {
     if separated[id] and contents.parts[part.owner].size > contents.page_size {
       end = part.offset + part.size.round_up(part.align)
-      field = Field { id, start: part.offset, end, writers: writers_of_parts[id] }
+      field = Field { id, start: part.offset, end, writers: heap.writers[id] }
       by_object.get_or_insert(part.owner, []).push(field)
     }
   }
 
   if by_object.is_empty() { return separated }
-  bodies = spans.of_large_pieces(contents, workload, teams, separated)
-  wholes = spans.of_large_pieces(contents, workload, teams, List.filled(separated.size, false))
+  bodies = spans.of_large_pieces(heap, separated)
+  wholes = spans.of_large_pieces(heap, List.filled(separated.size, false))
   for id, fields in by_object {
     body = bodies.get(id) else []
-    kept = worth_keeping(contents.parts[id], body, wholes[id], fields, teams, contents.page_size)
+    kept = worth_keeping(heap, contents.parts[id], body, wholes[id], fields)
     for field in kept { separated[field.id] = false }
   }
 
@@ -45,13 +40,14 @@ data Field { id: PartId, start: Size, end: Size, writers: Writers }
 // Where the object begins in a page isn't settled yet. So this tries the best place for its spans
 // without the fields (`body`), and with them (`whole`).
 fn worth_keeping(
+  heap: Survey,
   object: Part,
   body: [Span],
   whole: [Span],
   fields: [Field],
-  teams: Teams,
-  page_size: PageSize,
 ) -> List<Field> {
+  teams = heap.teams
+  page_size = heap.contents.page_size
   var first = Pages(object, body, spans.best_phase(body, object.align, teams, page_size), page_size)
   var second =
     Pages(object, body, spans.best_phase(whole, object.align, teams, page_size), page_size)

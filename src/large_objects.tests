@@ -1,4 +1,5 @@
 import ./map_file
+import ./replay { Workload }
 import ./traces
 
 // Returns the offsets of the fields that still leave an object of four 64-byte pages. Each field
@@ -9,10 +10,8 @@ fn still_leaving(offsets: [Int], trace_text: Str, align: Int = 8) -> List<Int> {
   (contents, _) = map_file.parse(map, 256)
   writes = offsets.map(offset => "\nwrite a {offset} 8").join("")
   workload = Workload([], traces.parse("{trace_text}{writes}", contents))
-  teams = Teams(workload)
-  writers_of_parts = teams.writers_of_parts(workload, contents.parts.size)
   all = List.filled_by(contents.parts.size, id => id > 0)
-  separated = rejoin(contents, workload, teams, writers_of_parts, all)
+  separated = rejoin(Survey(contents, workload), all)
   List.filled_by(offsets.size, i => i).filter(i => separated[i + 1]).map(i => offsets[i])
 }
 

@@ -9,7 +9,8 @@ import ./ordering
 import ./pool { Piece, Placed, Pool, has_place }
 import ./replay { Usage, Workload }
 import ./splitting { Guess }
-import ./writers { Teams, Writers }
+import ./survey { Survey }
+import ./writers { Teams }
 
 // The choice of fields rests on estimates, so this lays out several and counts their pages.
 pub fn plan(contents: Catalog, links: [Link], workload: Workload) -> Layout {
@@ -19,11 +20,9 @@ pub fn plan(contents: Catalog, links: [Link], workload: Workload) -> Layout {
 
   claim can_hold(result, contents, links)
 
-  teams = Teams(workload)
-  writers_of_parts = teams.writers_of_parts(workload, contents.parts.size)
-  choices = choices_to_try(contents, links, workload, teams, writers_of_parts)
-  var trials = parallel.map(choices, separated => {
-    layout = cluster(contents, workload, teams, writers_of_parts, separated)
+  heap = Survey(contents, workload)
+  var trials = parallel.map(choices_to_try(heap, links), separated => {
+    layout = cluster(heap, separated)
     (pages_to_minimize(replay.measure(workload, layout, contents.page_size)), layout)
   })
 
@@ -34,51 +33,36 @@ pub fn plan(contents: Catalog, links: [Link], workload: Workload) -> Layout {
 
 // One choice leaves every field in its object, and one is the first guess's. The others are only
 // tried if they look clearly better, since each takes as long again.
-fn choices_to_try(
-  contents: Catalog,
-  links: [Link],
-  workload: Workload,
-  teams: Teams,
-  writers_of_parts: [Writers],
-) -> List<List<Bool>> {
-  proved require contents.is_sound()
+fn choices_to_try(heap: Survey, links: [Link]) -> List<List<Bool>> {
+  proved require heap.contents.is_sound()
   claim not result.is_empty()
-  claim every separated in result { splitting.keeps_pinned(separated, contents, links) }
+  claim every separated in result { splitting.keeps_pinned(separated, heap.contents, links) }
 
-  first = splitting.choose(contents, links, teams, writers_of_parts, Guess.all[0])
+  first = splitting.choose(heap, links, Guess.all[0])
   var guessed: List<List<Bool>> = [first]
   for guess in Guess.all[1..] {
-    separated = splitting.choose(contents, links, teams, writers_of_parts, guess)
+    separated = splitting.choose(heap, links, guess)
     if guessed.has(separated) { continue }
-    expected = guess.expected_bytes(separated, contents, teams, writers_of_parts)
-    others = guessed.map(other => guess.expected_bytes(other, contents, teams, writers_of_parts))
+    expected = guess.expected_bytes(heap, separated)
+    others = guessed.map(other => guess.expected_bytes(heap, other))
     if others.all(other => splitting.is_clear_saving(other, expected)) { guessed.push(separated) }
   }
 
-  var choices: List<List<Bool>> = [List.filled(contents.parts.size, false)]
+  var choices: List<List<Bool>> = [List.filled(heap.contents.parts.size, false)]
   choices.push_unique(first)
-  for separated in guessed {
-    rejoined = large_objects.rejoin(contents, workload, teams, writers_of_parts, separated)
-    choices.push_unique(rejoined)
-  }
-
+  for separated in guessed { choices.push_unique(large_objects.rejoin(heap, separated)) }
   choices
 }
 
 // The total pages, plus the worst total pages if some bytes are likely.
 fn pages_to_minimize(usage: Usage) -> i128 { usage.total() + (usage.worst?.total else 0) }
 
-fn cluster(
-  contents: Catalog,
-  workload: Workload,
-  teams: Teams,
-  writers_of_parts: [Writers],
-  separated: [Bool],
-) -> Layout {
-  proved require contents.is_sound()
-  claim is_layout_for(result, contents.parts, separated)
+fn cluster(heap: Survey, separated: [Bool]) -> Layout {
+  proved require heap.contents.is_sound()
+  claim is_layout_for(result, heap.contents.parts, separated)
 
-  var (written, clean) = blocks.gather(contents, workload, teams, writers_of_parts, separated)
+  contents = heap.contents
+  var (written, clean) = blocks.gather(heap, separated)
   spec gathered = written
   ordering.sort_by_gray_code(edit written)
   prove every block in gathered { written.has(block) }
@@ -88,7 +72,7 @@ fn cluster(
   }
 
   var placed = List<Placed>()
-  starts = best_chain(written, teams, contents.page_size).starts
+  starts = best_chain(written, heap.teams, contents.page_size).starts
   for at, (index, start) in starts {
     invariant are_places(placed, contents.parts, separated) and are_in_order(placed)
     invariant every place in placed {

@@ -1,7 +1,7 @@
 // Follows the writes inside pieces that are larger than a page, where it matters which bytes
 // change.
 import ./catalog { Catalog, PageSize, PartId, is_aligned }
-import ./replay { Workload }
+import ./survey { Survey }
 import ./traces { Write }
 import ./writers { Teams, Writers }
 
@@ -9,12 +9,10 @@ import ./writers { Teams, Writers }
 pub data Span { writers: Writers, start: Size, end: Size }
 
 // Returns the spans of each large piece that's written. No team has two that can share a page.
-pub fn of_large_pieces(
-  contents: Catalog,
-  workload: Workload,
-  teams: Teams,
-  separated: [Bool],
-) -> Map<PartId, List<Span>> {
+pub fn of_large_pieces(heap: Survey, separated: [Bool]) -> Map<PartId, List<Span>> {
+  contents = heap.contents
+  workload = heap.workload
+  teams = heap.teams
   is_in_large = List.filled_by(contents.parts.size, id => {
     contents.parts[if separated[id] { id } else { contents.parts[id].owner }].size
       > contents.page_size

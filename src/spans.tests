@@ -1,4 +1,5 @@
 import ./map_file
+import ./replay { Workload }
 import ./traces { Trace }
 
 const web = u64(1) << 63
@@ -32,7 +33,7 @@ test "a team's writes and fixes are joined unless a page could fit between them"
   )
 
   workload = Workload { fixes: [Write { part: 1, offset: 392, size: 8 }], traces: fleet }
-  found = of_large_pieces(contents, workload, Teams(workload), [false, false, false, true])
+  found = of_large_pieces(Survey(contents, workload), [false, false, false, true])
   expect found.keys() == [1]
   expect found[1] == [
     Span { writers: web, start: 0, end: 74 },
@@ -68,6 +69,6 @@ test "a large field that's separated has its own spans" {
   text = "image base 64 page 64\nobject a at 0 size 200 align 8\nmovable 8 size 100 align 8"
   (contents, _) = map_file.parse(text, 200)
   workload = Workload([], traces.parse("worker web 1\nwrite a 10 2", contents))
-  found = of_large_pieces(contents, workload, Teams(workload), [false, true])
+  found = of_large_pieces(Survey(contents, workload), [false, true])
   expect found.keys() == [1] and found[1] == [Span { writers: web, start: 2, end: 4 }]
 }

@@ -2,6 +2,7 @@
 // fleet, and suppose that each piece will be packed among others with the same writers.
 import ./catalog { Catalog, Part, PartId }
 import ./image { Link }
+import ./survey { Survey }
 import ./writers { Teams, Writers }
 
 // The ways to make an estimate. Each is the best for some heaps.
@@ -20,16 +21,11 @@ fn room_for(part: Part, is_padded: Bool) -> Int {
 }
 
 // Returns, for each part, whether it's a field to separate.
-pub fn choose(
-  contents: Catalog,
-  links: [Link],
-  teams: Teams,
-  writers_of_parts: [Writers],
-  guess: Guess,
-) -> List<Bool> {
-  claim result.size == contents.parts.size
-  claim if contents.is_sound() { keeps_pinned(result, contents, links) }
+pub fn choose(heap: Survey, links: [Link], guess: Guess) -> List<Bool> {
+  claim result.size == heap.contents.parts.size
+  claim if heap.contents.is_sound() { keeps_pinned(result, heap.contents, links) }
 
+  contents = heap.contents
   var separated = List.filled_by(contents.parts.size, id => not contents.is_object(id))
   for at, link in links {
     invariant if contents.is_sound() { keeps_pinned(separated, contents, links[..at]) }
@@ -40,9 +36,7 @@ pub fn choose(
   }
 
   for _, object in contents.names {
-    if contents.parts[object].field_count > 0 {
-      rejoin_fields(contents, object, teams, writers_of_parts, guess, edit separated)
-    }
+    if contents.parts[object].field_count > 0 { rejoin_fields(heap, object, guess, edit separated) }
   }
 
   separated
@@ -60,42 +54,22 @@ pub spec fn keeps_pinned(separated: [Bool], contents: Catalog, links: [Link]) ->
   }
 }
 
-// Who writes the object, counting the fields that stay in it.
-pub fn writers_of_body(
-  contents: Catalog,
-  object: PartId,
-  writers_of_parts: [Writers],
-  separated: [Bool],
-) -> Writers {
-  var writers = u64(0)
-  for id in object..=object + contents.parts[object].field_count {
-    if not separated[id] { writers |= writers_of_parts[id] }
-  }
-
-  writers
-}
-
 // Puts back each of an object's fields that isn't worth separating.
-fn rejoin_fields(
-  contents: Catalog,
-  object: PartId,
-  teams: Teams,
-  writers_of_parts: [Writers],
-  guess: Guess,
-  edit separated: [Bool],
-) {
+fn rejoin_fields(heap: Survey, object: PartId, guess: Guess, edit separated: [Bool]) {
   claim every id, is_separated in separated { not is_separated or (old separated)[id] }
 
+  contents = heap.contents
+  teams = heap.teams
   size = room_for(contents.parts[object], guess.pads_objects)
   fields_end = object + 1 + contents.parts[object].field_count
-  var body = writers_of_body(contents, object, writers_of_parts, separated)
+  var body = heap.writers_of_body(object, separated)
 
   // In an object of several pages, a field's own page may be clean although another one isn't.
   is_large = size > contents.page_size
   var everyone = body, bytes_apart = i128(0)
   for id in object + 1..fields_end {
     if not separated[id] { continue }
-    writers = writers_of_parts[id]
+    writers = heap.writers[id]
     everyone |= writers
 
     apart = guess.candidate(contents.parts[id], writers).bytes_apart(teams)
@@ -115,13 +89,13 @@ fn rejoin_fields(
     var leaving = List<Candidate>()
     for id in object + 1..fields_end {
       if separated[id] {
-        leaving.push(guess.candidate(contents.parts[id], writers_of_parts[id]))
+        leaving.push(guess.candidate(contents.parts[id], heap.writers[id]))
       }
     }
 
     best = best_writers(size, body, leaving, teams)
     for id in object + 1..fields_end {
-      if teams.added_copies(writers_of_parts[id], best) == 0 { separated[id] = false }
+      if teams.added_copies(heap.writers[id], best) == 0 { separated[id] = false }
     }
   } else if i128(size) * teams.added_copies(everyone, body) <= bytes_apart {
     separated[object + 1..fields_end].fill(false)
@@ -130,19 +104,15 @@ fn rejoin_fields(
 
 // The memory that the guess expects a choice to need. A piece that's larger than a page counts as
 // one page.
-pub fn Guess.expected_bytes(
-  self,
-  separated: [Bool],
-  contents: Catalog,
-  teams: Teams,
-  writers_of_parts: [Writers],
-) -> i128 {
+pub fn Guess.expected_bytes(self, heap: Survey, separated: [Bool]) -> i128 {
+  contents = heap.contents
+  teams = heap.teams
   var total = i128(0)
   for id, part in contents.parts {
     if separated[id] {
-      total += @candidate(part, writers_of_parts[id]).bytes_apart(teams)
+      total += @candidate(part, heap.writers[id]).bytes_apart(teams)
     } else if part.owner == id {
-      writers = writers_of_body(contents, id, writers_of_parts, separated)
+      writers = heap.writers_of_body(id, separated)
       room = min(room_for(part, @pads_objects), contents.page_size)
       total += i128(room) * (teams.copies(writers) + teams.shared_copies())
     }

@@ -17,8 +17,7 @@ fn choice(size: Int, trace_text: Str, links: [Link] = [], likely: Str = "") -> L
 
   fleet = traces.parse(trace_text, contents)
   workload = Workload([], fleet, traces.writes_of(contents.likely, contents))
-  teams = Teams(workload)
-  copy choose(contents, links, teams, teams.writers_of_parts(workload, 3), :no_padding)[1..]
+  copy choose(Survey(contents, workload), links, :no_padding)[1..]
 }
 
 test "a written field leaves a clean object, and a clean field stays" {
@@ -86,9 +85,8 @@ test "padding counts as the guess says" {
   )
 
   workload = Workload([], traces.parse("worker web 100\nwrite a 0 8\nwrite b 0 8", contents))
-  teams = Teams(workload)
   choices = Guess.all.map(guess => {
-    separated = choose(contents, [], teams, teams.writers_of_parts(workload, 4), guess)
+    separated = choose(Survey(contents, workload), [], guess)
     (separated[1], separated[3])
   })
 
@@ -101,7 +99,6 @@ test "fields with few other writers can stay together, though one with many leav
   (contents, _) =
     map_file.parse("image base 64 page 64\nobject a at 0 size 64 align 8\n{fields}", 64)
   workload = Workload([], traces.parse("{web_and_cron}\nworker api 100\nwrite a 24 8", contents))
-  teams = Teams(workload)
-  separated = choose(contents, [], teams, teams.writers_of_parts(workload, 5), :object_padding)
+  separated = choose(Survey(contents, workload), [], :object_padding)
   expect separated[1..] == [false, false, false, true]
 }
