@@ -52,9 +52,10 @@ pub fn Pointer.start(self) -> Pointer? {
 
 pub fn Catalog.is_object(self, id: PartId) -> Bool { @parts[id].owner == id }
 
-pub fn Catalog.fields(self, object: PartId) -> [Part] {
-  @parts[object + 1..object + 1 + @parts[object].field_count]
-}
+pub fn Catalog.fields(self, object: PartId) -> [Part] { @parts[object + 1..@fields_end(object)] }
+
+// One more than the id of the object's last field.
+pub fn Catalog.fields_end(self, object: PartId) -> Int { object + 1 + @parts[object].field_count }
 
 // Returns the movable field that has this byte of the object, or else the object.
 pub fn Catalog.part_at(self, object: PartId, offset: Size) -> PartId {

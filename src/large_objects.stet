@@ -1,15 +1,14 @@
-// Puts a large object's fields back on those of its pages that are written anyway. `splitting`
-// takes each of them to have a clean page, which is right for a few fields, but not for a table.
+// Weighs a large object's fields a page at a time. `splitting.choose` takes each of them to have a
+// clean page to itself, which is right for a few fields, but not for a table.
 import ./catalog { PageSize, Part, PartId }
 import ./spans { Span }
 import ./splitting { Candidate }
 import ./survey { Survey }
 import ./writers { Teams, Writers }
 
-// Returns the same choice, without the fields that are better off on their own pages.
-pub fn rejoin(heap: Survey, take separated: List<Bool>) -> List<Bool> {
-  claim result.size == old separated.size
-  claim every id, is_separated in result { not is_separated or (old separated)[id] }
+// Returns the same choice, without the fields that are better off on their object's written pages.
+pub fn keep_on_written_pages(heap: Survey, take separated: List<Bool>) -> List<Bool> {
+  claim splitting.is_subset(result, old separated)
 
   contents = heap.contents
   var by_object = Map<PartId, List<Field>>()

@@ -11,7 +11,7 @@ fn still_leaving(offsets: [Int], trace_text: Str, align: Int = 8) -> List<Int> {
   writes = offsets.map(offset => "\nwrite a {offset} 8").join("")
   workload = Workload([], traces.parse("{trace_text}{writes}", contents))
   all = List.filled_by(contents.parts.size, id => id > 0)
-  separated = rejoin(Survey(contents, workload), all)
+  separated = keep_on_written_pages(Survey(contents, workload), all)
   List.filled_by(offsets.size, i => i).filter(i => separated[i + 1]).map(i => offsets[i])
 }
 

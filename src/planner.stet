@@ -50,7 +50,10 @@ fn choices_to_try(heap: Survey, links: [Link]) -> List<List<Bool>> {
 
   var choices: List<List<Bool>> = [List.filled(heap.contents.parts.size, false)]
   choices.push_unique(first)
-  for separated in guessed { choices.push_unique(large_objects.rejoin(heap, separated)) }
+  for separated in guessed {
+    choices.push_unique(large_objects.keep_on_written_pages(heap, separated))
+  }
+
   choices
 }
 

@@ -16,16 +16,37 @@ pub table Guess  | pads_objects: Bool | pads_fields: Bool | weighs_groups: Bool 
   all_padding    | true               | true              | true
 }
 
-fn room_for(part: Part, is_padded: Bool) -> Int {
-  if is_padded { part.size.round_up(part.align) } else { part.size }
-}
-
-// Returns, for each part, whether it's a field to separate.
+// Returns, for each part, whether it's a field to separate. At first that's every field that may
+// leave, and then each step keeps some in their object.
 pub fn choose(heap: Survey, links: [Link], guess: Guess) -> List<Bool> {
   claim result.size == heap.contents.parts.size
   claim if heap.contents.is_sound() { keeps_pinned(result, heap.contents, links) }
 
-  contents = heap.contents
+  var separated = unpinned_fields(heap.contents, links)
+  for _, object in heap.contents.names {
+    part = heap.contents.parts[object]
+    if part.field_count == 0 { continue }
+    if part.size > heap.contents.page_size {
+      keep_if_page_is_cheaper(heap, object, guess, edit separated)
+      continue
+    }
+
+    // Fields that each look worth separating may not be, if there's little left without them.
+    body = keep_one_by_one(heap, object, guess, edit separated)
+    if guess.weighs_groups and count_leaving(heap, object, separated) > 1 {
+      keep_best_groups(heap, object, guess, body, edit separated)
+    } else {
+      keep_all_or_none(heap, object, guess, body, edit separated)
+    }
+  }
+
+  separated
+}
+
+fn unpinned_fields(contents: Catalog, links: [Link]) -> List<Bool> {
+  claim result.size == contents.parts.size
+  claim if contents.is_sound() { keeps_pinned(result, contents, links) }
+
   var separated = List.filled_by(contents.parts.size, id => not contents.is_object(id))
   for at, link in links {
     invariant if contents.is_sound() { keeps_pinned(separated, contents, links[..at]) }
@@ -33,10 +54,6 @@ pub fn choose(heap: Survey, links: [Link], guess: Guess) -> List<Bool> {
     if link.target is :inside(spot) and spot.pinned_field(contents) is some(field) {
       separated[field] = false
     }
-  }
-
-  for _, object in contents.names {
-    if contents.parts[object].field_count > 0 { rejoin_fields(heap, object, guess, edit separated) }
   }
 
   separated
@@ -54,75 +71,124 @@ pub spec fn keeps_pinned(separated: [Bool], contents: Catalog, links: [Link]) ->
   }
 }
 
-// Puts back each of an object's fields that isn't worth separating.
-fn rejoin_fields(heap: Survey, object: PartId, guess: Guess, edit separated: [Bool]) {
-  claim every id, is_separated in separated { not is_separated or (old separated)[id] }
+// For an object of several pages. A field's own page may be clean although another one isn't, so
+// this takes each field to have a page to itself. large_objects.stet looks at the real pages.
+fn keep_if_page_is_cheaper(heap: Survey, object: PartId, guess: Guess, edit separated: [Bool]) {
+  claim is_subset(separated, old separated)
 
-  contents = heap.contents
-  teams = heap.teams
-  size = room_for(contents.parts[object], guess.pads_objects)
-  fields_end = object + 1 + contents.parts[object].field_count
+  for id in object + 1..heap.contents.fields_end(object) {
+    if not separated[id] { continue }
+    field = guess.candidate(heap, id)
+    bytes_inside = i128(heap.contents.page_size) * heap.teams.copies(field.writers)
+    if bytes_inside <= field.bytes_apart(heap.teams) { separated[id] = false }
+  }
+}
+
+// Keeps each field of a small object that needs no more memory there than apart. Returns who writes
+// the object after that.
+fn keep_one_by_one(heap: Survey, object: PartId, guess: Guess, edit separated: [Bool]) -> Writers {
+  claim is_subset(separated, old separated)
+
+  room = guess.object_room(heap, object)
   var body = heap.writers_of_body(object, separated)
+  for id in object + 1..heap.contents.fields_end(object) {
+    if not separated[id] { continue }
+    field = guess.candidate(heap, id)
+    bytes_inside = i128(room) * heap.teams.added_copies(field.writers, body)
+    if bytes_inside <= field.bytes_apart(heap.teams) {
+      separated[id] = false
+      body |= field.writers
+    }
+  }
 
-  // In an object of several pages, a field's own page may be clean although another one isn't.
-  is_large = size > contents.page_size
-  var everyone = body, bytes_apart = i128(0)
+  body
+}
+
+fn count_leaving(heap: Survey, object: PartId, separated: [Bool]) -> Int {
+  separated[object + 1..heap.contents.fields_end(object)].count(is_leaving => is_leaving)
+}
+
+// Of the fields that still leave a small object, keeps the groups with the same writers that are
+// best off in it.
+fn keep_best_groups(
+  heap: Survey,
+  object: PartId,
+  guess: Guess,
+  body: Writers,
+  edit separated: [Bool],
+) {
+  claim is_subset(separated, old separated)
+
+  fields_end = heap.contents.fields_end(object)
+  var leaving = List<Candidate>()
+  for id in object + 1..fields_end {
+    if separated[id] { leaving.push(guess.candidate(heap, id)) }
+  }
+
+  best = best_writers(guess.object_room(heap, object), body, leaving, heap.teams)
+  for id in object + 1..fields_end {
+    if heap.teams.added_copies(heap.writers[id], best) == 0 { separated[id] = false }
+  }
+}
+
+// Keeps all of the fields that still leave a small object, if together they save nothing.
+fn keep_all_or_none(
+  heap: Survey,
+  object: PartId,
+  guess: Guess,
+  body: Writers,
+  edit separated: [Bool],
+) {
+  claim is_subset(separated, old separated)
+
+  fields_end = heap.contents.fields_end(object)
+  var writers = u64(0), bytes_apart = i128(0)
   for id in object + 1..fields_end {
     if not separated[id] { continue }
-    writers = heap.writers[id]
-    everyone |= writers
-
-    apart = guess.candidate(contents.parts[id], writers).bytes_apart(teams)
-    added = if is_large { teams.copies(writers) } else { teams.added_copies(writers, body) }
-    together = i128(min(size, contents.page_size)) * added
-    if together <= apart {
-      separated[id] = false
-      body |= writers
-    } else {
-      bytes_apart += apart
-    }
+    field = guess.candidate(heap, id)
+    writers |= field.writers
+    bytes_apart += field.bytes_apart(heap.teams)
   }
 
-  // Fields that each look worth separating may not be, if there's little left without them.
-  if is_large { return }
-  if guess.weighs_groups and separated[object + 1..fields_end].count(is_out => is_out) > 1 {
-    var leaving = List<Candidate>()
-    for id in object + 1..fields_end {
-      if separated[id] {
-        leaving.push(guess.candidate(contents.parts[id], heap.writers[id]))
-      }
-    }
+  bytes_inside = i128(guess.object_room(heap, object)) * heap.teams.added_copies(writers, body)
+  if bytes_inside <= bytes_apart { separated[object + 1..fields_end].fill(false) }
+}
 
-    best = best_writers(size, body, leaving, teams)
-    for id in object + 1..fields_end {
-      if teams.added_copies(heap.writers[id], best) == 0 { separated[id] = false }
-    }
-  } else if i128(size) * teams.added_copies(everyone, body) <= bytes_apart {
-    separated[object + 1..fields_end].fill(false)
-  }
+// Whether every field that's separated now was separated before.
+pub spec fn is_subset(now: [Bool], before: [Bool]) -> Bool {
+  now.size == before.size and every id, is_separated in now { not is_separated or before[id] }
 }
 
 // The memory that the guess expects a choice to need. A piece that's larger than a page counts as
 // one page.
 pub fn Guess.expected_bytes(self, heap: Survey, separated: [Bool]) -> i128 {
-  contents = heap.contents
-  teams = heap.teams
   var total = i128(0)
-  for id, part in contents.parts {
+  for id, part in heap.contents.parts {
     if separated[id] {
-      total += @candidate(part, heap.writers[id]).bytes_apart(teams)
+      total += @candidate(heap, id).bytes_apart(heap.teams)
     } else if part.owner == id {
       writers = heap.writers_of_body(id, separated)
-      room = min(room_for(part, @pads_objects), contents.page_size)
-      total += i128(room) * (teams.copies(writers) + teams.shared_copies())
+      room = min(@object_room(heap, id), heap.contents.page_size)
+      total += i128(room) * (heap.teams.copies(writers) + heap.teams.shared_copies())
     }
   }
 
   total
 }
 
-fn Guess.candidate(self, field: Part, writers: Writers) -> Candidate {
-  Candidate { writers, room: room_for(field, @pads_fields) }
+fn Guess.object_room(self, heap: Survey, object: PartId) -> Int {
+  room_for(heap.contents.parts[object], @pads_objects)
+}
+
+fn Guess.candidate(self, heap: Survey, field: PartId) -> Candidate {
+  Candidate {
+    writers: heap.writers[field],
+    room: room_for(heap.contents.parts[field], @pads_fields),
+  }
+}
+
+fn room_for(part: Part, is_padded: Bool) -> Int {
+  if is_padded { part.size.round_up(part.align) } else { part.size }
 }
 
 // A field that may leave, or its bytes on one page.

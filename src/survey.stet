@@ -21,7 +21,7 @@ pub fn Survey.new(contents: Catalog, workload: Workload) -> Survey {
 // Who writes the object, counting the fields that stay in it.
 pub fn Survey.writers_of_body(self, object: PartId, separated: [Bool]) -> Writers {
   var body = u64(0)
-  for id in object..=object + @contents.parts[object].field_count {
+  for id in object..@contents.fields_end(object) {
     if not separated[id] { body |= @writers[id] }
   }
 
