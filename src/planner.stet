@@ -31,30 +31,43 @@ pub fn plan(contents: Catalog, links: [Link], workload: Workload) -> Layout {
   trials.remove(0).1
 }
 
-// One choice leaves every field in its object, and one is the first guess's. The others are only
-// tried if they look clearly better, since each takes as long again.
+// Each choice says which parts are fields to separate. If two tie, the earlier one wins.
 fn choices_to_try(heap: Survey, links: [Link]) -> List<List<Bool>> {
   proved require heap.contents.is_sound()
   claim not result.is_empty()
   claim every separated in result { splitting.keeps_pinned(separated, heap.contents, links) }
 
-  first = splitting.choose(heap, links, Guess.all[0])
-  var guessed: List<List<Bool>> = [first]
-  for guess in Guess.all[1..] {
+  // Each choice takes as long again to lay out, so those that count padding have to earn it.
+  unpadded = splitting.choose(heap, links, :no_padding)
+  var guessed: List<List<Bool>> = [unpadded]
+  for guess in [Guess.object_padding, :all_padding] {
     separated = splitting.choose(heap, links, guess)
-    if guessed.has(separated) { continue }
-    expected = guess.expected_bytes(heap, separated)
-    others = guessed.map(other => guess.expected_bytes(heap, other))
-    if others.all(other => splitting.is_clear_saving(other, expected)) { guessed.push(separated) }
+    if looks_clearly_better(heap, guess, separated, guessed) { guessed.push(separated) }
   }
 
-  var choices: List<List<Bool>> = [List.filled(heap.contents.parts.size, false)]
-  choices.push_unique(first)
+  nothing_separated = List.filled(heap.contents.parts.size, false)
+  var choices: List<List<Bool>> = [nothing_separated]
+
+  // `keep_on_written_pages` weighs each large object alone, and a field that it keeps can stop that
+  // object from sharing a page with its neighbors. So one choice is also tried without it.
+  choices.push_unique(unpadded)
   for separated in guessed {
     choices.push_unique(large_objects.keep_on_written_pages(heap, separated))
   }
 
   choices
+}
+
+// Whether the guess expects this choice to need clearly less memory than each of the others.
+fn looks_clearly_better(
+  heap: Survey,
+  guess: Guess,
+  separated: List<Bool>,
+  others: [List<Bool>],
+) -> Bool {
+  if others.has(separated) { return false }
+  expected = guess.expected_bytes(heap, separated)
+  others.all(other => splitting.is_clear_saving(guess.expected_bytes(heap, other), expected))
 }
 
 // The total pages, plus the worst total pages if some bytes are likely.

@@ -157,6 +157,18 @@ test "a table's movable counters stay beside its pointers, and the other counts 
   expect total_for(objects, 2_368_000, trace_text) <= 119_684
 }
 
+test "large objects' fields all leave, if keeping some would stop the objects from sharing pages" {
+  var objects = "", trace_text = "worker web 100\n"
+  for i in 0..2 {
+    objects.add("object o{i} at {80 * i} size 80 align 8\n")
+    objects.add("movable 0 size 8 align 8\nmovable 64 size 8 align 8\n")
+    for offset in [0, 48, 64] { trace_text.add("write o{i} {offset} 8\n") }
+  }
+
+  // With the fields that `keep_on_written_pages` keeps, it would be 303.
+  expect total_for(objects, 160, trace_text, page_size: 64) <= 203
+}
+
 // A field, or other bytes that are written together. `kinds` has a bit for each kind that writes
 // it.
 data Slot {
