@@ -1,4 +1,5 @@
 // These tests run the real main on a simulated machine.
+import arrays
 import file_details
 import random
 import sim
@@ -73,6 +74,18 @@ test "replay counts the sample's pages" with scenarios {
 
 fn failure(exit_code: u8, message: Str) -> CommandResult {
   CommandResult { exit_code, stderr: "cleanpages: {message}\n" }
+}
+
+fn expect_nothing_saved() {
+  expect read_file("new/image.map") is none and read_file_bytes("new/image.bin") is none
+}
+
+// Expects that both commands refuse the image in heap with this result, and that nothing is saved.
+fn expect_both_refuse(refusal: CommandResult) {
+  for command in ["replay heap web.trace", "arrange heap web.trace --out new"] {
+    expect run_command(command) == refusal
+    expect_nothing_saved()
+  }
 }
 
 test "a mistake says which file it's in" with scenarios {
@@ -304,7 +317,7 @@ test "a bare end that equals a plain pointer follows the object before, with a w
   })
 }
 
-test "there's no warning from replay, or if the original is kept" with scenarios {
+test "a bare end gets no warning from replay, or if the original is kept" with scenarios {
   with_heap(arrays_map("end"), arrays_bytes(), () => {
     write_file("idle.trace", "worker idle 50 no-fixes")
     result = run_command(each("replay heap web.trace", "arrange heap idle.trace --out new"))
@@ -312,12 +325,12 @@ test "there's no warning from replay, or if the original is kept" with scenarios
   })
 }
 
-fn expect_refusal(map: Str, queue: [u64], message: Str) {
-  with_heap(map, arrays_bytes(queue), () => {
-    expect run_command(each("replay heap web.trace", "arrange heap web.trace --out new"))
-      == failure(1, "heap: the pointer at {message}")
-    expect read_file("new/image.map") is none and read_file_bytes("new/image.bin") is none
-  })
+fn expect_bad_queue(map: Str, queue: [u64], message: Str) {
+  with_heap(
+    map,
+    arrays_bytes(queue),
+    () => expect_both_refuse(failure(1, "heap: the pointer at {message}")),
+  )
 }
 
 test "both commands refuse an end that doesn't fit its start" with scenarios {
@@ -331,12 +344,12 @@ test "both commands refuse an end that doesn't fit its start" with scenarios {
   ]
 
   (queue, message) = cases[each(0..3)]
-  expect_refusal(arrays_map("end of 0"), queue, message)
+  expect_bad_queue(arrays_map("end of 0"), queue, message)
 }
 
 test "both commands refuse an end whose start is another end" with scenarios {
   (before, some(after)) = arrays_map("end of 0").cut_text("8 end of 0") else panic("it's missing")
-  expect_refusal(
+  expect_bad_queue(
     "{before}8 end of 16{after}",
     [0x1018, 0x1040, 0x1040],
     "queue+8 is the end of 16, which isn't a plain pointer",
@@ -400,9 +413,7 @@ test "a worst case has the trace's writes, its fixes and every likely byte" with
 test "both commands refuse likely bytes that overlap" with scenarios {
   with_cache("19 size 6", () => {
     problem = "an object's likely bytes have to be in order, and can't overlap"
-    expect run_command(each("replay heap web.trace", "arrange heap web.trace --out new"))
-      == failure(1, "heap/image.map: line 7: {problem}")
-    expect read_file("new/image.map") is none and read_file_bytes("new/image.bin") is none
+    expect_both_refuse(failure(1, "heap/image.map: line 7: {problem}"))
   })
 }
 
@@ -600,7 +611,7 @@ test "check traces are refused as the samples are, before anything is written" w
   (files, refusal) = cases[each(0..3)]
   with_four_objects("worker web 10\nwrite ghost 0 4\n", () => {
     expect run_command("arrange heap web.trace --check {files} --out new") == refusal
-    expect read_file("new/image.map") is none and read_file_bytes("new/image.bin") is none
+    expect_nothing_saved()
   })
 }
 
@@ -728,30 +739,6 @@ test "an external pointer can cross pages and counts in a worst case, unless it'
   })
 }
 
-test "external pointers leave with their movable fields" with scenarios {
-  lines = "  pointer 0 external\n  movable 0 size 8 align 8\n"
-  with_letters(64, [lines; 4], "worker web 10\n", () => {
-    var bytes = image_in("heap").1
-    for i in 0..4 { bytes.store_le64(64 * i, u64(library_address + i)) }
-    write_file("heap/image.bin", bytes)
-    expect run_command("arrange heap web.trace --out new") == CommandResult {
-      stdout: """
-                                   workers  original  proposed
-        pages with pointer fixes                   4         1
-        private pages of each web       10         4         1
-        private pages in all            10        40        10
-        shared pages                               4         5
-        total pages                               44        15
-        private memory                       2.5 KiB     640 B
-        total memory                         2.8 KiB     960 B
-
-        Rearranged the image, with 4 fields separated. It saves 1.8 KiB (65.9%).
-
-        """,
-    }
-  })
-}
-
 test "both commands refuse an unmarked outside pointer, and an external start or end"
     with scenarios {
   cases: List<(Str, u64, Str)> = [
@@ -771,11 +758,11 @@ test "both commands refuse an unmarked outside pointer, and an external start or
       pointer 0 external
       pointer {second}
     """
-  with_heap(map, concat([u64(library_address).le_bytes(), address.le_bytes()]), () => {
-    expect run_command(each("replay heap web.trace", "arrange heap web.trace --out new"))
-      == failure(1, message)
-    expect read_file("new/image.map") is none and read_file_bytes("new/image.bin") is none
-  })
+  with_heap(
+    map,
+    concat([u64(library_address).le_bytes(), address.le_bytes()]),
+    () => expect_both_refuse(failure(1, message)),
+  )
 }
 
 fn refusal_of_external(place: Str, address: u64) -> CommandResult {
@@ -797,11 +784,7 @@ test "both commands refuse an external pointer to an object of the image" with s
   var bytes = List.filled_by(128, i => "wcgs".bytes[i / 32])
   bytes.store_le64(0, 0x1020)
   bytes.store_le64(64, 0x400)
-  with_heap(map, bytes, () => {
-    expect run_command(each("arrange heap web.trace --out new", "replay heap web.trace"))
-      == refusal_of_external("widget+0", 0x1020)
-    expect read_file("new/image.map") is none and read_file_bytes("new/image.bin") is none
-  })
+  with_heap(map, bytes, () => expect_both_refuse(refusal_of_external("widget+0", 0x1020)))
 }
 
 test "an image's pages run from its base to the end of its last page" with scenarios {
@@ -835,17 +818,21 @@ test "an image's pages run from its base to the end of its last page" with scena
   })
 }
 
-// Four objects of a page each, whose movable external pointers would go on a fifth. The last one
-// holds this address.
-fn with_library_at(address: u64, scene: fn()) {
+// Four objects of a page each, whose movable external pointers would go on a fifth, and hold these
+// addresses.
+fn with_externals(addresses: [u64; 4], scene: fn()) {
   lines = "  pointer 0 external\n  movable 0 size 8 align 8\n"
   with_letters(64, [lines; 4], "worker web 10\n", () => {
     var bytes = image_in("heap").1
-    for i in 0..3 { bytes.store_le64(64 * i, u64(0x400 + 8 * i)) }
-    bytes.store_le64(192, address)
+    for i, address in addresses { bytes.store_le64(64 * i, address) }
     write_file("heap/image.bin", bytes)
     scene()
   })
+}
+
+// Only the last pointer can be near the image.
+fn with_library_at(address: u64, scene: fn()) {
+  with_externals([0x400, 0x408, 0x410, address], scene)
 }
 
 const five_pages_table = """
@@ -861,6 +848,17 @@ const five_pages_table = """
   """
 
 const would_cover = "Kept the original, as the proposal would cover an external address.\n"
+
+fn expect_five_pages() {
+  verdict = "Rearranged the image, with 4 fields separated. It saves 1.8 KiB (65.9%)."
+  expect run_command("arrange heap web.trace --out new")
+    == CommandResult { stdout: "{five_pages_table}\n{verdict}\n" }
+  expect run_command("replay new web.trace").exit_code == 0
+}
+
+test "external pointers leave with their movable fields" with scenarios {
+  with_externals(arrays.map([0, 1, 2, 3], i => u64(library_address + i)), expect_five_pages)
+}
 
 test "the original is kept if the proposal would cover an external address" with scenarios {
   with_library_at(each(0x1100, 0x113f), () => {
@@ -884,12 +882,7 @@ test "the original is kept if the proposal would cover an external address" with
 }
 
 test "a proposal may end just before an external address" with scenarios {
-  with_library_at(0x1140, () => {
-    verdict = "Rearranged the image, with 4 fields separated. It saves 1.8 KiB (65.9%)."
-    expect run_command("arrange heap web.trace --out new")
-      == CommandResult { stdout: "{five_pages_table}\n{verdict}\n" }
-    expect run_command("replay new web.trace").exit_code == 0
-  })
+  with_library_at(0x1140, expect_five_pages)
 }
 
 test "a loss on the check traces is named before a covered address" with scenarios {
@@ -914,7 +907,7 @@ test "a loss on the check traces is named before a covered address" with scenari
   })
 }
 
-test "so is a loss on the samples" with scenarios {
+test "a loss on the samples is named before a covered address" with scenarios {
   with_library_at(0x113f, () => {
     // The likely pointers go on a fifth page for the worst case's sake alone.
     write_file(
@@ -1299,7 +1292,7 @@ test "a link that's switched between the two reads doesn't mix the images" with 
       _ => rename("next", "live"),
     )
 
-    expect read_file("new/image.map") is none and read_file_bytes("new/image.bin") is none
+    expect_nothing_saved()
     expect result == failure(2, "live: the image was replaced as it was being opened")
   })
 }
@@ -1360,7 +1353,7 @@ fn run_during(deploy: Deploy, command: Str) -> CommandResult? {
   if result.exit_code == 0 { return result }
 
   expect result == failure(2, "live: the image was replaced as it was being opened")
-  expect read_file("new/image.map") is none and read_file_bytes("new/image.bin") is none
+  expect_nothing_saved()
   none
 }
 
@@ -1496,11 +1489,12 @@ test "a generated image, and then its arrangement, agree with the model" (seed: 
   _ = expect_sound_runs(model.generate(seed, 16 << (seed % 4)))
 }
 
-test "so do images whose pages are no larger than a pointer" (seed: u32) with scenarios {
+test "generated images whose pages are no larger than a pointer agree with the model" (seed: u32)
+    with scenarios {
   _ = expect_sound_runs(model.generate(seed, 1 << (seed % 4)))
 }
 
-test "so do images with the pages of real processors" with scenarios {
+test "generated images with the pages of real processors agree with the model" with scenarios {
   set_time_limit(120s)
   _ = expect_sound_runs(model.generate(u32(each(0..8)), each(4096, 16384, 65536)))
 }
@@ -1514,13 +1508,7 @@ test "a generated image is refused just when an external pointer leads into it" 
     return
   }
 
-  with_heap(map, bytes, () => {
-    for command in ["replay heap web.trace", "arrange heap web.trace --out new"] {
-      expect run_command(command) == refusal_of_external(place, address)
-    }
-
-    expect read_file("new/image.map") is none and read_file_bytes("new/image.bin") is none
-  })
+  with_heap(map, bytes, () => expect_both_refuse(refusal_of_external(place, address)))
 }
 
 test "some generated fields leave with two pointers, and some with one among other bytes"
