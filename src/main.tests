@@ -5,56 +5,19 @@ import random
 import sim
 import server/scenarios { CommandResult, read_file, read_file_bytes, run_command, write_file }
 import ./model
-
-// Four pages of 64 bytes. Each has something that's written, and something that isn't.
-const sample_map = """
-  image base 0x1000 page 64
-  object root at 0 size 16 align 8
-    pointer 0
-    pointer 8
-  object greeting at 16 size 40 align 1
-  object hits at 60 size 8 align 4  # This crosses into the second page.
-  object class at 72 size 56 align 8
-    movable 0 size 4 align 4
-  object queue at 128 size 16 align 16
-    pointer 0
-    pointer 8 end
-  object slots at 144 size 48 align 8
-  object table at 192 size 56 align 8
-    movable 48 size 8 align 8
-  """
-
-const sample_traces = """
-  worker web 100
-  write hits 0 8
-  write class 0 4
-  write table 48 8
-  worker mail 10 no-fixes
-  write queue 0 8
-  write class 0 4
-  """
-
-fn sample_bytes() -> List<u8> {
-  var bytes = List.filled_by(248, i => u8(i))
-  for (at, target) in [(0, 72), (8, 20), (128, 144), (136, 192)] {
-    bytes.store_le64(at, u64(0x1000 + target))
-  }
-
-  bytes
+import ./scenes/setup {
+  expect_both_refuse, expect_nothing_saved, failure, image_in, library_address, mode_and_group,
+  proposed_pages, refusal_of_external, reported, reported_worst, sample_bytes, sample_map,
+  sample_traces, set_permissions, warning_of_ends, with_counts, with_heap, with_letters,
+  with_sample, would_cover,
 }
 
-fn with_tool(scene: fn()) {
-  bytes = sample_bytes()
-  scenarios.run(
-    main,
-    autostart: false,
-    files: [("app/image.map", sample_map), ("app/image.bin", bytes), ("all.trace", sample_traces)],
-    scene,
-  )
+pub fn with_files(files: [(Str, [u8])], scene: fn()) {
+  scenarios.run(main, autostart: false, files: files, scene)
 }
 
 test "replay counts the sample's pages" with scenarios {
-  with_tool(() => {
+  with_sample(() => {
     expect run_command("replay app all.trace") == CommandResult {
       stdout: """
                                     workers     image
@@ -72,24 +35,8 @@ test "replay counts the sample's pages" with scenarios {
   })
 }
 
-fn failure(exit_code: u8, message: Str) -> CommandResult {
-  CommandResult { exit_code, stderr: "cleanpages: {message}\n" }
-}
-
-fn expect_nothing_saved() {
-  expect read_file("new/image.map") is none and read_file_bytes("new/image.bin") is none
-}
-
-// Expects that both commands refuse the image in heap with this result, and that nothing is saved.
-fn expect_both_refuse(refusal: CommandResult) {
-  for command in ["replay heap web.trace", "arrange heap web.trace --out new"] {
-    expect run_command(command) == refusal
-    expect_nothing_saved()
-  }
-}
-
 test "a mistake says which file it's in" with scenarios {
-  with_tool(() => {
+  with_sample(() => {
     write_file("bad.trace", "worker cron 1\nwrite nothing 0 1")
     expect run_command("replay app all.trace bad.trace")
       == failure(1, "bad.trace: line 2: there's no object called nothing")
@@ -108,14 +55,14 @@ test "a mistake says which file it's in" with scenarios {
 }
 
 test "a missing file or argument exits with 2" with scenarios {
-  with_tool(() => {
+  with_sample(() => {
     expect run_command("replay app x") == failure(2, "\"x\": no such file or folder")
     expect run_command("replay app").exit_code == 2
   })
 }
 
 test "arrange compares the layouts, and writes an image that replays as it said" with scenarios {
-  with_tool(() => {
+  with_sample(() => {
     expect run_command("arrange app all.trace --out new") == CommandResult {
       stdout: """
                                     workers  original  proposed
@@ -140,7 +87,7 @@ test "arrange compares the layouts, and writes an image that replays as it said"
 }
 
 test "an original that's kept is copied byte for byte" with scenarios {
-  with_tool(() => {
+  with_sample(() => {
     write_file("idle.trace", "worker idle 50 no-fixes")
     result = run_command("arrange app idle.trace --out new")
     expect result.exit_code == 0
@@ -153,7 +100,7 @@ test "an original that's kept is copied byte for byte" with scenarios {
 }
 
 test "nothing that exists is replaced" with scenarios {
-  with_tool(() => {
+  with_sample(() => {
     out = each("app", "app/image.bin", "all.trace")
     expect run_command("arrange app all.trace --out {out}")
       == failure(3, "can't create {out}: it already exists")
@@ -163,20 +110,20 @@ test "nothing that exists is replaced" with scenarios {
 }
 
 test "the output's parent has to exist" with scenarios {
-  with_tool(() => {
+  with_sample(() => {
     expect run_command("arrange app all.trace --out missing/new")
       == failure(3, "can't create missing/new: no such file or folder")
   })
 }
 
 test "whatever fails, the new image is whole or missing" with scenarios {
-  with_tool(() => scenarios.check_all_or_nothing("arrange app all.trace --out new", reads: [
+  with_sample(() => scenarios.check_all_or_nothing("arrange app all.trace --out new", reads: [
     "replay new all.trace",
   ]))
 }
 
 test "two runs with one destination don't mix their files" with scenarios {
-  with_tool(() => {
+  with_sample(() => {
     write_file("other.trace", "worker cron 9 no-fixes\nwrite greeting 0 1\nwrite table 0 1")
     scenarios.check_concurrent(
       "arrange app all.trace --out new",
@@ -227,15 +174,6 @@ const arrays_report = """
   Rearranged the image, with 0 fields separated. It saves 640 B (45.4%).
 
   """
-
-fn with_heap(map: Str, bytes: [u8], scene: fn()) {
-  scenarios.run(
-    main,
-    autostart: false,
-    files: [("heap/image.map", map), ("heap/image.bin", bytes), ("web.trace", "worker web 10\n")],
-    scene,
-  )
-}
 
 test "an empty array stays empty, and a full one full" with scenarios {
   with_heap(arrays_map("end of 0"), arrays_bytes(), () => {
@@ -295,17 +233,6 @@ test "an empty array's end needs a fix and pins nothing, and a null end needs no
         """,
     }
   })
-}
-
-fn warning_of_ends(count: Int, first: Str) -> Text {
-  amount = if count == 1 {
-    "1 bare end may be the end of an empty array"
-  } else {
-    "{count} bare ends may be the ends of empty arrays"
-  }
-
-  "cleanpages: warning: {amount}. The first is at {first}. "
-    + "Mark such an end with \"end of START\", or its array may get a false length.\n"
 }
 
 test "a bare end that equals a plain pointer follows the object before, with a warning"
@@ -414,31 +341,6 @@ test "both commands refuse likely bytes that overlap" with scenarios {
   with_cache("19 size 6", () => {
     problem = "an object's likely bytes have to be in order, and can't overlap"
     expect_both_refuse(failure(1, "heap/image.map: line 7: {problem}"))
-  })
-}
-
-// Objects a, b, c and so on, each of them filled with its name. `marks` has each one's other lines.
-fn with_letters(size: Int, marks: [Str], samples: Str, scene: fn()) {
-  var map = "image base 0x1000 page 64\n", bytes = List<u8>()
-  for i, lines in marks {
-    letter = u8(97 + i)
-    map.add("object {Char(letter)} at {bytes.size} size {size} align {size}\n{lines}")
-    bytes.grow_by(size, letter)
-  }
-
-  with_heap(map, bytes, () => {
-    write_file("web.trace", samples)
-    scene()
-  })
-}
-
-// Each of four objects has a likely count. The samples write two of them, and held.trace the
-// others.
-fn with_counts(scene: fn()) {
-  count = "  movable 0 size 8 align 8\n  likely 0 size 8\n"
-  with_letters(64, [count; 4], "worker web 10\nwrite a 0 8\nwrite b 0 8\n", () => {
-    write_file("held.trace", "worker web 10\nwrite c 0 8\nwrite d 0 8\n")
-    scene()
   })
 }
 
@@ -622,8 +524,6 @@ test "replay takes no check traces" with scenarios {
   })
 }
 
-const library_address = 0x7f11_2233_4455
-
 test "external pointers are counted and gathered with the other fixes, and keep their bytes"
     with scenarios {
   map = """
@@ -765,11 +665,6 @@ test "both commands refuse an unmarked outside pointer, and an external start or
   )
 }
 
-fn refusal_of_external(place: Str, address: u64) -> CommandResult {
-  problem = "is marked external, but holds 0x{address.hex(1)}, which is on the image's pages"
-  failure(1, "heap: the pointer at {place} {problem}")
-}
-
 test "both commands refuse an external pointer to an object of the image" with scenarios {
   map = """
     image base 0x1000 page 64
@@ -846,8 +741,6 @@ const five_pages_table = """
   total memory                         2.8 KiB     960 B
 
   """
-
-const would_cover = "Kept the original, as the proposal would cover an external address.\n"
 
 fn expect_five_pages() {
   verdict = "Rearranged the image, with 4 fields separated. It saves 1.8 KiB (65.9%)."
@@ -1154,62 +1047,35 @@ test "a field that was separated earlier may go back in its object" with scenari
   })
 }
 
-// The program runs in group 0.
-fn set_permissions(path: Path, mode: Int, group: Int = 0) {
-  scenarios.main_host().edit_disk((edit disk) => {
-    with Fs, Disk, FileInfo, FileControl = edit disk {
-      file_details.chown(path, none, group)
-      file_details.chmod(path, mode)
-    }
-  })
-}
-
-// Returns the mode and the group.
-fn permissions(path: Path) -> (Int, Int) {
-  scenarios.main_host().edit_disk((edit disk) => {
-    with Fs, Disk, FileInfo, FileControl = edit disk {
-      found = file_details.metadata(path, follow: false) else panic("it's missing")
-      (found.mode, found.group)
-    }
-  })
-}
-
 fn expect_private_output() {
   expect run_command("arrange app all.trace --out new").exit_code == 0
-  expect permissions("new/image.bin").0 == 0o600 and permissions("new/image.map").0 == 0o600
+  expect mode_and_group("new/image.bin").0 == 0o600 and mode_and_group("new/image.map").0 == 0o600
 }
 
 test "an image that's for one group isn't opened to another" with scenarios {
-  with_tool(() => {
+  with_sample(() => {
     set_permissions("app/image.bin", 0o640, group: 33)
     expect_private_output()
   })
 }
 
 test "an image in a private folder stays private" with scenarios {
-  with_tool(() => {
+  with_sample(() => {
     set_permissions("app", 0o700)
     expect_private_output()
   })
 }
 
 test "an image with a private map stays private" with scenarios {
-  with_tool(() => {
+  with_sample(() => {
     set_permissions("app/image.map", 0o600)
     expect_private_output()
   })
 }
 
-test "a disk with no attributes has no access lists"
-    with Fs, Disk, FileInfo, FileControl = system.FakeDisk.new() {
-  for name in ["image.bin", "image.map"] { Fs.files["app/{name}"] = [] }
-  FileInfo.read_attributes.answer_next(:failed(:unsupported))
-  expect access.file_mode(Source.open("app").permissions(), 0) == 0o644
-}
-
 // The read, write and enter bits that apply to someone in these groups, who isn't the owner.
 fn rights(groups: [Int], path: Path) -> Int {
-  (mode, group) = permissions(path)
+  (mode, group) = mode_and_group(path)
   (if groups.has(group) { mode >> 3 } else { mode }) & 7
 }
 
@@ -1224,7 +1090,7 @@ test "nobody gains a right to the image, and within one group nobody loses one" 
     with scenarios {
   var rng = random.new(seed)
   is_one_group = rng.below(3) == 0
-  with_tool(() => {
+  with_sample(() => {
     scenarios.main_host().edit_disk((edit disk) => { disk.default_umask = 0 })
     write_file("releases/other", "")
 
@@ -1279,7 +1145,7 @@ fn write_image(folder: Str, files: (Text, List<u8>)) {
 }
 
 test "a link that's switched between the two reads doesn't mix the images" with scenarios {
-  with_tool(() => {
+  with_sample(() => {
     write_image("v1", release(true))
     write_image("v2", release(false))
     write_file("web.trace", "worker web 10\n")
@@ -1360,7 +1226,7 @@ fn run_during(deploy: Deploy, command: Str) -> CommandResult? {
 test "whenever an image is replaced, both commands use one image or refuse" with scenarios {
   set_time_limit(120s)
   deploy = each(Deploy.all)
-  scenarios.run(main, autostart: false, () => {
+  with_files([], () => {
     deploy.prepare()
     if each(false, true) {
       // They can be entered, but not listed.
@@ -1381,7 +1247,7 @@ test "whenever an image is replaced, both commands use one image or refuse" with
 test "whenever an image is replaced, what's saved is just as open as the image that it came from"
     with scenarios {
   deploy = each(Deploy.all)
-  scenarios.run(main, autostart: false, () => {
+  with_files([], () => {
     deploy.prepare()
     private = each(0, 1)
     folder = deploy.folders()[private]
@@ -1395,33 +1261,8 @@ test "whenever an image is replaced, what's saved is just as open as the image t
 
     if run_during(deploy, "arrange live web.trace --out new") is none { return }
     mode = if image_in("new") == release(private == 0) { 0o600 } else { 0o644 }
-    expect permissions("new/image.bin").0 == mode and permissions("new/image.map").0 == mode
+    expect mode_and_group("new/image.bin").0 == mode and mode_and_group("new/image.map").0 == mode
   })
-}
-
-// One column of a report: each kind's private pages, and the fleet's total. 1 is the last column.
-fn reported(stdout: Str, from_right: Int) -> (List<Int>, Int) {
-  var private = List<Int>(), total = -1
-  for line in stdout.lines() {
-    cell = line.words().list().reversed().get(from_right - 1)?.to_int() else continue
-    if line.starts_with("private pages of each") { private.push(cell) }
-    if line.starts_with("total pages") { total = cell }
-  }
-
-  (private, total)
-}
-
-// The numbers in one column of the rows about likely writes.
-fn reported_worst(stdout: Str, from_right: Int) -> List<Int> {
-  stdout.lines()
-    .filter(line => line.starts_with("pages with likely") or line.starts_with("worst"))
-    .filter_map(line => line.words().list().reversed()[from_right - 1].to_int())
-}
-
-// The shared pages of the proposal, in a report's first table.
-fn proposed_pages(stdout: Str) -> Int {
-  row = stdout.lines().first_where(line => line.starts_with("shared pages")) else panic("no row")
-  row.words().last()?.to_int() else panic("no number")
 }
 
 // Arranges the image in one folder into another, and holds the result to the model.
@@ -1458,13 +1299,6 @@ fn expect_sound_run(world: model.World, from: Str, to: Str) {
   }
 }
 
-fn image_in(folder: Str) -> (Text, List<u8>) {
-  (
-    read_file("{folder}/image.map") else panic("no map"),
-    read_file_bytes("{folder}/image.bin") else panic("no bytes"),
-  )
-}
-
 // Arranges the world's image, and then that arrangement. Returns where the first run put things.
 fn expect_sound_runs(world: model.World) -> model.Places {
   (map, bytes) = world.files()
@@ -1475,7 +1309,7 @@ fn expect_sound_runs(world: model.World) -> model.Places {
     ("world.trace", trace_text),
   ]
   var places = model.Places {}
-  scenarios.run(main, autostart: false, files: files, () => {
+  with_files(files, () => {
     expect_sound_run(world, "first", "second")
     expect_sound_run(world, "second", "third")
     places = world.places(image_in("second").0)
