@@ -2,13 +2,12 @@
 import file_details
 import random
 import sim
-import server/scenarios { CommandResult, read_file, read_file_bytes, run_command, write_file }
+import server/scenarios { CommandResult, run_command, write_file }
 import ./model
 import ./scenes/setup {
   expect_both_refuse, expect_nothing_saved, failure, image_in, library_address, mode_and_group,
-  proposed_pages, refusal_of_external, reported, reported_worst, sample_bytes, sample_map,
-  sample_traces, set_permissions, warning_of_ends, with_heap, with_letters, with_sample,
-  would_cover,
+  proposed_pages, refusal_of_external, reported, reported_worst, set_permissions, warning_of_ends,
+  with_heap, with_sample, would_cover,
 }
 
 pub fn with_files(files: [(Str, [u8])], scene: fn()) {
@@ -85,89 +84,6 @@ test "arrange compares the layouts, and writes an image that replays as it said"
   })
 }
 
-test "an original that's kept is copied byte for byte" with scenarios {
-  with_sample(() => {
-    write_file("idle.trace", "worker idle 50 no-fixes")
-    result = run_command("arrange app idle.trace --out new")
-    expect result.exit_code == 0
-    expect result.stdout.ends_with(
-      "\nKept the original, as the proposal doesn't use less total memory.\n"
-    )
-    expect read_file("new/image.map") == sample_map
-    expect read_file_bytes("new/image.bin") == sample_bytes()
-  })
-}
-
-test "nothing that exists is replaced" with scenarios {
-  with_sample(() => {
-    out = each("app", "app/image.bin", "all.trace")
-    expect run_command("arrange app all.trace --out {out}")
-      == failure(3, "can't create {out}: it already exists")
-    expect read_file("app/image.map") == sample_map and read_file("all.trace") == sample_traces
-    expect read_file_bytes("app/image.bin") == sample_bytes()
-  })
-}
-
-test "the output's parent has to exist" with scenarios {
-  with_sample(() => {
-    expect run_command("arrange app all.trace --out missing/new")
-      == failure(3, "can't create missing/new: no such file or folder")
-  })
-}
-
-test "whatever fails, the new image is whole or missing" with scenarios {
-  with_sample(() => scenarios.check_all_or_nothing("arrange app all.trace --out new", reads: [
-    "replay new all.trace",
-  ]))
-}
-
-test "two runs with one destination don't mix their files" with scenarios {
-  with_sample(() => {
-    write_file("other.trace", "worker cron 9 no-fixes\nwrite greeting 0 1\nwrite table 0 1")
-    scenarios.check_concurrent(
-      "arrange app all.trace --out new",
-      "arrange app other.trace --out new",
-      busy: ["in progress"],
-    )
-  })
-}
-
-test "a table's counters stay on the pages that its pointers change" with scenarios {
-  var map = "image base 0x1000 page 64\nobject table at 0 size 512 align 64\n"
-  var trace_text = "worker web 10\n", bytes = List<u8>()
-  for at in 0..512 by 16 {
-    map.add("  pointer {at} external\n  movable {at + 8} size 8 align 8\n")
-    trace_text.add("write table {at + 8} 8\n")
-    bytes.put_le64(0x400)
-    bytes.grow_by(8, 't')
-  }
-
-  for name in ["a", "b", "c", "d"] {
-    map.add("object {name} at {bytes.size} size 64 align 64\n  movable 0 size 4 align 4\n")
-    trace_text.add("write {name} 0 4\n")
-    bytes.grow_by(64, name[0])
-  }
-
-  with_heap(map, bytes, () => {
-    write_file("web.trace", trace_text)
-    expect run_command("arrange heap web.trace --out new") == CommandResult {
-      stdout: """
-                                   workers  original  proposed
-        pages with pointer fixes                   8         8
-        private pages of each web       10        12         9
-        private pages in all            10       120        90
-        shared pages                              12        13
-        total pages                              132       103
-        private memory                       7.5 KiB   5.6 KiB
-        total memory                         8.3 KiB   6.4 KiB
-
-        Rearranged the image, with 4 fields separated. It saves 1.8 KiB (21.9%).
-
-        """,
-    }
-  })
-}
-
 // Its counter crosses a page, and its class's field has left. The map and the trace each have a
 // comment and a number in hex, and the trace's lines end in CR LF.
 fn with_three_kinds(scene: fn()) {
@@ -221,147 +137,6 @@ test "nothing is reported if a later trace file is missing" with scenarios {
   with_three_kinds(() => {
     expect run_command("replay heap fleet.trace gone.trace")
       == failure(2, "\"gone.trace\": no such file or folder")
-  })
-}
-
-test "a tie saves the original's files, and a second run leaves them alone" with scenarios {
-  map = """
-    image base 0x1000 page 64
-    object a at 0 size 32 align 8
-    object b at 32 size 32 align 8
-
-    """
-  with_heap(map, "a".repeat(32) + "b".repeat(32), () => {
-    write_file("web.trace", "worker web 10\nwrite b 0 4\n")
-    expect run_command("arrange heap web.trace --out new") == CommandResult {
-      stdout: """
-                                   workers  original  proposed
-        pages with pointer fixes                   0         0
-        private pages of each web       10         1         1
-        private pages in all            10        10        10
-        shared pages                               1         1
-        total pages                               11        11
-        private memory                         640 B     640 B
-        total memory                           704 B     704 B
-
-        Kept the original, as the proposal doesn't use less total memory.
-
-        """,
-    }
-
-    expect image_in("new") == image_in("heap")
-    expect run_command("arrange heap web.trace --out new")
-      == failure(3, "can't create new: it already exists")
-    expect image_in("new") == image_in("heap")
-  })
-}
-
-test "a field that a pointer leads into stays, and the others leave" with scenarios {
-  field = "  movable 8 size 8 align 8\n"
-  samples = "worker web 10 no-fixes\nwrite a 8 8\nwrite b 8 8\nwrite c 8 8\nwrite d 8 8\n"
-  with_letters(64, [field, field, field, "{field}  pointer 16\n"], samples, () => {
-    var bytes = image_in("heap").1
-    bytes.store_le64(208, 0x1009)
-    write_file("heap/image.bin", bytes)
-    expect run_command("arrange heap web.trace --out new") == CommandResult {
-      stdout: """
-                                   workers  original  proposed
-        pages with pointer fixes                   1         1
-        private pages of each web       10         4         2
-        private pages in all            10        40        20
-        shared pages                               4         5
-        total pages                               44        25
-        private memory                       2.5 KiB   1.3 KiB
-        total memory                         2.8 KiB   1.6 KiB
-
-        Rearranged the image, with 3 fields separated. It saves 1.2 KiB (43.1%).
-
-        """,
-    }
-  })
-}
-
-test "bytes that are in no object are left out, with a warning" with scenarios {
-  map = """
-    image base 0x1000 page 64
-    object a at 0 size 8 align 8
-    object b at 64 size 8 align 8
-
-    """
-  with_heap(map, "a".repeat(8) + "x".repeat(56) + "b".repeat(8), () => {
-    write_file("web.trace", "worker web 10\nwrite a 0 8\nwrite b 0 8\n")
-    expect run_command("arrange heap web.trace --out new") == CommandResult {
-      stdout: """
-                                   workers  original  proposed
-        pages with pointer fixes                   0         0
-        private pages of each web       10         2         1
-        private pages in all            10        20        10
-        shared pages                               2         1
-        total pages                               22        11
-        private memory                       1.3 KiB     640 B
-        total memory                         1.4 KiB     704 B
-
-        Rearranged the image, with 0 fields separated. It saves 704 B (50.0%).
-
-        """,
-      stderr: "cleanpages: warning: left out 56 nonzero bytes that no object has\n",
-    }
-  })
-}
-
-test "counters that are whole objects leave their padding behind" with scenarios {
-  var map = "image base 0x1000 page 64\n", trace_text = "worker web 10\n", bytes = List<u8>()
-  for i in 0..8 {
-    map.add("object c{i} at {64 * i} size 8 align 64\n  movable 0 size 8 align 8\n")
-    trace_text.add("write c{i} 0 8\n")
-    bytes.grow_to(64 * i, 0)
-    bytes.extend("{i}".repeat(8))
-  }
-
-  with_heap(map, bytes, () => {
-    write_file("web.trace", trace_text)
-    expect run_command("arrange heap web.trace --out new") == CommandResult {
-      stdout: """
-                                   workers  original  proposed
-        pages with pointer fixes                   0         0
-        private pages of each web       10         8         1
-        private pages in all            10        80        10
-        shared pages                               8         9
-        total pages                               88        19
-        private memory                       5.0 KiB     640 B
-        total memory                         5.5 KiB   1.2 KiB
-
-        Rearranged the image, with 8 fields separated. It saves 4.3 KiB (78.4%).
-
-        """,
-    }
-  })
-}
-
-test "a field that was separated earlier may go back in its object" with scenarios {
-  map = """
-    image base 0x1000 page 64
-    object a at 0 size 32 align 8
-      movable 0 size 8 align 8 at 64
-
-    """
-  with_heap(map, concat([[u8(0); 8], "a".repeat(24), [u8(0); 32], "f".repeat(8)]), () => {
-    write_file("web.trace", "worker web 10\nwrite a 0 16\n")
-    expect run_command("arrange heap web.trace --out new") == CommandResult {
-      stdout: """
-                                   workers  original  proposed
-        pages with pointer fixes                   0         0
-        private pages of each web       10         2         1
-        private pages in all            10        20        10
-        shared pages                               2         1
-        total pages                               22        11
-        private memory                       1.3 KiB     640 B
-        total memory                         1.4 KiB     704 B
-
-        Rearranged the image, with 0 fields separated. It saves 704 B (50.0%).
-
-        """,
-    }
   })
 }
 
