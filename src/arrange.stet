@@ -12,11 +12,16 @@ pub data Comparison { original: Usage, proposed: Usage }
 pub data Outcome {
   sampled: Comparison,
   checked: Comparison?,  // It's none if there are no check traces.
-  replacement: Image?,   // It's none if the original is kept.
+  verdict: Verdict,
 }
 
+pub type Verdict = rearranged(Image) | kept(Drawback)
+
+// Why the original is kept. If there are several reasons, it's the first of these.
+pub type Drawback = no_saving_on_samples | no_saving_on_checks | covers_external
+
 // The worst case plays no part in this.
-pub fn Comparison.is_saving(self) -> Bool { @proposed.total() < @original.total() }
+fn Comparison.is_saving(self) -> Bool { @proposed.total() < @original.total() }
 
 pub fn arrange(
   contents: Catalog,
@@ -48,7 +53,7 @@ pub fn arrange(
 
   // The original is kept unless the proposal uses less memory for each fleet, in shared and private
   // pages together, and covers no external address.
-  claim (result.replacement is not none)
+  claim (result.verdict is :rearranged(_))
     == (result.sampled.has_fewer_pages()
       and if result.checked is some(checked) { checked.has_fewer_pages() }
       and image.clears_externals(
@@ -57,8 +62,15 @@ pub fn arrange(
         original.links,
       ))
 
+  // The reason that's given is the first that applies.
+  claim (result.verdict is :kept(:no_saving_on_samples)) == not result.sampled.has_fewer_pages()
+  claim (result.verdict is :kept(:no_saving_on_checks))
+    == (result.sampled.has_fewer_pages()
+      and result.checked is some(checked)
+      and not checked.has_fewer_pages())
+
   // The image that's handed over is that proposal, and has the same objects.
-  claim if result.replacement is some(moved) {
+  claim if result.verdict is :rearranged(moved) {
     moved.layout == planner.plan(contents, original.links, samples)
       and moved
         == rewrite.rearranged(contents, original, planner.plan(contents, original.links, samples))
@@ -70,14 +82,17 @@ pub fn arrange(
   layout = planner.plan(contents, original.links, samples)
   sampled = compare(contents, original, samples, layout)
   checked = checks.map(unseen => compare(contents, original, unseen, layout))
-  is_smaller = sampled.is_saving() and (checked?.is_saving() else true)
-  replacement = if is_smaller and not original.would_cover_external(contents, layout) {
-    rewrite.rearranged(contents, original, layout)
+  verdict: Verdict = if not sampled.is_saving() {
+    :kept(:no_saving_on_samples)
+  } else if checked is some(counts) and not counts.is_saving() {
+    :kept(:no_saving_on_checks)
+  } else if original.would_cover_external(contents, layout) {
+    :kept(:covers_external)
   } else {
-    none
+    :rearranged(rewrite.rearranged(contents, original, layout))
   }
 
-  Outcome { sampled, checked, replacement }
+  Outcome { sampled, checked, verdict }
 }
 
 fn compare(contents: Catalog, original: Image, workload: Workload, layout: Layout) -> Comparison {

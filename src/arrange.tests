@@ -26,7 +26,7 @@ test "each kind of worker ends up with just the pages that its objects fill" {
   outcome = arranged(row_of(16, 16), 256, fleet)
   expect outcome.sampled.original.per_worker == [4, 4]
   expect outcome.sampled.proposed == Usage { shared: 4, fixed: 0, per_worker: [1, 1], private: 110 }
-  expect outcome.replacement is not none
+  expect outcome.verdict is :rearranged(_)
 }
 
 test "what two kinds both write goes between what each writes alone" {
@@ -46,7 +46,8 @@ test "pointers that need fixing are gathered, and null ones aren't" {
 
 test "a tie keeps the original" {
   outcome = arranged(row_of(8, 16), 128, worker("web 100", [4, 7]))
-  expect outcome.sampled.proposed == outcome.sampled.original and outcome.replacement is none
+  expect outcome.sampled.proposed == outcome.sampled.original
+    and outcome.verdict is :kept(:no_saving_on_samples)
 }
 
 test "a better original is kept" {
@@ -54,12 +55,12 @@ test "a better original is kept" {
   objects = "object second at 56 size 56 align 8\nobject first at 0 size 56 align 8"
   outcome = arranged(objects, 112, "worker web 5\nwrite first 55 1\nwrite second 0 1")
   expect outcome.sampled.original.total() == 7 and outcome.sampled.proposed.total() == 12
-  expect outcome.replacement is none
+  expect outcome.verdict is :kept(:no_saving_on_samples)
 }
 
 test "an image with no objects, or no writes, is kept" {
-  expect arranged("", 0, "worker web 5").replacement is none
-  expect arranged(row_of(8, 16), 128, "worker web 5").replacement is none
+  expect arranged("", 0, "worker web 5").verdict is :kept(:no_saving_on_samples)
+  expect arranged(row_of(8, 16), 128, "worker web 5").verdict is :kept(:no_saving_on_samples)
 }
 
 fn numbers(count: Int) -> List<Int> { List.filled_by(count, i => i) }
@@ -73,7 +74,8 @@ test "counters leave objects that are otherwise only read" {
 test "counters stay if they aren't movable" {
   outcome =
     arranged(row_of(16, 64, "movable 4 size 4 align 4"), 1024, worker("web 100", numbers(16)))
-  expect outcome.sampled.proposed.per_worker == [16] and outcome.replacement is none
+  expect outcome.sampled.proposed.per_worker == [16]
+    and outcome.verdict is :kept(:no_saving_on_samples)
 }
 
 test "movable pointers are gathered for their fixes" {
@@ -114,7 +116,7 @@ test "a better worst case doesn't replace the original" {
     arranged(row_of(8, 64, "movable 0 size 8 align 8\nlikely 0 size 8"), 512, "worker web 100")
   expect outcome.sampled.original.worst?.total == 808
     and outcome.sampled.proposed.worst?.total == 109
-  expect outcome.replacement is none
+  expect outcome.verdict is :kept(:no_saving_on_samples)
 }
 
 test "a worse worst case doesn't keep the original" {
@@ -129,5 +131,5 @@ test "a worse worst case doesn't keep the original" {
   outcome = arranged(objects, 1008, "worker web 100")
   expect outcome.sampled.original.worst?.total == 116
     and outcome.sampled.proposed.worst?.total == 203
-  expect outcome.replacement is not none
+  expect outcome.verdict is :rearranged(_)
 }

@@ -228,16 +228,16 @@ fn run_arrange(folder: Path, trace_files: [cli.File], check_files: [cli.File], o
   // An improvement is never thrown away.
   claim before save_image(_, _, _, bytes) {
     last arrange.arrange returned chosen
-      and if chosen.replacement is some(better) { bytes == better.bytes }
+      and if chosen.verdict is :rearranged(better) { bytes == better.bytes }
   }
 
   // Rule 9. The map is that improvement's too, and without one the files are the original's.
   claim before save_image(_, _, map_text, bytes) {
     last arrange.arrange returned chosen
       and last read_input returned input
-      and match chosen.replacement {
-        some(better) => map_file.is_map(map_text, input.contents, better.layout)
-        none => input.is_original(map_text, bytes)
+      and match chosen.verdict {
+        :rearranged(better) => map_file.is_map(map_text, input.contents, better.layout)
+        :kept(_) => input.is_original(map_text, bytes)
       }
   }
 
@@ -265,7 +265,7 @@ fn run_arrange(folder: Path, trace_files: [cli.File], check_files: [cli.File], o
   // A trace may be slow to come, and the image may have been opened up or closed meanwhile.
   mode = access.file_mode(at_first, group) & access.file_mode(permissions_of(opened), group)
   outcome = arrange.arrange(input.contents, input.image, input.workload, input.checks)
-  if outcome.replacement is some(moved) {
+  if outcome.verdict is :rearranged(moved) {
     map_text = map_file.format(input.contents, moved.layout)
 
     // The new layout and the replays are what show that it's an improvement.

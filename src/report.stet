@@ -1,8 +1,8 @@
 // The text that's printed for the user.
 import printf
 import unicode
-import ./arrange { Comparison, Outcome }
-import ./catalog { Catalog, PageSize }
+import ./arrange { Comparison, Drawback, Outcome }
+import ./catalog { Catalog, Layout, PageSize }
 import ./replay { Usage, Workload, WorstCase }
 import ./traces { Trace }
 
@@ -21,10 +21,15 @@ fn columns_of(counts: Comparison) -> List<(Str, Usage)> {
 }
 
 fn verdict(contents: Catalog, outcome: Outcome) -> Text {
-  moved = outcome.replacement else return "Kept the original, as the proposal {drawback(outcome)}."
+  match outcome.verdict {
+    :rearranged(moved) => summary(contents, moved.layout, outcome)
+    :kept(drawback) => "Kept the original, as the proposal {describe(drawback)}."
+  }
+}
 
+fn summary(contents: Catalog, layout: Layout, outcome: Outcome) -> Text {
   var separated = 0
-  for id, part in contents.parts { separated += Int(moved.layout.is_separated(id, part)) }
+  for id, part in contents.parts { separated += Int(layout.is_separated(id, part)) }
   var text = "Rearranged the image, with {separated.with_noun("field", "fields")} separated."
   text.add(" It saves {saving(outcome.sampled, contents.page_size)}.")
   if outcome.checked is some(checked) {
@@ -34,14 +39,10 @@ fn verdict(contents: Catalog, outcome: Outcome) -> Text {
   text
 }
 
-// The first reason that applies to a proposal which wasn't chosen.
-fn drawback(outcome: Outcome) -> Str {
-  if not outcome.sampled.is_saving() { return "doesn't use less total memory" }
-  if outcome.checked is some(checked) and not checked.is_saving() {
-    return "doesn't use less total memory on the check traces"
-  }
-
-  "would cover an external address"
+table describe(drawback: Drawback) -> Str {
+  :no_saving_on_samples => "doesn't use less total memory"
+  :no_saving_on_checks  => "doesn't use less total memory on the check traces"
+  :covers_external      => "would cover an external address"
 }
 
 fn saving(counts: Comparison, page_size: PageSize) -> Text {
