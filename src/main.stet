@@ -1,12 +1,11 @@
-// The command line and the files. The only other module that uses a port is source.stet.
+// The command line and the files. The only other modules that use a port are source.stet, which
+// opens an image, and access.stet, which reads permissions.
 import cli
-import file_details
 import file_trees
 import io
 import parallel
 import system
-import unix { FileInfo, Process }
-import ./access { ImagePermissions }
+import ./access { BadParent, ImagePermissions }
 import ./arrange { Comparison, Outcome }
 import ./catalog { Catalog, Layout, Pointer }
 import ./image { Image }
@@ -258,12 +257,15 @@ fn run_arrange(folder: Path, trace_files: [cli.File], check_files: [cli.File], o
   }
 
   opened = open_image(folder)
-  at_first = permissions_of(opened)
+  at_first = ImagePermissions.of(opened) catch e { fail Failure.read_failed("{e}") }
   input = read_input(folder, opened, trace_files, check_files)
-  group = group_of_new(out) catch e { fail cannot_create(out, "{e.reason}") }
+  mode = access.choose_mode(opened, at_first, out) catch e {
+    fail match e {
+      BadParent(parent) => cannot_create(out, "{parent.reason}")
+      io.Error(reason) => Failure.read_failed("{reason}")
+    }
+  }
 
-  // A trace may be slow to come, and the image may have been opened up or closed meanwhile.
-  mode = access.file_mode(at_first, group) & access.file_mode(permissions_of(opened), group)
   outcome = arrange.arrange(input.contents, input.image, input.workload, input.checks)
   if outcome.verdict is :rearranged(moved) {
     map_text = map_file.format(input.contents, moved.layout)
@@ -299,21 +301,6 @@ fn warn_of_ends(contents: Catalog, ends: [Pointer]) {
   place = "{contents.describe(first.owner)}+{first.offset}"
   advice = "Mark such an end with \"end of START\", or its array may get a false length."
   io.print_error("cleanpages: warning: {amount}. The first is at {place}. {advice}")
-}
-
-fn permissions_of(opened: Source) -> ImagePermissions {
-  opened.permissions() catch e { fail Failure.read_failed("{e}") }
-}
-
-// The group that the system will give to a new folder at this path, and to the files in it.
-fn group_of_new(path: Path) -> Int {
-  parent = match FileInfo.open_parent(path, :read) {
-    :ok(handle) => file_details.metadata_of(handle)
-    :failed(reason) => fail io.error(path, reason)
-  }
-
-  has_set_group_id = parent.mode & 0o2000 != 0
-  if has_set_group_id or Process.system() is :macos { parent.group } else { Process.group() }
 }
 
 fn cannot_create(out: Path, reason: Str) -> Failure {

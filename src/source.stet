@@ -3,7 +3,6 @@ import file_details
 import io
 import system { OpenFile }
 import unix { FileInfo, Metadata }
-import ./access { ImagePermissions, Permissions }
 
 pub const bytes_name = "image.bin"
 pub const map_name = "image.map"
@@ -12,7 +11,7 @@ pub const map_name = "image.map"
 pub type Source {
   pub readonly map: io.File,
   pub readonly bytes: io.File,
-  folder: io.Folder?,  // It's none if it can't be listed.
+  pub readonly folder: io.Folder?,  // It's none if it can't be listed.
 }
 
 pub data Replaced {}
@@ -34,26 +33,6 @@ pub fn Source.open(path: Path) -> Source {
 
   check_same(folder, identity)
   Source { map, bytes, folder }
-}
-
-// Who may use it now. If that can't be seen, it counts as private.
-pub fn Source.permissions(self) -> ImagePermissions {
-  private = ImagePermissions { folder: Permissions { mode: 0, group: 0 }, files: [] }
-  some(folder) = @folder else return private
-  ImagePermissions {
-    folder: permissions_of(folder),
-    files: [permissions_of(@bytes), permissions_of(@map)],
-  } catch io.Error { reason: :denied, .. } {
-    private
-  }
-}
-
-// An access list can shut out anyone that the mode lets in.
-fn permissions_of(file: any file_details.Opened) -> Permissions {
-  metadata = file_details.metadata_of(file)
-  attributes = file_details.attributes(file) catch io.Error { reason: :unsupported, .. } { [] }
-  has_list = attributes.any(name => name == "system.posix_acl_access")
-  Permissions { mode: if has_list { 0 } else { metadata.mode }, group: metadata.group }
 }
 
 // Opens the folder at this path, and fails unless the name leads to this very file in it.
