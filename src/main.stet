@@ -7,7 +7,7 @@ import parallel
 import system
 import ./access { BadParent, ImagePermissions }
 import ./arrange { Comparison, Outcome }
-import ./catalog { Catalog, Layout, Pointer }
+import ./catalog { Catalog, Layout }
 import ./image { Image }
 import ./map_file
 import ./replay { Workload }
@@ -273,34 +273,14 @@ fn run_arrange(folder: Path, trace_files: [cli.File], check_files: [cli.File], o
     // The new layout and the replays are what show that it's an improvement.
     proof is_improvement(input, map_text, moved, outcome)
     save_image(out, mode, map_text, moved.bytes)
-    warn_of_strays(input.image.stray_bytes(input.contents))
-    warn_of_ends(input.contents, input.image.doubtful_ends(input.contents))
+    for warning in report.warnings(input.contents, input.image) {
+      io.print_error("cleanpages: warning: {warning}")
+    }
   } else {
     save_image(out, mode, input.map_text, input.image.bytes)
   }
 
   print(report.comparison(input.contents, input.workload.traces, input.checks, outcome))
-}
-
-// They're usually just dirty padding, but the map may have missed an object.
-fn warn_of_strays(count: Int) {
-  if count > 0 {
-    amount = count.with_noun("nonzero byte", "nonzero bytes")
-    io.print_error("cleanpages: warning: left out {amount} that no object has")
-  }
-}
-
-// It's only a warning, since a full array's end may hold the address of the next object too.
-fn warn_of_ends(contents: Catalog, ends: [Pointer]) {
-  first = ends.first() else return
-  amount = ends.size.with_noun(
-    "bare end may be the end of an empty array",
-    "bare ends may be the ends of empty arrays",
-  )
-
-  place = "{contents.describe(first.owner)}+{first.offset}"
-  advice = "Mark such an end with \"end of START\", or its array may get a false length."
-  io.print_error("cleanpages: warning: {amount}. The first is at {place}. {advice}")
 }
 
 fn cannot_create(out: Path, reason: Str) -> Failure {

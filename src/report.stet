@@ -1,8 +1,9 @@
-// The text that's printed for the user.
+// The text of the reports and the warnings that are printed for the user.
 import printf
 import unicode
 import ./arrange { Comparison, Drawback, Outcome }
-import ./catalog { Catalog, Layout, PageSize }
+import ./catalog { Catalog, Layout, PageSize, Pointer }
+import ./image { Image }
 import ./replay { Usage, Workload, WorstCase }
 import ./traces { Trace }
 
@@ -49,6 +50,35 @@ fn saving(counts: Comparison, page_size: PageSize) -> Text {
   saved = counts.original.total() - counts.proposed.total()
   tenths = saved * 1000 / counts.original.total()
   "{memory(saved, page_size)} ({tenths / 10}.{tenths % 10}%)"
+}
+
+// What the user should check once this image has been rearranged.
+pub fn warnings(contents: Catalog, original: Image) -> List<Text> {
+  proved require original.is_of(contents)
+
+  var found = List<Text>()
+  strays = original.stray_bytes(contents)
+  if strays > 0 { found.push(warning_of_strays(strays)) }
+  ends = original.doubtful_ends(contents)
+  if ends.first() is some(first) { found.push(warning_of_ends(contents, ends.size, first)) }
+  found
+}
+
+// They're usually just dirty padding, but the map may have missed an object.
+fn warning_of_strays(count: Int) -> Text {
+  "left out {count.with_noun("nonzero byte", "nonzero bytes")} that no object has"
+}
+
+// It's only a warning, since a full array's end may hold the address of the next object too.
+fn warning_of_ends(contents: Catalog, count: Int, first: Pointer) -> Text {
+  amount = count.with_noun(
+    "bare end may be the end of an empty array",
+    "bare ends may be the ends of empty arrays",
+  )
+
+  place = "{contents.describe(first.owner)}+{first.offset}"
+  advice = "Mark such an end with \"end of START\", or its array may get a false length."
+  "{amount}. The first is at {place}. {advice}"
 }
 
 // A table with a titled column for each layout, and any worst case at its foot.
