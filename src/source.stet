@@ -37,8 +37,13 @@ pub fn Source.open(path: Path) -> Source {
 
 // Opens the folder at this path, and fails unless the name leads to this very file in it.
 fn folder_holding(file: io.File, path: Path, name: Str) -> OpenFile {
+  // With its links followed, the name may lead below the folder, as to v1/image.map.
   target = file_details.resolve_inside_text(path, name, :follow)
-  folder = match FileInfo.open_parent("{path}/{target.cut('/').0}", :read) {
+
+  // `open_parent` works even if the folder can't be listed. Only the target's first name has this
+  // folder as its parent, and the handle can only be used through the name that it was opened for.
+  (first_name, _) = target.cut('/')
+  folder = match FileInfo.open_parent("{path}/{first_name}", :read) {
     :ok(handle) => handle
     :failed(reason) => fail io.error(path, reason)
   }
