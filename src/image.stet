@@ -115,52 +115,74 @@ fn follow(
     if is_well_formed and link.describes(pointer, contents, layout, bytes) { succeeds }
   }
 
+  // A mistake in the map is refused even if the pointer is null.
   check_whole(pointer, contents)
+  check_start(pointer, contents)
   address = read_address(pointer, contents, layout, bytes)
-  start = read_start(pointer, contents, layout, bytes)
   if address == 0 { return none }
 
+  target: Target = match pointer.role {
+    :plain => :inside(find_spot(address, contents, directory, is_end: false))
+    :bare_end => :inside(find_spot(address, contents, directory, is_end: true))
+    :end_of(offset) => {
+      start = Pointer { owner: pointer.owner, offset, role: :plain }
+      :inside(
+        find_array_end(address, read_address(start, contents, layout, bytes), contents, directory)
+      )
+    }
+    :external => external_target(address, contents, layout)
+  }
+
+  if target is :inside(spot) { check_in_place(spot, contents, layout) }
   holder = contents.part_at(pointer.owner, pointer.offset)
-  offset = pointer.offset - contents.parts[holder].offset
-  if pointer.role is :external {
-    if contents.is_on_pages(address, layout.size) {
-      fail Mistake {
-        message: "is marked external, but {misplaced(address, "on the image's pages").message}",
-      }
-    }
-
-    return Link { holder, offset, target: :external(address) }
-  }
-
-  if start is some(first) {
-    if first == 0 { fail Mistake { message: "isn't null, but its start is" } }
-    if address < first { fail misplaced(address, "below its start") }
-  }
-
-  // An empty array has no last byte to be just past, so its end leads wherever its start does.
-  is_end = pointer.role is not :plain and start != address
-  byte_at = i128(address) - contents.base - Int(is_end)
-  if Size.of(byte_at) is some(at)
-      and directory.find(at) is some(found)
-      and contents.is_object(found.id) {
-    if start is some(first) and i128(first) < contents.base + found.start {
-      fail misplaced(address, "past the end of its start's object")
-    }
-
-    spot = Spot { object: found.id, offset: at - found.start, is_end }
-    if spot.pinned_field(contents) is some(field)
-        and layout.is_separated(field, contents.parts[field]) {
-      fail Mistake { message: "leads to a field that has left its object" }
-    }
-
-    return Link { holder, offset, target: :inside(spot) }
-  }
-
-  fail misplaced(address, "in no object")
+  Link { holder, offset: pointer.offset - contents.parts[holder].offset, target }
 }
 
-fn misplaced(address: u64, place: Str) -> Mistake {
-  Mistake { message: "holds 0x{address.hex(1)}, which is {place}" }
+// Returns the byte of an object that's at this address, or just before it if `is_end`.
+fn find_spot(address: u64, contents: Catalog, directory: Directory, is_end: Bool) -> Spot {
+  proved require is_index(directory.first_in_block, directory.extents)
+
+  if Size.of(i128(address) - contents.base - Int(is_end)) is some(at)
+      and directory.find(at) is some(found)
+      and contents.is_object(found.id) {
+    return Spot { object: found.id, offset: at - found.start, is_end }
+  }
+
+  fail Mistake { message: misplaced(address, "in no object") }
+}
+
+// Returns where an end leads, from the addresses that it and its start hold.
+fn find_array_end(end: u64, start: u64, contents: Catalog, directory: Directory) -> Spot {
+  proved require is_index(directory.first_in_block, directory.extents)
+
+  if start == 0 { fail Mistake { message: "isn't null, but its start is" } }
+  if end < start { fail Mistake { message: misplaced(end, "below its start") } }
+
+  // An empty array has no last byte to be just past, so its end leads wherever its start does.
+  spot = find_spot(end, contents, directory, is_end: end != start)
+  longest = spot.offset + Int(spot.is_end)  // An array that began at the object's first byte.
+  if i128(end) - start > longest {
+    fail Mistake { message: misplaced(end, "past the end of its start's object") }
+  }
+
+  spot
+}
+
+fn external_target(address: u64, contents: Catalog, layout: Layout) -> Target {
+  if contents.is_on_pages(address, layout.size) {
+    fail Mistake { message: "is marked external, but {misplaced(address, "on the image's pages")}" }
+  }
+
+  :external(address)
+}
+
+fn misplaced(address: u64, place: Str) -> Text { "holds 0x{address.hex(1)}, which is {place}" }
+
+fn check_in_place(spot: Spot, contents: Catalog, layout: Layout) {
+  if spot.pinned_field(contents) is some(field)
+      and layout.is_separated(field, contents.parts[field]) {
+    fail Mistake { message: "leads to a field that has left its object" }
+  }
 }
 
 fn check_whole(pointer: Pointer, contents: Catalog) {
@@ -175,26 +197,11 @@ fn check_whole(pointer: Pointer, contents: Catalog) {
   }
 }
 
-fn read_address(pointer: Pointer, contents: Catalog, layout: Layout, bytes: [u8]) -> u64 {
-  proved require contents.is_sound() and contents.pointers.has(pointer)
-  claim result == address_in(pointer, contents, layout, bytes)
-
-  holder = contents.part_at(pointer.owner, pointer.offset)
-  bytes.load_le64(layout.starts[holder] + pointer.offset - contents.parts[holder].offset)
-}
-
-// Returns the address that the pointer's start holds, or none if it names no start.
-fn read_start(pointer: Pointer, contents: Catalog, layout: Layout, bytes: [u8]) -> u64? {
+fn check_start(pointer: Pointer, contents: Catalog) {
   proved require contents.is_sound()
   claim succeeds == has_its_start(pointer, contents)
-  claim if succeeds {
-    match pointer.start() {
-      some(start) => result is some(first) and first == address_in(start, contents, layout, bytes)
-      none => result is none
-    }
-  }
 
-  start = try pointer.start()
+  start = pointer.start() else return
   if not contents.has_pointer(start) {
     fail Mistake { message: "is the end of {start.offset}, which isn't a plain pointer" }
   }
@@ -203,8 +210,14 @@ fn read_start(pointer: Pointer, contents: Catalog, layout: Layout, bytes: [u8]) 
   check_whole(start, contents) catch e {
     fail Mistake { message: "is the end of {start.offset}, which {e.message}" }
   }
+}
 
-  read_address(start, contents, layout, bytes)
+fn read_address(pointer: Pointer, contents: Catalog, layout: Layout, bytes: [u8]) -> u64 {
+  proved require contents.is_sound() and contents.pointers.has(pointer)
+  claim result == address_in(pointer, contents, layout, bytes)
+
+  holder = contents.part_at(pointer.owner, pointer.offset)
+  bytes.load_le64(layout.starts[holder] + pointer.offset - contents.parts[holder].offset)
 }
 
 // Code that has a pointer into a movable field reads it in place, so that field has to stay. But a
