@@ -1,10 +1,14 @@
 // Rules 1 to 8 of NOTES.md, for claims. They go a byte or a pointer at a time, and use none of the
-// code that builds an image, checks one or counts its pages.
+// code that builds an image, checks one or counts its pages. What follows from them is in
+// proofs/rules.stet.
+part proofs/rules
+
 import ./catalog { Catalog, Layout, Line, Pointer, pointer_size }
 import ./image { Image, address_in, is_whole }
 import ./replay { Usage }
 import ./traces { Trace }
 
+// Rules 1 to 6, but for `externals_lead_outside`, which is about one image and not two.
 pub spec fn keeps_all(contents: Catalog, original: Image, layout: Layout, bytes: [u8]) -> Bool {
   layout.size == bytes.size
     and layout.fits(contents.parts)
@@ -29,6 +33,16 @@ pub spec fn keeps_values(contents: Catalog, original: Image, layout: Layout, byt
   }
 }
 
+pub spec fn is_byte(contents: Catalog, object: Int, offset: Int) -> Bool {
+  contents.has_object(object) and 0 <= offset < contents.part(object).size
+}
+
+pub spec fn is_in_pointer(contents: Catalog, object: Int, offset: Int) -> Bool {
+  any pointer in contents.pointers {
+    pointer.owner == object and pointer.offset <= offset < pointer.offset + pointer_size
+  }
+}
+
 // Rule 2. A null pointer stays null, and an external one keeps its address. Any other leads to the
 // same byte of the same object.
 pub spec fn keeps_pointer(
@@ -50,7 +64,8 @@ pub spec fn keeps_pointer(
   }
 }
 
-// The end of an empty array isn't. It leads to the same byte as its start.
+// Whether the pointer holds the address just past the byte that it leads to, as an end does. But
+// the end of an empty array has no last byte, so it leads to the same byte as its start.
 pub spec fn is_past_a_byte(pointer: Pointer, contents: Catalog, original: Image) -> Bool {
   match pointer.role {
     :plain | :external => false
@@ -73,144 +88,6 @@ pub spec fn address_of(
 ) -> Int {
   if offset == 0 and not is_end { return contents.base + layout.start(object) }
   contents.base + layout.position(contents, object, offset) + Int(is_end)
-}
-
-// Rule 5, along with `Layout.aligns`.
-pub spec fn shares_no_byte(contents: Catalog, layout: Layout) -> Bool {
-  every a: Size, in_a: Size, b: Size, in_b: Size {
-    if is_byte(contents, a, in_a) and is_byte(contents, b, in_b) and (a != b or in_a != in_b) {
-      layout.position(contents, a, in_a) != layout.position(contents, b, in_b)
-    }
-  }
-}
-
-// Rule 6. A byte that's in no movable field is at its own offset in its object.
-pub spec fn moves_only_fields(contents: Catalog, layout: Layout) -> Bool {
-  every object: Size, offset: Size {
-    if is_byte(contents, object, offset)
-        and not any id in 0..contents.parts.size { contents.is_field_at(id, object, offset) } {
-      layout.position(contents, object, offset) == layout.start(object) + offset
-    }
-  }
-}
-
-// Rule 7. The counts are those of replaying the traces' lines, and the fixes of the original's
-// pointers, on an image with this layout.
-pub spec fn is_exact(
-  usage: Usage,
-  contents: Catalog,
-  original: Image,
-  fleet: [Trace],
-  layout: Layout,
-) -> Bool {
-  pages = range_list(0, usage.shared)
-  (usage.shared - 1) * contents.page_size < layout.size <= usage.shared * contents.page_size
-    and usage.fixed == pages.count(page => is_fixed(page, contents, original, layout))
-    and usage.per_worker.size == fleet.size
-    and (every i, trace in fleet {
-      usage.per_worker[i] == pages.count(page => is_copied(page, trace, contents, original, layout))
-    })
-    and usage.private == range_list(0, fleet.size).sum(i => fleet[i].workers * usage.per_worker[i])
-    and has_worst_case(usage, contents, original, fleet, layout)
-}
-
-// Rule 8. A kind's worst case is what it copies if it writes every likely byte as well.
-pub spec fn has_worst_case(
-  usage: Usage,
-  contents: Catalog,
-  original: Image,
-  fleet: [Trace],
-  layout: Layout,
-) -> Bool {
-  worst = usage.worst else return contents.likely.is_empty()
-  pages = range_list(0, usage.shared)
-  not contents.likely.is_empty()
-    and worst.likely == pages.count(page => is_written(page, contents.likely, contents, layout))
-    and worst.per_worker.size == fleet.size
-    and (every i, trace in fleet {
-      worst.per_worker[i] == pages.count(
-        page => is_copied(page, trace, contents, original, layout)
-          or is_written(page, contents.likely, contents, layout)
-      )
-    })
-    and worst.total
-      == usage.shared + range_list(0, fleet.size).sum(i => fleet[i].workers * worst.per_worker[i])
-}
-
-// Rule 8 from the side of a worker that the samples missed, which is of the fleet's kind `i`.
-pub proof fn worst_case_covers(
-  unseen: Trace,
-  i: Size,
-  usage: Usage,
-  contents: Catalog,
-  original: Image,
-  fleet: [Trace],
-  layout: Layout,
-) {
-  require is_exact(usage, contents, original, fleet, layout) and not contents.likely.is_empty()
-  require i < fleet.size and unseen.fixes_pointers == fleet[i].fixes_pointers
-  require are_among(unseen.lines, fleet[i].lines + contents.likely)
-
-  spec needed =
-    range_list(0, usage.shared).count(page => is_copied(page, unseen, contents, original, layout))
-  claim usage.worst is some(worst) and needed <= worst.per_worker[i]
-  claim if are_among(fleet[i].lines + contents.likely, unseen.lines) {
-    usage.worst is some(worst) and needed == worst.per_worker[i]
-  }
-
-  prove every page in 0..usage.shared {
-    if is_written(page, unseen.lines, contents, layout) {
-      is_written(page, fleet[i].lines, contents, layout)
-        or is_written(page, contents.likely, contents, layout)
-    }
-  }
-
-  prove every page in 0..usage.shared {
-    if are_among(fleet[i].lines + contents.likely, unseen.lines)
-        and (is_written(page, fleet[i].lines, contents, layout)
-          or is_written(page, contents.likely, contents, layout)) {
-      is_written(page, unseen.lines, contents, layout)
-    }
-  }
-}
-
-// Each byte that these lines name is named by one of those.
-pub spec fn are_among(these: [Line], those: [Line]) -> Bool {
-  every line in these {
-    every offset in line.offset..line.offset + line.size {
-      any other in those {
-        other.object == line.object and other.offset <= offset < other.offset + other.size
-      }
-    }
-  }
-}
-
-pub spec fn is_copied(
-  page: Int,
-  trace: Trace,
-  contents: Catalog,
-  original: Image,
-  layout: Layout,
-) -> Bool {
-  (trace.fixes_pointers and is_fixed(page, contents, original, layout))
-    or is_written(page, trace.lines, contents, layout)
-}
-
-pub spec fn is_fixed(page: Int, contents: Catalog, original: Image, layout: Layout) -> Bool {
-  any pointer in contents.pointers {
-    address_in(pointer, contents, original.layout, original.bytes) != 0
-      and any offset in pointer.offset..pointer.offset + pointer_size {
-        layout.position(contents, pointer.owner, offset) / contents.page_size == page
-      }
-  }
-}
-
-pub spec fn is_written(page: Int, lines: [Line], contents: Catalog, layout: Layout) -> Bool {
-  any line in lines {
-    any offset in line.offset..line.offset + line.size {
-      layout.position(contents, line.object, offset) / contents.page_size == page
-    }
-  }
 }
 
 // Rule 3. An end that names its start is as far from it as it was, and both are in the same object
@@ -261,8 +138,8 @@ pub spec fn keeps_external(
   }
 }
 
-// Rule 4. No external pointer holds an address on the same page as a byte of the image. So rule 2
-// covers every pointer that leads into it.
+// Rule 4, continued. No external pointer holds an address on the same page as a byte of the image.
+// So rule 2 covers every pointer that leads into it.
 pub spec fn externals_lead_outside(contents: Catalog, layout: Layout, bytes: [u8]) -> Bool {
   every pointer in contents.pointers {
     pointer.role is not :external or every position in 0..bytes.size {
@@ -272,76 +149,95 @@ pub spec fn externals_lead_outside(contents: Catalog, layout: Layout, bytes: [u8
   }
 }
 
-pub proof fn sound_image_keeps_externals_out(contents: Catalog, sound: Image) {
-  require sound.is_of(contents)
-  claim externals_lead_outside(contents, sound.layout, sound.bytes)
-
-  live = image.not_null(contents.pointers, contents, sound.layout, sound.bytes)
-  prove every pointer in contents.pointers {
-    pointer.role is not :external or every position in 0..sound.bytes.size {
-      address_in(pointer, contents, sound.layout, sound.bytes) / contents.page_size
-        != (contents.base + position) / contents.page_size
-    }
-  } by {
-    if pointer.role is :external {
-      address = address_in(pointer, contents, sound.layout, sound.bytes)
-      if live.find(pointer) is some(i) {
-        prove sound.links[i].describes(pointer, contents, sound.layout, sound.bytes)
-      }
-
-      shares_no_page(address, contents.base, sound.bytes.size, contents.page_size)
+// Rule 5. No two bytes of objects are at the same position. `Layout.aligns` is the rest of the
+// rule.
+pub spec fn shares_no_byte(contents: Catalog, layout: Layout) -> Bool {
+  every a: Size, in_a: Size, b: Size, in_b: Size {
+    if is_byte(contents, a, in_a) and is_byte(contents, b, in_b) and (a != b or in_a != in_b) {
+      layout.position(contents, a, in_a) != layout.position(contents, b, in_b)
     }
   }
 }
 
-proof fn shares_no_page(address: Int, base: Size, size: Size, page_size: catalog.PageSize) {
-  require address >= 0 and base % page_size == 0
-  require address < base or address >= base + size.round_up(page_size)
-  claim every position in 0..size { address / page_size != (base + position) / page_size }
+// Rule 6. A byte that's in no movable field is at its own offset in its object.
+pub spec fn moves_only_fields(contents: Catalog, layout: Layout) -> Bool {
+  every object: Size, offset: Size {
+    if is_byte(contents, object, offset)
+        and not any id in 0..contents.parts.size { contents.is_field_at(id, object, offset) } {
+      layout.position(contents, object, offset) == layout.start(object) + offset
+    }
+  }
 }
 
-// Nor is an address ever said to be on an image's pages if it shares none with a byte of the image.
-pub proof fn only_its_pages_count(contents: Catalog, address: u64, size: Size) {
-  require contents.base % contents.page_size == 0 and contents.is_on_pages(address, size)
-
-  // That byte is the first of its page.
-  spec position = (Int(address) - contents.base) / contents.page_size * contents.page_size
-  claim 0 <= position < size
-  claim Int(address) / contents.page_size == (contents.base + position) / contents.page_size
+// Rule 7. The counts are those of replaying the traces' lines, and the fixes of the original's
+// pointers, on an image with this layout.
+pub spec fn is_exact(
+  usage: Usage,
+  contents: Catalog,
+  original: Image,
+  fleet: [Trace],
+  layout: Layout,
+) -> Bool {
+  pages = range_list(0, usage.shared)
+  (usage.shared - 1) * contents.page_size < layout.size <= usage.shared * contents.page_size
+    and usage.fixed == pages.count(page => is_fixed(page, contents, original, layout))
+    and usage.per_worker.size == fleet.size
+    and (every i, trace in fleet {
+      usage.per_worker[i] == pages.count(page => is_copied(page, trace, contents, original, layout))
+    })
+    and usage.private == range_list(0, fleet.size).sum(i => fleet[i].workers * usage.per_worker[i])
+    and has_worst_case(usage, contents, original, fleet, layout)
 }
 
-// Rule 7 from the side of a worker that finds an external pointer in the new image, and fixes this
-// byte of it. The page that it copies is one of those that were counted.
-pub proof fn external_fix_is_counted(
-  pointer: Pointer,
-  offset: Size,
+// Whether a worker of this trace gets a private copy of the page.
+pub spec fn is_copied(
+  page: Int,
+  trace: Trace,
   contents: Catalog,
   original: Image,
   layout: Layout,
-  bytes: [u8],
-) {
-  require contents.is_sound() and keeps_all(contents, original, layout, bytes)
-  require contents.pointers.has(pointer) and pointer.role is :external
-  require address_in(pointer, contents, layout, bytes) != 0
-  require pointer.offset <= offset < pointer.offset + pointer_size
+) -> Bool {
+  (trace.fixes_pointers and is_fixed(page, contents, original, layout))
+    or is_written(page, trace.lines, contents, layout)
+}
 
-  spec page = layout.position(contents, pointer.owner, offset) / contents.page_size
-  claim is_fixed(page, contents, original, layout)
-  claim every usage: Usage, fleet: List<Trace> {
-    if is_exact(usage, contents, original, fleet, layout) {
-      0 <= page < usage.shared and every trace in fleet {
-        if trace.fixes_pointers { is_copied(page, trace, contents, original, layout) }
+// Whether the page has a byte of a pointer that isn't null, external or not.
+pub spec fn is_fixed(page: Int, contents: Catalog, original: Image, layout: Layout) -> Bool {
+  any pointer in contents.pointers {
+    address_in(pointer, contents, original.layout, original.bytes) != 0
+      and any offset in pointer.offset..pointer.offset + pointer_size {
+        layout.position(contents, pointer.owner, offset) / contents.page_size == page
       }
+  }
+}
+
+pub spec fn is_written(page: Int, lines: [Line], contents: Catalog, layout: Layout) -> Bool {
+  any line in lines {
+    any offset in line.offset..line.offset + line.size {
+      layout.position(contents, line.object, offset) / contents.page_size == page
     }
   }
 }
 
-pub spec fn is_byte(contents: Catalog, object: Int, offset: Int) -> Bool {
-  contents.has_object(object) and 0 <= offset < contents.part(object).size
-}
-
-pub spec fn is_in_pointer(contents: Catalog, object: Int, offset: Int) -> Bool {
-  any pointer in contents.pointers {
-    pointer.owner == object and pointer.offset <= offset < pointer.offset + pointer_size
-  }
+// Rule 8. A kind's worst case is what it copies if it writes every likely byte as well.
+pub spec fn has_worst_case(
+  usage: Usage,
+  contents: Catalog,
+  original: Image,
+  fleet: [Trace],
+  layout: Layout,
+) -> Bool {
+  worst = usage.worst else return contents.likely.is_empty()
+  pages = range_list(0, usage.shared)
+  not contents.likely.is_empty()
+    and worst.likely == pages.count(page => is_written(page, contents.likely, contents, layout))
+    and worst.per_worker.size == fleet.size
+    and (every i, trace in fleet {
+      worst.per_worker[i] == pages.count(
+        page => is_copied(page, trace, contents, original, layout)
+          or is_written(page, contents.likely, contents, layout)
+      )
+    })
+    and worst.total
+      == usage.shared + range_list(0, fleet.size).sum(i => fleet[i].workers * worst.per_worker[i])
 }
