@@ -1,15 +1,11 @@
-import ./map_file
-import ./traces
+import ./fixtures { Fixture }
 
 // Arranges an image of 64-byte pages, whose bytes are 0 apart from these pointers to positions.
 fn arranged(objects: Str, size: Size, trace_text: Str, pointers: [(Int, Int)] = []) -> Outcome {
   var bytes = List.filled(size, u8(0))
   for (at, target) in pointers { bytes.store_le64(at, u64(0x1000 + target)) }
-  (contents, layout) = map_file.parse("image base 0x1000 page 64\n{objects}", size)
-  original = Image(contents, layout, bytes)
-  fleet = traces.parse(trace_text, contents)
-  likely = traces.writes_of(contents.likely, contents)
-  arrange(contents, original, Workload(original.links, fleet, likely), none)
+  heap = Fixture.with_bytes("image base 0x1000 page 64\n{objects}", bytes, trace_text)
+  arrange(heap.contents, heap.original, heap.workload, none)
 }
 
 // Objects o0, o1 and so on, one after another, each followed by the lines in `fields`.

@@ -1,17 +1,14 @@
-import ./map_file
-import ./replay { Workload }
-import ./traces
+import ./fixtures { Fixture }
 
 // Returns the offsets of the fields that still leave an object of four 64-byte pages. Each field
 // has 8 bytes, and is written by the kind whose `worker` line ends the trace.
 fn still_leaving(offsets: [Int], trace_text: Str, align: Int = 8) -> List<Int> {
   fields = offsets.map(offset => "movable {offset} size 8 align {align}\n").join("")
   map = "image base 64 page 64\nobject a at 0 size 256 align {align}\n{fields}"
-  (contents, _) = map_file.parse(map, 256)
   writes = offsets.map(offset => "\nwrite a {offset} 8").join("")
-  workload = Workload([], traces.parse("{trace_text}{writes}", contents))
-  all = List.filled_by(contents.parts.size, id => id > 0)
-  separated = keep_on_written_pages(Survey(contents, workload), all)
+  heap = Fixture(map, 256, "{trace_text}{writes}")
+  all = List.filled_by(heap.contents.parts.size, id => id > 0)
+  separated = keep_on_written_pages(heap.survey(), all)
   List.filled_by(offsets.size, i => i).filter(i => separated[i + 1]).map(i => offsets[i])
 }
 

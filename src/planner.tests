@@ -1,9 +1,16 @@
 // Holds the planner to the memory that it reaches today, since no other test minds a worse layout.
 import random
-import ./map_file
-import ./traces
+import ./fixtures { Fixture }
 
 const module_count = 60
+
+fn planned_layout(heap: Fixture) -> Layout {
+  plan(heap.contents, heap.original.links, heap.workload)
+}
+
+fn planned_usage(heap: Fixture) -> Usage {
+  replay.measure(heap.workload, planned_layout(heap), heap.contents.page_size)
+}
 
 // The lines of an object that's like those of an interpreter's heap, with its size and alignment.
 fn random_shape(edit rng: random.Rng) -> (Int, Int, Str) {
@@ -19,12 +26,7 @@ fn random_shape(edit rng: random.Rng) -> (Int, Int, Str) {
 
 // Each object is in a module, and each kind of worker writes the objects of some modules.
 // `marks` has more lines for every object.
-fn made_up_heap(
-  object_count: Int,
-  trace_count: Int,
-  page_size: Int,
-  marks: Str = "",
-) -> (Catalog, Workload) {
+fn made_up_heap(object_count: Int, trace_count: Int, page_size: Int, marks: Str = "") -> Fixture {
   var rng = random.new(1), map = "image base 0x100000 page {page_size}\n", end = 0
   var by_module = List<Text>.filled(module_count, "")
   for i in 0..object_count {
@@ -49,19 +51,11 @@ fn made_up_heap(
     }
   }
 
-  parsed(map, end, trace_text)
-}
-
-fn parsed(map: Str, size: Size, trace_text: Str) -> (Catalog, Workload) {
-  (contents, _) = map_file.parse(map, size)
-  likely = traces.writes_of(contents.likely, contents)
-  workload = Workload([], traces.parse(trace_text, contents), likely)
-  (contents, workload)
+  Fixture(map, end, trace_text)
 }
 
 fn planned_pages(object_count: Int, trace_count: Int, page_size: Int) -> i128 {
-  (contents, workload) = made_up_heap(object_count, trace_count, page_size)
-  replay.measure(workload, plan(contents, [], workload), contents.page_size).total()
+  planned_usage(made_up_heap(object_count, trace_count, page_size)).total()
 }
 
 // These figures were measured, and aren't the best possible. If a change lowers one, write in the
@@ -78,8 +72,7 @@ test planned_pages {
 
 // The total pages plus the worst total pages, if each object's first 4 bytes are likely.
 fn planned_sum(object_count: Int, trace_count: Int, page_size: Int) -> i128 {
-  (contents, workload) = made_up_heap(object_count, trace_count, page_size, "likely 0 size 4\n")
-  usage = replay.measure(workload, plan(contents, [], workload), contents.page_size)
+  usage = planned_usage(made_up_heap(object_count, trace_count, page_size, "likely 0 size 4\n"))
   usage.total() + (usage.worst else panic("some bytes are likely")).total
 }
 
@@ -106,24 +99,20 @@ test "40,000 likely counts end up on 83 pages at most, whichever of them the sam
     }
   }
 
-  (contents, workload) = parsed(map, 40_000 * 160, trace_text)
-  usage = replay.measure(workload, plan(contents, [], workload), contents.page_size)
+  usage = planned_usage(Fixture(map, 40_000 * 160, trace_text))
   expect usage.worst is some(worst) and worst.likely <= 83
 }
 
 test "a field stays if separating it only adds a shared page" {
-  text = "image base 64 page 64\nobject a at 0 size 64 align 8\nmovable 0 size 4 align 4"
-  (contents, layout) = map_file.parse(text, 64)
-  workload = Workload([], traces.parse("worker web 100\nwrite a 0 4", contents))
-  expect plan(contents, [], workload) == layout
+  map = "image base 64 page 64\nobject a at 0 size 64 align 8\nmovable 0 size 4 align 4"
+  heap = Fixture(map, 64, "worker web 100\nwrite a 0 4")
+  expect planned_layout(heap) == heap.original.layout
 }
 
-// The total pages of the plan for these objects, whose bytes are all 1, so that no pointer is null.
+// The total pages of the plan for these objects.
 fn total_for(objects: Str, size: Size, trace_text: Str, page_size: Int = 4096) -> i128 {
-  (contents, layout) = map_file.parse("image base 0x100000 page {page_size}\n{objects}", size)
-  links = image.Image(contents, layout, List.filled(size, u8(1))).links
-  workload = Workload(links, traces.parse(trace_text, contents))
-  replay.measure(workload, plan(contents, links, workload), contents.page_size).total()
+  planned_usage(Fixture("image base 0x100000 page {page_size}\n{objects}", size, trace_text))
+    .total()
 }
 
 // Counters that are as far apart as their alignment, and that 300 workers write.

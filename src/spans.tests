@@ -1,4 +1,4 @@
-import ./map_file
+import ./fixtures { Fixture }
 import ./replay { Workload }
 import ./traces { Trace }
 
@@ -6,34 +6,28 @@ const web = u64(1) << 63
 const mail = u64(1) << 62
 
 test "a team's writes and fixes are joined unless a page could fit between them" {
-  (contents, _) = map_file.parse(
+  map = """
+    image base 64 page 64
+    object small at 0 size 64 align 8
+    object large at 64 size 400 align 8
+      movable 200 size 8 align 8
+      movable 300 size 8 align 4
+      pointer 392 external
     """
-      image base 64 page 64
-      object small at 0 size 64 align 8
-      object large at 64 size 400 align 8
-        movable 200 size 8 align 8
-        movable 300 size 8 align 4
-      """,
-    464,
-  )
-
-  fleet = traces.parse(
+  trace_text = """
+    worker web 100
+    write small 0 64
+    write large 73 1
+    write large 0 10
+    write large 2 2
+    write large 138 1
+    write large 300 8
+    worker mail 10 no-fixes
+    write large 201 2
     """
-      worker web 100
-      write small 0 64
-      write large 73 1
-      write large 0 10
-      write large 2 2
-      write large 138 1
-      write large 300 8
-      worker mail 10 no-fixes
-      write large 201 2
-      """,
-    contents,
-  )
 
-  workload = Workload { fixes: [Write { part: 1, offset: 392, size: 8 }], traces: fleet }
-  found = of_large_pieces(Survey(contents, workload), [false, false, false, true])
+  heap = Fixture(map, 464, trace_text)
+  found = of_large_pieces(heap.survey(), [false, false, false, true])
   expect found.keys() == [1]
   expect found[1] == [
     Span { writers: web, start: 0, end: 74 },
@@ -66,9 +60,8 @@ test "no aligned phase is cheaper than the one that's chosen" (
 }
 
 test "a large field that's separated has its own spans" {
-  text = "image base 64 page 64\nobject a at 0 size 200 align 8\nmovable 8 size 100 align 8"
-  (contents, _) = map_file.parse(text, 200)
-  workload = Workload([], traces.parse("worker web 1\nwrite a 10 2", contents))
-  found = of_large_pieces(Survey(contents, workload), [false, true])
+  map = "image base 64 page 64\nobject a at 0 size 200 align 8\nmovable 8 size 100 align 8"
+  heap = Fixture(map, 200, "worker web 1\nwrite a 10 2")
+  found = of_large_pieces(heap.survey(), [false, true])
   expect found.keys() == [1] and found[1] == [Span { writers: web, start: 2, end: 4 }]
 }

@@ -1,23 +1,16 @@
-import ./map_file
-import ./replay { Workload }
-import ./traces
+import ./fixtures { Fixture }
 
 // Whether each field of an object of this size is separated. It has fields at 0 and 8.
 fn choice(size: Int, trace_text: Str, links: [Link] = [], likely: Str = "") -> List<Bool> {
-  (contents, _) = map_file.parse(
+  map = """
+    image base 64 page 64
+    object a at 0 size {size} align 8
+      movable 0 size 8 align 8
+      movable 8 size 8 align 8
+      {likely}
     """
-      image base 64 page 64
-      object a at 0 size {size} align 8
-        movable 0 size 8 align 8
-        movable 8 size 8 align 8
-        {likely}
-      """,
-    size,
-  )
-
-  fleet = traces.parse(trace_text, contents)
-  workload = Workload([], fleet, traces.writes_of(contents.likely, contents))
-  copy choose(Survey(contents, workload), links, :no_padding)[1..]
+  heap = Fixture(map, size, trace_text)
+  copy choose(heap.survey(), links, :no_padding)[1..]
 }
 
 test "a written field leaves a clean object, and a clean field stays" {
@@ -73,20 +66,16 @@ test "a written field still leaves an object that's likely as a whole" {
 }
 
 test "padding counts as the guess says" {
-  (contents, _) = map_file.parse(
+  map = """
+    image base 64 page 64
+    object a at 0 size 8 align 32
+      movable 0 size 8 align 8
+    object b at 32 size 16 align 32
+      movable 0 size 8 align 32
     """
-      image base 64 page 64
-      object a at 0 size 8 align 32
-        movable 0 size 8 align 8
-      object b at 32 size 16 align 32
-        movable 0 size 8 align 32
-      """,
-    48,
-  )
-
-  workload = Workload([], traces.parse("worker web 100\nwrite a 0 8\nwrite b 0 8", contents))
-  choices = Guess.all.map(guess => {
-    separated = choose(Survey(contents, workload), [], guess)
+  heap = Fixture(map, 48, "worker web 100\nwrite a 0 8\nwrite b 0 8")
+  choices = [Guess.no_padding, :object_padding, :all_padding].map(guess => {
+    separated = choose(heap.survey(), [], guess)
     (separated[1], separated[3])
   })
 
@@ -96,9 +85,8 @@ test "padding counts as the guess says" {
 test "fields with few other writers can stay together, though one with many leaves" {
   web_and_cron = "worker web 100\nwrite a 0 24\nwrite a 56 1\nworker cron 20\nwrite a 0 24"
   fields = [0, 8, 16, 24].map(offset => "movable {offset} size 8 align 8\n").join("")
-  (contents, _) =
-    map_file.parse("image base 64 page 64\nobject a at 0 size 64 align 8\n{fields}", 64)
-  workload = Workload([], traces.parse("{web_and_cron}\nworker api 100\nwrite a 24 8", contents))
-  separated = choose(Survey(contents, workload), [], :object_padding)
+  map = "image base 64 page 64\nobject a at 0 size 64 align 8\n{fields}"
+  heap = Fixture(map, 64, "{web_and_cron}\nworker api 100\nwrite a 24 8")
+  separated = choose(heap.survey(), [], :object_padding)
   expect separated[1..] == [false, false, false, true]
 }
