@@ -80,9 +80,12 @@ test "movable pointers are gathered for their fixes" {
   expect outcome.sampled.original.fixed == 8 and outcome.sampled.proposed.fixed == 1
 }
 
-test "an external pointer pins no field" {
-  objects = row_of(4, 64, "movable 8 size 8 align 8") + "pointer 16 external"
-  outcome = arranged(objects, 256, worker("web 100 no-fixes", numbers(4), "8 8"), [(208, 4096 + 9)])
+test "a field leaves its object whether an external pointer is in it or beside it" {
+  offset = each(8, 16)
+  objects = row_of(4, 64, "movable 8 size 8 align 8") + "pointer {offset} external"
+  fleet = worker("web 100 no-fixes", numbers(4), "8 8")
+  past_the_image = 4096 + 9
+  outcome = arranged(objects, 256, fleet, [(192 + offset, past_the_image)])
   expect outcome.sampled.proposed.per_worker == [1]
 }
 

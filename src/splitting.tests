@@ -49,6 +49,13 @@ test "a pointer into a field pins it, but a pointer to the object doesn't" {
   }
 }
 
+test "an external pointer pins no field, even with the address of one" {
+  // A real image with such a link is refused before it gets here.
+  address: u64 = 64 + each(1, 9)
+  link = Link { holder: 0, offset: 16, target: :external(address) }
+  expect choice(480, "worker web 100\nwrite a 0 16", [link]) == [true, true]
+}
+
 test "a field with likely bytes leaves, unless the rest of its object has some too" {
   expect choice(48, "worker web 100", likely: "likely 9 size 1") == [false, true]
   expect choice(48, "worker web 100", likely: "likely 9 size 8") == [false, false]
