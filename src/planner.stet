@@ -37,11 +37,13 @@ fn choices_to_try(heap: Survey, links: [Link]) -> List<List<Bool>> {
   claim not result.is_empty()
   claim every separated in result { splitting.keeps_pinned(separated, heap.contents, links) }
 
+  unpinned = splitting.unpinned_fields(heap.contents, links)
+
   // Each choice takes as long again to lay out, so those that count padding have to earn it.
-  unpadded = splitting.choose(heap, links, :no_padding)
+  unpadded = splitting.choose(heap, unpinned, :no_padding)
   var guessed: List<List<Bool>> = [unpadded]
   for guess in [Guess.object_padding, :all_padding] {
-    separated = splitting.choose(heap, links, guess)
+    separated = splitting.choose(heap, unpinned, guess)
     if looks_clearly_better(heap, guess, separated, guessed) { guessed.push(separated) }
   }
 

@@ -16,34 +16,8 @@ pub table Guess  | pads_objects: Bool | pads_fields: Bool | weighs_groups: Bool 
   all_padding    | true               | true              | true
 }
 
-// Returns, for each part, whether it's a field to separate. At first that's every field that may
-// leave, and then each step keeps some in their object.
-pub fn choose(heap: Survey, links: [Link], guess: Guess) -> List<Bool> {
-  claim result.size == heap.contents.parts.size
-  claim if heap.contents.is_sound() { keeps_pinned(result, heap.contents, links) }
-
-  var separated = unpinned_fields(heap.contents, links)
-  for _, object in heap.contents.names {
-    part = heap.contents.parts[object]
-    if part.field_count == 0 { continue }
-    if part.size > heap.contents.page_size {
-      keep_if_page_is_cheaper(heap, object, guess, edit separated)
-      continue
-    }
-
-    // Fields that each look worth separating may not be, if there's little left without them.
-    body = keep_one_by_one(heap, object, guess, edit separated)
-    if guess.weighs_groups and count_leaving(heap, object, separated) > 1 {
-      keep_best_groups(heap, object, guess, body, edit separated)
-    } else {
-      keep_all_or_none(heap, object, guess, body, edit separated)
-    }
-  }
-
-  separated
-}
-
-fn unpinned_fields(contents: Catalog, links: [Link]) -> List<Bool> {
+// Returns, for each part, whether it's a field that may leave.
+pub fn unpinned_fields(contents: Catalog, links: [Link]) -> List<Bool> {
   claim result.size == contents.parts.size
   claim if contents.is_sound() { keeps_pinned(result, contents, links) }
 
@@ -69,6 +43,32 @@ pub spec fn keeps_pinned(separated: [Bool], contents: Catalog, links: [Link]) ->
       home == spot.object or separated.get(home) == false
     }
   }
+}
+
+// Returns, for each part, whether it's a field to separate. At first that's every field that may
+// leave, and then each step keeps some in their object.
+pub fn choose(heap: Survey, unpinned: [Bool], guess: Guess) -> List<Bool> {
+  claim is_subset(result, unpinned)
+
+  var separated = copy unpinned
+  for _, object in heap.contents.names {
+    part = heap.contents.parts[object]
+    if part.field_count == 0 { continue }
+    if part.size > heap.contents.page_size {
+      keep_if_page_is_cheaper(heap, object, guess, edit separated)
+      continue
+    }
+
+    // Fields that each look worth separating may not be, if there's little left without them.
+    body = keep_one_by_one(heap, object, guess, edit separated)
+    if guess.weighs_groups and count_leaving(heap, object, separated) > 1 {
+      keep_best_groups(heap, object, guess, body, edit separated)
+    } else {
+      keep_all_or_none(heap, object, guess, body, edit separated)
+    }
+  }
+
+  separated
 }
 
 // For an object of several pages. A field's own page may be clean although another one isn't, so

@@ -10,7 +10,7 @@ fn choice(size: Int, trace_text: Str, links: [Link] = [], likely: Str = "") -> L
       {likely}
     """
   heap = Fixture(map, size, trace_text)
-  copy choose(heap.survey(), links, :no_padding)[1..]
+  copy choose(heap.survey(), unpinned_fields(heap.contents, links), :no_padding)[1..]
 }
 
 test "a written field leaves a clean object, and a clean field stays" {
@@ -82,7 +82,7 @@ test "padding counts as the guess says" {
     """
   heap = Fixture(map, 48, "worker web 100\nwrite a 0 8\nwrite b 0 8")
   choices = [Guess.no_padding, :object_padding, :all_padding].map(guess => {
-    separated = choose(heap.survey(), [], guess)
+    separated = choose(heap.survey(), unpinned_fields(heap.contents, []), guess)
     (separated[1], separated[3])
   })
 
@@ -94,6 +94,6 @@ test "fields with few other writers can stay together, though one with many leav
   fields = [0, 8, 16, 24].map(offset => "movable {offset} size 8 align 8\n").join("")
   map = "image base 64 page 64\nobject a at 0 size 64 align 8\n{fields}"
   heap = Fixture(map, 64, "{web_and_cron}\nworker api 100\nwrite a 24 8")
-  separated = choose(heap.survey(), [], :object_padding)
+  separated = choose(heap.survey(), unpinned_fields(heap.contents, []), :object_padding)
   expect separated[1..] == [false, false, false, true]
 }
