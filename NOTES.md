@@ -17,24 +17,16 @@ There are none.
 11. Whenever the image's folder or link is replaced, what's counted and saved comes from one image, and is no more open than that image was.
 
 ## Other rules
-- Only a field that the map marks as movable is separated. The table that says where it went isn't counted as memory.
-- Total memory is one shared copy of every page of the image, plus each worker's private pages. So a layout that grows the image has to pay for that.
-- Every worker fixes pointers, unless its trace says `no-fixes`. A null pointer needs no fix.
 - A frequently changed field is one that many workers write. A second write by the same worker copies nothing more, so repeats carry no weight.
-- A movable field stays in its object if a pointer leads into it. A plain pointer to an object's first byte stands for the object, and pins nothing.
 - An end that equals the start it names leads to the same byte as that start, and keeps in place just the field that the start does. One that's past its start leads to the byte before it, and keeps that byte's field in place, as a bare `end` does.
 - A write that covers both a movable field and its neighbors doesn't pin the field. Each byte is replayed wherever it ends up.
-- Unless it's marked `external`, a pointer to anything but an object is refused, including one that leads outside the image or to a separated field.
-- An external address stops a proposal, but never changes it. No smaller layout is looked for that would keep clear of it.
-- Any object may move, even the first. Workers find their roots by name in the new map.
-- Bytes that are in no object are left out of a new arrangement, with a warning if any of them isn't 0.
+- A pointer that leads to a separated field is refused, whether to where the field is or to where it was. One that stands for the whole object is accepted.
+- If the proposal would cover an external address, no smaller layout is looked for that would keep clear of it.
 - A field that was separated earlier may be put back in its object.
 - A write of no bytes changes no page. A kind with no workers is reported, but costs nothing.
 - A kind has fewer than 2^32 workers, and no two samples have the same name. Nor do two check traces.
-- With more than 64 traces, or 63 if the map has a `likely` line, the smaller ones are clustered in groups. They're still counted one by one.
 - Two `likely` lines may touch. The new map lists an object's `likely` lines after its other lines, and doesn't join them.
 - A likely pointer counts in every kind's worst case, even if it's null or the kind is `no-fixes`.
-- The output folder mustn't exist, and its parent has to.
-- Others may read or write the new files only as they may both of the original's, through its folder. The new files get the group that any new file would, so rights that only another group had are dropped. If the original has a POSIX access list, or its folder can't be listed, they're private. If its permissions change while the input is read, the stricter ones count. Other folders on the way to the original aren't looked at, and nor is a default access list where the output goes.
+- Others may read or write the new files only as they may both of the original's, through its folder. The new files get the group that any new file would, so rights that only another group had are dropped. If the original has a POSIX access list, or its folder can't be listed, they're private. If its permissions change while the input is read, the stricter ones count.
 - A run that's killed may leave a private folder, `.partial-tree-of-NAME`, beside the output. The next run with that output removes it.
 - `image.bin` and `image.map` can't be links that lead out of their folder.
