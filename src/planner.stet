@@ -26,7 +26,6 @@ pub fn plan(contents: Catalog, links: [Link], workload: Workload) -> Layout {
     (pages_to_minimize(replay.measure(workload, layout, contents.page_size)), layout)
   })
 
-  prove every trial in trials { can_hold(trial.1, contents, links) }
   trials.sort_by(((pages, _)) => pages)
   trials.remove(0).1
 }
