@@ -207,7 +207,7 @@ A better arrangement may still exist. For example, the planner doesn't try to pu
 
 The compiler proves these for every image and trace that's accepted, as far as [the next section](#where-the-proofs-stop) says. src/rules.stet defines them a byte at a time, and the claims at the top of src/main.stet apply them to what's saved.
 
-**What's saved** is either the original's two files, byte for byte, or an image of which all this is true:
+**What's saved** is either the original's two files, byte for byte, or a map and an image of which all this is true:
 - Every object has the same values.
 - Every pointer that isn't external leads to the same byte of the same object, and a null one stays null.
 - Every end that names its start, unless it's null, is as far from that start as it was, and both are in the same object as before.
@@ -226,7 +226,7 @@ The compiler proves these for every image and trace that's accepted, as far as [
 - The proposal is chosen just when it has fewer total pages on the samples and on any check traces, and covers no external address. Otherwise the first of those three that fails is taken as the reason.
 - Check traces can stop a proposal, but never change it.
 
-**The files are handled safely.**
+**These are proved too:**
 - Nothing is saved if an external pointer leads to the original's pages.
 - A new image is checked again before it's saved, and always passes. That check accepts an image just when its values and links are the same and everything is aligned.
 - `cleanpages` accepts the map that it writes, and reads it back as the same names, fields, pointers, likely bytes and positions.
