@@ -1,5 +1,4 @@
 // External pointers, which lead to the program or its libraries.
-import arrays
 import server/scenarios { CommandResult, run_command, write_file }
 import ./setup {
   expect_both_refuse, failure, image_in, library_address, refusal_of_external, reported, with_heap,
@@ -8,7 +7,7 @@ import ./setup {
 
 // Four objects of a page each, whose movable external pointers would go on a fifth, and hold these
 // addresses.
-fn with_externals(addresses: [u64; 4], scene: fn()) {
+fn with_externals(addresses: [u64], scene: fn()) {
   lines = "  pointer 0 external\n  movable 0 size 8 align 8\n"
   with_letters(64, [lines; 4], "worker web 10\n", () => {
     var bytes = image_in("heap").1
@@ -158,7 +157,7 @@ test "an external pointer can cross pages and counts in a worst case, unless it'
 }
 
 test "external pointers leave with their movable fields" with scenarios {
-  with_externals(arrays.map([0, 1, 2, 3], i => u64(library_address + i)), expect_five_pages)
+  with_externals(List.filled_by(4, i => u64(library_address + i)), expect_five_pages)
 }
 
 test "both commands refuse an unmarked outside pointer, and an external start or end"
